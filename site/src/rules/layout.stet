@@ -1,0 +1,48 @@
+// Where the scarecrow and the gates stand. There's one gate in each side of the field.
+import json { Json }
+import ./field { Cell, Side, cells_across }
+
+// A gate's place among the four, by its distance from the scarecrow as the crow flies.
+pub type Rank = nearest | second | third | farthest
+pub Rank is Json
+
+// How far along its side a gate is, from the left or the top.
+pub type Offset = Int where 0 <= it < cells_across
+
+pub data Layout { scarecrow: Cell, offsets: [Offset; 4] }
+
+// The cell that's just inside a gate.
+pub fn Layout.entrance(self, gate: Side) -> Cell {
+  offset = @offsets[Int(gate)]
+  match gate {
+    :north => Cell { column: offset, row: 0 }
+    :east => Cell { column: cells_across - 1, row: offset }
+    :south => Cell { column: offset, row: cells_across - 1 }
+    :west => Cell { column: 0, row: offset }
+  }
+}
+
+// The cell that's just outside it, which is where the player sees the gate.
+pub fn Layout.doorstep(self, gate: Side) -> Cell { @entrance(gate).next(gate) }
+
+pub fn Layout.squared_distance(self, gate: Side) -> Int {
+  across = @doorstep(gate).column - @scarecrow.column
+  down = @doorstep(gate).row - @scarecrow.row
+  across * across + down * down
+}
+
+pub fn Layout.has_ties(self) -> Bool {
+  Side.all.any(a => Side.all.any(b => a != b and @squared_distance(a) == @squared_distance(b)))
+}
+
+pub fn Layout.rank(self, gate: Side) -> Rank {
+  claim (result == :nearest)
+    == every other: Side { @squared_distance(gate) <= @squared_distance(other) }
+
+  match Side.all.count(other => @squared_distance(other) < @squared_distance(gate)) {
+    0 => :nearest
+    1 => :second
+    2 => :third
+    else => :farthest
+  }
+}
