@@ -1,0 +1,59 @@
+import ./field { Field, all_cells }
+import ./layout { Rank }
+import ./recipe { Recipe, forks, measure }
+
+// Every walk from the end of `so_far` to a dead end. This shares no code with the flood.
+fn walks(field: Field, so_far: List<Cell>) -> List<List<Cell>> {
+  here = so_far[so_far.size - 1]
+  ways_on = here.neighbors().filter(cell => field.joins(here, cell) and not so_far.has(cell))
+  if ways_on.is_empty() { return [so_far] }
+  ways_on.flat_map(cell => walks(field, so_far + [cell]))
+}
+
+fn walks_from(maze: Maze, gate: Side) -> List<List<Cell>> {
+  walks(maze.field, [maze.layout.entrance(gate)])
+}
+
+test "there's just one way to the scarecrow, and it's from the right gate" (
+  order: Order,
+  seed: u32,
+) {
+  maze = grow(order, seed)
+  every_walk = Side.all.flat_map(gate => walks_from(maze, gate))
+  expect every_walk.filter(walk => walk.has(maze.layout.scarecrow)) == [maze.route]
+  expect maze.route[0] == maze.layout.entrance(maze.right_gate)
+}
+
+test "every gate has a trail with the recipe's paces, bends and forks" (order: Order, seed: u32) {
+  maze = grow(order, seed)
+  for gate in Side.all {
+    expect walks_from(maze, gate).any(walk => measure(maze.field, walk) == order.recipe.traits())
+  }
+}
+
+test "each dead end off the route is long enough to tempt" (order: Order, seed: u32) {
+  maze = grow(order, seed)
+  for start in forks(maze.field, maze.route) {
+    expect walks(maze.field, maze.route + [start]).all(walk => walk.size - maze.route.size >= 3)
+  }
+}
+
+test "the paths fill nearly all of the field" (order: Order, seed: u32) {
+  maze = grow(order, seed)
+  expect all_cells.count(cell => maze.field.exits(cell).is_empty()) <= 25
+}
+
+const hard = Order {
+  recipe: Recipe { is_long: true, is_twisty: true, is_forked: true },
+  rank: :nearest,
+}
+
+test "a seed always grows the same maze, and the next seed grows another" {
+  expect grow(hard, 7).route == grow(hard, 7).route
+  expect grow(hard, 7).route != grow(hard, 8).route
+}
+
+test "no side of the field is favored" (rank: Rank) {
+  right_gates = List.filled_by(400, seed => grow(Order { ..hard, rank }, seed).right_gate)
+  for side in Side.all { expect 70 <= right_gates.count(gate => gate == side) <= 130 }
+}
