@@ -1,8 +1,10 @@
 // A square field of corn, and the passages that are cut through it.
+import json { Json }
 
 pub const cells_across = 15
 
 pub type Side = north | east | south | west
+pub Side is Json
 
 pub table Side.opposite(self) -> Side {
   :north => :south

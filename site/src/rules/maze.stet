@@ -29,7 +29,8 @@ pub type Maze {
   claim every gate: Side { gate == @right_gate or runs_far(@floods[Int(gate)]) }
   claim @field.is_walk(@route, @layout.entrance(@right_gate), @layout.scarecrow)
   claim measure(@field, @route) == @order.recipe.traits()
-  claim not @layout.has_ties() and @layout.rank(@right_gate) == @order.rank
+  claim not @layout.has_ties()
+  claim every gate: Side { (@layout.rank(gate) == @order.rank) == (gate == @right_gate) }
 
 fn runs_far(water: Water) -> Bool {
   water.any((_, arrival) => arrival.paces >= shortest_false_trail)
@@ -50,7 +51,9 @@ pub fn confirm(order: Order, field: Field, layout: Layout) -> Maze? {
     return none
   }
 
-  if layout.has_ties() or layout.rank(right_gate) != order.rank { return none }
+  is_as_ordered = Side.all.all(gate => (layout.rank(gate) == order.rank) == (gate == right_gate))
+  if layout.has_ties() or not is_as_ordered { return none }
+
   route = flood.route(field, layout.entrance(right_gate), floods[Int(right_gate)], layout.scarecrow)
   if measure(field, route) != order.recipe.traits() { return none }
   Maze { order, field, layout, right_gate, route, floods }

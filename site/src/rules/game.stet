@@ -1,0 +1,89 @@
+// A game: the mazes that it will ask for, and the answers so far.
+import json { Json }
+import random
+import ./field { Side }
+import ./layout { Rank }
+import ./maze { Maze, Order }
+import ./recipe { Recipe }
+
+// There's a round for each of the eight recipes with each of the four ranks of gate.
+pub const rounds_per_game = 32
+
+const all_orders: List<Order> = List.filled_by(rounds_per_game, i => Order {
+  recipe: Recipe { is_long: i % 2 == 1, is_twisty: i / 2 % 2 == 1, is_forked: i / 4 % 2 == 1 },
+  rank: Rank.all[i / 8],
+})
+
+// How long a maze stands, in milliseconds.
+pub const shortest_look = 300
+pub const longest_look = 6000
+pub type Look = Int where shortest_look <= it <= longest_look
+
+// A round that has been answered. Its order and seed are enough to grow its maze again.
+pub data Trial { order: Order, seed: u32, look: Look, gate: Side, picked: Rank }
+pub Trial is Json
+
+pub fn Trial.new(maze: Maze, seed: u32, look: Look, gate: Side) -> Trial {
+  claim result.is_right() == maze.water_from(gate).has(maze.layout.scarecrow)
+  claim result.order == maze.order and result.look == look and result.gate == gate
+
+  Trial { order: maze.order, seed, look, gate, picked: maze.layout.rank(gate) }
+}
+
+pub fn Trial.is_right(self) -> Bool { @picked == @order.rank }
+
+pub type Game { plan: List<Order>, pub readonly trials: List<Trial> }
+  claim @plan.size == rounds_per_game
+  claim every order in all_orders { @plan.count(planned => planned == order) == 1 }
+  claim every rank in Rank.all { @plan.count(planned => planned.rank == rank) == 8 }
+  claim @trials.size <= @plan.size
+  claim every i, trial in @trials { trial.order == @plan[i] }
+
+pub Game is Json
+
+pub fn Game.new(seed: u32) -> Game {
+  claim result.trials.is_empty()
+
+  var plan = all_orders
+  var rng = random.new(seed)
+  rng.shuffle(edit plan)
+  Game { plan, trials: [] }
+}
+
+pub fn Game.is_over(self) -> Bool { @trials.size == rounds_per_game }
+
+pub fn Game.next_order(self) -> Order? {
+  claim (result is none) == @is_over()
+
+  @plan.get(@trials.size)
+}
+
+// No order comes up twice in a game, so this ignores a second answer to the same round.
+pub fn Game.record(edit self, trial: Trial) {
+  claim if old @next_order() == trial.order {
+    @trials == old @trials + [trial]
+  } else {
+    identical(self, old self)
+  }
+
+  if @next_order() == trial.order { @trials.push(trial) }
+}
+
+// Over a whole game, the nearest gate is right exactly as often as each of the others.
+pub proof fn is_balanced(game: Game, rank: Rank) {
+  require game.is_over()
+  claim game.trials.count(trial => trial.order.rank == rank) == 8
+
+  prove game.trials.map(trial => trial.order) == game.plan
+  prove game.trials.map(trial => trial.order).count(planned => planned.rank == rank) == 8
+}
+
+// That holds within each kind of maze too, and no trait comes up more often with another.
+pub proof fn has_every_order_once(game: Game, order: Order) {
+  require game.is_over()
+  claim game.trials.count(trial => trial.order == order) == 1
+
+  prove all_orders.has(order)
+  prove game.trials.map(trial => trial.order) == game.plan
+  prove game.trials.map(trial => trial.order).count(planned => planned == order) == 1
+}
