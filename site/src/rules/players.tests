@@ -1,0 +1,25 @@
+// Made-up players, for the tests of the estimate and the report.
+import random
+import ./estimate { next_look }
+import ./eye { Eye, chance_of_right }
+import ./game { Game, Look, Trial }
+import ./layout { Rank }
+import ./maze { Order }
+
+// An answer that's given without growing the maze.
+pub fn answer(order: Order, look: Look, is_right: Bool) -> Trial {
+  wrong = if order.rank == :nearest { Rank.second } else { Rank.nearest }
+  Trial { order, seed: 0, look, gate: :north, picked: if is_right { order.rank } else { wrong } }
+}
+
+// A whole game, with the looks that the page would give, by someone who has this eye.
+pub fn game_by(player: Eye, seed: u32) -> Game {
+  var game = Game(seed), rng = random.stream(seed, 1)
+  while game.next_order() is some(order) {
+    look = next_look(game.trials, order.recipe)
+    chance = chance_of_right(F64(look), player.need(order.recipe.traits()))
+    game.record(answer(order, look, rng.chance(chance)))
+  }
+
+  game
+}
