@@ -1,0 +1,100 @@
+// One maze on the field, from its first shoots to its flood. Times are in milliseconds.
+import ./field { Side }
+import ./game { Look, Trial }
+import ./grower { grow }
+import ./maze { Maze, Order }
+
+pub const sprouting_time = 900
+pub const clearing_time = 250
+pub const time_per_pace = 45
+
+// After a longer gap between frames, the player can't have had the look that was intended.
+const longest_gap = 500
+
+// A round is spoiled if its look was interrupted. It can't be answered, and has to be grown again.
+pub type Stage = sprouting | standing | misted | spoiled | flooding(Side)
+
+// A maze that has no `look` is only on show. It never mists over, and any gate can be tried.
+pub type Round {
+  pub readonly maze: Maze,
+  pub readonly seed: u32,
+  pub readonly look: Look?,
+  pub readonly stage: Stage = :sprouting,
+  pub readonly time_in_stage: Int = 0,
+}
+  // A maze never stands for longer than its look.
+  claim if @stage == :standing and @look is some(look) { @time_in_stage < look }
+
+pub fn Round.new(order: Order, seed: u32, look: Look?) -> Round {
+  claim result.maze.order == order and result.look == look
+
+  Round { maze: grow(order, seed), seed, look }
+}
+
+// Shows an answered maze again, and floods it from the gate that was picked.
+pub fn Round.replay(trial: Trial) -> Round {
+  Round {
+    maze: grow(trial.order, trial.seed),
+    seed: trial.seed,
+    look: none,
+    stage: :flooding(trial.gate),
+  }
+}
+
+// `gap` is the time since the last frame.
+pub fn Round.advance(edit self, gap: u32) {
+  // There's only one look, and a maze doesn't mist over until all of it has been given.
+  claim if old @stage is not :sprouting | :standing { @stage == old @stage }
+  claim if @stage == :misted and old @stage != :misted {
+    old @stage == :standing and @look is some(look) and old @time_in_stage + gap >= look
+  }
+
+  time = @time_in_stage + gap
+  match (@stage, @look) {
+    (:sprouting, _) if gap > longest_gap => @enter(:sprouting)
+    (:sprouting, _) if time >= sprouting_time => @enter(:standing)
+    (:standing, some(_)) if gap > longest_gap => @enter(:spoiled)
+    (:standing, some(look)) if time >= look => @enter(:misted)
+    else => @time_in_stage = time
+  }
+}
+
+fn Round.enter(edit self, stage: Stage) {
+  @stage = stage
+  @time_in_stage = 0
+}
+
+pub fn Round.can_open_gate(self) -> Bool {
+  if @look is none { @stage != :sprouting } else { @stage == :misted }
+}
+
+// Lets the water in, and returns the answer if it's one that counts.
+pub fn Round.open(edit self, gate: Side) -> Trial? {
+  claim (result is not none) == (old @stage == :misted and @look is not none)
+  claim if result is some(trial) { trial.gate == gate and @stage == :flooding(gate) }
+
+  if not @can_open_gate() { return none }
+  @enter(:flooding(gate))
+  Trial(@maze, @seed, try @look, gate)
+}
+
+// How many paces the water has to run before it shows whether this gate is right.
+pub fn Round.paces_to_settle(self, gate: Side) -> Int {
+  if gate == @maze.right_gate { return @maze.route.size - 1 }
+  @maze.water_from(gate).values().map(arrival => arrival.paces).max() else panic("Nothing is wet.")
+}
+
+pub data Verdict { gate: Side, is_right: Bool, age: Int }
+
+// This is none until the water has reached the scarecrow, or the last of its dead ends.
+pub fn Round.verdict(self) -> Verdict? {
+  claim if result is some(verdict) {
+    @stage == :flooding(verdict.gate)
+      and verdict.is_right == @maze.water_from(verdict.gate).has(@maze.layout.scarecrow)
+  }
+
+  :flooding(gate) = @stage else return none
+  age = @time_in_stage - clearing_time - @paces_to_settle(gate) * time_per_pace
+  if age < 0 { return none }
+  Verdict { gate, is_right: gate == @maze.right_gate, age }
+}
