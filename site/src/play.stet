@@ -1,4 +1,5 @@
 // What's on the field, and the moves that change it.
+import ./rules/field { Side }
 import ./rules/layout { Rank }
 import ./rules/maze { Order }
 import ./rules/recipe { Recipe }
@@ -15,3 +16,5 @@ fn sample() -> Round {
 }
 
 pub fn advance(gap: u32) { @round.advance(gap) }
+
+pub fn open(gate: Side) { _ = @round.open(gate) }

@@ -85,3 +85,11 @@ pub fn Sight.paces_from(self, gate: Str) -> Map<Spot, Int> {
 pub fn Sight.connected_gates(self) -> List<Text> {
   @gates.keys().filter(gate => @paces_from(gate).has(@scarecrow))
 }
+
+// The cells that are under water. This looks beside the dots that mark the route.
+pub fn Canvas.wet_spots(self) -> List<Spot> {
+  all_spots().filter(spot => [-0.14, 0.14].any(aside => {
+    color = @color(spot, right: aside, down: 0.04)
+    color.b > color.r + 60
+  }))
+}

@@ -1,8 +1,11 @@
 // The canvas that the field is drawn on.
 import browser
-import ./picture/pen { picture_pixels }
+import icons { Icon }
+import ./picture/pen { outside, picture_pixels, picture_width, verge }
 import ./picture/scene { Scene }
 import ./play
+import ./rules/field { Side }
+import ./words { gate_name }
 
 fn animate(canvas: HTMLCanvasElement) {
   var scene = Scene(canvas)
@@ -24,5 +27,35 @@ pub view Stage() {
       aria-label="A corn maze"
       on.mount={await animate(element)}
     ></canvas>
+    for gate in Side.all { <Gate gate={gate}/> }
   </div>
 }
+
+// A gate's button shows the arrow key that opens it.
+view Gate(gate: Side) {
+  live at = outside(play.round.maze.layout, gate, 0.9)
+  live is_right = if play.round.verdict() is some(verdict) and verdict.gate == gate { some(verdict.is_right) } else { none }
+
+  <button
+    class="plain gate"
+    class.opened={play.round.stage == :flooding(gate)}
+    class.right={@is_right == true}
+    class.wrong={@is_right == false}
+    style.left="{percent(@at.x)}%"
+    style.top="{percent(@at.y)}%"
+    aria-label="{gate_name(gate)} gate"
+    disabled={not play.round.can_open_gate()}
+    on.click={play.open(gate)}
+  >
+    match (@is_right, gate) {
+      (some(true), _) => <Icon name={icons.check}/>
+      (some(false), _) => <Icon name={icons.x}/>
+      (none, :north) => <Icon name={icons.arrow_up}/>
+      (none, :east) => <Icon name={icons.arrow_right}/>
+      (none, :south) => <Icon name={icons.arrow_down}/>
+      (none, :west) => <Icon name={icons.arrow_left}/>
+    }
+  </button>
+}
+
+fn percent(position: F64) -> F64 { 100.0 * (position + verge) / picture_width }

@@ -1,6 +1,7 @@
 // The scarecrow, which stands on its cell and is tall enough to show above the mist.
 import browser
-import ./pen { Pen, Point, disc, line, oval, polygon }
+import math { tau }
+import ./pen { Pen, Point, disc, line, oval, polygon, scatter }
 
 const straw = "#f7d154"
 const outline = "#3a2412"
@@ -49,4 +50,31 @@ pub fn paint_halo(pen: Pen, at: Point, radius: F64, strength: F64) {
   glow.add_color_stop(1, "rgb(255 200 90 / 0)")
   pen.fill_style = glow
   pen.fill_rect(at.x - radius, at.y - radius, 2.0 * radius, 2.0 * radius)
+}
+
+// Crows burst out of the corn when the water finds the scarecrow. `flight` goes from 0 to 1.
+pub fn paint_crows(pen: Pen, from: Point, flight: F64) {
+  if flight >= 1.0 { return }
+  for crow in 0..7 {
+    luck = scatter(from, F64(crow))
+    pen.save()
+    pen.global_alpha = min(1.0, 3.0 * (1.0 - flight))
+    pen.translate(from.x, from.y)
+    pen.rotate((F64(crow) + 0.6 * luck) * tau / 7.0)
+    pen.translate(0, -0.5 - flight * (6.0 + 4.0 * luck))
+    pen.scale(0.6 + flight, 0.6 + flight)
+    paint_crow(pen, (flight * 40.0 + luck * tau).sin())
+    pen.restore()
+  }
+}
+
+fn paint_crow(pen: Pen, flap: F64) {
+  feathers = "#1b1b26"
+  for side in [-1.0, 1.0] {
+    elbow = (side * 0.22, -0.16)
+    tip = (side * (0.46 + 0.12 * flap), 0.06 - 0.12 * flap)
+    polygon(pen, feathers, [(0.0, -0.1), elbow, tip, (side * 0.2, 0.06), (0.0, 0.08)])
+  }
+
+  polygon(pen, feathers, [(0.0, -0.32), (0.06, -0.12), (0.03, 0.1), (0.09, 0.28), (-0.09, 0.28), (-0.03, 0.1), (-0.06, -0.12)])
 }

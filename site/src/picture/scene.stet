@@ -1,11 +1,13 @@
 // Puts the picture together for one frame of a round.
 import browser
+import math { tau }
 import ../rules/maze { Order }
 import ../rules/round { Round, sprouting_time }
 import ./corn { Wall }
 import ./ground
 import ./pen { Pen, center, new_layer, picture_width, progress, stamp_layer, verge }
-import ./scarecrow { paint_halo, paint_scarecrow }
+import ./scarecrow { paint_crows, paint_halo, paint_scarecrow }
+import ./water
 
 // The corn springs up within the look, so it has to be quick. This is in milliseconds.
 const springing_time = 130
@@ -32,10 +34,29 @@ pub fn Scene.paint(edit self, round: Round, breeze: F64) {
   layout = round.maze.layout
   stamp_layer(@pen, @land)
   ground.paint_tracks(@pen, layout)
+  if round.stage is :flooding(gate) {
+    water.paint_water(@pen, round.maze, gate, round.time_in_stage, breeze)
+  }
+
   paint_halo(@pen, center(layout.scarecrow), 0.95, 0.9)
   @paint_crop(round)
   ground.paint_gateposts(@pen, layout)
-  paint_scarecrow(@pen, center(layout.scarecrow), 0.06 * (breeze * 1.7).sin(), 0.0)
+  @paint_outcome(round, breeze)
+}
+
+// The scarecrow jumps for a right answer, and slumps for a wrong one.
+fn Scene.paint_outcome(self, round: Round, breeze: F64) {
+  (at, sway) = (center(round.maze.layout.scarecrow), 0.06 * (breeze * 1.7).sin())
+  verdict = round.verdict() else return paint_scarecrow(@pen, at, sway, 0.0)
+  if verdict.is_right {
+    water.paint_route(@pen, round.maze, "#ffffff", verdict.age)
+    hop = 0.4 * (progress(verdict.age, 0, 700) * tau).sin().abs()
+    paint_scarecrow(@pen, at, 2.0 * sway, hop)
+    paint_crows(@pen, at, progress(verdict.age, 0, 1400))
+  } else {
+    water.paint_route(@pen, round.maze, "#b4321f", verdict.age)
+    paint_scarecrow(@pen, at, 0.3 * progress(verdict.age, 0, 300), 0.0)
+  }
 }
 
 fn Scene.prepare(edit self, round: Round) {

@@ -1,0 +1,15 @@
+// How things are put to the player.
+import ./rules/field { Side }
+import ./rules/recipe { Traits }
+
+pub table gate_name(gate: Side) -> Str {
+  :north => "North"
+  :east  => "East"
+  :south => "South"
+  :west  => "West"
+}
+
+pub fn route_summary(route: Traits) -> Text {
+  forks = if route.forks == 0 { "no forks" } else { route.forks.with_noun("fork", "forks") }
+  "{route.paces} paces, {route.bends} bends and {forks}"
+}
