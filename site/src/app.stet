@@ -1,24 +1,49 @@
 import widgets/shortcuts { Command }
 import ./play
+import ./playing { Playing }
+import ./report { Report }
 import ./rules/field { Side }
 import ./stage { Stage }
 import ./welcome { Welcome }
 
-const gate_keys: List<Command<Side>> = [
-  Command { id: Side.north, label: "North gate", keys: "up" },
-  Command { id: Side.east, label: "East gate", keys: "right" },
-  Command { id: Side.south, label: "South gate", keys: "down" },
-  Command { id: Side.west, label: "West gate", keys: "left" },
+type Move = open(Side) | go_on
+
+const gate_keys: List<Command<Move>> = [
+  Command { id: Move.open(:north), label: "North gate", keys: "up" },
+  Command { id: Move.open(:east), label: "East gate", keys: "right" },
+  Command { id: Move.open(:south), label: "South gate", keys: "down" },
+  Command { id: Move.open(:west), label: "West gate", keys: "left" },
 ]
+
+const next_key = Command { id: Move.go_on, label: "Next maze", keys: "space" }
+
+// The report needs these keys for scrolling, and a button that has the focus needs Space.
+fn commands(event: KeyEvent) -> List<Command<Move>> {
+  match play.screen {
+    :playing if event.target_is_self => gate_keys + [next_key]
+    :playing | :welcome => gate_keys
+    :report => []
+  }
+}
 
 view Page() {
   var listener = shortcuts.Listener()
 
   <main
-    class="dark"
-    on.keydown={if @listener.press(event, gate_keys) is some(gate) { play.open(gate) }}
+    class="dark {play.screen.name}"
+    on.keydown={match @listener.press(event, commands(event)) {
+      some(:open(gate)) => play.open(gate)
+      some(:go_on) => play.go_on()
+      none => {}
+    }}
   >
     <Stage/>
-    <div class="panel"><Welcome/></div>
+    <div class="panel">
+      match play.screen {
+        :welcome => <Welcome/>
+        :playing => <Playing/>
+        :report => <Report/>
+      }
+    </div>
   </main>
 }

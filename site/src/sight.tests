@@ -93,3 +93,34 @@ pub fn Canvas.wet_spots(self) -> List<Spot> {
     color.b > color.r + 60
   }))
 }
+
+pub fn Sight.right_gate(self) -> Text {
+  [gate] = @connected_gates() else panic("It isn't just one gate that connects.")
+  gate
+}
+
+pub fn Sight.wrong_gate(self) -> Text {
+  @gates.keys().first_where(gate => gate != @right_gate()) else panic("There's only one gate.")
+}
+
+// The cells from the scarecrow back to the right gate.
+pub fn Sight.route(self) -> List<Spot> {
+  paces = @paces_from(@right_gate())
+  var route: List<Spot> = [@scarecrow]
+  for pace in reverse 0..paces[@scarecrow] {
+    last = route[route.size - 1]
+    route.extend(paces.keys().filter(spot => paces[spot] == pace and @steps.has((spot, last))))
+  }
+
+  route
+}
+
+// The route's paces, bends and forks.
+pub fn Sight.traits(self) -> (Int, Int, Int) {
+  route = @route()
+  is_upright = List.filled_by(route.size - 1, i => route[i].0 == route[i + 1].0)
+  var bends = 0, forks = 0
+  for i in 1..is_upright.size { bends += Int(is_upright[i] != is_upright[i - 1]) }
+  for (from, to) in @steps { forks += Int(route.has(from) and not route.has(to)) }
+  (route.size - 1, bends, forks)
+}

@@ -5,6 +5,7 @@ import ./picture/pen { outside, picture_pixels, picture_width, verge }
 import ./picture/scene { Scene }
 import ./play
 import ./rules/field { Side }
+import ./rules/round
 import ./words { gate_name }
 
 fn animate(canvas: HTMLCanvasElement) {
@@ -18,23 +19,39 @@ fn animate(canvas: HTMLCanvasElement) {
   }
 }
 
+table description(stage: round.Stage) -> Str {
+  :sprouting          => "A field of shoots"
+  :standing           => "A corn maze"
+  :misted or :spoiled => "A field under mist"
+  :flooding(_)        => "A corn maze with water in it"
+}
+
 pub view Stage() {
   <div class="stage">
     <canvas
       width={picture_pixels}
       height={picture_pixels}
       role="img"
-      aria-label="A corn maze"
+      aria-label={description(play.round.stage)}
       on.mount={await animate(element)}
     ></canvas>
     for gate in Side.all { <Gate gate={gate}/> }
+
+    // This saves the pointer a trip to the button between mazes.
+    if play.can_go_on {
+      <div class="go-on" role="presentation" on.click={play.go_on()}></div>
+    }
   </div>
 }
 
 // A gate's button shows the arrow key that opens it.
 view Gate(gate: Side) {
   live at = outside(play.round.maze.layout, gate, 0.9)
-  live is_right = if play.round.verdict() is some(verdict) and verdict.gate == gate { some(verdict.is_right) } else { none }
+  live is_right = if play.verdict is some(verdict) and verdict.gate == gate {
+    some(verdict.is_right)
+  } else {
+    none
+  }
 
   <button
     class="plain gate"

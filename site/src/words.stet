@@ -13,3 +13,5 @@ pub fn route_summary(route: Traits) -> Text {
   forks = if route.forks == 0 { "no forks" } else { route.forks.with_noun("fork", "forks") }
   "{route.paces} paces, {route.bends} bends and {forks}"
 }
+
+pub fn seconds(milliseconds: F64) -> Text { "{(milliseconds / 1000.0).to_fixed(2)} s" }

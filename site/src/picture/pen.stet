@@ -42,15 +42,19 @@ pub fn scatter(at: Point, salt: F64) -> F64 {
 
 pub fn for_picture(canvas: HTMLCanvasElement) -> Pen { pen_for(canvas, picture_width, verge) }
 
-// A canvas off the screen that's as large as the picture, for something that's slow to draw.
-pub fn new_layer() -> Pen { pen_for(new_canvas(picture_width), picture_width, verge) }
+// A canvas off the screen that covers the whole picture, for something that's slow to draw.
+pub fn new_layer() -> Pen { for_picture(new_canvas(F64(picture_pixels))) }
+
+pub fn new_blurry_layer() -> Pen { for_picture(new_canvas(F64(picture_pixels) / 6.0)) }
 
 // A small canvas off the screen, with (0, 0) in its middle.
-pub fn new_sprite(width: F64) -> Pen { pen_for(new_canvas(width), width, width / 2.0) }
+pub fn new_sprite(width: F64) -> Pen {
+  pen_for(new_canvas(width * pixels_per_cell), width, width / 2.0)
+}
 
-fn new_canvas(width: F64) -> HTMLCanvasElement {
+fn new_canvas(pixels: F64) -> HTMLCanvasElement {
   canvas = document.create_element("canvas")
-  canvas.width = (width * pixels_per_cell).round()
+  canvas.width = pixels.round()
   canvas.height = canvas.width
   canvas
 }
@@ -62,6 +66,10 @@ fn pen_for(canvas: HTMLCanvasElement, width: F64, origin: F64) -> Pen {
   pen.line_cap = :round
   pen.line_join = :round
   pen
+}
+
+pub fn wipe(layer: Pen) {
+  layer.clear_rect(-verge, -verge, picture_width, picture_width)
 }
 
 pub fn stamp_layer(pen: Pen, layer: Pen) {

@@ -6,11 +6,12 @@ import ./pen { Pen, Point, disc, line, oval, polygon, scatter }
 const straw = "#f7d154"
 const outline = "#3a2412"
 
-// It's kept to about one cell, so that it doesn't hide which way its path leaves.
+// It's kept within its cell, so that it doesn't hide which way its path leaves.
 pub fn paint_scarecrow(pen: Pen, at: Point, lean: F64, hop: F64) {
   pen.save()
   pen.translate(at.x, at.y + 0.36 - hop)
   pen.rotate(lean)
+  pen.scale(0.88, 0.88)
   line(pen, outline, 0.07, Point { x: 0.0, y: 0.0 }, Point { x: 0.0, y: -0.4 })
   paint_body(pen)
   paint_head(pen)
@@ -52,6 +53,15 @@ pub fn paint_halo(pen: Pen, at: Point, radius: F64, strength: F64) {
   pen.fill_rect(at.x - radius, at.y - radius, 2.0 * radius, 2.0 * radius)
 }
 
+// A ring closes on the scarecrow, and gets there just as the look begins.
+pub fn paint_countdown(pen: Pen, at: Point, share: F64) {
+  pen.stroke_style = "rgb(226 61 44 / {share})"
+  pen.line_width = 0.1
+  pen.begin_path()
+  pen.arc(at.x, at.y, 0.6 + 3.0 * (1.0 - share), 0, tau)
+  pen.stroke()
+}
+
 // Crows burst out of the corn when the water finds the scarecrow. `flight` goes from 0 to 1.
 pub fn paint_crows(pen: Pen, from: Point, flight: F64) {
   if flight >= 1.0 { return }
@@ -76,5 +86,8 @@ fn paint_crow(pen: Pen, flap: F64) {
     polygon(pen, feathers, [(0.0, -0.1), elbow, tip, (side * 0.2, 0.06), (0.0, 0.08)])
   }
 
-  polygon(pen, feathers, [(0.0, -0.32), (0.06, -0.12), (0.03, 0.1), (0.09, 0.28), (-0.09, 0.28), (-0.03, 0.1), (-0.06, -0.12)])
+  polygon(pen, feathers, [
+    (0.0, -0.32), (0.06, -0.12), (0.03, 0.1), (0.09, 0.28), (-0.09, 0.28), (-0.03, 0.1),
+    (-0.06, -0.12),
+  ])
 }

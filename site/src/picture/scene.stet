@@ -2,20 +2,24 @@
 import browser
 import math { tau }
 import ../rules/maze { Order }
-import ../rules/round { Round, sprouting_time }
+import ../rules/round { Round, clearing_time, sprouting_time }
 import ./corn { Wall }
 import ./ground
-import ./pen { Pen, center, new_layer, picture_width, progress, stamp_layer, verge }
-import ./scarecrow { paint_crows, paint_halo, paint_scarecrow }
+import ./mist { Mist }
+import ./pen { Pen, center, new_layer, progress, stamp_layer, wipe }
+import ./scarecrow { paint_countdown, paint_crows, paint_halo, paint_scarecrow }
 import ./water
 
-// The corn springs up within the look, so it has to be quick. This is in milliseconds.
+// The corn springs up and the mist falls within the look, so both are quick. These are
+// milliseconds.
 const springing_time = 130
+const misting_time = 110
 
 // It keeps the parts of the picture that are too slow to draw for every frame.
 pub type Scene {
   pen: Pen,
   plants: List<Pen>,
+  mist: Mist,
   land: Pen,
   grown_corn: Pen,
   walls: List<Wall> = [],
@@ -25,7 +29,13 @@ pub type Scene {
 pub fn Scene.new(canvas: HTMLCanvasElement) -> Scene {
   land = new_layer()
   ground.paint_land(land)
-  Scene { pen: pen.for_picture(canvas), plants: corn.new_sprites(), land, grown_corn: new_layer() }
+  Scene {
+    pen: pen.for_picture(canvas),
+    plants: corn.new_sprites(),
+    mist: Mist(),
+    land,
+    grown_corn: new_layer(),
+  }
 }
 
 // `breeze` is a clock in seconds, for the things that sway and drift.
@@ -40,8 +50,19 @@ pub fn Scene.paint(edit self, round: Round, breeze: F64) {
 
   paint_halo(@pen, center(layout.scarecrow), 0.95, 0.9)
   @paint_crop(round)
+  @mist.paint(@pen, mist_thickness(round), breeze)
   ground.paint_gateposts(@pen, layout)
   @paint_outcome(round, breeze)
+}
+
+fn mist_thickness(round: Round) -> F64 {
+  look = round.look else return 0.0
+  match round.stage {
+    :sprouting => 0.0
+    :standing => progress(round.time_in_stage, look - misting_time, misting_time)
+    :misted | :spoiled => 1.0
+    :flooding(_) => 1.0 - progress(round.time_in_stage, 0, clearing_time)
+  }
 }
 
 // The scarecrow jumps for a right answer, and slumps for a wrong one.
@@ -62,7 +83,7 @@ fn Scene.paint_outcome(self, round: Round, breeze: F64) {
 fn Scene.prepare(edit self, round: Round) {
   @grown_from = (round.maze.order, round.seed)
   @walls = corn.walls(round.maze)
-  @grown_corn.clear_rect(-verge, -verge, picture_width, picture_width)
+  wipe(@grown_corn)
   corn.paint_corn(@grown_corn, @plants, @walls, 1.0)
 }
 
@@ -71,7 +92,9 @@ fn Scene.paint_crop(self, round: Round) {
   match round.stage {
     :sprouting => {
       growth = progress(time, 0, sprouting_time)
-      corn.paint_shoots(@pen, @plants, center(round.maze.layout.scarecrow), growth)
+      scarecrow = center(round.maze.layout.scarecrow)
+      corn.paint_shoots(@pen, @plants, scarecrow, growth)
+      paint_countdown(@pen, scarecrow, growth)
     }
     :standing if time < springing_time => {
       corn.paint_corn(@pen, @plants, @walls, 0.5 + 0.5 * progress(time, 0, springing_time))

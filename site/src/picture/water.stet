@@ -19,7 +19,9 @@ pub fn paint_water(pen: Pen, maze: Maze, gate: Side, time: Int, breeze: F64) {
 // A stream runs into each wet cell from the one before, as far as the water has got.
 fn streams(maze: Maze, gate: Side, time: Int) -> List<(Point, Point)> {
   (spring, entrance) = (outside(maze.layout, gate, verge), center(maze.layout.entrance(gate)))
-  var found: List<(Point, Point)> = [(spring, spring.toward(entrance, progress(time, 0, clearing_time)))]
+  var found: List<(Point, Point)> = [
+    (spring, spring.toward(entrance, progress(time, 0, clearing_time))),
+  ]
   for cell, arrival in maze.water_from(gate) {
     share = progress(time, clearing_time + (arrival.paces - 1) * time_per_pace, time_per_pace)
     from = center(arrival.from)
@@ -42,7 +44,9 @@ pub fn paint_route(pen: Pen, maze: Maze, color: Str, age: Int) {
   for i, cell in maze.route {
     size = progress(age, (maze.route.size - 1 - i) * 14, 140)
     disc(pen, color, center(cell), 0.12 * size)
-    if i > 0 { disc(pen, color, center(cell).toward(center(maze.route[i - 1]), 0.5), 0.065 * size) }
+    if i > 0 {
+      disc(pen, color, center(cell).toward(center(maze.route[i - 1]), 0.5), 0.065 * size)
+    }
   }
 
   arm = 0.12 * progress(age, 300, 200)

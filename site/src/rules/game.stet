@@ -32,6 +32,11 @@ pub fn Trial.new(maze: Maze, seed: u32, look: Look, gate: Side) -> Trial {
 
 pub fn Trial.is_right(self) -> Bool { @picked == @order.rank }
 
+// How many of the latest answers in a row were right.
+pub fn streak(trials: [Trial]) -> Int {
+  trials.size - 1 - (trials.find_last_where(trial => not trial.is_right()) else -1)
+}
+
 pub type Game { plan: List<Order>, pub readonly trials: List<Trial> }
   claim @plan.size == rounds_per_game
   claim every order in all_orders { @plan.count(planned => planned == order) == 1 }

@@ -1,14 +1,8 @@
-import test_tabs { BrowserTab, css, open_tab, role, wait }
+import test_tabs { css, role, wait }
+import ./driver { open_page }
 import ./sight { canvas_of }
 
 with test_tabs
-
-fn open_page() -> BrowserTab {
-  tab = open_tab("/")
-  tab.set_frame_rate(5)
-  wait(2s)
-  tab
-}
 
 test "in the maze that's drawn, one gate connects and the other three lead a long way" {
   tab = open_page()
@@ -20,6 +14,7 @@ test "in the maze that's drawn, one gate connects and the other three lead a lon
 }
 
 test "the water fills just the paths that its gate leads to, and the page says how it went" {
+  set_time_limit(120s)
   tab = open_page()
   canvas = canvas_of(tab)
   sight = canvas.read()

@@ -1,0 +1,39 @@
+// Steps that several of the page's tests take.
+import test_tabs { BrowserTab, becomes_true, css, open_tab, wait }
+import ./sight { Sight, canvas_of }
+
+pub fn open_page() -> BrowserTab {
+  tab = open_tab("/")
+  tab.set_frame_rate(4)
+  wait(1500ms)
+  tab
+}
+
+pub fn prompt(tab: BrowserTab) -> Text { tab.texts(css(".prompt h2")).join("") }
+
+pub fn heading(tab: BrowserTab) -> Text { tab.texts(css("h1")).join("") }
+
+pub fn wait_for_maze(tab: BrowserTab) {
+  expect becomes_true(3s, () => tab.attribute(css("canvas"), "aria-label") == "A corn maze")
+}
+
+// Waits for the corn to spring up, and reads the maze off the canvas.
+pub fn look(tab: BrowserTab) -> Sight {
+  wait_for_maze(tab)
+  wait(250ms)
+  canvas_of(tab).read()
+}
+
+pub fn wait_for_mist(tab: BrowserTab) {
+  expect becomes_true(9s, () => prompt(tab) == "Which gate?")
+}
+
+pub fn wait_for_verdict(tab: BrowserTab) {
+  expect becomes_true(4s, () => tab.is_visible(css(".gate.right, .gate.wrong")))
+}
+
+pub fn answer(tab: BrowserTab, gate: Str) {
+  wait_for_mist(tab)
+  tab.click("{gate} gate")
+  wait_for_verdict(tab)
+}

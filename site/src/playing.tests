@@ -1,0 +1,133 @@
+import test_tabs { BrowserTab, css, wait }
+import ./driver {
+  answer, heading, look, open_page, prompt, wait_for_maze, wait_for_mist, wait_for_verdict,
+}
+import ./sight { all_spots, canvas_of }
+
+with test_tabs
+
+fn start_game() -> BrowserTab {
+  tab = open_page()
+  tab.click("Start")
+  tab
+}
+
+// The number right, the number in a row, and the length of the look.
+fn tally(tab: BrowserTab) -> List<Text> { tab.texts(css(".tally dd")) }
+
+test "each verdict, and the tally, agree with the maze that was drawn" {
+  set_time_limit(120s)
+  tab = start_game()
+  steps = [(true, "1", "1"), (true, "2", "2"), (false, "2", "0"), (true, "3", "1")]
+  for i, (is_right, right, in_a_row) in steps {
+    expect heading(tab) == "Maze {i + 1} of 32"
+    sight = look(tab)
+    answer(tab, if is_right { sight.right_gate() } else { sight.wrong_gate() })
+    expect prompt(tab)
+      == if is_right {
+        "You found the scarecrow!"
+      } else {
+        "A dead end. It was {sight.right_gate().lower_ascii()}."
+      }
+
+    (paces, bends, forks) = sight.traits()
+    expect tab.texts(css(".prompt p")) == [
+      "The route had {paces} paces, {bends} bends and {if forks == 0 { "no" } else { "{forks}" }} forks.",
+    ]
+    expect heading(tab) == "Maze {i + 1} of 32" and tally(tab)[..2] == [right, in_a_row]
+    tab.click("Next maze")
+  }
+
+  expect tab.count(css(".cob .right")) == 3 and tab.count(css(".cob .wrong:nth-child(3)")) == 1
+}
+
+test "after a wrong answer, red dots mark the route" {
+  tab = start_game()
+  sight = look(tab)
+  answer(tab, sight.wrong_gate())
+  wait(1s)
+  canvas = canvas_of(tab)
+  dotted = all_spots().filter(spot => [(0.0, 0.0), (0.08, 0.0), (0.0, 0.08)].all(((x, y)) => {
+    color = canvas.color(spot, x, y)
+    (color.r, color.g, color.b) == (180, 50, 31)
+  }))
+
+  expect dotted.sorted() == sight.route()[1..].sorted()
+}
+
+test "a maze stands for as long as the page says, and then nothing shows through the mist" {
+  set_time_limit(120s)
+  tab = start_game()
+  tab.set_frame_rate(20)
+  promised = tally(tab)[2].strip_suffix(" s")?.to_float() else panic("There's no time.")
+  wait_for_maze(tab)
+  var stood = 0.0
+  while prompt(tab) != "Which gate?" {
+    wait(50ms)
+    stood += 0.05
+  }
+
+  expect stood.is_near(promised, 0.1)
+
+  // Corn and earth both have little blue in them. These are all the places where walls could meet.
+  canvas = canvas_of(tab)
+  inner = all_spots().filter(spot => spot.0 < 14 and spot.1 < 14)
+  expect inner.all(spot => canvas.color(spot, 0.5, 0.5).b >= 180)
+}
+
+test "gates do nothing until the mist is down" {
+  tab = start_game()
+  tab.press("up")
+  wait_for_maze(tab)
+  expect tab.is_disabled("North gate")
+  tab.press("up")
+  wait_for_mist(tab)
+  expect tab.is_enabled("North gate") and tab.count(css(".gate.opened")) == 0
+}
+
+test "an answer can't be changed or skipped, and the tally waits for the water" {
+  tab = start_game()
+  sight = look(tab)
+  wait_for_mist(tab)
+  tab.press("space")
+  tab.click("{sight.right_gate()} gate")
+  for key in ["up", "down", "left", "right", "space"] { tab.press(key) }
+  expect tally(tab)[0] == "0" and tab.is_disabled("Next maze")
+  wait_for_verdict(tab)
+  expect prompt(tab) == "You found the scarecrow!" and tally(tab)[0] == "1"
+  expect tab.count(css(".cob .right, .cob .wrong")) == 1
+}
+
+test "Space, Enter and a click on the field each go on by one maze, however often they're done" {
+  set_time_limit(120s)
+  tab = start_game()
+  for i, key in ["space", "enter"] {
+    answer(tab, "North")
+    tab.press(key)
+    tab.press(key)
+    expect heading(tab) == "Maze {i + 2} of 32"
+  }
+
+  answer(tab, "North")
+  tab.click(css(".go-on"))
+  expect heading(tab) == "Maze 4 of 32"
+
+  // A click on the words takes the focus off the button.
+  answer(tab, "North")
+  tab.click(css("h1"))
+  tab.press("space")
+  expect heading(tab) == "Maze 5 of 32"
+}
+
+test "leaving the tab during a look costs nothing, and doesn't give a second look at that maze" {
+  set_time_limit(120s)
+  tab = start_game()
+  first = look(tab)
+  tab.hide()
+  wait(3s)
+  tab.show()
+  wait(500ms)
+  expect prompt(tab) == "That look was interrupted" and tab.is_disabled("North gate")
+  tab.click("Next maze")
+  expect heading(tab) == "Maze 1 of 32" and look(tab).route() != first.route()
+}

@@ -1,0 +1,7 @@
+// What the game has learned about the player's eye.
+import ./play
+
+pub view Report() {
+  <h1>"{play.game.trials.count(trial => trial.is_right())} of 32 right"</h1>
+  <button class="primary large" on.click={play.start()}>"Play again"</button>
+}
