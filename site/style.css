@@ -86,7 +86,13 @@ main {
 .steps { display: grid; gap: 0.55rem; padding-left: 1.3rem; color: #d3d1bc }
 .steps li { margin: 0 }
 .steps strong, .steps ::marker { color: var(--gold) }
-.footnote { margin-top: -0.7rem; text-align: center; font-size: 0.9rem }
+.actions { display: flex; flex-wrap: wrap; gap: 0.7rem }
+.actions > * { flex: auto }
+.actions > :is(.large, .footnote) { flex-basis: 100% }
+.footnote { text-align: center; font-size: 0.9rem }
+
+.toolbar { display: flex; margin-inline: -0.6rem }
+.toolbar button { color: #c4c7b0 }
 
 button.large { min-height: 3.2rem; font-size: 1.1rem; font-weight: 600; gap: 0.8rem }
 button.primary:enabled { background: var(--gold); color: #2c1d05 }

@@ -1,3 +1,5 @@
+import icons { Icon }
+import widgets/dialog
 import widgets/shortcuts { Command }
 import ./play
 import ./playing { Playing }
@@ -39,11 +41,23 @@ view Page() {
   >
     <Stage/>
     <div class="panel">
+      <Toolbar/>
       match play.screen {
         :welcome => <Welcome/>
         :playing => <Playing/>
         :report => <Report/>
       }
     </div>
+    <dialog.ConfirmDialog/>
   </main>
+}
+
+view Toolbar() {
+  <nav class="toolbar" aria-label="Game">
+    if play.screen != :welcome {
+      <button class="ghost small" on.click={play.go_home()}>
+        <Icon name={icons.house}/>"Home"
+      </button>
+    }
+  </nav>
 }

@@ -1,11 +1,19 @@
 // Steps that several of the page's tests take.
+import json
 import test_tabs { BrowserTab, becomes_true, css, open_tab, wait }
+import ./rules/logbook { Logbook }
 import ./sight { Sight, canvas_of }
 
 pub fn open_page() -> BrowserTab {
   tab = open_tab("/")
   tab.set_frame_rate(4)
   wait(1500ms)
+  tab
+}
+
+pub fn open_page_with(logbook: Logbook) -> BrowserTab {
+  tab = open_page()
+  tab.store(:local, "logbook", json.encode(logbook))
   tab
 }
 

@@ -1,8 +1,9 @@
 // What's on the field, and the moves that change it.
+import storage
 import ./rules/estimate { next_look }
 import ./rules/field { Side }
-import ./rules/game { Game }
 import ./rules/layout { Rank }
+import ./rules/logbook { Logbook }
 import ./rules/maze { Order }
 import ./rules/recipe { Recipe }
 import ./rules/round { Round }
@@ -11,7 +12,10 @@ pub type Screen = welcome | playing | report
 
 pub var screen = Screen.welcome
 pub var round = sample()
-pub var game = Game(new_seed())
+
+// If another tab plays, what this one is showing is out of date.
+live saved = storage.slot("logbook", Logbook(), on.outside_change: go_home())
+pub live logbook = @saved.value
 
 pub live verdict = @round.verdict()
 pub live can_go_on = @screen == :playing and (@verdict is not none or @round.stage == :spoiled)
@@ -26,13 +30,20 @@ fn sample() -> Round {
 
 pub fn advance(gap: u32) { @round.advance(gap) }
 
+pub fn go_home() {
+  if @screen == :welcome { return }
+  @screen = :welcome
+  @round = sample()
+}
+
 pub fn start() {
-  @game = Game(new_seed())
+  seed = new_seed()
+  @saved.change(logbook => logbook.start(seed))
   deal()
 }
 
 pub fn open(gate: Side) {
-  if @round.open(gate) is some(trial) { @game.record(trial) }
+  if @round.open(gate) is some(trial) { @saved.change(logbook => logbook.record(trial)) }
 }
 
 pub fn go_on() {
@@ -40,11 +51,11 @@ pub fn go_on() {
 }
 
 // The seed is new each time, so a round that's dealt again never has a maze that's been seen.
-fn deal() {
-  if @game.next_order() is some(order) {
-    @round = Round(order, new_seed(), next_look(@game.trials, order.recipe))
-    @screen = :playing
-  } else {
-    @screen = :report
-  }
+pub fn deal() {
+  game = @logbook.unfinished else return show_report()
+  order = game.next_order() else panic("An unfinished game has no rounds left.")
+  @round = Round(order, new_seed(), next_look(game.trials, order.recipe))
+  @screen = :playing
 }
+
+pub fn show_report() { @screen = :report }

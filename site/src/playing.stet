@@ -3,11 +3,13 @@ import ./play
 import ./rules/game { Trial, rounds_per_game }
 import ./words { route_summary, seconds }
 
-// An answer is recorded at once, but it isn't shown until the water has settled it.
+live trials = play.logbook.latest_trials()
 live is_answered = play.round.stage is :flooding(_)
+live maze_number = @trials.size + Int(not @is_answered)
+
+// An answer is recorded at once, but it isn't shown until the water has settled it.
 live is_unsettled = @is_answered and play.verdict is none
-live settled = play.game.trials[..play.game.trials.size - Int(@is_unsettled)].list()
-live maze_number = play.game.trials.size + Int(not @is_answered)
+live settled = @trials[..@trials.size - Int(@is_unsettled)].list()
 
 pub view Playing() {
   <header class="progress">
@@ -28,7 +30,7 @@ pub view Playing() {
     autofocus={play.can_go_on}
     on.click={play.go_on()}
   >
-    if play.game.is_over() { "See your report" } else { "Next maze" }
+    if play.logbook.unfinished is none { "See your report" } else { "Next maze" }
     <kbd aria-hidden="true">"Space"</kbd>
   </button>
 }

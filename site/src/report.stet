@@ -2,6 +2,6 @@
 import ./play
 
 pub view Report() {
-  <h1>"{play.game.trials.count(trial => trial.is_right())} of 32 right"</h1>
+  <h1>"{play.logbook.latest_trials().count(trial => trial.is_right())} of 32 right"</h1>
   <button class="primary large" on.click={play.start()}>"Play again"</button>
 }

@@ -1,6 +1,16 @@
 // The first screen, beside a maze to practice on.
+import widgets/dialog
 import ./play
 import ./rules/game { rounds_per_game }
+
+live answered = play.logbook.unfinished?.trials.size else 0
+
+pub fn start_over() {
+  detail = "You'll lose the {@answered.with_noun("answer", "answers")} in your unfinished game."
+  if @answered == 0 or await dialog.confirm("Start a new game?", detail, accept: "New game") {
+    play.start()
+  }
+}
 
 pub view Welcome() {
   <hgroup>
@@ -25,6 +35,18 @@ pub view Welcome() {
       " The better you do, the shorter the looks. At the end, see what a bend and a fork cost you."
     </li>
   </ol>
-  <button class="primary large" autofocus on.click={play.start()}>"Start"</button>
-  <p class="muted footnote">"{rounds_per_game} mazes, in about four minutes"</p>
+  <div class="actions">
+    if @answered > 0 {
+      <button class="primary large" autofocus on.click={play.deal()}>
+        "Go on from maze {@answered + 1}"
+      </button>
+      <button on.click={await start_over()}>"Start over"</button>
+    } else {
+      <button class="primary large" autofocus on.click={play.start()}>"Start"</button>
+    }
+    if not play.logbook.finished.is_empty() {
+      <button on.click={play.show_report()}>"See your last report"</button>
+    }
+    <p class="muted footnote">"{rounds_per_game} mazes, in about four minutes"</p>
+  </div>
 }

@@ -4,6 +4,7 @@ import ./estimate { next_look }
 import ./eye { Eye, chance_of_right }
 import ./game { Game, Look, Trial }
 import ./layout { Rank }
+import ./logbook { Logbook }
 import ./maze { Order }
 
 // An answer that's given without growing the maze.
@@ -22,4 +23,14 @@ pub fn game_by(player: Eye, seed: u32) -> Game {
   }
 
   game
+}
+
+// Answers some rounds of the unfinished game. `outcome` gives each one's look, and whether it's
+// right.
+pub fn play_rounds(edit logbook: Logbook, count: Int, outcome: fn(Order) -> (Int, Bool)) {
+  for _ in 0..count {
+    order = logbook.unfinished?.next_order() else panic("No game is being played.")
+    (look, is_right) = outcome(order)
+    logbook.record(answer(order, look, is_right))
+  }
 }

@@ -1,0 +1,88 @@
+import test_tabs { css, wait }
+import ./driver { answer, heading, look, open_page, open_page_with, wait_for_mist }
+import ./rules/players { play_rounds }
+
+with test_tabs
+
+fn after_rounds(count: Int) -> Logbook {
+  var book = Logbook()
+  book.start(1)
+  play_rounds(edit book, count, _ => (1500, true))
+  book
+}
+
+test "a reload while the water runs keeps the answer, and the game goes on from there" {
+  tab = open_page()
+  tab.click("Start")
+  wait_for_mist(tab)
+  tab.press("up")
+  tab.reload()
+  tab.click("Go on from maze 2")
+  expect heading(tab) == "Maze 2 of 32"
+}
+
+test "going home in the middle of a round doesn't give a second look at its maze" {
+  set_time_limit(120s)
+  tab = open_page_with(after_rounds(3))
+  tab.click("Go on from maze 4")
+  first = look(tab)
+  tab.click("Home")
+  tab.click("Go on from maze 4")
+  expect look(tab).route() != first.route()
+}
+
+test "trying gates on the first screen doesn't count as an answer" {
+  tab = open_page_with(after_rounds(3))
+  tab.click("North gate")
+  wait(2s)
+  expect tab.is_visible("Go on from maze 4")
+}
+
+test "starting over asks first" {
+  tab = open_page_with(after_rounds(3))
+  tab.click("Start over")
+  expect tab.is_visible("You'll lose the 3 answers in your unfinished game.")
+  tab.press("escape")
+  expect tab.is_visible("Go on from maze 4")
+  tab.click("Start over")
+  tab.click("New game")
+  expect heading(tab) == "Maze 1 of 32"
+}
+
+test "the last maze leads to the report" {
+  tab = open_page_with(after_rounds(31))
+  tab.click("Go on from maze 32")
+  answer(tab, "North")
+  expect heading(tab) == "Maze 32 of 32"
+  tab.click("See your report")
+  expect tab.is_visible("Play again")
+}
+
+test "two tabs that have the same round can't both answer it" {
+  set_time_limit(120s)
+  first = open_page_with(after_rounds(3))
+  second = open_page()
+  for tab in [first, second] { tab.click("Go on from maze 4") }
+  wait_for_mist(second)
+  first.press("up")
+  second.press("down")
+  wait(1s)
+  expect second.is_visible("Go on from maze 5")
+  expect heading(first) == "Maze 4 of 32"
+}
+
+test "the game can be played when nothing can be saved" {
+  tab = open_page()
+  tab.set_storage_full(true)
+  tab.click("Start")
+  answer(tab, "North")
+  tab.click("Next maze")
+  expect heading(tab) == "Maze 2 of 32"
+}
+
+test "a logbook that can't be read is set aside" {
+  tab = open_page()
+  tab.store(:local, "logbook", `{"finished": [{"plan": [], "trials": []}]}`)
+  tab.reload()
+  expect tab.is_visible("Start") and tab.count(css(".actions button")) == 1
+}
