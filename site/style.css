@@ -142,3 +142,65 @@ button kbd { border-color: currentColor; background: none; color: inherit; opaci
 .prompt p { color: #d3d1bc }
 .prompt .right { color: var(--right) }
 .prompt .wrong { color: var(--wrong) }
+
+/* The report is long, so it scrolls while the field stays in view. */
+main.report {
+  --stage-width: min(100dvh - 2 * var(--gutter), 44vw, 48rem);
+  grid-template-columns: var(--stage-width) minmax(0, 38rem);
+  align-items: start;
+}
+
+main.report .stage { position: sticky; top: max(var(--gutter), (100dvh - var(--stage-width)) / 2) }
+main.report .panel { gap: 0.6rem; padding-bottom: 2rem }
+
+.findings, .findings section { display: grid; gap: 1.4rem; min-width: 0; outline: none }
+.findings section { gap: 0.8rem; padding-top: 1.4rem; border-top: 1px solid #ffffff22 }
+.findings h1 { font-size: clamp(1.9rem, 5.6vmin, 3rem); line-height: 1.05 }
+.findings h1 em { display: block }
+.findings h2 { font-size: 1.45rem }
+.findings .lead { font-size: 1.05rem }
+.findings .muted { font-size: 0.9rem }
+
+.costs { display: grid; gap: 0.5rem; margin: 0; padding: 0; list-style: none }
+
+.cost {
+  display: grid;
+  grid-template: "sketch label track" "sketch figure range" / 2.9rem 6.4rem 1fr;
+  gap: 0 0.9rem;
+  align-items: center;
+  margin: 0;
+  padding: 0.6rem 1rem 0.6rem 0.7rem;
+  border-radius: var(--radius);
+  background: #ffffff0b;
+}
+
+.cost svg {
+  grid-area: sketch;
+  width: 2.9rem;
+  height: 2.9rem;
+  padding: 0.3rem;
+  border-radius: 0.55rem;
+  background: #2f5f28;
+  fill: none;
+  stroke: #ebcf94;
+  stroke-width: 6;
+  stroke-linecap: round;
+  stroke-linejoin: round;
+}
+
+.cost .label { grid-area: label; font-size: 0.9rem; color: #c4c7b0 }
+.cost strong { grid-area: figure; font-size: 1.35rem; line-height: 1.2; white-space: nowrap }
+.cost small { grid-area: range; color: #aeb39b }
+.cost .track { grid-area: track; position: relative; height: 0.6rem; margin-top: 0.5rem; border-radius: 1rem; background: #0006 }
+.cost .band { position: absolute; height: 100%; border-radius: 1rem; background: #f2c14e77 }
+
+.cost .dot {
+  position: absolute;
+  top: 50%;
+  width: 1rem;
+  height: 1rem;
+  translate: -50% -50%;
+  border-radius: 50%;
+  background: var(--gold);
+  box-shadow: 0 0 0 2px var(--dusk);
+}

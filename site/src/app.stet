@@ -3,7 +3,7 @@ import widgets/dialog
 import widgets/shortcuts { Command }
 import ./play
 import ./playing { Playing }
-import ./report { Report }
+import ./report/report { Report }
 import ./rules/field { Side }
 import ./stage { Stage }
 import ./welcome { Welcome }
@@ -45,7 +45,7 @@ view Page() {
       match play.screen {
         :welcome => <Welcome/>
         :playing => <Playing/>
-        :report => <Report/>
+        :report => if play.logbook.finished.last() is some(latest) { <Report latest={latest}/> }
       }
     </div>
     <dialog.ConfirmDialog/>

@@ -15,3 +15,5 @@ pub fn route_summary(route: Traits) -> Text {
 }
 
 pub fn seconds(milliseconds: F64) -> Text { "{(milliseconds / 1000.0).to_fixed(2)} s" }
+
+pub fn milliseconds(time: F64) -> Text { "{time.to_fixed(0)} ms" }

@@ -1,0 +1,95 @@
+import test_tabs { BrowserTab, css }
+import ../driver { heading, open_page_with }
+import ../rules/estimate { estimate }
+import ../rules/eye { Eye }
+import ../rules/logbook { Logbook }
+import ../rules/players { play_rounds }
+
+with test_tabs
+
+// Each of these eyes plays a game. It's given just the look that it needs, and misses one in four.
+pub fn games_by(eyes: [Eye]) -> Logbook {
+  var book = Logbook()
+  for seed, eye in eyes {
+    book.start(u32(seed))
+    play_rounds(edit book, 32, order => {
+      (eye.need(order.recipe.traits()).to_int_clamped(), order.rank != :third)
+    })
+  }
+
+  book
+}
+
+pub fn open_report(book: Logbook) -> BrowserTab {
+  tab = open_page_with(book)
+  tab.click("See your last report")
+  tab
+}
+
+const wary = Eye { bearings: 200.0, pace: 20.0, bend: 10.0, fork: 400.0 }
+
+// The number that comes just before a word, as in "+12 ms".
+fn number_before(text: Str, word: Str) -> F64 {
+  (before, _) = text.cut_text(" {word}")
+  before.words().list().last()?.to_float() else panic("There's no number.")
+}
+
+test "the score counts the answers" {
+  var book = Logbook()
+  book.start(1)
+  play_rounds(edit book, 5, _ => (2000, true))
+  play_rounds(edit book, 3, _ => (400, false))
+  play_rounds(edit book, 14, _ => (870, true))
+  play_rounds(edit book, 1, _ => (500, false))
+  play_rounds(edit book, 9, _ => (1500, true))
+  expect open_report(book).texts(css(".tally dd")) == ["28 of 32", "14", "0.87 s"]
+}
+
+test "the speed and the costs are close to those of the eye that played" {
+  book = games_by([wary])
+  tab = open_report(book)
+
+  // This eye needs 200 + 22 × 20 + 8 × 10 + 2 × 400 = 1,520 ms, which is 14.5 paces a second.
+  speed = number_before(heading(tab), "paces")
+  need = number_before(tab.texts(css(".lead"))[0], "s to be")
+  expect speed.is_near(14.5, 2.0) and (speed * need).is_near(22.0, 0.2)
+
+  found = estimate(book.latest_trials())
+  expect found.fork.low < 400.0 < found.fork.high and found.bend.low < 10.0 < found.bend.high
+  for (row, cost) in [("pace", found.pace), ("bend", found.bend), ("fork", found.fork)] {
+    expect tab.texts(css(".{row} :is(.label, strong, small)")) == [
+      "Each {row}",
+      "+{cost.likely.to_fixed(0)} ms",
+      "{cost.low.to_fixed(0)} to {cost.high.to_fixed(0)} ms",
+    ]
+
+    // The fork's band ends just past 500 ms, so the track is 600 ms long.
+    track = tab.bounding_box(css(".{row} .track"))
+    (band, dot) = (tab.bounding_box(css(".{row} .band")), tab.bounding_box(css(".{row} .dot")))
+    drawn = [band.x, dot.x + dot.width / 2.0, band.x + band.width].map(
+      x => 600.0 * (x - track.x) / track.width
+    )
+    expect drawn[0].is_near(cost.low, 2.0) and drawn[1].is_near(cost.likely, 2.0)
+    expect drawn[2].is_near(cost.high, 2.0)
+  }
+
+  expect tab.is_visible("A fork slows you more than a bend does.")
+}
+
+test "someone who did no better than guessing is told so, and given no estimate" {
+  right = each(0, 12)
+  var book = Logbook()
+  book.start(1)
+  play_rounds(edit book, right, _ => (3000, true))
+  play_rounds(edit book, 32 - right, _ => (3000, false))
+  tab = open_report(book)
+  expect heading(tab) == "The mist kept its secrets" and tab.count(css(".cost")) == 0
+  expect tab.texts(css(".tally dd"))[0] == "{right} of 32"
+}
+
+test "one more press of Space doesn't leave the report, but Play again does" {
+  tab = open_report(games_by([wary]))
+  tab.press("space")
+  tab.click("Play again")
+  expect heading(tab) == "Maze 1 of 32"
+}

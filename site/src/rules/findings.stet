@@ -1,0 +1,41 @@
+// The figures that go in the report.
+import ./estimate { Estimate, estimate }
+import ./game { Look, Trial, streak }
+import ./recipe { Traits, easiest, hardest }
+
+pub const average_route = Traits {
+  paces: (easiest.paces + hardest.paces) / 2,
+  bends: (easiest.bends + hardest.bends) / 2,
+  forks: (easiest.forks + hardest.forks) / 2,
+}
+
+pub data Findings {
+  answered: Int,
+  right: Int,
+  best_streak: Int,
+  shortest_right_look: Look?,
+  estimate: Estimate?,
+}
+
+pub fn findings(trials: [Trial]) -> Findings {
+  right_looks = trials.filter(trial => trial.is_right()).map(trial => trial.look)
+  Findings {
+    answered: trials.size,
+    right: right_looks.size,
+    best_streak: List.filled_by(trials.size, i => streak(trials[..i + 1])).max() else 0,
+    shortest_right_look: right_looks.min(),
+    estimate: if beats_guessing(right_looks.size, trials.size) { estimate(trials) } else { none },
+  }
+}
+
+// Guesses say nothing about an eye. The score has to be two standard deviations above one in four.
+fn beats_guessing(right: Int, answered: Int) -> Bool {
+  F64(right) > F64(answered) / 4.0 + 2.0 * (F64(answered) * 3.0 / 16.0).sqrt()
+}
+
+expect not beats_guessing(12, 32) and beats_guessing(13, 32) and not beats_guessing(0, 0)
+
+// This is over a whole average route, so it includes the time lost to bends and forks.
+pub fn paces_per_second(estimate: Estimate) -> F64 {
+  F64(average_route.paces) * 1000.0 / estimate.eye().need(average_route)
+}
