@@ -70,6 +70,7 @@ main {
 
 .go-on { position: absolute; inset: 0; cursor: pointer }
 
+main :where(p, h2, ol) { margin-block: 0 }
 .panel { display: grid; gap: 1.4rem; min-width: 0 }
 .panel h1 { font-size: clamp(2.3rem, 7vmin, 3.6rem); line-height: 1; color: #fff3d1 }
 .panel h1 em { color: var(--gold); font-weight: 400 }
@@ -145,12 +146,12 @@ button kbd { border-color: currentColor; background: none; color: inherit; opaci
 
 /* The report is long, so it scrolls while the field stays in view. */
 main.report {
-  --stage-width: min(100dvh - 2 * var(--gutter), 44vw, 48rem);
+  --stage-width: max(20rem, min(100dvh - 13rem, 46vw, 52rem));
   grid-template-columns: var(--stage-width) minmax(0, 38rem);
   align-items: start;
 }
 
-main.report .stage { position: sticky; top: max(var(--gutter), (100dvh - var(--stage-width)) / 2) }
+main.report .field { position: sticky; top: var(--gutter) }
 main.report .panel { gap: 0.6rem; padding-bottom: 2rem }
 
 .findings, .findings section { display: grid; gap: 1.4rem; min-width: 0; outline: none }
@@ -204,3 +205,26 @@ main.report .panel { gap: 0.6rem; padding-bottom: 2rem }
   background: var(--gold);
   box-shadow: 0 0 0 2px var(--dusk);
 }
+
+.replays { display: grid; gap: 0.6rem; margin-top: 0.9rem }
+.looks { display: grid; grid-auto-flow: column; grid-auto-columns: minmax(0, 1fr); height: 3.6rem }
+
+.looks button {
+  display: flex;
+  align-items: end;
+  min-width: 0;
+  padding: 0 12%;
+  border-radius: 0.25rem;
+  cursor: pointer;
+}
+
+.looks button:hover { background: #ffffff14 }
+.looks button[aria-pressed="true"] { background: #4db5ec44; box-shadow: 0 0.25rem 0 var(--water) }
+.looks span { flex: 1; border-radius: 0.25rem 0.25rem 0 0; background: var(--gold) }
+.looks .wrong span { background: repeating-linear-gradient(135deg, #e0654c 0 3px, #7d3128 3px 6px) }
+
+.caption { display: flex; gap: 0.5rem; align-items: center; min-height: 3em; color: #bfe3f7 }
+.caption p { flex: 1 }
+
+.kinds { --background: transparent; --row-background: transparent }
+.kinds :is(th, td) { padding-block: 0.35rem }

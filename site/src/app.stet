@@ -3,6 +3,7 @@ import widgets/dialog
 import widgets/shortcuts { Command }
 import ./play
 import ./playing { Playing }
+import ./report/replays { Replays }
 import ./report/report { Report }
 import ./rules/field { Side }
 import ./stage { Stage }
@@ -39,7 +40,12 @@ view Page() {
       none => {}
     }}
   >
-    <Stage/>
+    <div class="field">
+      <Stage/>
+      if play.screen == :report and play.logbook.finished.last() is some(latest) {
+        <Replays trials={latest.trials}/>
+      }
+    </div>
     <div class="panel">
       <Toolbar/>
       match play.screen {

@@ -2,6 +2,7 @@
 import storage
 import ./rules/estimate { next_look }
 import ./rules/field { Side }
+import ./rules/findings
 import ./rules/layout { Rank }
 import ./rules/logbook { Logbook }
 import ./rules/maze { Order }
@@ -12,6 +13,9 @@ pub type Screen = welcome | playing | report
 
 pub var screen = Screen.welcome
 pub var round = sample()
+
+// Which of the latest game's rounds is on the field, beside the report.
+pub var replayed = 0
 
 // If another tab plays, what this one is showing is out of date.
 live saved = storage.slot("logbook", Logbook(), on.outside_change: go_home())
@@ -58,4 +62,14 @@ pub fn deal() {
   @screen = :playing
 }
 
-pub fn show_report() { @screen = :report }
+pub fn show_report() {
+  trials = @logbook.finished.last()?.trials else return
+  replay(findings.worst_miss(trials))
+  @screen = :report
+}
+
+pub fn replay(index: Int) {
+  trial = @logbook.finished.last()?.trials.get(index) else return
+  @round = Round.replay(trial)
+  @replayed = index
+}

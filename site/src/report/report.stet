@@ -5,6 +5,7 @@ import ../rules/game { Game }
 import ../welcome { start_over }
 import ../words { seconds }
 import ./costs { Costs, Speed }
+import ./evidence { Kinds, Picks }
 
 pub view Report(latest: Game) {
   live found = findings.findings(latest.trials)
@@ -27,13 +28,15 @@ pub view Report(latest: Game) {
       <Score found={@found}/>
     }
     <div class="actions">
-      <button class="primary" on.click={await start_over()}>"Play again"</button>
+      <button class="primary large" on.click={await start_over()}>"Play again"</button>
     </div>
+    <Picks trials={latest.trials}/>
+    <Kinds trials={latest.trials}/>
   </article>
 }
 
 view Score(found: Findings) {
-  <dl class="tally">
+  <dl class="tally score">
     <div><dt>"Right"</dt><dd>"{found.right} of {found.answered}"</dd></div>
     <div><dt>"Best run"</dt><dd>"{found.best_streak}"</dd></div>
     if found.shortest_right_look is some(look) {

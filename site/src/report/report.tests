@@ -42,7 +42,7 @@ test "the score counts the answers" {
   play_rounds(edit book, 14, _ => (870, true))
   play_rounds(edit book, 1, _ => (500, false))
   play_rounds(edit book, 9, _ => (1500, true))
-  expect open_report(book).texts(css(".tally dd")) == ["28 of 32", "14", "0.87 s"]
+  expect open_report(book).texts(css(".score dd")) == ["28 of 32", "14", "0.87 s"]
 }
 
 test "the speed and the costs are close to those of the eye that played" {
@@ -84,7 +84,7 @@ test "someone who did no better than guessing is told so, and given no estimate"
   play_rounds(edit book, 32 - right, _ => (3000, false))
   tab = open_report(book)
   expect heading(tab) == "The mist kept its secrets" and tab.count(css(".cost")) == 0
-  expect tab.texts(css(".tally dd"))[0] == "{right} of 32"
+  expect tab.texts(css(".score dd"))[0] == "{right} of 32"
 }
 
 test "one more press of Space doesn't leave the report, but Play again does" {

@@ -1,0 +1,42 @@
+import test_tabs { css }
+import ../rules/logbook { Logbook }
+import ../rules/players { play_rounds }
+import ./report { open_report }
+
+with test_tabs
+
+// It misses the farthest gate in a forked maze, and the nearest in one that's long and twisty.
+fn uneven_game() -> Logbook {
+  var book = Logbook()
+  book.start(1)
+  play_rounds(edit book, 32, order => {
+    (route, rank) = (order.recipe.traits(), order.rank)
+    is_missed = (route.forks == 4 and rank == :farthest)
+      or (route.paces == 28 and route.bends == 11 and rank == :nearest)
+    (route.paces * 50 + route.bends * 10 + Int(rank) * 100, not is_missed)
+  })
+
+  book
+}
+
+test "the table has each kind of maze, with its mean look and its score" {
+  tab = open_report(uneven_game())
+  expect tab.texts(css("tbody td")).chunks(5).list().map(row => row.join(" | ")) == [
+    "16 | 5 | 0 | 1.00 s | 4 of 4",
+    "16 | 5 | 4 | 1.00 s | 3 of 4",
+    "16 | 11 | 0 | 1.06 s | 4 of 4",
+    "16 | 11 | 4 | 1.06 s | 3 of 4",
+    "28 | 5 | 0 | 1.60 s | 4 of 4",
+    "28 | 5 | 4 | 1.60 s | 3 of 4",
+    "28 | 11 | 0 | 1.66 s | 3 of 4",
+    "28 | 11 | 4 | 1.66 s | 2 of 4",
+  ]
+}
+
+test "the picks are counted by how near the gate was" {
+  // When a made-up player misses, it picks the nearest gate, or the second if the nearest is right.
+  tab = open_report(uneven_game())
+  expect tab.texts(css(".picks :is(dt, dd)"))
+    == ["Nearest", "10", "Second", "10", "Third", "8", "Farthest", "4"]
+  expect tab.has_text(css(".picks"), "was right 8 times")
+}

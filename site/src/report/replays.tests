@@ -1,0 +1,53 @@
+import test_tabs { css, role, wait }
+import ../driver { answer, look, open_page_with }
+import ../rules/logbook { Logbook }
+import ../rules/players { play_rounds }
+import ../sight { canvas_of }
+import ./report { open_report }
+
+with test_tabs
+
+test "the bars show each look, and the report opens on the miss that had the longest" {
+  var book = Logbook()
+  book.start(1)
+  play_rounds(edit book, 1, _ => (4000, true))
+  play_rounds(edit book, 1, _ => (1000, false))
+  play_rounds(edit book, 1, _ => (3000, false))
+  play_rounds(edit book, 29, _ => (2000, true))
+  tab = open_report(book)
+  heights = tab.bounding_boxes(css(".looks span")).map(box => box.height)
+  expect heights.map(height => (4.0 * height / heights[0]).round_to(1))
+    == [4.0, 1.0, 3.0] + List.filled(29, 2.0)
+  expect tab.count(css(".looks .wrong")) == 2
+  expect tab.attribute("Maze 3, 3.00 s, wrong", "aria-pressed") == "true"
+
+  for _ in 0..3 { tab.click("Earlier maze") }
+  expect tab.texts(css(".caption p"))[0].starts_with("Maze 32 had")
+  tab.click("Later maze")
+  expect tab.attribute("Maze 1, 4.00 s, right", "aria-pressed") == "true"
+}
+
+test "a replay is the maze that was played, flooded from the gate that was picked" {
+  set_time_limit(120s)
+  var book = Logbook()
+  book.start(1)
+  play_rounds(edit book, 31, order => (2000, order.rank != :third))
+  tab = open_page_with(book)
+  tab.click("Go on from maze 32")
+  look_time = tab.texts(css(".tally dd"))[2]
+  sight = look(tab)
+  gate = sight.wrong_gate()
+  answer(tab, gate)
+  tab.click("See your report")
+  tab.click(css(".looks button:first-child"))
+  tab.click(css(".looks button:last-child"))
+  wait(3s)
+  expect canvas_of(tab).wet_spots().sorted() == sight.paces_from(gate).keys().sorted()
+
+  caption = tab.texts(role(:status))[0]
+  (paces, bends, _) = sight.traits()
+  expect caption.starts_with("Maze 32 had {paces} paces, {bends} bends")
+  expect caption.ends_with(
+    "After {look_time} you picked {gate.lower_ascii()}, which was a dead end."
+  )
+}
