@@ -228,3 +228,6 @@ main.report .panel { gap: 0.6rem; padding-bottom: 2rem }
 
 .kinds { --background: transparent; --row-background: transparent }
 .kinds :is(th, td) { padding-block: 0.35rem }
+
+.findings footer { display: flex; flex-wrap: wrap; justify-content: space-between; align-items: center }
+.findings [role="tabpanel"] { padding: 0 }

@@ -51,7 +51,7 @@ view Page() {
       match play.screen {
         :welcome => <Welcome/>
         :playing => <Playing/>
-        :report => if play.logbook.finished.last() is some(latest) { <Report latest={latest}/> }
+        :report => <Report games={play.logbook.finished}/>
       }
     </div>
     <dialog.ConfirmDialog/>

@@ -40,6 +40,11 @@ pub fn go_home() {
   @round = sample()
 }
 
+pub fn forget() {
+  @saved.set(Logbook())
+  go_home()
+}
+
 pub fn start() {
   seed = new_seed()
   @saved.change(logbook => logbook.start(seed))

@@ -42,7 +42,7 @@ pub view Costs(estimate: Estimate) {
     <p class="comparison">{comparison(estimate)}</p>
     <p class="muted">
       "The dot is the best guess, and the band has about four chances in five of holding the truth. "
-      "One game gives only a rough idea, and each one that you add tends to narrow the bands."
+      "One game gives only a rough idea, so play a few and count them together."
     </p>
   </section>
 }

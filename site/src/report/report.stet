@@ -1,38 +1,73 @@
 // What the game has learned about the player's eye.
+import widgets/dialog
+import widgets/tabs
 import ../play
 import ../rules/findings { Findings }
-import ../rules/game { Game }
+import ../rules/game { Game, Trial }
 import ../welcome { start_over }
 import ../words { seconds }
 import ./costs { Costs, Speed }
 import ./evidence { Kinds, Picks }
 
-pub view Report(latest: Game) {
-  live found = findings.findings(latest.trials)
+type Scope = latest | pooled
+
+// The latest game has a tab to itself, since it may have been a friend's turn.
+pub view Report(games: [Game]) {
+  var scope = Scope.latest
+  live counted = if @scope == :pooled { games } else { games[max(0, games.size - 1)..] }
+  live trials = @counted.flat_map(game => game.trials)
 
   // The focus starts here and not on a button, so that one more press of Space can't lose the
   // report.
   <article class="findings" tabindex="-1" autofocus aria-label="Your report">
-    if @found.estimate is some(estimate) {
-      <Speed estimate={estimate}/>
-      <Score found={@found}/>
-      <Costs estimate={estimate}/>
+    if games.size > 1 {
+      <tabs.Tabs
+        id="scope"
+        aria-label="Games to count"
+        items={Scope.all}
+        selected={@scope}
+        on.select={@scope = value}
+      >
+        view label(choice) {
+          if choice == :latest { "Latest game" } else { "Last {games.size} games" }
+        }
+      </tabs.Tabs>
+      <tabs.Panel id="scope" class="findings"><Results trials={@trials}/></tabs.Panel>
     } else {
-      <hgroup>
-        <h1>"The mist " <em>"kept its secrets"</em></h1>
-        <p class="lead">
-          "Guessing gets about one maze in four, and this score is too close to that to time your "
-          "eye. Try starting at the scarecrow, and following its path outward."
-        </p>
-      </hgroup>
-      <Score found={@found}/>
+      <Results trials={@trials}/>
     }
-    <div class="actions">
-      <button class="primary large" on.click={await start_over()}>"Play again"</button>
-    </div>
-    <Picks trials={latest.trials}/>
-    <Kinds trials={latest.trials}/>
+    <footer>
+      <small class="muted">"Your games are kept only in this browser."</small>
+      <button class="ghost small" on.click={await forget()}>"Forget my games"</button>
+    </footer>
   </article>
+}
+
+fn forget() {
+  if await dialog.confirm("Forget all your games?", accept: "Forget them", is_destructive: true) {
+    play.forget()
+  }
+}
+
+view Results(trials: [Trial]) {
+  live found = findings.findings(trials)
+
+  if @found.estimate is some(estimate) { <Speed estimate={estimate}/> } else { <Guessed/> }
+  <Score found={@found}/>
+  if @found.estimate is some(estimate) { <Costs estimate={estimate}/> }
+  <button class="primary large" on.click={await start_over()}>"Play again"</button>
+  <Picks trials={trials}/>
+  <Kinds trials={trials}/>
+}
+
+view Guessed() {
+  <hgroup>
+    <h1>"The mist " <em>"kept its secrets"</em></h1>
+    <p class="lead">
+      "Guessing gets about one maze in four, and this score is too low to time your eye by. "
+      "Try starting at the scarecrow, and following its path outward."
+    </p>
+  </hgroup>
 }
 
 view Score(found: Findings) {

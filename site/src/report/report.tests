@@ -93,3 +93,42 @@ test "one more press of Space doesn't leave the report, but Play again does" {
   tab.click("Play again")
   expect heading(tab) == "Maze 1 of 32"
 }
+
+test "one tab counts the latest game, and the other counts them all" {
+  set_time_limit(120s)
+  dizzy = Eye { bearings: 200.0, pace: 20.0, bend: 250.0, fork: 5.0 }
+  tab = open_report(games_by(List.filled(9, dizzy) + [wary]))
+  expect tab.texts(css(".score dd"))[0] == "24 of 32"
+  expect tab.is_visible("A fork slows you more than a bend does.")
+  tab.click("Last 10 games")
+  expect tab.texts(css(".score dd"))[0] == "240 of 320"
+  expect tab.is_visible("A bend slows you more than a fork does.")
+  expect tab.has_text(css(".picks"), "was right 80 times")
+}
+
+test "a bend and a fork aren't ranked while their bands overlap" {
+  tab = open_report(games_by([Eye { bearings: 200.0, pace: 30.0, bend: 80.0, fork: 120.0 }]))
+  expect tab.is_visible("It's too close to say yet whether a bend or a fork slows you more.")
+}
+
+test "playing again from an old report asks before it drops an unfinished game" {
+  var book = games_by([wary])
+  book.start(9)
+  play_rounds(edit book, 1, _ => (1000, false))
+  tab = open_report(book)
+  expect tab.texts(css(".score dd"))[0] == "24 of 32"
+  tab.click("Play again")
+  expect tab.is_visible("You'll lose the 1 answer in your unfinished game.")
+}
+
+test "games are forgotten only when that's confirmed" {
+  tab = open_report(games_by([wary]))
+  tab.click("Forget my games")
+  tab.press("escape")
+  tab.reload()
+  tab.click("See your last report")
+  tab.click("Forget my games")
+  tab.click("Forget them")
+  tab.reload()
+  expect tab.texts(css(".actions button")) == ["Start"]
+}
