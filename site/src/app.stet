@@ -29,10 +29,19 @@ fn commands(event: KeyEvent) -> List<Command<Move>> {
   }
 }
 
+// The focus may scroll the page when a screen appears, but each one has to start from its top.
+task start_at_top {
+  restart on play.screen
+
+  await next_draw()
+  Window.scroll_to("top")
+}
+
 view Page() {
   var listener = shortcuts.Listener()
 
   <main
+    id="top"
     class="dark {play.screen.name}"
     on.keydown={match @listener.press(event, commands(event)) {
       some(:open(gate)) => play.open(gate)

@@ -10,12 +10,13 @@ import ./words { gate_name }
 
 fn animate(canvas: HTMLCanvasElement) {
   var scene = Scene(canvas)
+  is_still = Window.matches_media("(prefers-reduced-motion: reduce)")
   var last_frame = (await Window.next_frame()).round()
   loop {
     now = (await Window.next_frame()).round()
     play.advance(u32((now - last_frame).to_int_clamped(0, u32.max_value())))
     last_frame = now
-    scene.paint(play.round, now / 1000.0)
+    scene.paint(play.round, if is_still { 0.0 } else { now / 1000.0 })
   }
 }
 

@@ -14,7 +14,7 @@ pub fn start_over() {
 
 pub view Welcome() {
   <hgroup>
-    <h1>"One Look" <br/> <em>"at the Maze"</em></h1>
+    <h1>"One Look " <br/> <em>"at the Maze"</em></h1>
     <p class="lead">"Only one gate reaches the scarecrow. How fast can your eye find it?"</p>
   </hgroup>
   <p class="hint" role="status">

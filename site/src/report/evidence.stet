@@ -31,7 +31,7 @@ const columns = [
   column("paces", "Paces", numeric: true),
   column("bends", "Bends", numeric: true),
   column("forks", "Forks", numeric: true),
-  column("look", "Mean look", numeric: true),
+  column("look", "Look", numeric: true),
   column("right", "Right", numeric: true),
 ]
 
@@ -45,6 +45,7 @@ pub view Kinds(trials: [Trial]) {
 
   <section class="kinds">
     <h2>"The eight kinds of maze"</h2>
+    <p class="muted">"Each kind came up equally often. The look is the mean of those that you had."</p>
     <data_table.Table table={@table} label="Kinds of maze" cards={false}>
       view cell(kind, field) {
         match field {

@@ -1,0 +1,44 @@
+import test_tabs { BrowserTab, css }
+import ./driver { answer, open_page }
+import ./report/report { games_by, open_report }
+import ./rules/eye { Eye }
+
+with test_tabs
+
+fn is_in_view(tab: BrowserTab, target: Str, width: Int, height: Int) -> Bool {
+  box = tab.bounding_box(target)
+  box.x >= 0.0
+    and box.y >= 0.0
+    and box.x + box.width <= F64(width)
+    and box.y + box.height <= F64(height)
+}
+
+test "a game needs no scrolling on a phone, a tablet or a laptop" {
+  set_time_limit(120s)
+  (width, height) = each((360, 640), (390, 750), (740, 350), (820, 1100), (1280, 680))
+  tab = open_page()
+  tab.resize(width, height)
+  tab.click("Start")
+  expect is_in_view(tab, css("canvas"), width, height)
+  answer(tab, "North")
+  for target in [css("canvas"), css("h1"), "Next maze"] {
+    expect is_in_view(tab, target, width, height)
+  }
+
+  expect not tab.overflows_horizontally(css("html"))
+}
+
+test "the report opens at its top, and fits the width of a phone" {
+  tab = open_report(games_by([Eye { bearings: 200.0, pace: 30.0, bend: 80.0, fork: 120.0 }]))
+  expect is_in_view(tab, "Home", 1280, 800)
+  tab.resize(360, 640)
+  expect not tab.overflows_horizontally(css("html"))
+  last_column = tab.bounding_box(css("th:last-child"))
+  expect last_column.x + last_column.width <= 360.0
+}
+
+test "random clicks and reloads break nothing" {
+  set_time_limit(120s)
+  tab = open_report(games_by([Eye { bearings: 200.0, pace: 30.0, bend: 80.0, fork: 120.0 }]))
+  tab.run_random_steps(60)
+}

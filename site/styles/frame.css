@@ -1,0 +1,12 @@
+/* The field is as large as the window lets it be, with the panel beside it or below it. */
+main {
+  --stage-width: min(100dvh - 2 * var(--gutter), 100vw - 25rem, 62rem);
+  display: grid;
+  grid-template-columns: var(--stage-width) minmax(0, 25rem);
+  gap: calc(2 * var(--gutter));
+  justify-content: center;
+  align-items: center;
+  min-height: 100dvh;
+  padding: var(--gutter);
+  background: radial-gradient(120% 90vh at 25% 0%, #2c3b24, var(--dusk) 75%) var(--dusk);
+}

@@ -1,0 +1,49 @@
+/* During a game, the field and the whole panel have to be in view without scrolling. */
+@media (max-aspect-ratio: 1), (max-height: 40rem) {
+  .panel { gap: 0.6rem }
+  .panel .lead { margin-top: 0.5rem; font-size: 1rem }
+  .progress { grid-template-columns: auto auto; justify-content: space-between; align-items: center; gap: 0.3rem }
+  .progress .cob { font-size: 0.45rem; margin-right: 0.8em }
+  .progress .tally { grid-column: 1 / -1; gap: 1.1rem }
+  .progress .tally div { display: flex; gap: 0.4rem; align-items: baseline }
+  .progress .tally dt { font-size: 0.72rem }
+  .progress .tally dd { font-size: 1.05rem }
+  .prompt { min-height: 3.4rem; padding-top: 0; border-top: 0 }
+  .prompt h2 { margin-bottom: 0; font-size: 1.3rem }
+  .prompt p { font-size: 0.88rem }
+}
+
+/* A window that's wide but low keeps the field beside the panel. */
+@media (min-aspect-ratio: 1) and (max-height: 40rem) {
+  main { --stage-width: min(100dvh - 2 * var(--gutter), 52vw) }
+  .field { position: sticky; top: var(--gutter); align-self: start }
+}
+
+/* An upright window has one column, with the field between the heading and the rest. */
+@media (max-aspect-ratio: 1) {
+  main, main.report {
+    grid-template-columns: min(100%, max(20rem, 100dvh - 17rem));
+    align-content: center;
+    gap: 0.6rem;
+  }
+
+  main:not(.report) .panel { display: contents }
+  .toolbar { order: -2; margin-inline: 0 }
+  .panel > :is(hgroup, .progress) { order: -1 }
+  .welcome h1 { font-size: clamp(1.6rem, 8.4vw, 3rem) }
+  .welcome h1 br { display: none }
+  .steps { order: 1; margin-top: 0.6rem }
+
+  main.report .field { position: static; order: 1 }
+  main.report .panel { padding-bottom: 0 }
+  .findings .tally { gap: 1.3rem }
+  .findings .tally dd { font-size: 1.35rem }
+}
+
+@media (hover: none) {
+  button kbd { display: none }
+}
+
+@media (max-width: 30rem) {
+  .kinds :is(th, td) { font-size: 0.82rem }
+}
