@@ -6,6 +6,7 @@ import ./playing { Playing }
 import ./report/replays { Replays }
 import ./report/report { Report }
 import ./rules/field { Side }
+import ./sound
 import ./stage { Stage }
 import ./welcome { Welcome }
 
@@ -74,5 +75,8 @@ view Toolbar() {
         <Icon name={icons.house}/>"Home"
       </button>
     }
+    <button class="ghost small end" aria-pressed={sound.is_on} on.click={sound.toggle()}>
+      <Icon name={if sound.is_on { icons.volume_2 } else { icons.volume_x }}/>"Sound"
+    </button>
   </nav>
 }

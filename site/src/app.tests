@@ -42,3 +42,19 @@ test "random clicks and reloads break nothing" {
   tab = open_report(games_by([Eye { bearings: 200.0, pace: 30.0, bend: 80.0, fork: 120.0 }]))
   tab.run_random_steps(60)
 }
+
+test "the sound stays off once it's turned off" {
+  tab = open_page()
+  expect tab.attribute("Sound", "aria-pressed") == "true"
+  tab.click("Sound")
+  tab.reload()
+  expect tab.attribute("Sound", "aria-pressed") == "false"
+}
+
+test "Space on the sound button doesn't deal the next maze" {
+  tab = open_page()
+  tab.click("Start")
+  answer(tab, "North")
+  tab.press_in("Sound", "space")
+  expect tab.attribute("Sound", "aria-pressed") == "false" and tab.is_enabled("Next maze")
+}

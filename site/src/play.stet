@@ -3,11 +3,13 @@ import storage
 import ./rules/estimate { next_look }
 import ./rules/field { Side }
 import ./rules/findings
+import ./rules/game { streak }
 import ./rules/layout { Rank }
 import ./rules/logbook { Logbook }
 import ./rules/maze { Order }
 import ./rules/recipe { Recipe }
 import ./rules/round { Round }
+import ./sound
 
 pub type Screen = welcome | playing | report
 
@@ -32,7 +34,14 @@ fn sample() -> Round {
   Round(Order { recipe, rank: Rank.all[Random.below(4)] }, new_seed(), none)
 }
 
-pub fn advance(gap: u32) { @round.advance(gap) }
+pub fn advance(gap: u32) {
+  was_settled = @verdict is not none
+  @round.advance(gap)
+  if not was_settled and @screen != :report and @verdict is some(verdict) {
+    run = if @screen == :playing { streak(@logbook.latest_trials()) } else { 0 }
+    if verdict.is_right { sound.chime(run) } else { sound.thud() }
+  }
+}
 
 pub fn go_home() {
   if @screen == :welcome { return }
@@ -52,6 +61,8 @@ pub fn start() {
 }
 
 pub fn open(gate: Side) {
+  if not @round.can_open_gate() { return }
+  sound.trickle()
   if @round.open(gate) is some(trial) { @saved.change(logbook => logbook.record(trial)) }
 }
 
@@ -65,6 +76,7 @@ pub fn deal() {
   order = game.next_order() else panic("An unfinished game has no rounds left.")
   @round = Round(order, new_seed(), next_look(game.trials, order.recipe))
   @screen = :playing
+  sound.sprout()
 }
 
 pub fn show_report() {

@@ -24,6 +24,8 @@ main :where(p, h2, ol) { margin-block: 0 }
 
 .toolbar { display: flex; margin-inline: -0.6rem }
 .toolbar button { color: #c4c7b0 }
+.toolbar button:not(:hover) { background: none }
+.toolbar .end { margin-left: auto }
 
 button.large { min-height: 3.2rem; font-size: 1.1rem; font-weight: 600; gap: 0.8rem }
 button.primary:enabled { background: var(--gold); color: #2c1d05 }

@@ -3,7 +3,7 @@ import ../rules/estimate { Cost, Estimate }
 import ../rules/findings { average_route, paces_per_second }
 import ../words { milliseconds, route_summary, seconds }
 
-table Feature | label: Str | sketch: Literal {
+table Feature | label: Str  | sketch: Literal {
   pace        | "Each pace" | "M4 16 H28"
   bend        | "Each bend" | "M4 24 H20 V5"
   fork        | "Each fork" | "M4 24 H28 M16 24 V7"
@@ -53,7 +53,11 @@ view CostRow(feature: Feature, cost: Cost, scale: F64) {
     <span class="label">{feature.label}</span>
     <strong>"+{milliseconds(cost.likely)}"</strong>
     <div class="track" aria-hidden="true">
-      <div class="band" style.left="{100.0 * cost.low / scale}%" style.width="{100.0 * (cost.high - cost.low) / scale}%"></div>
+      <div
+        class="band"
+        style.left="{100.0 * cost.low / scale}%"
+        style.width="{100.0 * (cost.high - cost.low) / scale}%"
+      ></div>
       <div class="dot" style.left="{100.0 * cost.likely / scale}%"></div>
     </div>
     <small>"{cost.low.to_fixed(0)} to {milliseconds(cost.high)}"</small>

@@ -45,7 +45,9 @@ pub view Kinds(trials: [Trial]) {
 
   <section class="kinds">
     <h2>"The eight kinds of maze"</h2>
-    <p class="muted">"Each kind came up equally often. The look is the mean of those that you had."</p>
+    <p class="muted">
+      "Each kind came up equally often. The look is the mean of those that you had."
+    </p>
     <data_table.Table table={@table} label="Kinds of maze" cards={false}>
       view cell(kind, field) {
         match field {

@@ -40,8 +40,10 @@ pub fn paces_per_second(estimate: Estimate) -> F64 {
   F64(average_route.paces) * 1000.0 / estimate.eye().need(average_route)
 }
 
-// The position of the miss that had the longest look. If there were no misses, it's the longest look.
+// The position of the miss that had the longest look. If there were no misses, it's the longest
+// look.
 pub fn worst_miss(trials: [Trial]) -> Int {
   positions = List.filled_by(trials.size, i => i)
-  positions.max_by(i => (not trials[i].is_right(), trials[i].look)) else panic("There are no trials.")
+  positions.max_by(i => (not trials[i].is_right(), trials[i].look))
+    else panic("There are no trials.")
 }
