@@ -1,7 +1,8 @@
 import test_tabs { BrowserTab, css }
-import ./driver { answer, open_page }
+import ./driver { answer, open_page, wait_for_mist }
 import ./report/report { games_by, open_report }
 import ./rules/eye { Eye }
+import ./sight { canvas_of }
 
 with test_tabs
 
@@ -57,4 +58,31 @@ test "Space on the sound button doesn't deal the next maze" {
   answer(tab, "North")
   tab.press_in("Sound", "space")
   expect tab.attribute("Sound", "aria-pressed") == "false" and tab.is_enabled("Next maze")
+}
+
+// The gate whose button is nearest the scarecrow on the screen.
+fn nearest_gate(tab: BrowserTab) -> Text {
+  (field, canvas) = (tab.bounding_box(css("canvas")), canvas_of(tab))
+  (column, row) = canvas.find_scarecrow()
+  x = field.x + (F64(column) + 2.1) * canvas.pixels_per_cell
+  y = field.y + (F64(row) + 2.1) * canvas.pixels_per_cell
+  ["North", "East", "South", "West"].min_by(gate => {
+    box = tab.bounding_box("{gate} gate")
+    (box.x + box.width / 2.0 - x).hypot(box.y + box.height / 2.0 - y).to_int_clamped()
+  }) else panic("There are no gates.")
+}
+
+test "a whole game of picking the gate that looks nearest scores just 8 of 32" {
+  set_time_limit(300s)
+  tab = open_page()
+  tab.set_frame_rate(3)
+  tab.click("Start")
+  for _ in 0..32 {
+    wait_for_mist(tab)
+    answer(tab, nearest_gate(tab))
+    tab.press("space")
+  }
+
+  expect tab.texts(css(".score dd"))[0] == "8 of 32"
+  expect tab.texts(css(".picks dd")) == ["32", "0", "0", "0"]
 }

@@ -46,7 +46,7 @@ pub fn Canvas.read(self) -> Sight {
   Sight { scarecrow: @find_scarecrow(), gates: @find_gates(), steps }
 }
 
-fn Canvas.find_scarecrow(self) -> Spot {
+pub fn Canvas.find_scarecrow(self) -> Spot {
   all_spots().first_where(spot => {
     shirt = @color(spot, right: -0.05, down: 0.02)
     shirt.r > 200 and shirt.g < 90
