@@ -1,3 +1,4 @@
+import json
 import test_tabs { css, wait }
 import ./driver { answer, heading, look, open_page, open_page_with, wait_for_mist }
 import ./rules/players { play_rounds }
@@ -85,4 +86,19 @@ test "a logbook that can't be read is set aside" {
   tab.store(:local, "logbook", `{"finished": [{"plan": [], "trials": []}]}`)
   tab.reload()
   expect tab.is_visible("Start") and tab.count(css(".actions button")) == 1
+}
+
+test "the look gets shorter for someone who's right, and longer for someone who isn't" {
+  var looks = List<F64>()
+  tab = open_page()
+  for is_right in [true, false] {
+    var book = Logbook()
+    book.start(1)
+    play_rounds(edit book, 10, _ => (1500, is_right))
+    tab.store(:local, "logbook", json.encode(book))
+    tab.click("Go on from maze 11")
+    looks.push(tab.texts(css(".tally dd"))[2].strip_suffix(" s")?.to_float() else panic("No time."))
+  }
+
+  expect looks[0] < 1.5 < looks[1]
 }
