@@ -131,3 +131,20 @@ test "leaving the tab during a look costs nothing, and doesn't give a second loo
   tab.click("Next maze")
   expect heading(tab) == "Maze 1 of 32" and look(tab).route() != first.route()
 }
+
+// How many of the places between two shoots have corn on them.
+fn walls_showing(tab: BrowserTab) -> Int {
+  canvas = canvas_of(tab)
+  all_spots().filter(spot => spot.0 < 14).count(spot => {
+    color = canvas.color(spot, 0.5, 0.25)
+    color.g > color.r
+  })
+}
+
+test "the shoots give away none of the maze's walls before the look" {
+  tab = start_game()
+  wait(750ms)
+  expect walls_showing(tab) == 0
+  wait(750ms)
+  expect walls_showing(tab) > 50
+}
