@@ -98,7 +98,6 @@ pub fn route(field: Field, source: Cell, water: Water, end: Cell) -> List<Cell> 
 
   var cells: List<Cell> = [end]
   while cells[0] != source {
-    invariant field.is_walk(cells, cells[0], end)
     invariant water.has(cells[0]) and water[end].paces == water[cells[0]].paces + cells.size - 1
 
     cells.insert(0, water[cells[0]].from)

@@ -79,7 +79,6 @@ pub proof fn is_balanced(game: Game, rank: Rank) {
   require game.is_over()
   claim game.trials.count(trial => trial.order.rank == rank) == 8
 
-  prove game.trials.map(trial => trial.order) == game.plan
   prove game.trials.map(trial => trial.order).count(planned => planned.rank == rank) == 8
 }
 
@@ -88,7 +87,6 @@ pub proof fn has_every_order_once(game: Game, order: Order) {
   require game.is_over()
   claim game.trials.count(trial => trial.order == order) == 1
 
-  prove all_orders.has(order)
   prove game.trials.map(trial => trial.order) == game.plan
   prove game.trials.map(trial => trial.order).count(planned => planned == order) == 1
 }
