@@ -26,7 +26,7 @@ That the grower always finds such a maze is only tested.
 - In a finished game, the nearest gate is right 8 times, and so is each of the others. Only finished games are filed for the report.
 - Length, bends and forks vary separately. A finished game has each of their eight combinations once with each rank of gate.
 - An answer is scored as right just when the water from its gate reaches the scarecrow.
-- A round takes one answer, and only under the mist. By the round's own clock, its maze stands until its look has passed, and never stands again before it's answered.
+- A round takes one answer, and only under the mist. By the round's own clock, its maze stands for just its look, unless that's interrupted, and doesn't stand again.
 
 **Only tested.**
 

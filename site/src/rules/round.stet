@@ -45,6 +45,11 @@ pub fn Round.replay(trial: Trial) -> Round {
 pub fn Round.advance(edit self, gap: u32) {
   // There's only one look, and a maze doesn't mist over until all of it has been given.
   claim if old @stage is not :sprouting | :standing { @stage == old @stage }
+  claim if old @stage == :standing {
+    @stage is :misted | :spoiled
+      or (@stage == :standing and @time_in_stage == old @time_in_stage + gap)
+  }
+
   claim if @stage == :misted and old @stage != :misted {
     old @stage == :standing and @look is some(look) and old @time_in_stage + gap >= look
   }
@@ -71,7 +76,14 @@ pub fn Round.can_open_gate(self) -> Bool {
 // Lets the water in, and returns the answer if it's one that counts.
 pub fn Round.open(edit self, gate: Side) -> Trial? {
   claim (result is not none) == (old @stage == :misted and @look is not none)
-  claim if result is some(trial) { trial.gate == gate and @stage == :flooding(gate) }
+  claim if result is some(trial) {
+    @stage == :flooding(gate)
+      and trial.gate == gate
+      and trial.order == @maze.order
+      and trial.is_right() == @maze.water_from(gate).has(@maze.layout.scarecrow)
+  }
+
+  claim if result is none and @look is not none { identical(self, old self) }
 
   if not @can_open_gate() { return none }
   @enter(:flooding(gate))
