@@ -102,3 +102,13 @@ test "the look gets shorter for someone who's right, and longer for someone who 
 
   expect looks[0] < 1.5 < looks[1]
 }
+
+test "if another tab forgets the games while the water runs, this one just goes home" {
+  tab = open_page_with(after_rounds(3))
+  tab.click("Go on from maze 4")
+  wait_for_mist(tab)
+  tab.press("up")
+  tab.store(:local, "logbook", json.encode(Logbook()))
+  wait(2s)
+  expect tab.texts(css(".actions button")) == ["Start"]
+}
