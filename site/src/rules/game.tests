@@ -1,4 +1,5 @@
-import ./grower { grow }
+import ./findings { findings }
+import ./grower { grow, heading_after_first_bend }
 
 // Plays a whole game, by a rule that gives the gate to pick in each maze.
 fn play(seed: u32, pick: fn(Maze) -> Side) -> Game {
@@ -24,6 +25,14 @@ fn nearest_gate(maze: Maze) -> Side {
 test "someone who always picks the nearest gate gets just one in four" {
   game = play(u32(each(0..10)), maze => nearest_gate(maze))
   expect game.trials.count(trial => trial.is_right()) == 8
+}
+
+test "someone who only goes round the first bend scores as a guesser does, and isn't timed" {
+  set_time_limit(300s)
+  games = List.filled_by(100, i => play(u32(32 * i), maze => heading_after_first_bend(maze)))
+  reports = games.map(game => findings(game.trials))
+  expect 600 <= reports.sum(report => report.right) <= 1000
+  expect reports.count(report => report.estimate is none) >= 80
 }
 
 test "someone who always finds the scarecrow gets them all" {

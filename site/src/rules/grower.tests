@@ -57,3 +57,30 @@ test "no side of the field is favored" (rank: Rank) {
   right_gates = List.filled_by(400, seed => grow(Order { ..hard, rank }, seed).right_gate)
   for side in Side.all { expect 70 <= right_gates.count(gate => gate == side) <= 130 }
 }
+
+// The side that each pace of the route heads for, from the scarecrow out.
+pub fn headings(maze: Maze) -> List<Side> {
+  cells = maze.route.reversed()
+  List.filled_by(cells.size - 1, i => {
+    Side.all.first_where(side => cells[i].next(side) == cells[i + 1]) else panic("There's a gap.")
+  })
+}
+
+pub fn heading_after_first_bend(maze: Maze) -> Side {
+  sides = headings(maze)
+  sides.first_where(side => side != sides[0]) else panic("The route is straight.")
+}
+
+// A thousand mazes of one of the eight kinds, with the four ranks of gate equally often.
+fn mazes_of(kind: Int) -> List<Maze> {
+  recipe = Recipe { is_long: kind % 2 == 1, is_twisty: kind / 2 % 2 == 1, is_forked: kind >= 4 }
+  List.filled_by(1000, i => grow(Order { recipe, rank: Rank.all[i % 4] }, 1000 * kind + i))
+}
+
+test "the start of a route is no help in picking the gate" {
+  set_time_limit(300s)
+  mazes = mazes_of(each(0..8))
+  expect 200 <= mazes.count(maze => maze.right_gate == heading_after_first_bend(maze)) <= 300
+  expect 200 <= mazes.count(maze => maze.right_gate == headings(maze)[0]) <= 300
+  expect 200 <= mazes.count(maze => maze.right_gate == headings(maze)[0].opposite()) <= 300
+}
