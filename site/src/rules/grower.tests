@@ -77,9 +77,34 @@ fn mazes_of(kind: Int) -> List<Maze> {
   List.filled_by(1000, i => grow(Order { recipe, rank: Rank.all[i % 4] }, 1000 * kind + i))
 }
 
+// All that someone has seen once they're round the first bend.
+data Glimpse { leaves: Side, paces_to_bend: Int, then: Side }
+
+fn glimpse(maze: Maze) -> Glimpse {
+  (sides, then) = (headings(maze), heading_after_first_bend(maze))
+  Glimpse { leaves: sides[0], paces_to_bend: sides.find(then) else panic("No bend."), then }
+}
+
+// How many they'd get right if they knew which of four answers most often goes with each glimpse.
+// No rule that goes by the start can do better.
+fn best_score(mazes: [Maze], answer: fn(Maze) -> Int) -> Int {
+  var tallies = Map<Glimpse, [Int; 4]>()
+  for maze in mazes {
+    tallies.get_or_insert(glimpse(maze), [0; 4])[answer(maze)] += 1
+  }
+
+  tallies.values().sum(tally => tally.max() else 0)
+}
+
 test "the start of a route is no help in picking the gate" {
   set_time_limit(300s)
   mazes = mazes_of(each(0..8))
+  expect best_score(mazes, maze => Int(maze.right_gate)) <= 350
+  expect best_score(mazes, maze => Int(maze.order.rank)) <= 350
+
+  // There are eight starts, and none of them rules out a gate.
+  expect Set.of(mazes.map(maze => (glimpse(maze), maze.right_gate))).size == 8 * 4
+
   expect 200 <= mazes.count(maze => maze.right_gate == heading_after_first_bend(maze)) <= 300
   expect 200 <= mazes.count(maze => maze.right_gate == headings(maze)[0]) <= 300
   expect 200 <= mazes.count(maze => maze.right_gate == headings(maze)[0].opposite()) <= 300
