@@ -58,7 +58,7 @@ view Prompt() {
       } else {
         <h2 class="wrong">"A dead end. It was {maze.right_gate.name}."</h2>
       }
-      <p>"The route had {route_summary(maze.order.recipe.traits())}."</p>
+      <p>"The route had {route_summary(maze.traits())}."</p>
     }
   }
 }

@@ -1,6 +1,7 @@
 // The heart of the report: how fast the eye travels, and what slows it down.
 import ../rules/estimate { Cost, Estimate }
-import ../rules/findings { average_route, paces_per_second }
+import ../rules/findings { paces_per_second }
+import ../rules/recipe { Traits }
 import ../words { milliseconds, route_summary, seconds }
 
 table Feature | label: Str  | sketch: Literal {
@@ -17,12 +18,14 @@ fn cost_of(feature: Feature, estimate: Estimate) -> Cost {
   }
 }
 
-pub view Speed(estimate: Estimate) {
+pub view Speed(estimate: Estimate, route: Traits) {
   <hgroup>
-    <h1>"Your eye travels " <em>"{paces_per_second(estimate).to_fixed(1)} paces a second"</em></h1>
+    <h1>
+      "Your eye travels " <em>"{paces_per_second(estimate, route).to_fixed(1)} paces a second"</em>
+    </h1>
     <p class="lead">
-      "A pace is one square of the maze. On a route of {route_summary(average_route)}, you need "
-      "about {seconds(estimate.eye().need(average_route))} to be right three times in four."
+      "A pace is one square of the maze. On a route of {route_summary(route)}, you need "
+      "about {seconds(estimate.eye().need(route))} to be right three times in four."
     </p>
   </hgroup>
 }

@@ -3,28 +3,49 @@ import fields
 import extra/data_table { column }
 import ../rules/game { Trial }
 import ../rules/layout { Rank }
-import ../rules/recipe { Traits }
+import ../rules/recipe { Recipe }
 import ../words { seconds }
 
-data Kind { paces: Int, bends: Int, forks: Int, played: Int, right: Int, look: F64 }
+// The routes of one kind needn't all have the same counts. Its row is sorted by the fewest.
+data Kind {
+  paces: Int,
+  bends: Int,
+  forks: Int,
+  most_paces: Int,
+  most_bends: Int,
+  played: Int,
+  right: Int,
+  look: F64,
+}
+
 Kind is fields.Fields
 
 fn kinds(trials: [Trial]) -> List<Kind> {
-  var groups = Map<Traits, List<Trial>>()
-  for trial in trials {
-    groups.get_or_insert(trial.order.recipe.traits(), []).push(trial)
-  }
+  var groups = Map<Recipe, List<Trial>>()
+  for trial in trials { groups.get_or_insert(trial.order.recipe, []).push(trial) }
 
-  groups
-    .map((route, group) => Kind {
-      paces: route.paces,
-      bends: route.bends,
-      forks: route.forks,
-      played: group.size,
-      right: group.count(trial => trial.is_right()),
-      look: F64(group.sum(trial => Int(trial.look))) / F64(group.size),
-    })
-    .sorted_by(kind => (kind.paces, kind.bends, kind.forks))
+  groups.keys()
+    .sorted_by(recipe => (recipe.is_long, recipe.is_twisty, recipe.is_forked))
+    .map(recipe => kind_of(groups[recipe]))
+}
+
+fn kind_of(group: [Trial]) -> Kind {
+  paces = group.map(trial => trial.traits().paces).sorted()
+  bends = group.map(trial => trial.traits().bends).sorted()
+  Kind {
+    paces: paces[0],
+    bends: bends[0],
+    forks: group[0].traits().forks,
+    most_paces: paces[group.size - 1],
+    most_bends: bends[group.size - 1],
+    played: group.size,
+    right: group.count(trial => trial.is_right()),
+    look: F64(group.sum(trial => Int(trial.look))) / F64(group.size),
+  }
+}
+
+fn span(fewest: Int, most: Int) -> Text {
+  if fewest == most { "{most}" } else { "{fewest}–{most}" }
 }
 
 const columns = [
@@ -51,6 +72,8 @@ pub view Kinds(trials: [Trial]) {
     <data_table.Table table={@table} label="Kinds of maze" cards={false}>
       view cell(kind, field) {
         match field {
+          "paces" => "{span(kind.paces, kind.most_paces)}"
+          "bends" => "{span(kind.bends, kind.most_bends)}"
           "look" => "{seconds(kind.look)}"
           "right" => "{kind.right} of {kind.played}"
           else => "{@table.cell_text(kind, field)}"

@@ -1,6 +1,8 @@
 import test_tabs { css }
+import ../rules/game { Trial }
 import ../rules/logbook { Logbook }
-import ../rules/players { play_rounds }
+import ../rules/players { answer, play_rounds }
+import ../rules/recipe { Traits }
 import ./report { open_report }
 
 with test_tabs
@@ -39,4 +41,33 @@ test "the picks are counted by how near the gate was" {
   expect tab.texts(css(".picks :is(dt, dd)"))
     == ["Nearest", "10", "Second", "10", "Third", "8", "Farthest", "4"]
   expect tab.has_text(css(".picks"), "was right 8 times")
+}
+
+test "the report goes by the counts of the routes that were played" {
+  var book = Logbook()
+  book.start(1)
+  while book.unfinished?.next_order() is some(order) {
+    paces = if order.recipe.is_long { 40 } else { 20 + Int(order.rank) }
+    bends = if order.recipe.is_twisty { 9 + Int(order.rank) } else { 3 }
+    counted = Traits { paces, bends, forks: 2 * Int(order.recipe.is_forked) }
+    book.record(Trial { ..answer(order, 1000 + paces, true), counted })
+  }
+
+  tab = open_report(book)
+  expect tab.texts(css("tbody td")).chunks(5).list().map(row => row[..3].join(" | ")) == [
+    "20–23 | 3 | 0",
+    "20–23 | 3 | 2",
+    "20–23 | 9–12 | 0",
+    "20–23 | 9–12 | 2",
+    "40 | 3 | 0",
+    "40 | 3 | 2",
+    "40 | 9–12 | 0",
+    "40 | 9–12 | 2",
+  ]
+
+  // The means are 30.75, 6.75 and 1.
+  expect tab.has_text(css(".lead"), "On a route of 31 paces, 7 bends and 1 fork,")
+  expect tab.has_text(css(".caption"), "had 40 paces")
+  tab.resize(360, 640)
+  expect not tab.overflows_horizontally(css("html"))
 }

@@ -45,6 +45,6 @@ view Step(label: Str, icon: icons.Drawing, to: Int) {
 
 fn caption(number: Int, trial: Trial) -> Text {
   outcome = if trial.is_right() { "which was right" } else { "which was a dead end" }
-  "Maze {number} had {route_summary(trial.order.recipe.traits())}. "
+  "Maze {number} had {route_summary(trial.traits())}. "
     + "After {seconds(F64(trial.look))} you picked {trial.gate.name}, {outcome}."
 }

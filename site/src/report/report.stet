@@ -52,7 +52,11 @@ fn forget() {
 view Results(trials: [Trial]) {
   live found = findings.findings(trials)
 
-  if @found.estimate is some(estimate) { <Speed estimate={estimate}/> } else { <Guessed/> }
+  if @found.estimate is some(estimate) {
+    <Speed estimate={estimate} route={findings.average_route(trials)}/>
+  } else {
+    <Guessed/>
+  }
   <Score found={@found}/>
   if @found.estimate is some(estimate) { <Costs estimate={estimate}/> }
   <button class="primary large" on.click={await start_over()}>"Play again"</button>

@@ -66,7 +66,7 @@ fn all_candidates() -> List<Candidate> {
 
 // The weights are scaled to add up to 1, or a long history would shrink them all to nothing.
 fn weigh(edit candidates: [Candidate], trial: Trial) {
-  (route, look, is_right) = (trial.order.recipe.traits(), F64(trial.look), trial.is_right())
+  (route, look, is_right) = (trial.traits(), F64(trial.look), trial.is_right())
   var total = 0.0
   for edit candidate in candidates {
     chance = chance_of_right(look, candidate.eye.need(route))

@@ -1,6 +1,7 @@
 import random
 import ./game { Game }
 import ./players { answer, game_by }
+import ./recipe { Traits }
 
 const plain = Recipe { is_long: false, is_twisty: false, is_forked: false }
 const knotty = Recipe { is_long: true, is_twisty: true, is_forked: true }
@@ -27,6 +28,17 @@ test "an eye that's slowed by bends is told from one that's slowed by forks" {
   expect found.pace.likely.is_near(30.0, 6.0) and found.pace.covers(30.0)
   expect found.bend.likely.is_near(bend, 15.0) and found.bend.covers(bend)
   expect found.fork.likely.is_near(fork, 20.0) and found.fork.covers(fork)
+}
+
+test "the estimate goes by the counts of the routes that were played" {
+  trials = perfect_evidence(Eye { bearings: 250.0, pace: 30.0, bend: 80.0, fork: 150.0 }, 40)
+  doubled = trials.map(trial => Trial {
+    ..trial,
+    counted: Traits { ..trial.traits(), bends: 2 * trial.traits().bends },
+  })
+
+  expect estimate(trials).bend.covers(80.0) and estimate(doubled).bend.covers(40.0)
+  expect not estimate(doubled).bend.covers(80.0)
 }
 
 test "the ranges narrow as games are added" {

@@ -1,13 +1,7 @@
 // The figures that go in the report.
 import ./estimate { Estimate, estimate }
 import ./game { Look, Trial, streak }
-import ./recipe { Traits, easiest, hardest }
-
-pub const average_route = Traits {
-  paces: (easiest.paces + hardest.paces) / 2,
-  bends: (easiest.bends + hardest.bends) / 2,
-  forks: (easiest.forks + hardest.forks) / 2,
-}
+import ./recipe { Traits }
 
 pub data Findings {
   answered: Int,
@@ -35,9 +29,22 @@ fn beats_guessing(right: Int, answered: Int) -> Bool {
 
 expect not beats_guessing(12, 32) and beats_guessing(13, 32) and not beats_guessing(0, 0)
 
-// This is over a whole average route, so it includes the time lost to bends and forks.
-pub fn paces_per_second(estimate: Estimate) -> F64 {
-  F64(average_route.paces) * 1000.0 / estimate.eye().need(average_route)
+// The mean of the routes that were played, in whole paces, bends and forks.
+pub fn average_route(trials: [Trial]) -> Traits {
+  require not trials.is_empty()
+
+  routes = trials.map(trial => trial.traits())
+  half = routes.size / 2
+  Traits {
+    paces: (routes.sum(route => route.paces) + half) / routes.size,
+    bends: (routes.sum(route => route.bends) + half) / routes.size,
+    forks: (routes.sum(route => route.forks) + half) / routes.size,
+  }
+}
+
+// This is over a whole route, so it includes the time lost to bends and forks.
+pub fn paces_per_second(estimate: Estimate, route: Traits) -> F64 {
+  F64(route.paces) * 1000.0 / estimate.eye().need(route)
 }
 
 // The position of the miss that had the longest look. If there were no misses, it's the longest

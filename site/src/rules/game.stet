@@ -4,7 +4,7 @@ import random
 import ./field { Side }
 import ./layout { Rank }
 import ./maze { Maze, Order }
-import ./recipe { Recipe }
+import ./recipe { Recipe, Traits }
 
 // There's a round for each of the eight recipes with each of the four ranks of gate.
 pub const rounds_per_game = 32
@@ -20,14 +20,42 @@ pub const longest_look = 6000
 pub type Look = Int where shortest_look <= it <= longest_look
 
 // A round that has been answered. Its order and seed are enough to grow its maze again.
-pub data Trial { order: Order, seed: u32, look: Look, gate: Side, picked: Rank }
+pub data Trial {
+  order: Order,
+  seed: u32,
+  look: Look,
+  gate: Side,
+  picked: Rank,
+  counted: Traits? = none,
+}
+
 pub Trial is Json
 
 pub fn Trial.new(maze: Maze, seed: u32, look: Look, gate: Side) -> Trial {
   claim result.is_right() == maze.water_from(gate).has(maze.layout.scarecrow)
   claim result.order == maze.order and result.look == look and result.gate == gate
+  claim result.traits() == maze.traits()
 
-  Trial { order: maze.order, seed, look, gate, picked: maze.layout.rank(gate) }
+  Trial {
+    order: maze.order,
+    seed,
+    look,
+    gate,
+    picked: maze.layout.rank(gate),
+    counted: maze.traits(),
+  }
+}
+
+// The paces, bends and forks of the route that was played.
+pub fn Trial.traits(self) -> Traits { @counted else early_traits(@order.recipe) }
+
+// Early versions of the page saved no counts, and their routes always had these.
+fn early_traits(recipe: Recipe) -> Traits {
+  Traits {
+    paces: if recipe.is_long { 28 } else { 16 },
+    bends: if recipe.is_twisty { 11 } else { 5 },
+    forks: if recipe.is_forked { 4 } else { 0 },
+  }
 }
 
 pub fn Trial.is_right(self) -> Bool { @picked == @order.rank }

@@ -4,7 +4,7 @@ import json { Json }
 import ./field { Cell, Field, Side }
 import ./flood { Water, is_flood }
 import ./layout { Layout, Rank }
-import ./recipe { Recipe, measure }
+import ./recipe { Recipe, Traits, measure }
 
 // What a round asks of its maze: the kind of route, and which gate it starts from.
 pub data Order { recipe: Recipe, rank: Rank }
@@ -62,6 +62,8 @@ pub fn confirm(order: Order, field: Field, layout: Layout) -> Maze? {
 fn is_false_trail(water: Water, layout: Layout) -> Bool {
   not water.has(layout.scarecrow) and runs_far(water)
 }
+
+pub fn Maze.traits(self) -> Traits { measure(@field, @route) }
 
 // Where the water goes when this gate is opened.
 pub fn Maze.water_from(self, gate: Side) -> read Water {

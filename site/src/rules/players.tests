@@ -10,7 +10,8 @@ import ./maze { Order }
 // An answer that's given without growing the maze.
 pub fn answer(order: Order, look: Look, is_right: Bool) -> Trial {
   wrong = if order.rank == :nearest { Rank.second } else { Rank.nearest }
-  Trial { order, seed: 0, look, gate: :north, picked: if is_right { order.rank } else { wrong } }
+  picked = if is_right { order.rank } else { wrong }
+  Trial { order, seed: 0, look, gate: :north, picked, counted: order.recipe.traits() }
 }
 
 // A whole game, with the looks that the page would give, by someone who has this eye.

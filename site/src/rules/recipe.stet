@@ -3,6 +3,7 @@ import json { Json }
 import ./field { Cell, Field }
 
 pub data Traits { paces: Int, bends: Int, forks: Int }
+pub Traits is Json
 
 pub const easiest = Traits { paces: 16, bends: 5, forks: 0 }
 pub const hardest = Traits { paces: 28, bends: 11, forks: 4 }

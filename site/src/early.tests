@@ -1,0 +1,39 @@
+// Games that were saved by an early version of the page, whose mazes were grown another way.
+import test_tabs { BrowserTab, css }
+import ./driver { heading, open_page }
+
+with test_tabs
+
+// It has one finished game, and ten answers of another.
+const early_logbook: Str = embed "early-logbook.json"
+
+fn open_early_page() -> BrowserTab {
+  tab = open_page()
+  tab.store(:local, "logbook", early_logbook)
+  tab
+}
+
+test "an early game's report has the figures that the early page gave it" {
+  tab = open_early_page()
+  tab.click("See your last report")
+  expect heading(tab) == "Your eye travels 12.3 paces a second"
+  expect tab.has_text(css(".lead"), "22 paces, 8 bends and 2 forks, you need about 1.78 s")
+  expect tab.texts(css(".score dd")) == ["27 of 32", "16", "1.18 s"]
+  expect tab.texts(css(".cost strong")) == ["+45 ms", "+48 ms", "+82 ms"]
+  expect tab.texts(css(".cost small")) == ["11 to 76 ms", "1 to 127 ms", "2 to 216 ms"]
+  expect tab.texts(css(".picks dd")) == ["7", "6", "10", "9"]
+  expect tab.texts(css("tbody td")).chunks(5).list().map(row => row.join(" | ")) == [
+    "16 | 5 | 0 | 1.50 s | 4 of 4",
+    "16 | 5 | 4 | 1.97 s | 4 of 4",
+    "16 | 11 | 0 | 1.86 s | 4 of 4",
+    "16 | 11 | 4 | 2.63 s | 4 of 4",
+    "28 | 5 | 0 | 1.74 s | 2 of 4",
+    "28 | 5 | 4 | 2.60 s | 4 of 4",
+    "28 | 11 | 0 | 2.46 s | 3 of 4",
+    "28 | 11 | 4 | 3.26 s | 2 of 4",
+  ]
+
+  expect tab.texts(css(".caption p")) == [
+    "Maze 13 had 28 paces, 11 bends and 4 forks. After 3.33 s you picked west, which was a dead end.",
+  ]
+}
