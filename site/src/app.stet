@@ -3,7 +3,7 @@ import widgets/dialog
 import widgets/shortcuts { Command }
 import ./play
 import ./playing { Playing }
-import ./report/replays { Replays }
+import ./report/replays { MissingReplay, Replays }
 import ./report/report { Report }
 import ./rules/field { Side }
 import ./sound
@@ -51,7 +51,7 @@ view Page() {
     }}
   >
     <div class="field">
-      <Stage/>
+      if play.is_replay_missing { <MissingReplay/> } else { <Stage/> }
       if play.screen == :report and play.logbook.finished.last() is some(latest) {
         <Replays trials={latest.trials}/>
       }

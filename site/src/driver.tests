@@ -36,6 +36,20 @@ pub fn wait_for_mist(tab: BrowserTab) {
   expect becomes_true(9s, () => prompt(tab) == "Which gate?")
 }
 
+// Times the coming look, and ends with the mist down.
+pub fn expect_look_as_promised(tab: BrowserTab) {
+  tab.set_frame_rate(20)
+  promised = tab.texts(css(".tally dd"))[2].strip_suffix(" s")?.to_float() else panic("There's no time.")
+  wait_for_maze(tab)
+  var stood = 0.0
+  while prompt(tab) != "Which gate?" {
+    wait(50ms)
+    stood += 0.05
+  }
+
+  expect stood.is_near(promised, 0.1)
+}
+
 pub fn wait_for_verdict(tab: BrowserTab) {
   expect becomes_true(4s, () => tab.is_visible(css(".gate.right, .gate.wrong")))
 }

@@ -1,6 +1,7 @@
 // Games that were saved by an early version of the page, whose mazes were grown another way.
-import test_tabs { BrowserTab, css }
-import ./driver { heading, open_page }
+import test_tabs { BrowserTab, css, wait }
+import ./driver { answer, expect_look_as_promised, heading, look, open_page }
+import ./sight { canvas_of }
 
 with test_tabs
 
@@ -36,4 +37,57 @@ test "an early game's report has the figures that the early page gave it" {
   expect tab.texts(css(".caption p")) == [
     "Maze 13 had 28 paces, 11 bends and 4 forks. After 3.33 s you picked west, which was a dead end.",
   ]
+}
+
+fn says_it_cant_replay(tab: BrowserTab) -> Bool {
+  tab.is_visible("This maze can't be shown") and tab.count(css("canvas, .gate")) == 0
+}
+
+test "each replay of an early game says that it can't be shown, and no other maze shows" {
+  tab = open_early_page()
+  tab.click("See your last report")
+  for _ in 0..32 {
+    expect says_it_cant_replay(tab)
+    tab.click("Later maze")
+  }
+
+  tab.click("Home")
+  wait(1500ms)
+  expect canvas_of(tab).read().connected_gates().size == 1
+}
+
+test "after the field has been taken away and put back, a look lasts as long as it should" {
+  set_time_limit(120s)
+  tab = open_early_page()
+  tab.click("See your last report")
+  tab.click("Home")
+  tab.click("Go on from maze 11")
+  expect_look_as_promised(tab)
+}
+
+test "an early game can be finished, and its new mazes can be replayed" {
+  set_time_limit(300s)
+  tab = open_early_page()
+  tab.set_frame_rate(3)
+  tab.click("Go on from maze 11")
+  for _ in 11..32 {
+    answer(tab, "North")
+    tab.press("space")
+  }
+
+  sight = look(tab)
+  answer(tab, sight.wrong_gate())
+  tab.click("See your report")
+  expect tab.has_text(css(".picks"), "was right 8 times") and tab.count(css("tbody tr")) == 8
+
+  tab.reload()
+  tab.click("See your last report")
+  for maze in [10, 11, 1] {
+    tab.click(css(".looks button:nth-child({maze})"))
+    expect says_it_cant_replay(tab) == (maze <= 10)
+  }
+
+  tab.click("Earlier maze")
+  wait(3s)
+  expect canvas_of(tab).wet_spots().sorted() == sight.paces_from(sight.wrong_gate()).keys().sorted()
 }

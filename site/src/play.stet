@@ -19,6 +19,10 @@ pub var round = sample()
 // Which of the latest game's rounds is on the field, beside the report.
 pub var replayed = 0
 
+// If that round's maze can't be grown again, `round` still has some other maze, which mustn't show.
+var has_replay = false
+pub live is_replay_missing = @screen == :report and not @has_replay
+
 // If another tab plays, what this one is showing is out of date.
 live saved = storage.slot("logbook", Logbook(), on.outside_change: go_home())
 pub live logbook = @saved.value
@@ -87,6 +91,8 @@ pub fn show_report() {
 
 pub fn replay(index: Int) {
   trial = @logbook.finished.last()?.trials.get(index) else return
-  @round = Round.replay(trial)
+  again = Round.replay(trial)
+  @has_replay = again is not none
+  if again is some(round) { @round = round }
   @replayed = index
 }

@@ -1,6 +1,7 @@
 import test_tabs { BrowserTab, css, wait }
 import ./driver {
-  answer, heading, look, open_page, prompt, wait_for_maze, wait_for_mist, wait_for_verdict,
+  answer, expect_look_as_promised, heading, look, open_page, prompt, wait_for_maze, wait_for_mist,
+  wait_for_verdict,
 }
 import ./sight { all_spots, canvas_of }
 
@@ -58,16 +59,7 @@ test "after a wrong answer, red dots mark the route" {
 test "a maze stands for as long as the page says, and then nothing shows through the mist" {
   set_time_limit(120s)
   tab = start_game()
-  tab.set_frame_rate(20)
-  promised = tally(tab)[2].strip_suffix(" s")?.to_float() else panic("There's no time.")
-  wait_for_maze(tab)
-  var stood = 0.0
-  while prompt(tab) != "Which gate?" {
-    wait(50ms)
-    stood += 0.05
-  }
-
-  expect stood.is_near(promised, 0.1)
+  expect_look_as_promised(tab)
 
   // Corn and earth both have little blue in them. These are all the places where walls could meet.
   canvas = canvas_of(tab)

@@ -60,6 +60,16 @@ main.report .panel { gap: 0.6rem; padding-bottom: 2rem }
   box-shadow: 0 0 0 2px var(--dusk);
 }
 
+.stage.missing {
+  display: grid;
+  place-content: center;
+  gap: 0.6rem;
+  aspect-ratio: 1;
+  padding: 2rem;
+  background: #ffffff0b;
+  text-align: center;
+}
+
 .replays { display: grid; gap: 0.6rem; margin-top: 0.9rem }
 .looks { display: grid; grid-auto-flow: column; grid-auto-columns: minmax(0, 1fr); height: 3.6rem }
 

@@ -38,6 +38,14 @@ pub view Replays(trials: [Trial]) {
   </section>
 }
 
+// This takes the field's place.
+pub view MissingReplay() {
+  <div class="stage missing" role="status">
+    <h2>"This maze can't be shown"</h2>
+    <p>"It was grown by an earlier version of the game. Your answer still counts."</p>
+  </div>
+}
+
 // The bars are too thin for a finger, so there are these buttons too.
 view Step(label: Str, icon: icons.Drawing, to: Int) {
   <button class="icon" aria-label={label} on.click={play.replay(to)}><Icon name={icon}/></button>

@@ -19,7 +19,8 @@ pub const shortest_look = 300
 pub const longest_look = 6000
 pub type Look = Int where shortest_look <= it <= longest_look
 
-// A round that has been answered. Its order and seed are enough to grow its maze again.
+// A round that has been answered. Its order and seed can grow a maze again, and its fingerprint
+// says whether that's the one that was played.
 pub data Trial {
   order: Order,
   seed: u32,
@@ -27,6 +28,7 @@ pub data Trial {
   gate: Side,
   picked: Rank,
   counted: Traits? = none,
+  fingerprint: u32? = none,
 }
 
 pub Trial is Json
@@ -34,7 +36,7 @@ pub Trial is Json
 pub fn Trial.new(maze: Maze, seed: u32, look: Look, gate: Side) -> Trial {
   claim result.is_right() == maze.water_from(gate).has(maze.layout.scarecrow)
   claim result.order == maze.order and result.look == look and result.gate == gate
-  claim result.traits() == maze.traits()
+  claim result.traits() == maze.traits() and result.fingerprint == maze.fingerprint()
 
   Trial {
     order: maze.order,
@@ -43,6 +45,7 @@ pub fn Trial.new(maze: Maze, seed: u32, look: Look, gate: Side) -> Trial {
     gate,
     picked: maze.layout.rank(gate),
     counted: maze.traits(),
+    fingerprint: maze.fingerprint(),
   }
 }
 

@@ -1,7 +1,8 @@
 // A maze that's fit to play. The only way to get one is to have a field pass `confirm`, so whatever
 // grows the field needs no proof of its own.
+import crc { crc32 }
 import json { Json }
-import ./field { Cell, Field, Side }
+import ./field { Cell, Field, Side, all_cells }
 import ./flood { Water, is_flood }
 import ./layout { Layout, Rank }
 import ./recipe { Recipe, Traits, measure }
@@ -64,6 +65,19 @@ fn is_false_trail(water: Water, layout: Layout) -> Bool {
 }
 
 pub fn Maze.traits(self) -> Traits { measure(@field, @route) }
+
+// A checksum of the scarecrow, the gates and every wall. It's saved, so it has to stay as it is.
+pub fn Maze.fingerprint(self) -> u32 {
+  var bytes = List<u8>()
+  for cell in all_cells {
+    bytes.push(u8(cell == @layout.scarecrow))
+    for side in Side.all {
+      bytes.push(u8(cell == @layout.entrance(side) or @field.joins(cell, cell.next(side))))
+    }
+  }
+
+  crc32(0, bytes)
+}
 
 // Where the water goes when this gate is opened.
 pub fn Maze.water_from(self, gate: Side) -> read Water {

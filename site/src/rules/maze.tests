@@ -73,3 +73,19 @@ test "a maze is refused if two gates are equally near" {
   expect confirm(by_nearest, field, sketch) is not none
   expect confirm(by_nearest, field, Layout { ..sketch, offsets: [4, 1, 11, 11] }) is none
 }
+
+test "one more gap in any wall, or a gate that has moved, changes a maze's fingerprint" {
+  fingerprint = confirm(by_nearest, sketched_field(), sketch)?.fingerprint()
+  var field = sketched_field()
+  field.cut(each(walk(0, 0, "e"), walk(0, 0, "s"), walk(14, 1, "s"), walk(14, 14, "w")))
+  expect (confirm(by_nearest, field, sketch) else panic("It was refused.")).fingerprint()
+    != fingerprint
+
+  field = sketched_field()
+  field.cut(walk(14, 2, "s"))
+  [here, moved] = [2, 3].map(east => {
+    confirm(by_nearest, field, Layout { ..sketch, offsets: [4, east, 11, 11] })?.fingerprint()
+  }) else panic("There aren't two.")
+
+  expect here is not none and moved is not none and here != moved
+}

@@ -3,6 +3,7 @@ import random
 import ./estimate { next_look }
 import ./eye { Eye, chance_of_right }
 import ./game { Game, Look, Trial }
+import ./grower { grow }
 import ./layout { Rank }
 import ./logbook { Logbook }
 import ./maze { Order }
@@ -32,6 +33,7 @@ pub fn play_rounds(edit logbook: Logbook, count: Int, outcome: fn(Order) -> (Int
   for _ in 0..count {
     order = logbook.unfinished?.next_order() else panic("No game is being played.")
     (look, is_right) = outcome(order)
-    logbook.record(answer(order, look, is_right))
+    trial = answer(order, look, is_right)
+    logbook.record(Trial { ..trial, fingerprint: grow(order, trial.seed).fingerprint() })
   }
 }

@@ -31,14 +31,16 @@ pub fn Round.new(order: Order, seed: u32, look: Look?) -> Round {
   Round { maze: grow(order, seed), seed, look }
 }
 
-// Shows an answered maze again, and floods it from the gate that was picked.
-pub fn Round.replay(trial: Trial) -> Round {
-  Round {
-    maze: grow(trial.order, trial.seed),
-    seed: trial.seed,
-    look: none,
-    stage: :flooding(trial.gate),
+// Shows an answered maze again, and floods it from the gate that was picked. This is none if the
+// grower has changed since, and the seed no longer gives that maze.
+pub fn Round.replay(trial: Trial) -> Round? {
+  claim if result is some(round) {
+    round.maze.fingerprint() == trial.fingerprint and round.stage == :flooding(trial.gate)
   }
+
+  maze = grow(trial.order, trial.seed)
+  if maze.fingerprint() != trial.fingerprint { return none }
+  Round { maze, seed: trial.seed, look: none, stage: :flooding(trial.gate) }
 }
 
 // `gap` is the time since the last frame.
@@ -80,6 +82,8 @@ pub fn Round.open(edit self, gate: Side) -> Trial? {
     @stage == :flooding(gate)
       and trial.gate == gate
       and trial.order == @maze.order
+      and trial.traits() == @maze.traits()
+      and trial.fingerprint == @maze.fingerprint()
       and trial.is_right() == @maze.water_from(gate).has(@maze.layout.scarecrow)
   }
 

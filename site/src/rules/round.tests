@@ -33,7 +33,17 @@ test "the first gate that's opened is the answer" {
   trial = round.open(:west) else panic("It wasn't taken.")
   expect trial.gate == :west and trial.look == 1200
   expect round.open(:east) is none and round.stage == :flooding(:west)
-  expect Round.replay(trial).maze.route == round.maze.route
+  expect Round.replay(trial)?.maze.route == round.maze.route
+}
+
+test "a replay is the maze that was played, or there's none" (played: Order, seed: u32) {
+  maze = grow(played, seed)
+  trial = Trial(maze, seed, 1200, :west)
+  expect Round.replay(trial)?.maze == maze
+
+  // To a replay, another seed is just like another grower.
+  expect Round.replay(Trial { ..trial, seed: seed +% 1 }) is none
+  expect Round.replay(Trial { ..trial, fingerprint: none }) is none
 }
 
 test "the verdict waits for the water" {
