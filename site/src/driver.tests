@@ -39,7 +39,8 @@ pub fn wait_for_mist(tab: BrowserTab) {
 // Times the coming look, and ends with the mist down.
 pub fn expect_look_as_promised(tab: BrowserTab) {
   tab.set_frame_rate(20)
-  promised = tab.texts(css(".tally dd"))[2].strip_suffix(" s")?.to_float() else panic("There's no time.")
+  promised =
+    tab.texts(css(".tally dd"))[2].strip_suffix(" s")?.to_float() else panic("There's no time.")
   wait_for_maze(tab)
   var stood = 0.0
   while prompt(tab) != "Which gate?" {

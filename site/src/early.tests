@@ -68,10 +68,13 @@ test "after the field has been taken away and put back, a look lasts as long as 
 test "an early game can be finished, and its new mazes can be replayed" {
   set_time_limit(300s)
   tab = open_early_page()
-  tab.set_frame_rate(3)
   tab.click("Go on from maze 11")
+  var summaries = List<Text>()
   for _ in 11..32 {
+    summary = look(tab).summary()
     answer(tab, "North")
+    expect tab.texts(css(".prompt p")) == ["The route had {summary}."]
+    summaries.push(summary)
     tab.press("space")
   }
 
@@ -82,6 +85,11 @@ test "an early game can be finished, and its new mazes can be replayed" {
 
   tab.reload()
   tab.click("See your last report")
+  for i, summary in summaries {
+    tab.click(css(".looks button:nth-child({11 + i})"))
+    expect tab.has_text(css(".caption p"), "Maze {11 + i} had {summary}.")
+  }
+
   for maze in [10, 11, 1] {
     tab.click(css(".looks button:nth-child({maze})"))
     expect says_it_cant_replay(tab) == (maze <= 10)

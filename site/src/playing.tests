@@ -31,10 +31,7 @@ test "each verdict, and the tally, agree with the maze that was drawn" {
         "A dead end. It was {sight.right_gate().lower_ascii()}."
       }
 
-    (paces, bends, forks) = sight.traits()
-    expect tab.texts(css(".prompt p")) == [
-      "The route had {paces} paces, {bends} bends and {if forks == 0 { "no" } else { "{forks}" }} forks.",
-    ]
+    expect tab.texts(css(".prompt p")) == ["The route had {sight.summary()}."]
     expect heading(tab) == "Maze {i + 1} of 32" and tally(tab)[..2] == [right, in_a_row]
     tab.click("Next maze")
   }

@@ -116,11 +116,11 @@ pub fn Sight.route(self) -> List<Spot> {
 }
 
 // The route's paces, bends and forks.
-pub fn Sight.traits(self) -> (Int, Int, Int) {
+pub fn Sight.summary(self) -> Text {
   route = @route()
   is_upright = List.filled_by(route.size - 1, i => route[i].0 == route[i + 1].0)
   var bends = 0, forks = 0
   for i in 1..is_upright.size { bends += Int(is_upright[i] != is_upright[i - 1]) }
   for (from, to) in @steps { forks += Int(route.has(from) and not route.has(to)) }
-  (route.size - 1, bends, forks)
+  "{route.size - 1} paces, {bends} bends and {if forks == 0 { "no" } else { "{forks}" }} forks"
 }

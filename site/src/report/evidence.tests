@@ -1,7 +1,7 @@
 import test_tabs { css }
 import ../rules/game { Trial }
 import ../rules/logbook { Logbook }
-import ../rules/players { answer, play_rounds }
+import ../rules/players { answer, play_rounds, route_of }
 import ../rules/recipe { Traits }
 import ./report { open_report }
 
@@ -12,10 +12,10 @@ fn uneven_game() -> Logbook {
   var book = Logbook()
   book.start(1)
   play_rounds(edit book, 32, order => {
-    (route, rank) = (order.recipe.traits(), order.rank)
+    (route, rank) = (route_of(order), order.rank)
     is_missed = (route.forks == 4 and rank == :farthest)
-      or (route.paces == 28 and route.bends == 11 and rank == :nearest)
-    (route.paces * 50 + route.bends * 10 + Int(rank) * 100, not is_missed)
+      or (route.paces == 28 and route.bends >= 11 and rank == :nearest)
+    (route.paces * 50 + route.bends * 10 + Int(rank) * 100 + 5, not is_missed)
   })
 
   book
@@ -24,14 +24,14 @@ fn uneven_game() -> Logbook {
 test "the table has each kind of maze, with its mean look and its score" {
   tab = open_report(uneven_game())
   expect tab.texts(css("tbody td")).chunks(5).list().map(row => row.join(" | ")) == [
-    "16 | 5 | 0 | 1.00 s | 4 of 4",
-    "16 | 5 | 4 | 1.00 s | 3 of 4",
-    "16 | 11 | 0 | 1.06 s | 4 of 4",
-    "16 | 11 | 4 | 1.06 s | 3 of 4",
-    "28 | 5 | 0 | 1.60 s | 4 of 4",
-    "28 | 5 | 4 | 1.60 s | 3 of 4",
-    "28 | 11 | 0 | 1.66 s | 3 of 4",
-    "28 | 11 | 4 | 1.66 s | 2 of 4",
+    "18 | 6–7 | 0 | 1.12 s | 4 of 4",
+    "18 | 6–7 | 4 | 1.12 s | 3 of 4",
+    "18 | 11–12 | 0 | 1.17 s | 4 of 4",
+    "18 | 11–12 | 4 | 1.17 s | 3 of 4",
+    "28 | 6–7 | 0 | 1.62 s | 4 of 4",
+    "28 | 6–7 | 4 | 1.62 s | 3 of 4",
+    "28 | 11–12 | 0 | 1.67 s | 3 of 4",
+    "28 | 11–12 | 4 | 1.67 s | 2 of 4",
   ]
 }
 

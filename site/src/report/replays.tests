@@ -45,8 +45,7 @@ test "a replay is the maze that was played, flooded from the gate that was picke
   expect canvas_of(tab).wet_spots().sorted() == sight.paces_from(gate).keys().sorted()
 
   caption = tab.texts(role(:status))[0]
-  (paces, bends, _) = sight.traits()
-  expect caption.starts_with("Maze 32 had {paces} paces, {bends} bends")
+  expect caption.starts_with("Maze 32 had {sight.summary()}.")
   expect caption.ends_with(
     "After {look_time} you picked {gate.lower_ascii()}, which was a dead end."
   )

@@ -3,7 +3,7 @@ import ../driver { heading, open_page_with }
 import ../rules/estimate { estimate }
 import ../rules/eye { Eye }
 import ../rules/logbook { Logbook }
-import ../rules/players { play_rounds }
+import ../rules/players { play_rounds, route_of }
 
 with test_tabs
 
@@ -13,7 +13,7 @@ pub fn games_by(eyes: [Eye]) -> Logbook {
   for seed, eye in eyes {
     book.start(u32(seed))
     play_rounds(edit book, 32, order => {
-      (eye.need(order.recipe.traits()).to_int_clamped(), order.rank != :third)
+      (eye.need(route_of(order)).to_int_clamped(), order.rank != :third)
     })
   }
 
@@ -49,10 +49,10 @@ test "the speed and the costs are close to those of the eye that played" {
   book = games_by([wary])
   tab = open_report(book)
 
-  // This eye needs 200 + 22 × 20 + 8 × 10 + 2 × 400 = 1,520 ms, which is 14.5 paces a second.
+  // This eye needs 200 + 23 × 20 + 9 × 10 + 2 × 400 = 1,550 ms, which is 14.8 paces a second.
   speed = number_before(heading(tab), "paces")
   need = number_before(tab.texts(css(".lead"))[0], "s to be")
-  expect speed.is_near(14.5, 2.0) and (speed * need).is_near(22.0, 0.2)
+  expect speed.is_near(14.8, 2.0) and (speed * need).is_near(23.0, 0.2)
 
   found = estimate(book.latest_trials())
   expect found.fork.low < 400.0 < found.fork.high and found.bend.low < 10.0 < found.bend.high
@@ -63,11 +63,12 @@ test "the speed and the costs are close to those of the eye that played" {
       "{cost.low.to_fixed(0)} to {cost.high.to_fixed(0)} ms",
     ]
 
-    // The fork's band ends just past 500 ms, so the track is 600 ms long.
+    // The fork's band ends short of 500 ms, so that's how long the track is.
+    expect found.fork.high < 500.0
     track = tab.bounding_box(css(".{row} .track"))
     (band, dot) = (tab.bounding_box(css(".{row} .band")), tab.bounding_box(css(".{row} .dot")))
     drawn = [band.x, dot.x + dot.width / 2.0, band.x + band.width].map(
-      x => 600.0 * (x - track.x) / track.width
+      x => 500.0 * (x - track.x) / track.width
     )
     expect drawn[0].is_near(cost.low, 2.0) and drawn[1].is_near(cost.likely, 2.0)
     expect drawn[2].is_near(cost.high, 2.0)

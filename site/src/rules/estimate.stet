@@ -43,9 +43,12 @@ pub fn estimate(trials: [Trial]) -> Estimate {
   }
 }
 
-// A look that's only just enough teaches the most about the eye, and is the most fun too.
+// A look that's only just enough teaches the most about the eye, and is the most fun too. The page
+// shows its length, so it mustn't tell whether this route has the extra bend.
 pub fn next_look(trials: [Trial], recipe: Recipe) -> Look {
-  estimate(trials).eye().need(recipe.traits()).round().to_int_clamped(shortest_look, longest_look)
+  player = estimate(trials).eye()
+  need = [false, true].sum(has_extra_bend => player.need(recipe.traits(has_extra_bend))) / 2.0
+  need.round().to_int_clamped(shortest_look, longest_look)
 }
 
 fn all_candidates() -> List<Candidate> {

@@ -11,7 +11,7 @@ fn Cost.covers(self, truth: F64) -> Bool { @low <= truth <= @high }
 // Each round is given just the look that this eye needs, and three answers in four are right.
 fn perfect_evidence(player: Eye, games: Int) -> List<Trial> {
   one_game = game_by(player, 1).trials.map(trial => {
-    need = player.need(trial.order.recipe.traits()).round()
+    need = player.need(trial.traits()).round()
     answer(
       trial.order,
       need.to_int_clamped(shortest_look, longest_look),
@@ -77,7 +77,7 @@ test "a right answer shortens the next look, and a wrong one lengthens it" {
 }
 
 test "a harder maze gets a longer look" {
-  expect next_look([], plain) == 1544 and next_look([], knotty) == 3408
+  expect next_look([], plain) == 1777 and next_look([], knotty) == 3455
 }
 
 test "the estimate is made of real numbers, whatever the answers" {

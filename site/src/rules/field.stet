@@ -13,6 +13,10 @@ pub table Side.opposite(self) -> Side {
   :west  => :east
 }
 
+pub fn Side.turned(self, is_left: Bool) -> Side {
+  Side.all[(Int(self) + if is_left { 3 } else { 1 }) % 4]
+}
+
 pub data Cell { column: Int, row: Int }
 
 pub const all_cells: List<Cell> = List.filled_by(cells_across * cells_across, i => Cell {

@@ -3,6 +3,7 @@
 import random { Rng }
 import ./field { Cell, Side }
 import ./layout { Layout, Offset }
+import ./lot { Lot, draw }
 import ./maze { Maze, Order, confirm }
 import ./plot { Plot }
 import ./recipe { Traits, easiest }
@@ -20,15 +21,17 @@ const near_misses = [2, 4, 6]
 const plots_per_layout = 40
 
 // The same order and seed always give the same maze.
-pub fn grow(order: Order, seed: Int) -> Maze {
-  claim result.order == order
+pub fn grow(order: Order, seed: u32) -> Maze {
+  claim result.order == order and draw(seed).fits(result)
 
-  var rng = random.new(seed)
+  lot = draw(seed)
+  var rng = random.stream(seed, 1)
   loop {
     layout = pick_layout(edit rng)
+    if layout.rank(lot.gate) != order.rank { continue }
     for _ in 0..plots_per_layout {
-      plot = cut_paths(edit rng, layout, order) else continue
-      if confirm(order, plot.field, layout) is some(maze) { return maze }
+      plot = cut_paths(edit rng, layout, lot, lot.traits(order.recipe)) else continue
+      if confirm(order, plot.field, layout) is some(maze) and lot.fits(maze) { return maze }
     }
   }
 }
@@ -47,10 +50,11 @@ fn pick_layout(edit rng: Rng) -> Layout {
 
 fn offset(edit rng: Rng) -> Offset { rng.between(2, 12) }
 
-// A detour adds an even number of paces, and even the shortest route needs room to wind.
+// A detour adds an even number of paces, and even the shortest route needs room to set off the
+// wrong way, and to wind.
 fn could_be_right(layout: Layout, gate: Side) -> Bool {
   spare = easiest.paces - layout.entrance(gate).paces_to(layout.scarecrow)
-  spare >= 4 and spare % 2 == 0
+  spare >= 6 and spare % 2 == 0
 }
 
 fn has_clear_ranks(layout: Layout) -> Bool {
@@ -58,17 +62,23 @@ fn has_clear_ranks(layout: Layout) -> Bool {
   every i in 1..distances.size { distances[i] - distances[i - 1] >= clear_gap }
 }
 
-fn cut_paths(edit rng: Rng, layout: Layout, order: Order) -> Plot? {
-  traits = order.recipe.traits()
+fn cut_paths(edit rng: Rng, layout: Layout, lot: Lot, traits: Traits) -> Plot? {
   var plot = Plot()
+  start = lot.start(layout.scarecrow)
+  for cell in start { plot.reserve(cell) }
   for gate in Side.all { plot.reserve(layout.entrance(gate)) }
 
-  // The right gate goes first, while the scarecrow's cell is still free.
-  gates = rng.sample(Side.all, 4).sorted_by(gate => layout.rank(gate) != order.rank)
+  // The trail that's cut first has the most room, and that shows, so it's any of the four.
   var trails = List<List<Cell>>()
-  for gate in gates {
-    slacks = if trails.is_empty() { [0][..] } else { near_misses[..] }
-    trails.push(try cut_trail(edit plot, edit rng, layout, gate, traits, slacks))
+  for gate in rng.sample(Side.all, 4) {
+    goals: List<Goal> = if gate == lot.gate {
+      for cell in start { plot.release(cell) }
+      [Goal { cells: copy start, slack: 0 }]
+    } else {
+      near_misses.map(slack => Goal { cells: [layout.scarecrow], slack })
+    }
+
+    trails.push(try cut_trail(edit plot, edit rng, layout, gate, traits, goals))
   }
 
   bend_chance = F64(traits.bends) / F64(traits.paces)
@@ -86,11 +96,10 @@ fn cut_trail(
   layout: Layout,
   gate: Side,
   traits: Traits,
-  slacks: [Int],
+  goals: [Goal],
 ) -> List<Cell>? {
   (start, heading) = (layout.entrance(gate), gate.opposite())
-  for slack in slacks {
-    goal = Goal { cell: layout.scarecrow, slack }
+  for goal in goals {
     cells = trail.find(edit plot, edit rng, start, heading, traits.paces, traits.bends, goal)
       else continue
     plot.cut(cells)

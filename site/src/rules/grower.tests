@@ -24,11 +24,20 @@ test "there's just one way to the scarecrow, and it's from the right gate" (
   expect maze.route[0] == maze.layout.entrance(maze.right_gate)
 }
 
-test "every gate has a trail with the recipe's paces, bends and forks" (order: Order, seed: u32) {
+test "every gate has a trail with the route's paces, bends and forks" (order: Order, seed: u32) {
   maze = grow(order, seed)
+  expect order.recipe.allows(maze.traits())
   for gate in Side.all {
-    expect walks_from(maze, gate).any(walk => measure(maze.field, walk) == order.recipe.traits())
+    expect walks_from(maze, gate).any(walk => measure(maze.field, walk) == maze.traits())
   }
+}
+
+test "a route goes straight through its gate, so there's no bend there that isn't counted" (
+  order: Order,
+  seed: u32,
+) {
+  maze = grow(order, seed)
+  expect headings(maze).last() == maze.right_gate
 }
 
 test "each dead end off the route is long enough to tempt" (order: Order, seed: u32) {
@@ -54,7 +63,7 @@ test "a seed always grows the same maze, and the next seed grows another" {
 }
 
 test "no side of the field is favored" (rank: Rank) {
-  right_gates = List.filled_by(400, seed => grow(Order { ..hard, rank }, seed).right_gate)
+  right_gates = List.filled_by(400, seed => grow(Order { ..hard, rank }, u32(seed)).right_gate)
   for side in Side.all { expect 70 <= right_gates.count(gate => gate == side) <= 130 }
 }
 
@@ -74,7 +83,7 @@ pub fn heading_after_first_bend(maze: Maze) -> Side {
 // A thousand mazes of one of the eight kinds, with the four ranks of gate equally often.
 fn mazes_of(kind: Int) -> List<Maze> {
   recipe = Recipe { is_long: kind % 2 == 1, is_twisty: kind / 2 % 2 == 1, is_forked: kind >= 4 }
-  List.filled_by(1000, i => grow(Order { recipe, rank: Rank.all[i % 4] }, 1000 * kind + i))
+  List.filled_by(1000, i => grow(Order { recipe, rank: Rank.all[i % 4] }, u32(1000 * kind + i)))
 }
 
 // All that someone has seen once they're round the first bend.
@@ -102,10 +111,34 @@ test "the start of a route is no help in picking the gate" {
   expect best_score(mazes, maze => Int(maze.right_gate)) <= 350
   expect best_score(mazes, maze => Int(maze.order.rank)) <= 350
 
+  // The extra bend is as common in each kind, so the bends don't follow the paces or the forks.
+  fewest = mazes[0].order.recipe.traits(has_extra_bend: false).bends
+  expect 450 <= mazes.count(maze => maze.traits().bends > fewest) <= 550
+
   // There are eight starts, and none of them rules out a gate.
   expect Set.of(mazes.map(maze => (glimpse(maze), maze.right_gate))).size == 8 * 4
 
   expect 200 <= mazes.count(maze => maze.right_gate == heading_after_first_bend(maze)) <= 300
   expect 200 <= mazes.count(maze => maze.right_gate == headings(maze)[0]) <= 300
   expect 200 <= mazes.count(maze => maze.right_gate == headings(maze)[0].opposite()) <= 300
+}
+
+fn straight_paces_from(maze: Maze, gate: Side) -> Int {
+  var cell = maze.layout.entrance(gate), paces = 0
+  while maze.field.joins(cell, cell.next(gate.opposite())) {
+    cell = cell.next(gate.opposite())
+    paces += 1
+  }
+
+  paces
+}
+
+// The route's first stretch from its gate tends to be a little longer than the others', most of all
+// in long, plain mazes. That hint grows if the route is searched for in any other way than they
+// are.
+test "steering the route to its start doesn't make its gate stand out" {
+  set_time_limit(120s)
+  expect mazes_of(1).count(maze => {
+    Side.all.max_by(gate => straight_paces_from(maze, gate)) == maze.right_gate
+  }) <= 370
 }

@@ -29,7 +29,7 @@ pub type Maze {
   }
   claim every gate: Side { gate == @right_gate or runs_far(@floods[Int(gate)]) }
   claim @field.is_walk(@route, @layout.entrance(@right_gate), @layout.scarecrow)
-  claim measure(@field, @route) == @order.recipe.traits()
+  claim @order.recipe.allows(measure(@field, @route))
   claim not @layout.has_ties()
   claim every gate: Side { (@layout.rank(gate) == @order.rank) == (gate == @right_gate) }
 
@@ -56,7 +56,7 @@ pub fn confirm(order: Order, field: Field, layout: Layout) -> Maze? {
   if layout.has_ties() or not is_as_ordered { return none }
 
   route = flood.route(field, layout.entrance(right_gate), floods[Int(right_gate)], layout.scarecrow)
-  if measure(field, route) != order.recipe.traits() { return none }
+  if not order.recipe.allows(measure(field, route)) { return none }
   Maze { order, field, layout, right_gate, route, floods }
 }
 

@@ -16,12 +16,14 @@ const sketch = Layout { scarecrow: Cell { column: 6, row: 6 }, offsets: [4, 2, 1
 const plain = Recipe { is_long: false, is_twisty: false, is_forked: false }
 const by_nearest = Order { recipe: plain, rank: :nearest }
 
-fn sketched_route() -> List<Cell> { walk(4, 0, "swwsssssseeeeenw") }
+const north_trail = "swwsssssseeeeennws"
 
-// Each gate has a trail of 16 paces, and the north gate's ends at the scarecrow.
-fn sketched_field(west_trail: Str = "eeeeeeeesswwwwww") -> Field {
+fn sketched_route() -> List<Cell> { walk(4, 0, north_trail) }
+
+// Each wrong gate has a trail of 16 paces, and the north gate's ends at the scarecrow.
+fn sketched_field(west_trail: Str = "eeeeeeeesswwwwww", route: Str = north_trail) -> Field {
   var field = Field()
-  field.cut(sketched_route())
+  field.cut(walk(4, 0, route))
   field.cut(walk(14, 2, "wwwwwsseeeeessss"))
   field.cut(walk(11, 14, "nnnnnnneesssssss"))
   field.cut(walk(0, 11, west_trail))
@@ -35,13 +37,13 @@ test "gates are ranked by their distance from the scarecrow" {
 
 test "a route's paces, bends and forks are counted" {
   var field = sketched_field()
-  expect measure(field, sketched_route()) == Traits { paces: 16, bends: 5, forks: 0 }
+  expect measure(field, sketched_route()) == Traits { paces: 18, bends: 6, forks: 0 }
 
   // The second of these branches off the first, and not off the route.
   field.cut(walk(2, 3, "eee"))
   field.cut(walk(4, 3, "s"))
   field.cut(walk(2, 7, "s"))
-  expect measure(field, sketched_route()) == Traits { paces: 16, bends: 5, forks: 2 }
+  expect measure(field, sketched_route()) == Traits { paces: 18, bends: 6, forks: 2 }
 }
 
 test "a maze that keeps the rules is confirmed" {
@@ -65,6 +67,13 @@ test "a maze is refused if it isn't what was ordered" {
   twisty = Recipe { ..plain, is_twisty: true }
   expect confirm(Order { ..by_nearest, recipe: twisty }, sketched_field(), sketch) is none
   expect confirm(Order { ..by_nearest, rank: :second }, sketched_field(), sketch) is none
+}
+
+test "a route may have one extra bend, but not two, and not one too few" {
+  routes = ["swwwsssssseeeeeenw", north_trail, "swwwssssseseeeeenw", "swwssssseseeeennws"]
+  found =
+    routes.map(route => confirm(by_nearest, sketched_field(route: route), sketch)?.traits().bends)
+  expect found == [none, 6, 7, none]
 }
 
 test "a maze is refused if two gates are equally near" {

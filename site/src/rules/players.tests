@@ -7,12 +7,21 @@ import ./grower { grow }
 import ./layout { Rank }
 import ./logbook { Logbook }
 import ./maze { Order }
+import ./recipe { Traits }
+
+// The route that a made-up player meets. In each kind, two of the four have the extra bend, and
+// which two varies, so that it doesn't go with any one rank or trait.
+pub fn route_of(order: Order) -> Traits {
+  recipe = order.recipe
+  sum = Int(order.rank) + Int(recipe.is_long) + Int(recipe.is_twisty) + Int(recipe.is_forked)
+  recipe.traits(has_extra_bend: sum % 2 == 1)
+}
 
 // An answer that's given without growing the maze.
 pub fn answer(order: Order, look: Look, is_right: Bool) -> Trial {
   wrong = if order.rank == :nearest { Rank.second } else { Rank.nearest }
   picked = if is_right { order.rank } else { wrong }
-  Trial { order, seed: 0, look, gate: :north, picked, counted: order.recipe.traits() }
+  Trial { order, seed: 0, look, gate: :north, picked, counted: route_of(order) }
 }
 
 // A whole game, with the looks that the page would give, by someone who has this eye.
@@ -20,7 +29,7 @@ pub fn game_by(player: Eye, seed: u32) -> Game {
   var game = Game(seed), rng = random.stream(seed, 1)
   while game.next_order() is some(order) {
     look = next_look(game.trials, order.recipe)
-    chance = chance_of_right(F64(look), player.need(order.recipe.traits()))
+    chance = chance_of_right(F64(look), player.need(route_of(order)))
     game.record(answer(order, look, rng.chance(chance)))
   }
 

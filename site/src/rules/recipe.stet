@@ -5,27 +5,36 @@ import ./field { Cell, Field }
 pub data Traits { paces: Int, bends: Int, forks: Int }
 pub Traits is Json
 
-pub const easiest = Traits { paces: 16, bends: 5, forks: 0 }
+// With fewer paces, a twisty route that sets off the wrong way couldn't get back to a far gate.
+pub const easiest = Traits { paces: 18, bends: 6, forks: 0 }
 pub const hardest = Traits { paces: 28, bends: 11, forks: 4 }
 
 pub data Recipe { is_long: Bool, is_twisty: Bool, is_forked: Bool }
 pub Recipe is Json
 
-pub fn Recipe.traits(self) -> Traits {
+// Half of the routes of each kind have an extra bend. If they all had the same number, the side
+// that one leaves the scarecrow by would rule out two gates.
+pub fn Recipe.traits(self, has_extra_bend: Bool) -> Traits {
   Traits {
     paces: if @is_long { hardest.paces } else { easiest.paces },
-    bends: if @is_twisty { hardest.bends } else { easiest.bends },
+    bends: (if @is_twisty { hardest.bends } else { easiest.bends }) + Int(has_extra_bend),
     forks: if @is_forked { hardest.forks } else { easiest.forks },
   }
 }
 
-// Changing one part of a recipe changes that trait, and no other.
-claim every a: Recipe {
-  every b: Recipe {
-    (a.traits().paces == b.traits().paces) == (a.is_long == b.is_long)
-      and (a.traits().bends == b.traits().bends) == (a.is_twisty == b.is_twisty)
-      and (a.traits().forks == b.traits().forks) == (a.is_forked == b.is_forked)
-  }
+pub fn Recipe.allows(self, route: Traits) -> Bool {
+  route == @traits(has_extra_bend: false) or route == @traits(has_extra_bend: true)
+}
+
+// Changing one part of a recipe changes that trait, and no other. The extra bend changes only the
+// bends, and never makes a plain route as twisty as a twisty one.
+pub proof fn vary_separately(a: Recipe, b: Recipe, extra_in_a: Bool, extra_in_b: Bool) {
+  spec first = a.traits(extra_in_a)
+  spec second = b.traits(extra_in_b)
+  claim (first.paces == second.paces) == (a.is_long == b.is_long)
+  claim (first.bends == second.bends) == (a.is_twisty == b.is_twisty and extra_in_a == extra_in_b)
+  claim if a.is_twisty and not b.is_twisty { first.bends > second.bends }
+  claim (first.forks == second.forks) == (a.is_forked == b.is_forked)
 }
 
 // The traits that a route really has.

@@ -49,9 +49,9 @@ test "a replay is the maze that was played, or there's none" (played: Order, see
 test "the verdict waits for the water" {
   var round = misted_round()
   _ = round.open(round.maze.right_gate)
-  round.run(960)
+  round.run(1050)
   expect round.verdict() is none
-  round.run(10)  // That makes 250 ms for the mist to clear, and 45 for each of 16 paces.
+  round.run(10)  // That makes 250 ms for the mist to clear, and 45 for each of 18 paces.
   expect round.verdict()?.is_right == true
 }
 

@@ -1,14 +1,15 @@
-// A search for a path with an exact number of paces and bends.
+// A search for a path with an exact number of paces and bends. As the route has to bend just
+// before the scarecrow, every trail bends before its last pace.
 import random { Rng }
 import ./field { Cell, Side }
 import ./plot { Plot }
 
 // A search that has gone wrong early seldom recovers, so it's quicker to start another.
-const tries_per_search = 250
+const tries_per_search = 120
 const searches = 12
 
-// The trail has to end no more than `slack` paces from `cell`.
-pub data Goal { cell: Cell, slack: Int }
+// The cells that the trail has to end with, last first. It may miss each by `slack` paces.
+pub data Goal { cells: List<Cell>, slack: Int }
 
 // The end of the trail so far, and what it has left to do.
 data Tip { cell: Cell, heading: Side, paces_left: Int, bends_left: Int }
@@ -48,7 +49,9 @@ fn Search.extend(edit self, edit plot: Plot, edit rng: Rng, tip: Tip) -> Bool {
 }
 
 fn Tip.can_reach(self, goal: Goal) -> Bool {
-  0 <= @bends_left <= @paces_left and @cell.paces_to(goal.cell) <= @paces_left + goal.slack
+  next = min(@paces_left, goal.cells.size - 1)
+  min(1, @paces_left) <= @bends_left <= @paces_left
+    and @cell.paces_to(goal.cells[next]) <= @paces_left - next + goal.slack
 }
 
 fn Tip.moved(self, heading: Side) -> Tip {
@@ -62,8 +65,8 @@ fn Tip.moved(self, heading: Side) -> Tip {
 
 // The ways on, in the order to try them. These odds spread the bends evenly along the trail.
 fn Tip.headings(self, edit rng: Rng) -> [Side; 3] {
-  turn = Side.all[(Int(@heading) + 1 + 2 * rng.below(2)) % 4]
-  if rng.below(@paces_left) < @bends_left {
+  turn = @heading.turned(is_left: rng.below(2) == 0)
+  if @paces_left == 1 or rng.below(@paces_left - 1) < @bends_left - 1 {
     [turn, turn.opposite(), @heading]
   } else {
     [@heading, turn, turn.opposite()]
