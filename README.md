@@ -16,8 +16,10 @@ It's written in Stet, whose pages are experimental. It has been tried only in Ch
 
 - Exactly one gate connects to the scarecrow.
 - Every wrong gate leads at least 16 paces before it ends. The field is 15 across.
-- The route has just the paces (16 or 28), bends (5 or 11) and forks (0 or 4) that its round asked for. Counting them is only tested.
+- The route has just the paces (18 or 28), bends (6 to 7, or 11 to 12) and forks (0 or 4) that its round asked for. Counting them is only tested.
 - No two gates are equally near the scarecrow, and the right one is the nearest, second, third or farthest, as its round asked. Measuring that distance, as the crow flies, is only tested.
+
+A route starts in one of eight ways: it leaves the scarecrow north, east, south or west, and after one pace it bends left or right. Its start and its gate are drawn by lot before the maze is grown, and the grower checks that each maze has just those. Half of these pairs take one more bend than the others, which is why each kind of maze has two counts of bends.
 
 That the grower always finds such a maze is only tested.
 
@@ -26,21 +28,27 @@ That the grower always finds such a maze is only tested.
 - In a finished game, the nearest gate is right 8 times, and so is each of the others. Only finished games are filed for the report.
 - Length, bends and forks vary separately. A finished game has each of their eight combinations once with each rank of gate.
 - An answer is scored as right just when the water from its gate reaches the scarecrow.
+- An answer is saved with the counts of its maze's route, and a 32-bit checksum of the maze. A replay grows the maze again, and is checked against that every time.
 - A round takes one answer, and only under the mist. By the round's own clock, its maze stands for just its look, unless that's interrupted, and doesn't stand again.
 
 **Only tested.**
 
 - All that's drawn and written. The page's tests read mazes back from the canvas's pixels, solve them, and compare that with the water, the verdict and the figures. One plays a whole game by picking the gate that's nearest on the screen, and scores 8.
+- The way that a route starts is no help in picking the gate. After each start, every gate is about equally likely, in every kind of maze. A look's length doesn't depend on the extra bend, since that would be a hint.
 - Each wrong gate has a trail with the same paces, bends and forks as the route. The route is the only way to the scarecrow, and each dead end off it is at least three paces long.
 - Nothing of the maze shows before or after the look. If the look is interrupted for over half a second, as by leaving the tab, a new maze takes its place and nothing is scored. Going home or reloading before you answer does the same.
 - Saving, including two tabs on one game.
+- The checksum tells one maze from another. If a maze can't be grown again, the page says so in place of the field.
+- Answers from early versions, which saved no counts or checksum, keep their scores and figures, and an unfinished game can be finished. Their routes had 16 or 28 paces and 5 or 11 bends, and can't be replayed.
 - The estimate. With made-up players, it tells an eye that's slowed by bends from one that's slowed by forks, and about four of its ranges in five hold the truth.
 
 The sounds are run by the tests, but nobody has listened to them.
 
 ## How far to trust the report
 
-The model says that an eye needs a fixed time to get its bearings, and then some more for each pace, bend and fork. The page weighs about 25,000 such eyes by how well each explains your answers. The speed in the headline is an average route's paces divided by the time that you need for it, so it includes the bends and forks.
+The model says that an eye needs a fixed time to get its bearings, and then some more for each pace, bend and fork. The page weighs about 25,000 such eyes by how well each explains your answers. The speed in the headline is the paces of the average route that you played, divided by the time that you need for it, so it includes the bends and forks.
+
+Only a route's start is sure to tell you nothing. Following it further does give hints, since it has to get to its gate in the paces that it has left. In 4,000 mazes of each kind, the best guess after the second bend was right 25% to 33% of the time on long routes, and 38% to 46% on short ones. After the third, it was about 37% and 50%. The first few paces in from the gates give a smaller hint, of up to one in three. Someone who guesses from part of a route will be reported as faster than they are. That may be so of games from early versions too, where the start did give the gate away.
 
 Thirty-two answers are few. After one game the ranges are wide, and the best guesses still lean toward where the model starts. It assumes that no cost is below zero, and that you don't improve as you play, and it hasn't been checked against real people. A score that's no better than guessing gets no estimate. A look includes the eighth of a second in which the corn springs up, and the tenth in which the mist falls.
 
