@@ -26,7 +26,7 @@ That the grower always finds such a maze is only tested.
 **Proved.**
 
 - In a finished game, the nearest gate is right 8 times, and so is each of the others. Only finished games are filed for the report.
-- Length, bends and forks vary separately. A finished game has each of their eight combinations once with each rank of gate.
+- Length, bends and forks vary separately. A finished game has each of their eight combinations once with each rank of gate. That the extra bend is as common in each is only tested.
 - An answer is scored as right just when the water from its gate reaches the scarecrow.
 - An answer is saved with the counts of its maze's route, and a 32-bit checksum of the maze. A replay grows the maze again, and is checked against that every time.
 - A round takes one answer, and only under the mist. By the round's own clock, its maze stands for just its look, unless that's interrupted, and doesn't stand again.
