@@ -1,5 +1,5 @@
 import test_tabs { css, role, wait }
-import ../driver { answer, look, open_page_with }
+import ../driver { answer, look, open_page, open_page_with, wait_for_verdict }
 import ../rules/logbook { Logbook }
 import ../rules/players { play_rounds }
 import ../sight { canvas_of }
@@ -49,4 +49,28 @@ test "a replay is the maze that was played, flooded from the gate that was picke
   expect caption.ends_with(
     "After {look_time} you picked {gate.lower_ascii()}, which was a dead end."
   )
+}
+
+// The page saved this after a real game, in which the gates were picked in turn from the north.
+// It stands for what players have in their browsers, so it mustn't be made again.
+const pinned_logbook: Str = embed "pinned-logbook.json"
+
+test "each maze of a game that the page once saved still replays, beside its own caption" {
+  set_time_limit(300s)
+  tab = open_page()
+  tab.store(:local, "logbook", pinned_logbook)
+  tab.click("See your last report")
+  expect tab.texts(css(".score dd"))[0] == "9 of 32"
+
+  tab.click(css(".looks button:first-child"))
+  for i in 0..32 {
+    gate = ["North", "East", "South", "West"][i % 4]
+    expect tab.attribute(css(".gate.opened"), "aria-label") == "{gate} gate"
+    wait_for_verdict(tab)
+    outcome = if tab.is_visible(css(".gate.right")) { "right" } else { "a dead end" }
+    caption = tab.texts(css(".caption p"))[0]
+    expect caption.starts_with("Maze {i + 1} had")
+    expect caption.ends_with("you picked {gate.lower_ascii()}, which was {outcome}.")
+    tab.click("Later maze")
+  }
 }
