@@ -75,6 +75,9 @@ pub type Game { plan: List<Order>, pub readonly trials: List<Trial> }
   claim @trials.size <= @plan.size
   claim every i, trial in @trials { trial.order == @plan[i] }
 
+  // An answer is never changed or taken back, and the rounds to come are never dealt again.
+  claim every method { @trials.starts_with(old @trials) and @plan == old @plan }
+
 pub Game is Json
 
 pub fn Game.new(seed: u32) -> Game {
@@ -103,6 +106,19 @@ pub fn Game.record(edit self, trial: Trial) {
   }
 
   if @next_order() == trial.order { @trials.push(trial) }
+}
+
+// Once a round has an answer, another for that round changes nothing, however late it comes.
+pub proof fn takes_one_answer_a_round(game: Game, earlier: Int) {
+  require 0 <= earlier < game.trials.size
+  claim game.next_order() != game.trials[earlier].order
+
+  spec order = game.plan[earlier]
+  spec (played, to_come) = (game.plan[..game.trials.size], game.plan[game.trials.size..])
+  prove all_orders.has(order) and played[earlier] == order and game.plan == played + to_come
+  proof count_join(played, to_come, planned => planned == order)
+  prove to_come.count(planned => planned == order) == 0
+  prove if not to_come.is_empty() { to_come[0] != order }
 }
 
 // Over a whole game, the nearest gate is right exactly as often as each of the others.

@@ -10,6 +10,12 @@ pub type Logbook { pub readonly finished: List<Game>, pub readonly unfinished: G
   claim every game in @finished { game.is_over() }
   claim @finished.size <= games_kept
   claim if @unfinished is some(game) { not game.is_over() }
+  claim every method { keeps_finished_games(old @finished, @finished) }
+
+// A finished game never changes, and only the oldest of ten is ever dropped, for a newer one.
+spec fn keeps_finished_games(was: [Game], now: [Game]) -> Bool {
+  now.starts_with(was) or (was.size == 10 and now.size == 10 and now[..9] == was[1..])
+}
 
 pub Logbook is Json
 
@@ -18,11 +24,26 @@ pub fn Logbook.new() -> Logbook { Logbook { finished: [], unfinished: none } }
 // This takes the place of any game that was left unfinished.
 pub fn Logbook.start(edit self, seed: u32) {
   claim @finished == old @finished
+  claim @unfinished is some(game) and game.trials.is_empty()
 
   @unfinished = Game(seed)
 }
 
+// Adds the answer to the unfinished game, if it's for the round that's due.
 pub fn Logbook.record(edit self, trial: Trial) {
+  claim if old @unfinished is some(game) and game.next_order() == trial.order {
+    if game.trials.size < 31 {
+      @unfinished?.trials == game.trials + [trial] and @finished == old @finished
+    } else {
+      @unfinished is none
+        and @finished.size == min(old @finished.size + 1, 10)
+        and @finished[@finished.size - 1].trials == game.trials + [trial]
+        and (old @finished).ends_with(@finished[..@finished.size - 1])
+    }
+  } else {
+    identical(self, old self)
+  }
+
   var game = @unfinished else return
   game.record(trial)
   if game.is_over() {

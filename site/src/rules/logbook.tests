@@ -21,6 +21,15 @@ test "starting over drops only the unfinished game" {
   expect logbook.finished.size == 1 and logbook.latest_trials().is_empty()
 }
 
+test "an answer that isn't due is ignored" {
+  var logbook = Logbook()
+  logbook.start(1)
+  play_rounds(edit logbook, each(5, 32), _ => (1000, true))
+  before = copy logbook
+  for trial in before.latest_trials() { logbook.record(Trial { ..trial, look: 2000 }) }
+  expect logbook == before
+}
+
 test "the eleventh game pushes out the first" {
   var logbook = Logbook()
   for number in 1..=11 {
