@@ -95,10 +95,14 @@ fn merged(take water: Water, front: Water) -> Water {
 pub fn route(field: Field, source: Cell, water: Water, end: Cell) -> List<Cell> {
   proved require is_flood(field, source, water) and water.has(end)
   claim field.is_walk(result, source, end) and water[end].paces == result.size - 1
+  claim every i, cell in result { water.has(cell) and water[cell].paces == i }
 
   var cells: List<Cell> = [end]
   while cells[0] != source {
     invariant water.has(cells[0]) and water[end].paces == water[cells[0]].paces + cells.size - 1
+    invariant every i, cell in cells {
+      water.has(cell) and water[cell].paces == water[cells[0]].paces + i
+    }
 
     cells.insert(0, water[cells[0]].from)
   }

@@ -26,9 +26,21 @@ pub fn Layout.entrance(self, gate: Side) -> Cell {
 pub fn Layout.doorstep(self, gate: Side) -> Cell { @entrance(gate).next(gate) }
 
 pub fn Layout.squared_distance(self, gate: Side) -> Int {
+  // The gates stand in row or column -1 or 15, since the field's own are 0 to 14.
+  claim result == match gate {
+    :north => squared_distance_between(@scarecrow, @offsets[0], -1)
+    :east => squared_distance_between(@scarecrow, 15, @offsets[1])
+    :south => squared_distance_between(@scarecrow, @offsets[2], 15)
+    :west => squared_distance_between(@scarecrow, -1, @offsets[3])
+  }
+
   across = @doorstep(gate).column - @scarecrow.column
   down = @doorstep(gate).row - @scarecrow.row
   across * across + down * down
+}
+
+spec fn squared_distance_between(cell: Cell, column: Int, row: Int) -> Int {
+  (column - cell.column) * (column - cell.column) + (row - cell.row) * (row - cell.row)
 }
 
 pub fn Layout.has_ties(self) -> Bool {
@@ -45,4 +57,14 @@ pub fn Layout.rank(self, gate: Side) -> Rank {
     2 => :third
     else => :farthest
   }
+}
+
+// Of any two gates, the nearer has the earlier rank. With no ties, that leaves one way to rank all
+// four.
+pub proof fn ranks_follow_distance(layout: Layout, a: Side, b: Side) {
+  require layout.scarecrow.is_in_field()
+  claim (Int(layout.rank(a)) < Int(layout.rank(b)))
+    == (layout.squared_distance(a) < layout.squared_distance(b))
+  claim layout.has_ties() or a == b or layout.squared_distance(a) != layout.squared_distance(b)
+  claim Int(Rank.nearest) < Int(Rank.second) < Int(Rank.third) < Int(Rank.farthest)
 }

@@ -5,7 +5,7 @@ import json { Json }
 import ./field { Cell, Field, Side, all_cells }
 import ./flood { Water, is_flood }
 import ./layout { Layout, Rank }
-import ./recipe { Recipe, Traits, measure }
+import ./recipe { Recipe, Traits, changes_of_heading, goes_onward, measure, openings }
 
 // What a round asks of its maze: the kind of route, and which gate it starts from.
 pub data Order { recipe: Recipe, rank: Rank }
@@ -29,8 +29,10 @@ pub type Maze {
   }
   claim every gate: Side { gate == @right_gate or runs_far(@floods[Int(gate)]) }
   claim @field.is_walk(@route, @layout.entrance(@right_gate), @layout.scarecrow)
+  claim @floods[Int(@right_gate)][@layout.scarecrow].paces == @route.size - 1
+  claim goes_onward(@route)
   claim @order.recipe.allows(measure(@field, @route))
-  claim not @layout.has_ties()
+  claim @layout.scarecrow.is_in_field() and not @layout.has_ties()
   claim every gate: Side { (@layout.rank(gate) == @order.rank) == (gate == @right_gate) }
 
 fn runs_far(water: Water) -> Bool {
@@ -64,7 +66,18 @@ fn is_false_trail(water: Water, layout: Layout) -> Bool {
   not water.has(layout.scarecrow) and runs_far(water)
 }
 
-pub fn Maze.traits(self) -> Traits { measure(@field, @route) }
+pub fn Maze.traits(self) -> Traits {
+  claim result.paces == @water_from(@right_gate)[@layout.scarecrow].paces
+  claim result.bends == changes_of_heading(@route, @route.size)
+  claim result.forks == openings(@field, @route)
+
+  // These are written out, so that they don't follow a slip in the recipe.
+  claim result.paces == if @order.recipe.is_long { 28 } else { 18 }
+  claim if @order.recipe.is_twisty { result.bends is 11 | 12 } else { result.bends is 6 | 7 }
+  claim result.forks == if @order.recipe.is_forked { 4 } else { 0 }
+
+  measure(@field, @route)
+}
 
 // A checksum of the scarecrow, the gates and every wall. It's saved, so it has to stay as it is.
 pub fn Maze.fingerprint(self) -> u32 {
@@ -83,6 +96,7 @@ pub fn Maze.fingerprint(self) -> u32 {
 pub fn Maze.water_from(self, gate: Side) -> read Water {
   claim is_flood(@field, @layout.entrance(gate), result)
   claim result.has(@layout.scarecrow) == (gate == @right_gate)
+  claim gate == @right_gate or any _, arrival in result { arrival.paces >= 16 }
 
   @floods[Int(gate)]
 }

@@ -1,6 +1,6 @@
 // The three things that make a route hard to follow. Each is set by itself, at one of two levels.
 import json { Json }
-import ./field { Cell, Field }
+import ./field { Cell, Field, Side }
 
 pub data Traits { paces: Int, bends: Int, forks: Int }
 pub Traits is Json
@@ -44,8 +44,12 @@ pub fn measure(field: Field, route: [Cell]) -> Traits {
 
 // The cells at which a route turns a corner.
 pub fn bends(route: [Cell]) -> List<Cell> {
+  claim if goes_onward(route) { result.size == changes_of_heading(route, route.size) }
+
   var corners = List<Cell>()
   for i in 2..route.size {
+    invariant if goes_onward(route) { corners.size == changes_of_heading(route, i) }
+
     (before, after) = (route[i - 2], route[i])
     if before.column != after.column and before.row != after.row { corners.push(route[i - 1]) }
   }
@@ -53,7 +57,55 @@ pub fn bends(route: [Cell]) -> List<Cell> {
   corners
 }
 
+// Each cell is one pace from the last, and the route never steps straight back.
+pub spec fn goes_onward(route: [Cell]) -> Bool {
+  (every cell in route { cell.is_in_field() })
+    and (every i in 1..route.size { route[i - 1].paces_to(route[i]) == 1 })
+    and every i in 2..route.size { route[i - 2] != route[i] }
+}
+
+// How many paces, among a route's first `cells`, go a different way from the one before.
+pub spec fn changes_of_heading(route: [Cell], cells: Int) -> Int {
+  if cells < 3 or cells > route.size { return 0 }
+  (a, b, c) = (route[cells - 3], route[cells - 2], route[cells - 1])
+  is_straight = b.column - a.column == c.column - b.column and b.row - a.row == c.row - b.row
+  changes_of_heading(route, cells - 1) + if is_straight { 0 } else { 1 }
+}
+
+// How many gaps in the corn lead off a route.
+pub spec fn openings(field: Field, route: [Cell]) -> Int {
+  route.sum(cell => openings_at(field, route, cell))
+}
+
+spec fn openings_at(field: Field, route: [Cell], cell: Cell) -> Int {
+  Side.all.count(side => field.joins(cell, cell.next(side)) and not route.has(cell.next(side)))
+}
+
 // The first cell of each path that branches off a route.
 pub fn forks(field: Field, route: [Cell]) -> List<Cell> {
-  route.flat_map(cell => field.exits(cell)).filter(cell => not route.has(cell))
+  claim result.size == openings(field, route)
+  claim every cell: Cell {
+    result.has(cell) == (not route.has(cell) and any from in route { field.joins(from, cell) })
+  }
+
+  var starts = List<Cell>()
+  for i, from in route {
+    invariant starts.size == route[..i].sum(cell => openings_at(field, route, cell))
+    invariant every cell: Cell {
+      starts.has(cell) == (not route.has(cell) and any j in 0..i { field.joins(route[j], cell) })
+    }
+
+    starts.append(ways_off(field, route, from))
+  }
+
+  starts
+}
+
+fn ways_off(field: Field, route: [Cell], from: Cell) -> List<Cell> {
+  claim result.size == openings_at(field, route, from)
+  claim every cell: Cell {
+    result.has(cell) == (not route.has(cell) and field.joins(from, cell))
+  }
+
+  field.exits(from).filter(cell => not route.has(cell))
 }
