@@ -35,7 +35,8 @@ pub Trial is Json
 
 pub fn Trial.new(maze: Maze, seed: u32, look: Look, gate: Side) -> Trial {
   claim result.is_right() == maze.water_from(gate).has(maze.layout.scarecrow)
-  claim result.order == maze.order and result.look == look and result.gate == gate
+  claim result.order == maze.order and result.seed == seed and result.look == look
+  claim result.gate == gate and result.picked == maze.layout.rank(gate)
   claim result.traits() == maze.traits() and result.fingerprint == maze.fingerprint()
 
   Trial {

@@ -25,8 +25,20 @@ pub type Round {
   // A maze never stands for longer than its look.
   claim if @stage == :standing and @look is some(look) { @time_in_stage < look }
 
+  // A replay relies on the order and the seed to name the maze, and so does the canvas's cache.
+  claim identical(@maze, grow(@maze.order, @seed))
+  claim every method {
+    identical(@maze, old @maze) and @seed == old @seed and @look == old @look
+  }
+
+  // Once the mist has come down on a maze, it never stands again.
+  claim every method {
+    old @stage is :sprouting | :standing or @stage is not :sprouting | :standing
+  }
+
 pub fn Round.new(order: Order, seed: u32, look: Look?) -> Round {
-  claim result.maze.order == order and result.look == look
+  claim result.maze.order == order and result.seed == seed and result.look == look
+  claim result.stage == :sprouting and result.time_in_stage == 0
 
   Round { maze: grow(order, seed), seed, look }
 }
@@ -34,13 +46,22 @@ pub fn Round.new(order: Order, seed: u32, look: Look?) -> Round {
 // Shows an answered maze again, and floods it from the gate that was picked. This is none if the
 // grower has changed since, and the seed no longer gives that maze.
 pub fn Round.replay(trial: Trial) -> Round? {
+  claim (result is not none) == (grow(trial.order, trial.seed).fingerprint() == trial.fingerprint)
   claim if result is some(round) {
-    round.maze.fingerprint() == trial.fingerprint and round.stage == :flooding(trial.gate)
+    round.is_replay_of(trial) and round.stage == :flooding(trial.gate)
   }
 
   maze = grow(trial.order, trial.seed)
   if maze.fingerprint() != trial.fingerprint { return none }
   Round { maze, seed: trial.seed, look: none, stage: :flooding(trial.gate) }
+}
+
+// It has that answer's maze, and is only on show.
+pub spec fn Round.is_replay_of(self, trial: Trial) -> Bool {
+  @maze.order == trial.order
+    and @seed == trial.seed
+    and @maze.fingerprint() == trial.fingerprint
+    and @look is none
 }
 
 // `gap` is the time since the last frame.
@@ -56,6 +77,13 @@ pub fn Round.advance(edit self, gap: u32) {
     old @stage == :standing and @look is some(look) and old @time_in_stage + gap >= look
   }
 
+  // The look's clock starts from 0, and a gap of over half a second in it spoils the round.
+  claim if old @stage == :sprouting {
+    @stage == :sprouting or (@stage == :standing and @time_in_stage == 0)
+  }
+
+  claim if old @stage == :standing { (@stage == :spoiled) == (@look is not none and gap > 500) }
+
   time = @time_in_stage + gap
   match (@stage, @look) {
     (:sprouting, _) if gap > longest_gap => @enter(:sprouting)
@@ -67,6 +95,8 @@ pub fn Round.advance(edit self, gap: u32) {
 }
 
 fn Round.enter(edit self, stage: Stage) {
+  proved require @stage is :sprouting | :standing or stage is :flooding(_)
+
   @stage = stage
   @time_in_stage = 0
 }
@@ -82,9 +112,17 @@ pub fn Round.open(edit self, gate: Side) -> Trial? {
     @stage == :flooding(gate)
       and trial.gate == gate
       and trial.order == @maze.order
+      and trial.seed == @seed
+      and trial.look == @look
+      and trial.picked == @maze.layout.rank(gate)
       and trial.traits() == @maze.traits()
       and trial.fingerprint == @maze.fingerprint()
       and trial.is_right() == @maze.water_from(gate).has(@maze.layout.scarecrow)
+  }
+
+  // So long as the grower stays as it is, the answer's replay is this very maze.
+  claim if result is some(trial) and Round.replay(trial) returns replay {
+    replay is some(again) and identical(again.maze, @maze)
   }
 
   claim if result is none and @look is not none { identical(self, old self) }
