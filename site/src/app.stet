@@ -52,9 +52,7 @@ view Page() {
   >
     <div class="field">
       if play.is_replay_missing { <MissingReplay/> } else { <Stage/> }
-      if play.screen == :report and play.logbook.finished.last() is some(latest) {
-        <Replays trials={latest.trials}/>
-      }
+      if play.screen == :report { <Replays trials={play.answers}/> }
     </div>
     <div class="panel">
       <Toolbar/>

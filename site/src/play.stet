@@ -1,27 +1,18 @@
 // What's on the field, and the moves that change it.
 import storage
-import ./rules/estimate { next_look }
 import ./rules/field { Side }
-import ./rules/findings
 import ./rules/game { streak }
 import ./rules/layout { Rank }
 import ./rules/logbook { Logbook }
-import ./rules/maze { Order }
-import ./rules/recipe { Recipe }
-import ./rules/round { Round }
+import ./rules/showing { Showing }
 import ./sound
 
-pub type Screen = welcome | playing | report
-
-pub var screen = Screen.welcome
-pub var round = sample()
-
-// Which of the latest game's rounds is on the field, beside the report.
-pub var replayed = 0
-
-// If that round's maze can't be grown again, `round` still has some other maze, which mustn't show.
-var has_replay = false
-pub live is_replay_missing = @screen == :report and not @has_replay
+var showing = welcome()
+pub live screen = @showing.screen
+pub live round = @showing.round
+pub live answers = @showing.answers
+pub live replayed = @showing.replayed
+pub live is_replay_missing = @showing.is_replay_missing
 
 // If another tab plays, what this one is showing is out of date.
 live saved = storage.slot("logbook", Logbook(), on.outside_change: go_home())
@@ -30,17 +21,26 @@ pub live logbook = @saved.value
 pub live verdict = @round.verdict()
 pub live can_go_on = @screen == :playing and (@verdict is not none or @round.stage == :spoiled)
 
+// What's showing keeps in step with what's saved.
+tested claim if @screen == :report { @logbook.finished.last()?.trials == @answers }
+
+tested claim if @screen == :playing {
+  if @round.stage is :flooding(gate) {
+    @logbook.latest_trials().last() is some(trial)
+      and trial.seed == @round.seed
+      and trial.gate == gate
+  } else {
+    @logbook.unfinished?.next_order() == @round.maze.order
+  }
+}
+
 fn new_seed() -> u32 { u32(Random.below(1 << 32)) }
 
-// A maze to look at for as long as you like.
-fn sample() -> Round {
-  recipe = Recipe { is_long: true, is_twisty: true, is_forked: true }
-  Round(Order { recipe, rank: Rank.all[Random.below(4)] }, new_seed(), none)
-}
+fn welcome() -> Showing { Showing.welcome(Rank.all[Random.below(4)], new_seed()) }
 
 pub fn advance(gap: u32) {
   was_settled = @verdict is not none
-  @round.advance(gap)
+  @showing.advance(gap)
   if not was_settled and @screen != :report and @verdict is some(verdict) {
     run = if @screen == :playing { streak(@logbook.latest_trials()) } else { 0 }
     if verdict.is_right { sound.chime(run) } else { sound.thud() }
@@ -48,9 +48,7 @@ pub fn advance(gap: u32) {
 }
 
 pub fn go_home() {
-  if @screen == :welcome { return }
-  @screen = :welcome
-  @round = sample()
+  if @screen != :welcome { @showing = welcome() }
 }
 
 pub fn forget() {
@@ -65,9 +63,9 @@ pub fn start() {
 }
 
 pub fn open(gate: Side) {
-  if not @round.can_open_gate() { return }
+  if not @showing.can_open_gate() { return }
   sound.trickle()
-  if @round.open(gate) is some(trial) { @saved.change(logbook => logbook.record(trial)) }
+  if @showing.open(gate) is some(trial) { @saved.change(logbook => logbook.record(trial)) }
 }
 
 pub fn go_on() {
@@ -77,22 +75,12 @@ pub fn go_on() {
 // The seed is new each time, so a round that's dealt again never has a maze that's been seen.
 pub fn deal() {
   game = @logbook.unfinished else return show_report()
-  order = game.next_order() else panic("An unfinished game has no rounds left.")
-  @round = Round(order, new_seed(), next_look(game.trials, order.recipe))
-  @screen = :playing
+  @showing = Showing.next_round(game, new_seed())
   sound.sprout()
 }
 
 pub fn show_report() {
-  trials = @logbook.finished.last()?.trials else return
-  replay(findings.worst_miss(trials))
-  @screen = :report
+  if @logbook.finished.last() is some(game) { @showing.show_report(game) }
 }
 
-pub fn replay(index: Int) {
-  trial = @logbook.finished.last()?.trials.get(index) else return
-  again = Round.replay(trial)
-  @has_replay = again is not none
-  if again is some(round) { @round = round }
-  @replayed = index
-}
+pub fn replay(index: Int) { @showing.replay(index) }

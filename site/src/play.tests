@@ -1,5 +1,5 @@
 import json
-import test_tabs { css, wait }
+import test_tabs { BrowserTab, css, wait }
 import ./driver { answer, heading, look, open_page, open_page_with, wait_for_mist }
 import ./rules/players { play_rounds }
 
@@ -111,4 +111,19 @@ test "if another tab forgets the games while the water runs, this one just goes 
   tab.store(:local, "logbook", json.encode(Logbook()))
   wait(2s)
   expect tab.texts(css(".actions button")) == ["Start"]
+}
+
+fn saved_in(tab: BrowserTab) -> Logbook? {
+  json.try_decode<Logbook>(try tab.stored(:local, "logbook"))
+}
+
+test "a tab that hasn't yet heard of another's save can't undo it by answering" {
+  tab = open_page_with(after_rounds(3))
+  tab.click("Go on from maze 4")
+  wait_for_mist(tab)
+  newer = each(after_rounds(4), after_rounds(32), Logbook())
+  tab.store(:local, "logbook", json.encode(newer), is_heard: false)
+  tab.press("up")
+  wait(2s)
+  expect saved_in(tab) == newer and heading(tab) == "One Look at the Maze"
 }

@@ -1,0 +1,112 @@
+// What the page is showing: which screen, and which maze is on the field beside it. These are kept
+// together so that no handler can change one and forget the other.
+import ./estimate { next_look }
+import ./field { Side }
+import ./findings { worst_miss }
+import ./game { Game, Trial }
+import ./grower { grow }
+import ./layout { Rank }
+import ./maze { Order }
+import ./recipe { Recipe }
+import ./round { Round }
+
+pub type Screen = welcome | playing | report
+
+// Beside the report, the bars are for `answers`, and the caption is for the one at `replayed`. If
+// its maze can't be grown again, `round` still has some other maze, which mustn't show.
+pub type Showing {
+  pub readonly screen: Screen,
+  pub readonly round: Round,
+  pub readonly answers: List<Trial> = [],
+  pub readonly replayed: Int = 0,
+  pub readonly is_replay_missing: Bool = false,
+}
+  // A game's maze is never left on show, and no other maze has a look or can be answered.
+  claim @is_replay_missing or (@round.look is not none) == (@screen == :playing)
+  claim if @screen == :report { 0 <= @replayed < @answers.size } else { not @is_replay_missing }
+
+  // The maze beside a caption is that round's, and it's only missing if it has to be.
+  claim if @screen == :report {
+    if @is_replay_missing {
+      is_lost(@answers[@replayed])
+    } else {
+      @round.is_replay_of(@answers[@replayed])
+    }
+  }
+
+spec fn is_lost(trial: Trial) -> Bool {
+  grow(trial.order, trial.seed).fingerprint() != trial.fingerprint
+}
+
+// The first screen, with a maze to look at for as long as you like.
+pub fn Showing.welcome(rank: Rank, seed: u32) -> Showing {
+  claim result.screen == :welcome
+
+  recipe = Recipe { is_long: true, is_twisty: true, is_forked: true }
+  Showing { screen: :welcome, round: Round(Order { recipe, rank }, seed, none) }
+}
+
+// The round that's due in an unfinished game.
+pub fn Showing.next_round(game: Game, seed: u32) -> Showing {
+  claim result.screen == :playing and result.round.stage == :sprouting
+  claim result.round.maze.order == game.next_order() and result.round.seed == seed
+
+  order = game.next_order() else panic("An unfinished game has no rounds left.")
+  Showing { screen: :playing, round: Round(order, seed, next_look(game.trials, order.recipe)) }
+}
+
+// The report opens on the game's worst miss.
+pub fn Showing.show_report(edit self, game: Game) {
+  proved require game.is_over()
+  claim @screen == :report and @answers == game.trials
+
+  @screen = :report
+  @answers = game.trials
+  @replayed = worst_miss(game.trials)
+  @is_replay_missing = not put_on_field(edit @round, @answers[@replayed])
+}
+
+pub fn Showing.replay(edit self, index: Int) {
+  claim @screen == old @screen and @answers == old @answers
+  claim if @screen == :report and 0 <= index < @answers.size {
+    @replayed == index and (@is_replay_missing or @round.stage == :flooding(@answers[index].gate))
+  } else {
+    identical(self, old self)
+  }
+
+  if @screen != :report or not (0 <= index < @answers.size) { return }
+  @replayed = index
+  @is_replay_missing = not put_on_field(edit @round, @answers[index])
+}
+
+// Returns false, and leaves the round as it was, if that answer's maze can't be grown again.
+fn put_on_field(edit round: Round, trial: Trial) -> Bool {
+  round = Round.replay(trial) else return false
+  true
+}
+
+pub fn Showing.advance(edit self, gap: u32) {
+  claim identical(self, Showing { ..old self, round: @round })
+
+  @round.advance(gap)
+}
+
+pub fn Showing.can_open_gate(self) -> Bool { not @is_replay_missing and @round.can_open_gate() }
+
+// Lets the water in, and returns the answer if it's one that counts.
+pub fn Showing.open(edit self, gate: Side) -> Trial? {
+  claim (result is not none) == (@screen == :playing and old @round.stage == :misted)
+  claim if result is some(trial) {
+    @round.stage == :flooding(gate)
+      and trial.gate == gate
+      and trial.order == @round.maze.order
+      and trial.seed == @round.seed
+      and trial.look == @round.look
+      and trial.is_right() == (gate == @round.maze.right_gate)
+  }
+
+  claim identical(self, Showing { ..old self, round: @round })
+
+  if not @can_open_gate() { return none }
+  @round.open(gate)
+}
