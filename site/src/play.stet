@@ -56,7 +56,16 @@ pub fn forget() {
   go_home()
 }
 
-pub fn start() {
+// Returns false if that would lose any answers. It goes by the newest save, which a tab that has
+// been asleep may not have heard of.
+pub fn try_start() -> Bool {
+  seed = new_seed()
+  has_started = @saved.change(logbook => logbook.try_start(seed))
+  if has_started { deal() }
+  has_started
+}
+
+pub fn start_over() {
   seed = new_seed()
   @saved.change(logbook => logbook.start(seed))
   deal()

@@ -127,3 +127,31 @@ test "a tab that hasn't yet heard of another's save can't undo it by answering" 
   wait(2s)
   expect saved_in(tab) == newer and heading(tab) == "One Look at the Maze"
 }
+
+test "a tab that hasn't yet heard of another's answers asks before it drops them" {
+  tab = open_page()
+  tab.store(:local, "logbook", json.encode(after_rounds(3)), is_heard: false)
+  tab.click("Start")
+  expect saved_in(tab) == after_rounds(3)
+  expect tab.is_visible("You'll lose the 3 answers in your unfinished game.")
+  tab.click("New game")
+  expect heading(tab) == "Maze 1 of 32"
+}
+
+test "nor does Play again drop them, in a report that was left open" {
+  var book = after_rounds(32)
+  tab = open_page_with(book)
+  tab.click("See your last report")
+  book.start(2)
+  play_rounds(edit book, 3, _ => (1500, true))
+  tab.store(:local, "logbook", json.encode(book), is_heard: false)
+  tab.click("Play again")
+  expect saved_in(tab) == book
+  if each(true, false) {
+    tab.click("New game")
+    expect heading(tab) == "Maze 1 of 32" and saved_in(tab)?.finished == book.finished
+  } else {
+    tab.press("escape")
+    expect saved_in(tab) == book and tab.is_visible("Go on from maze 4")
+  }
+}

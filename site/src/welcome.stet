@@ -5,10 +5,11 @@ import ./rules/game { rounds_per_game }
 
 live answered = play.logbook.unfinished?.trials.size else 0
 
-pub fn start_over() {
+pub fn start_game() {
+  if play.try_start() { return }
   detail = "You'll lose the {@answered.with_noun("answer", "answers")} in your unfinished game."
-  if @answered == 0 or await dialog.confirm("Start a new game?", detail, accept: "New game") {
-    play.start()
+  if await dialog.confirm("Start a new game?", detail, accept: "New game") {
+    play.start_over()
   }
 }
 
@@ -40,9 +41,9 @@ pub view Welcome() {
       <button class="primary large" autofocus on.click={play.deal()}>
         "Go on from maze {@answered + 1}"
       </button>
-      <button on.click={await start_over()}>"Start over"</button>
+      <button on.click={await start_game()}>"Start over"</button>
     } else {
-      <button class="primary large" autofocus on.click={play.start()}>"Start"</button>
+      <button class="primary large" autofocus on.click={await start_game()}>"Start"</button>
     }
     if not play.logbook.finished.is_empty() {
       <button on.click={play.show_report()}>"See your last report"</button>

@@ -4,7 +4,7 @@ import widgets/tabs
 import ../play
 import ../rules/findings { Findings }
 import ../rules/game { Game, Trial }
-import ../welcome { start_over }
+import ../welcome { start_game }
 import ../words { seconds }
 import ./costs { Costs, Speed }
 import ./evidence { Kinds, Picks }
@@ -59,7 +59,7 @@ view Results(trials: [Trial]) {
   }
   <Score found={@found}/>
   if @found.estimate is some(estimate) { <Costs estimate={estimate}/> }
-  <button class="primary large" on.click={await start_over()}>"Play again"</button>
+  <button class="primary large" on.click={await start_game()}>"Play again"</button>
   <Picks trials={trials}/>
   <Kinds trials={trials}/>
 }

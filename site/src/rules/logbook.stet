@@ -29,6 +29,18 @@ pub fn Logbook.start(edit self, seed: u32) {
   @unfinished = Game(seed)
 }
 
+// Returns false, and starts nothing, if that would lose any answers.
+pub fn Logbook.try_start(edit self, seed: u32) -> Bool {
+  claim result == if old @unfinished is some(game) { game.trials.is_empty() } else { true }
+  claim if result { @unfinished is some(game) and game.trials.is_empty() } else {
+    identical(self, old self)
+  }
+
+  if @unfinished is some(game) and not game.trials.is_empty() { return false }
+  @start(seed)
+  true
+}
+
 // Adds the answer to the unfinished game, if it's for the round that's due.
 pub fn Logbook.record(edit self, trial: Trial) {
   claim if old @unfinished is some(game) and game.next_order() == trial.order {
