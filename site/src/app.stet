@@ -1,33 +1,69 @@
 import icons { Icon }
 import widgets/dialog
-import widgets/shortcuts { Command }
+import widgets/shortcuts { Command, Keys }
 import ./play
 import ./playing { Playing }
 import ./report/replays { MissingReplay, Replays }
 import ./report/report { Report }
 import ./rules/field { Side }
+import ./rules/logbook { Logbook }
+import ./rules/round { Round }
+import ./rules/showing { Showing }
 import ./sound
 import ./stage { Stage }
 import ./welcome { Welcome }
 
-type Move = open(Side) | go_on
+// These cover every handler, action and task, including those that are added later.
 
-const gate_keys: List<Command<Move>> = [
-  Command { id: Move.open(:north), label: "North gate", keys: "up" },
-  Command { id: Move.open(:east), label: "East gate", keys: "right" },
-  Command { id: Move.open(:south), label: "South gate", keys: "down" },
-  Command { id: Move.open(:west), label: "West gate", keys: "left" },
+// An answer is recorded only when a gate has just been opened, and gave that very answer.
+claim before Logbook.record(_, trial) {
+  any Showing.open(_, _) returned some(answer) { answer == trial }
+}
+
+claim never uses Logbook.record except [play.open]
+claim never uses Showing.open except [play.open]
+
+// Answers are lost only after a yes.
+claim before play.forget() { dialog.confirm returned true }
+claim before play.start_over() { dialog.confirm returned true }
+claim never uses Logbook.start except [play.start_over, Logbook.try_start]
+claim never uses Logbook.new except [play.forget, play.saved]
+
+claim never uses Storage.set except [
+  play.open,
+  play.try_start,
+  play.start_over,
+  play.forget,
+  sound.toggle,
 ]
 
-const next_key = Command { id: Move.go_on, label: "Next maze", keys: "space" }
+// Each round is dealt with a seed that has just been drawn.
+claim before Showing.next_round(_, seed) { play.new_seed returned seed }
+claim never uses Round.new except [Showing.welcome, Showing.next_round]
+
+// Nothing is sent anywhere.
+claim never uses network
+
+type Move = open(Side) | go_on
 
 // The report needs these keys for scrolling, and a button that has the focus needs Space.
 fn commands(event: KeyEvent) -> List<Command<Move>> {
+  gate_keys: List<Command<Move>> = [
+    command(:open(:north), "North gate", "up"),
+    command(:open(:east), "East gate", "right"),
+    command(:open(:south), "South gate", "down"),
+    command(:open(:west), "West gate", "left"),
+  ]
   match play.screen {
-    :playing if event.target_is_self => gate_keys + [next_key]
+    :playing if event.target_is_self => gate_keys + [command(:go_on, "Next maze", "space")]
     :playing | :welcome => gate_keys
     :report => []
   }
+}
+
+// The keys are checked as the page runs, since the claims above can't be proved with constant ones.
+fn command(id: Move, label: Str, keys: Str) -> Command<Move> {
+  Command { id, label, keys: Keys.of(keys) else panic("That isn't a shortcut.") }
 }
 
 // The focus may scroll the page when a screen appears, but each one has to start from its top.

@@ -8,9 +8,7 @@ live answered = play.logbook.unfinished?.trials.size else 0
 pub fn start_game() {
   if play.try_start() { return }
   detail = "You'll lose the {@answered.with_noun("answer", "answers")} in your unfinished game."
-  if await dialog.confirm("Start a new game?", detail, accept: "New game") {
-    play.start_over()
-  }
+  if await dialog.confirm("Start a new game?", detail, accept: "New game") { play.start_over() }
 }
 
 pub view Welcome() {

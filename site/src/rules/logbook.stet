@@ -32,7 +32,9 @@ pub fn Logbook.start(edit self, seed: u32) {
 // Returns false, and starts nothing, if that would lose any answers.
 pub fn Logbook.try_start(edit self, seed: u32) -> Bool {
   claim result == if old @unfinished is some(game) { game.trials.is_empty() } else { true }
-  claim if result { @unfinished is some(game) and game.trials.is_empty() } else {
+  claim if result {
+    @unfinished is some(game) and game.trials.is_empty()
+  } else {
     identical(self, old self)
   }
 
