@@ -11,9 +11,32 @@ pub data Lot { leaves: Side, then: Side, gate: Side }
 
 // This doesn't know the kind of maze or the rank of gate, so the start says nothing about those.
 pub fn draw(seed: u32) -> Lot {
+  claim all_lots.has(result)
+
   var rng = random.stream(seed, 0)
-  leaves = Side.all[rng.below(4)]
-  Lot { leaves, then: leaves.turned(is_left: rng.below(2) == 0), gate: Side.all[rng.below(4)] }
+  lot_for(rng.below(4), rng.below(2), rng.below(4))
+}
+
+// The lot that three dice give. They have four, two and four faces.
+fn lot_for(side: Int, turn: Int, gate: Int) -> Lot {
+  leaves = Side.all[side]
+  Lot { leaves, then: leaves.turned(is_left: turn == 0), gate: Side.all[gate] }
+}
+
+// There's one for each way that the dice can fall.
+const all_lots: List<Lot> = List.filled_by(32, i => lot_for(i / 8, i / 4 % 2, i % 4))
+
+// If the dice are fair, then every gate is as likely as any other after each of the eight starts.
+pub proof fn start_is_no_hint(leaves: Side, then: Side, gate: Side) {
+  spec is_a_bend = then != leaves and then != leaves.opposite()
+  claim all_lots.count(lot => lot == Lot { leaves, then, gate }) == if is_a_bend { 1 } else { 0 }
+}
+
+// And whatever the kind of maze and the gate, half of the routes have the extra bend.
+pub proof fn extra_bend_is_even(recipe: Recipe, gate: Side, has_extra_bend: Bool) {
+  claim all_lots.count(lot => {
+    lot.gate == gate and lot.traits(recipe) == recipe.traits(has_extra_bend)
+  }) == 4
 }
 
 // The route's first cells, from the scarecrow out.
@@ -30,5 +53,15 @@ pub fn Lot.traits(self, recipe: Recipe) -> Traits {
 }
 
 pub fn Lot.fits(self, maze: Maze) -> Bool {
-  maze.right_gate == @gate and maze.route.reversed().starts_with(@start(maze.layout.scarecrow))
+  claim if result {
+    first = maze.layout.scarecrow.next(@leaves)
+    maze.right_gate == @gate
+      and maze.route[maze.route.size - 2] == first
+      and maze.route[maze.route.size - 3] == first.next(@then)
+      and maze.traits() == @traits(maze.order.recipe)
+  }
+
+  maze.right_gate == @gate
+    and maze.route.reversed().starts_with(@start(maze.layout.scarecrow))
+    and maze.traits() == @traits(maze.order.recipe)
 }
