@@ -48,7 +48,7 @@ The sounds are run by the tests, but nobody has listened to them.
 
 The model says that an eye needs a fixed time to get its bearings, and then some more for each pace, bend and fork. The page weighs about 25,000 such eyes by how well each explains your answers. The speed in the headline is the paces of the average route that you played, divided by the time that you need for it, so it includes the bends and forks.
 
-Only a route's start is sure to tell you nothing. Following it further does give hints, since it has to get to its gate in the paces that it has left. In 4,000 mazes of each kind, the best guess after the second bend was right 25% to 33% of the time on long routes, and 38% to 46% on short ones. After the third, it was about 37% and 50%. The first few paces in from the gates give a smaller hint, of up to one in three. Someone who guesses from part of a route will be reported as faster than they are. That may be so of games from early versions too, where the start did give the gate away.
+Only a route's start is sure to tell you nothing. Following it further does give hints, since it has to get to its gate in the paces that it has left. A test has a guesser learn from 2,000 mazes of each kind, by the route so far and where the gates stand. After the first bend it's right 28% of the time at most, which is luck. After the second, it's right 30% to 37% of the time on long routes, and 43% to 50% on short ones. After the third, that's 40% to 50%, and 55% to 68%. The first five paces in from the gates give a smaller hint, of up to 36%. A cleverer guesser may do better. Someone who guesses from part of a route will be reported as faster than they are. That may be so of games from early versions too, where the start did give the gate away.
 
 Thirty-two answers are few. After one game the ranges are wide, and the best guesses still lean toward where the model starts. It assumes that no cost is below zero, and that you don't improve as you play, and it hasn't been checked against real people. A score that's no better than guessing gets no estimate. A look includes the eighth of a second in which the corn springs up, and the tenth in which the mist falls.
 
