@@ -12,6 +12,20 @@ pub data Findings {
 }
 
 pub fn findings(trials: [Trial]) -> Findings {
+  claim result.answered == trials.size and result.right == trials.count(trial => trial.is_right())
+
+  // The best run is the longest that the player had after any answer.
+  claim every i in 0..trials.size { streak(trials[..i + 1]) <= result.best_streak }
+  claim result.best_streak == 0
+    or any i in 0..trials.size { streak(trials[..i + 1]) == result.best_streak }
+
+  claim if result.shortest_right_look is some(look) {
+    (any trial in trials { trial.is_right() and trial.look == look })
+      and every trial in trials { not trial.is_right() or look <= trial.look }
+  } else {
+    result.right == 0
+  }
+
   right_looks = trials.filter(trial => trial.is_right()).map(trial => trial.look)
   Findings {
     answered: trials.size,
@@ -50,6 +64,11 @@ pub fn paces_per_second(estimate: Estimate, route: Traits) -> F64 {
 // The position of the miss that had the longest look. If there were no misses, it's the longest
 // look.
 pub fn worst_miss(trials: [Trial]) -> Int {
+  claim 0 <= result < trials.size
+  claim every trial in trials {
+    trial.is_right() or (not trials[result].is_right() and trial.look <= trials[result].look)
+  }
+
   positions = List.filled_by(trials.size, i => i)
   positions.max_by(i => (not trials[i].is_right(), trials[i].look))
     else panic("There are no trials.")

@@ -66,6 +66,10 @@ pub fn Trial.is_right(self) -> Bool { @picked == @order.rank }
 
 // How many of the latest answers in a row were right.
 pub fn streak(trials: [Trial]) -> Int {
+  claim 0 <= result <= trials.size
+  claim every i in trials.size - result..trials.size { trials[i].is_right() }
+  claim result == trials.size or not trials[trials.size - result - 1].is_right()
+
   trials.size - 1 - (trials.find_last_where(trial => not trial.is_right()) else -1)
 }
 
