@@ -102,6 +102,9 @@ pub fn Showing.open(edit self, gate: Side) -> Trial? {
       and trial.order == @round.maze.order
       and trial.seed == @round.seed
       and trial.look == @round.look
+      and trial.picked == @round.maze.layout.rank(gate)
+      and trial.traits() == @round.maze.traits()
+      and trial.fingerprint == @round.maze.fingerprint()
       and trial.is_right() == (gate == @round.maze.right_gate)
   }
 
