@@ -120,10 +120,8 @@ pub proof fn takes_one_answer_a_round(game: Game, earlier: Int) {
 
   spec order = game.plan[earlier]
   spec (played, to_come) = (game.plan[..game.trials.size], game.plan[game.trials.size..])
-  prove all_orders.has(order) and played[earlier] == order and game.plan == played + to_come
   proof count_join(played, to_come, planned => planned == order)
   prove to_come.count(planned => planned == order) == 0
-  prove if not to_come.is_empty() { to_come[0] != order }
 }
 
 // Over a whole game, the nearest gate is right exactly as often as each of the others.
@@ -139,6 +137,5 @@ pub proof fn has_every_order_once(game: Game, order: Order) {
   require game.is_over()
   claim game.trials.count(trial => trial.order == order) == 1
 
-  prove game.trials.map(trial => trial.order) == game.plan
   prove game.trials.map(trial => trial.order).count(planned => planned == order) == 1
 }

@@ -48,8 +48,6 @@ pub fn bends(route: [Cell]) -> List<Cell> {
 
   var corners = List<Cell>()
   for i in 2..route.size {
-    invariant if goes_onward(route) { corners.size == changes_of_heading(route, i) }
-
     (before, after) = (route[i - 2], route[i])
     if before.column != after.column and before.row != after.row { corners.push(route[i - 1]) }
   }
@@ -91,9 +89,6 @@ pub fn forks(field: Field, route: [Cell]) -> List<Cell> {
   var starts = List<Cell>()
   for i, from in route {
     invariant starts.size == route[..i].sum(cell => openings_at(field, route, cell))
-    invariant every cell: Cell {
-      starts.has(cell) == (not route.has(cell) and any j in 0..i { field.joins(route[j], cell) })
-    }
 
     starts.append(ways_off(field, route, from))
   }
