@@ -16,28 +16,42 @@ It's written in Stet, whose pages are experimental. It has been tried only in Ch
 
 - Exactly one gate connects to the scarecrow.
 - Every wrong gate leads at least 16 paces before it ends. The field is 15 across.
-- The route has just the paces (18 or 28), bends (6 to 7, or 11 to 12) and forks (0 or 4) that its round asked for. Counting them is only tested.
-- No two gates are equally near the scarecrow, and the right one is the nearest, second, third or farthest, as its round asked. Measuring that distance, as the crow flies, is only tested.
+- The route is the shortest way from its gate, and has just the paces (18 or 28), bends (6 to 7, or 11 to 12) and forks (0 or 4) that its round asked for. The counting is proved too: a bend is a change of heading, and a fork is a gap in the corn that leads off the route.
+- No two gates are equally near the scarecrow, and the right one is the nearest, second, third or farthest, as its round asked. It's proved that all four ranks follow the distance, as the crow flies, from just outside each gate.
 
-A route starts in one of eight ways: it leaves the scarecrow north, east, south or west, and after one pace it bends left or right. Its start and its gate are drawn by lot before the maze is grown, and the grower checks that each maze has just those. Half of these pairs take one more bend than the others, which is why each kind of maze has two counts of bends.
+A route starts in one of eight ways: it leaves the scarecrow north, east, south or west, and after one pace it bends left or right. Its start and its gate are drawn by lot before the maze is grown. Half of these pairs take one more bend than the others, which is why each kind of maze has two counts of bends. The grower checks that each maze has just the start, the gate and the bends of its lot.
 
-That the grower always finds such a maze is only tested.
+That the grower always finds such a maze is only tested. The tests ask it for every kind of maze with every rank, start and gate.
 
-**Proved.**
+**Proved of the rules.**
 
 - In a finished game, the nearest gate is right 8 times, and so is each of the others. Only finished games are filed for the report.
-- Length, bends and forks vary separately. A finished game has each of their eight combinations once with each rank of gate. That the extra bend is as common in each is only tested.
+- Length, bends and forks vary separately. A finished game has each of their eight combinations once with each rank of gate.
+- A lot is a throw of three dice, and each start with each gate comes from just one of the 32 ways that they can fall. So if the dice are fair, every gate is equally likely after each start, and half of the routes of each kind have the extra bend. That they're thrown separately, and are fair, is only tested.
 - An answer is scored as right just when the water from its gate reaches the scarecrow.
-- An answer is saved with the counts of its maze's route, and a 32-bit checksum of the maze. A replay grows the maze again, and is checked against that every time.
-- A round takes one answer, and only under the mist. By the round's own clock, its maze stands for just its look, unless that's interrupted, and doesn't stand again.
+- A round takes one answer, and only under the mist. By the round's own clock, its maze stands for just its look, and doesn't stand again. A gap of over half a second in the look spoils the round, and then it can't be answered.
+- An answer has its round's seed and look, the counts of its maze's route, and a 32-bit checksum of the maze. While the grower stays as it is, the answer's replay is that very maze. A replay is checked against the checksum every time, and is refused only if that differs.
+- The logbook adds an answer just when it's for the round that's due, and keeps all the others. A finished game never changes, and the logbook drops one only when an eleventh pushes out the oldest.
+- The report's score, best run and quickest find are worked out rightly from the answers.
+
+**Proved of the page,** whatever its handlers do. These rely on Stet's model of a page, which is experimental.
+
+- Only opening a gate under the mist, in a game, records an answer, and it's the answer that the round gave. That the page does then save it is only tested.
+- Beside the report, the round on the field has the seed and the checksum of the answer that the caption is for, or else it's marked as missing. That the views draw those two is only tested.
+- The page forgets the games, or starts over on a game that has answers, only after a yes in a dialog. What the dialog asks is only tested.
+- Each round is dealt with a seed that has just been drawn at random.
+- The page's code sends nothing anywhere.
+
+No claim says what's drawn, or how the browser's clock and storage behave. Nor does one cover the estimate, or the length of a look. The proofs take it as given where a gate stands and what counts as a gap (`Layout.entrance` and `Field.joins`), and say nothing of a call that panics or never ends.
 
 **Only tested.**
 
 - All that's drawn and written. The page's tests read mazes back from the canvas's pixels, solve them, and compare that with the water, the verdict and the figures. One plays a whole game by picking the gate that's nearest on the screen, and scores 8.
-- The way that a route starts is no help in picking the gate. After each start, every gate is about equally likely, in every kind of maze. A look's length doesn't depend on the extra bend, since that would be a hint.
+- In mazes that were really grown, the way that a route starts is no help in picking the gate, even together with where the gates stand. A look's length doesn't depend on the extra bend, since that would be a hint. The figures for the other hints, below, are tested too.
 - Each wrong gate has a trail with the same paces, bends and forks as the route. The route is the only way to the scarecrow, and each dead end off it is at least three paces long.
-- Nothing of the maze shows before or after the look. If the look is interrupted for over half a second, as by leaving the tab, a new maze takes its place and nothing is scored. Going home or reloading before you answer does the same.
-- Saving, including two tabs on one game.
+- Nothing of the maze shows before or after the look. Leaving the tab interrupts the look, and then a new maze takes its place and nothing is scored. Going home or reloading before you answer does the same.
+- Saving, including two tabs on one game, and a tab that has missed another's save. After every event in the page's tests, the round on the field is the one that the saved game is at, and the replays are the latest finished game's.
+- A seed grows the maze that it always has, with the same checksum. The tests pin 1,025 mazes, and replay a whole game that the page once saved.
 - The checksum tells one maze from another. If a maze can't be grown again, the page says so in place of the field.
 - Answers from early versions, which saved no counts or checksum, keep their scores and figures, and an unfinished game can be finished. Their routes had 16 or 28 paces and 5 or 11 bends, and can't be replayed.
 - The estimate. With made-up players, it tells an eye that's slowed by bends from one that's slowed by forks, and about four of its ranges in five hold the truth.
@@ -54,8 +68,8 @@ Thirty-two answers are few. After one game the ranges are wide, and the best gue
 
 ## Where things are
 
-- site/src/rules has the mazes, the game and the estimate. It knows nothing about the page. Start with maze.stet and game.stet.
+- site/src/rules has the mazes, the game, the estimate and what each screen has on the field. It knows nothing about the browser. Start with maze.stet and game.stet.
 - site/src/picture draws the field, and site/src/report has the report's views.
-- site/src/play.stet has the page's state, and the other files beside it have its screens and sounds.
+- site/src/play.stet has the page's state, and the other files beside it have its screens and sounds. The claims about every handler are at the top of app.stet.
 
 Of Stet's own parts, it uses the look, icons, dialog, tabs, shortcuts and data_table. It leaves out tooltips, since the caption under the replay bars already says what one would, and zoomable, since a maze has to be seen whole.
