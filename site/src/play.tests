@@ -155,3 +155,14 @@ test "nor does Play again drop them, in a report that was left open" {
     expect saved_in(tab) == book and tab.is_visible("Go on from maze 4")
   }
 }
+
+test "a yes to losing 3 answers doesn't drop the 30 that another tab has got to since" {
+  tab = open_page_with(after_rounds(3))
+  tab.click("Start over")
+  tab.store(:local, "logbook", json.encode(after_rounds(30)), is_heard: each(true, false))
+  tab.click("New game")
+  expect saved_in(tab)?.unfinished?.trials.size == 30
+  expect tab.is_visible("You'll lose the 30 answers in your unfinished game.")
+  tab.click("New game")
+  expect heading(tab) == "Maze 1 of 32"
+}
