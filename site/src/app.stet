@@ -26,6 +26,12 @@ claim never uses Showing.open except [play.open]
 // Answers are lost only after a yes.
 claim before play.forget() { dialog.confirm returned true }
 claim before play.start_over() { dialog.confirm returned true }
+
+claim before Logbook.start(logbook, _) {
+  logbook.at_stake().is_empty()
+    or any welcome.agrees_to_lose(answers) returned true { answers == logbook.at_stake() }
+}
+
 claim never uses Logbook.start except [play.start_over, Logbook.try_start]
 claim never uses Logbook.new except [play.forget, play.saved]
 

@@ -1,14 +1,20 @@
 // The first screen, beside a maze to practice on.
 import widgets/dialog
 import ./play
-import ./rules/game { rounds_per_game }
+import ./rules/game { Trial, rounds_per_game }
 
 live answered = play.logbook.unfinished?.trials.size else 0
 
 pub fn start_game() {
   if play.try_start() { return }
-  detail = "You'll lose the {@answered.with_noun("answer", "answers")} in your unfinished game."
-  if await dialog.confirm("Start a new game?", detail, accept: "New game") { play.start_over() }
+  if await agrees_to_lose(play.logbook.at_stake()) { play.start_over() }
+}
+
+fn agrees_to_lose(answers: List<Trial>) -> Bool {
+  claim not result or dialog.confirm returned true
+
+  detail = "You'll lose the {answers.size.with_noun("answer", "answers")} in your unfinished game."
+  await dialog.confirm("Start a new game?", detail, accept: "New game")
 }
 
 pub view Welcome() {

@@ -21,6 +21,9 @@ pub Logbook is Json
 
 pub fn Logbook.new() -> Logbook { Logbook { finished: [], unfinished: none } }
 
+// The answers that starting a new game would lose.
+pub fn Logbook.at_stake(self) -> List<Trial> { @unfinished?.trials else [] }
+
 // This takes the place of any game that was left unfinished.
 pub fn Logbook.start(edit self, seed: u32) {
   claim @finished == old @finished
