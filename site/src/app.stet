@@ -25,23 +25,16 @@ claim never uses Showing.open except [play.open]
 
 // Answers are lost only after a yes.
 claim before play.forget() { dialog.confirm returned true }
-claim before play.start_over() { dialog.confirm returned true }
 
 claim before Logbook.start(logbook, _) {
   logbook.at_stake().is_empty()
     or any welcome.agrees_to_lose(answers) returned true { answers == logbook.at_stake() }
 }
 
-claim never uses Logbook.start except [play.start_over, Logbook.try_start]
+claim never uses Logbook.start except [Logbook.try_start]
 claim never uses Logbook.new except [play.forget, play.saved]
 
-claim never uses Storage.set except [
-  play.open,
-  play.try_start,
-  play.start_over,
-  play.forget,
-  sound.toggle,
-]
+claim never uses Storage.set except [play.open, play.try_start, play.forget, sound.toggle]
 
 // Each round is dealt with a seed that has just been drawn.
 claim before Showing.next_round(_, seed) { play.new_seed returned seed }

@@ -1,7 +1,7 @@
 // What's on the field, and the moves that change it.
 import storage
 import ./rules/field { Side }
-import ./rules/game { streak }
+import ./rules/game { Trial, streak }
 import ./rules/layout { Rank }
 import ./rules/logbook { Logbook }
 import ./rules/showing { Showing }
@@ -56,19 +56,13 @@ pub fn forget() {
   go_home()
 }
 
-// Returns false if that would lose any answers. It goes by the newest save, which a tab that has
-// been asleep may not have heard of.
-pub fn try_start() -> Bool {
+// Returns false if that would lose answers other than those `given_up`. It goes by the newest save,
+// which a tab that has been asleep may not have heard of.
+pub fn try_start(given_up: [Trial]) -> Bool {
   seed = new_seed()
-  has_started = @saved.change(logbook => logbook.try_start(seed))
+  has_started = @saved.change(logbook => logbook.try_start(seed, given_up))
   if has_started { deal() }
   has_started
-}
-
-pub fn start_over() {
-  seed = new_seed()
-  @saved.change(logbook => logbook.start(seed))
-  deal()
 }
 
 pub fn open(gate: Side) {

@@ -5,9 +5,14 @@ import ./rules/game { Trial, rounds_per_game }
 
 live answered = play.logbook.unfinished?.trials.size else 0
 
+// This asks again if another tab has played while the question was open.
 pub fn start_game() {
-  if play.try_start() { return }
-  if await agrees_to_lose(play.logbook.at_stake()) { play.start_over() }
+  if play.try_start(given_up: []) { return }
+  loop {
+    answers = play.logbook.at_stake()
+    if not await agrees_to_lose(answers) { return }
+    if play.try_start(given_up: answers) { return }
+  }
 }
 
 fn agrees_to_lose(answers: List<Trial>) -> Bool {

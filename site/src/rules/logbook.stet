@@ -32,16 +32,22 @@ pub fn Logbook.start(edit self, seed: u32) {
   @unfinished = Game(seed)
 }
 
-// Returns false, and starts nothing, if that would lose any answers.
-pub fn Logbook.try_start(edit self, seed: u32) -> Bool {
-  claim result == if old @unfinished is some(game) { game.trials.is_empty() } else { true }
+// Returns false, and starts nothing, unless the answers at stake are none or just those `given_up`.
+pub fn Logbook.try_start(edit self, seed: u32, given_up: [Trial]) -> Bool {
+  claim result
+    == if old @unfinished is some(game) {
+      game.trials.is_empty() or game.trials == given_up
+    } else {
+      true
+    }
+
   claim if result {
     @unfinished is some(game) and game.trials.is_empty()
   } else {
     identical(self, old self)
   }
 
-  if @unfinished is some(game) and not game.trials.is_empty() { return false }
+  if not @at_stake().is_empty() and @at_stake() != given_up { return false }
   @start(seed)
   true
 }
