@@ -45,6 +45,19 @@ test "the score counts the answers" {
   expect open_report(book).texts(css(".score dd")) == ["28 of 32", "14", "0.87 s"]
 }
 
+test "a run doesn't carry on from one game into the next" {
+  var book = Logbook()
+  book.start(1)
+  play_rounds(edit book, 12, _ => (2000, false))
+  play_rounds(edit book, 20, _ => (2000, true))
+  book.start(2)
+  play_rounds(edit book, 15, _ => (2000, true))
+  play_rounds(edit book, 17, _ => (2000, false))
+  tab = open_report(book)
+  tab.click("Last 2 games")
+  expect tab.texts(css(".score dd")) == ["35 of 64", "20", "2.00 s"]
+}
+
 test "the speed and the costs are close to those of the eye that played" {
   book = games_by([wary])
   tab = open_report(book)
