@@ -3,7 +3,7 @@ import widgets/dialog
 import widgets/tabs
 import ../play
 import ../rules/findings { Findings }
-import ../rules/game { Game, Trial }
+import ../rules/game { Game }
 import ../welcome { start_game }
 import ../words { seconds }
 import ./costs { Costs, Speed }
@@ -15,7 +15,6 @@ type Scope = latest | pooled
 pub view Report(games: [Game]) {
   var scope = Scope.latest
   live counted = if @scope == :pooled { games } else { games[max(0, games.size - 1)..] }
-  live trials = @counted.flat_map(game => game.trials)
 
   // The focus starts here and not on a button, so that one more press of Space can't lose the
   // report.
@@ -32,9 +31,9 @@ pub view Report(games: [Game]) {
           if choice == :latest { "Latest game" } else { "Last {games.size} games" }
         }
       </tabs.Tabs>
-      <tabs.Panel id="scope" class="findings"><Results trials={@trials}/></tabs.Panel>
+      <tabs.Panel id="scope" class="findings"><Results games={@counted}/></tabs.Panel>
     } else {
-      <Results trials={@trials}/>
+      <Results games={@counted}/>
     }
     <footer>
       <small class="muted">"Your games are kept only in this browser."</small>
@@ -49,19 +48,20 @@ fn forget() {
   }
 }
 
-view Results(trials: [Trial]) {
-  live found = findings.findings(trials)
+view Results(games: [Game]) {
+  live trials = games.flat_map(game => game.trials)
+  live found = findings.findings(games)
 
   if @found.estimate is some(estimate) {
-    <Speed estimate={estimate} route={findings.average_route(trials)}/>
+    <Speed estimate={estimate} route={findings.average_route(@trials)}/>
   } else {
     <Guessed/>
   }
   <Score found={@found}/>
   if @found.estimate is some(estimate) { <Costs estimate={estimate}/> }
   <button class="primary large" on.click={await start_game()}>"Play again"</button>
-  <Picks trials={trials}/>
-  <Kinds trials={trials}/>
+  <Picks trials={@trials}/>
+  <Kinds trials={@trials}/>
 }
 
 view Guessed() {

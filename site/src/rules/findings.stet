@@ -1,6 +1,6 @@
 // The figures that go in the report.
 import ./estimate { Estimate, estimate }
-import ./game { Look, Trial, streak }
+import ./game { Game, Look, Trial, streak }
 import ./recipe { Traits }
 
 pub data Findings {
@@ -11,21 +11,27 @@ pub data Findings {
   estimate: Estimate?,
 }
 
-pub fn findings(trials: [Trial]) -> Findings {
-  claim result.answered == trials.size and result.right == trials.count(trial => trial.is_right())
+pub fn findings(games: [Game]) -> Findings {
+  spec answers = games.flat_map(game => game.trials)
+  claim result.answered == answers.size and result.right == answers.count(trial => trial.is_right())
 
-  // The best run is the longest that the player had after any answer.
-  claim every i in 0..trials.size { streak(trials[..i + 1]) <= result.best_streak }
-  claim result.best_streak == 0
-    or any i in 0..trials.size { streak(trials[..i + 1]) == result.best_streak }
+  // The best run is the most that the player ever had in a row, after any answer of any one game.
+  claim every game in games {
+    every i in 0..game.trials.size { streak(game.trials[..i + 1]) <= result.best_streak }
+  }
+
+  claim result.best_streak == 0 or any game in games {
+    any i in 0..game.trials.size { streak(game.trials[..i + 1]) == result.best_streak }
+  }
 
   claim if result.shortest_right_look is some(look) {
-    (any trial in trials { trial.is_right() and trial.look == look })
-      and every trial in trials { not trial.is_right() or look <= trial.look }
+    (any trial in answers { trial.is_right() and trial.look == look })
+      and every trial in answers { not trial.is_right() or look <= trial.look }
   } else {
     result.right == 0
   }
 
+  trials = games.flat_map(game => game.trials)
   right_looks = trials.filter(trial => trial.is_right()).map(trial => trial.look)
   Findings {
     answered: trials.size,

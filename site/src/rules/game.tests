@@ -30,7 +30,7 @@ test "someone who always picks the nearest gate gets just one in four" {
 test "someone who only goes round the first bend scores as a guesser does, and isn't timed" {
   set_time_limit(300s)
   games = List.filled_by(100, i => play(u32(32 * i), maze => heading_after_first_bend(maze)))
-  reports = games.map(game => findings(game.trials))
+  reports = games.map(game => findings([game]))
   expect 600 <= reports.sum(report => report.right) <= 1000
   expect reports.count(report => report.estimate is none) >= 80
 }
