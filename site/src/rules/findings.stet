@@ -36,10 +36,17 @@ pub fn findings(games: [Game]) -> Findings {
   Findings {
     answered: trials.size,
     right: right_looks.size,
-    best_streak: List.filled_by(trials.size, i => streak(trials[..i + 1])).max() else 0,
+    best_streak: games.map(game => longest_streak(game.trials)).max() else 0,
     shortest_right_look: right_looks.min(),
     estimate: if beats_guessing(right_looks.size, trials.size) { estimate(trials) } else { none },
   }
+}
+
+fn longest_streak(trials: [Trial]) -> Int {
+  claim every i in 0..trials.size { streak(trials[..i + 1]) <= result }
+  claim result == 0 or any i in 0..trials.size { streak(trials[..i + 1]) == result }
+
+  List.filled_by(trials.size, i => streak(trials[..i + 1])).max() else 0
 }
 
 // Guesses say nothing about an eye. The score has to be two standard deviations above one in four.
