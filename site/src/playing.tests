@@ -121,6 +121,18 @@ test "leaving the tab during a look costs nothing, and doesn't give a second loo
   expect heading(tab) == "Maze 1 of 32" and look(tab).route() != first.route()
 }
 
+test "leaving the tab for under half a second interrupts the look too" {
+  tab = start_game()
+  wait_for_maze(tab)
+  tab.set_frame_rate(20)
+  wait(300ms)
+  tab.hide()
+  wait(400ms)
+  tab.show()
+  wait(100ms)
+  expect prompt(tab) == "That look was interrupted"
+}
+
 // How many of the places between two shoots have corn on them.
 fn walls_showing(tab: BrowserTab) -> Int {
   canvas = canvas_of(tab)
