@@ -1,4 +1,4 @@
-import test_tabs { BrowserTab, css, wait }
+import test_tabs { BrowserTab, becomes_true, css, wait }
 import ./driver {
   answer, expect_look_as_promised, heading, look, open_page, prompt, wait_for_maze, wait_for_mist,
   wait_for_verdict,
@@ -131,6 +131,19 @@ test "leaving the tab for under half a second interrupts the look too" {
   tab.show()
   wait(100ms)
   expect prompt(tab) == "That look was interrupted"
+}
+
+test "however briefly the tab is left, a round is spoiled just if its maze was standing" {
+  set_time_limit(300s)
+  field = each("A field of shoots", "A corn maze", "A field under mist")
+  tab = start_game()
+  expect becomes_true(9s, () => tab.attribute(css("canvas"), "aria-label") == field)
+  tab.hide()
+  wait(each(1ms, 200ms, 1m))
+  tab.show()
+  expect becomes_true(9s, () => prompt(tab) != "Eyes on the scarecrow")
+  expect prompt(tab)
+    == if field == "A corn maze" { "That look was interrupted" } else { "Which gate?" }
 }
 
 // How many of the places between two shoots have corn on them.
