@@ -47,6 +47,8 @@ pub fn advance(gap: u32) {
   }
 }
 
+pub fn interrupt() { @showing.interrupt() }
+
 pub fn go_home() {
   if @screen != :welcome { @showing = welcome() }
 }

@@ -9,6 +9,8 @@ import ./rules/round
 import ./words { gate_name }
 
 fn animate(canvas: HTMLCanvasElement) {
+  document.on_visibilitychange(_ => play.interrupt())
+
   var scene = Scene(canvas)
   is_still = Window.matches_media("(prefers-reduced-motion: reduce)")
   var last_frame = (await Window.next_frame()).round()

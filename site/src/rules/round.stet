@@ -86,11 +86,21 @@ pub fn Round.advance(edit self, gap: u32) {
 
   time = @time_in_stage + gap
   match (@stage, @look) {
-    (:sprouting, _) if gap > longest_gap => @enter(:sprouting)
+    (:sprouting, _) | (:standing, some(_)) if gap > longest_gap => @interrupt()
     (:sprouting, _) if time >= sprouting_time => @enter(:standing)
-    (:standing, some(_)) if gap > longest_gap => @enter(:spoiled)
     (:standing, some(look)) if time >= look => @enter(:misted)
     else => @time_in_stage = time
+  }
+}
+
+// The player has lost sight of the field. If the look hasn't begun, the corn starts again.
+pub fn Round.interrupt(edit self) {
+  claim @stage == if old @stage == :standing and @look is not none { :spoiled } else { old @stage }
+
+  match (@stage, @look) {
+    (:sprouting, _) => @enter(:sprouting)
+    (:standing, some(_)) => @enter(:spoiled)
+    else => {}
   }
 }
 

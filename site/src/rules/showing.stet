@@ -91,6 +91,13 @@ pub fn Showing.advance(edit self, gap: u32) {
   @round.advance(gap)
 }
 
+pub fn Showing.interrupt(edit self) {
+  claim identical(self, Showing { ..old self, round: @round })
+  claim if @screen == :playing and old @round.stage == :standing { @round.stage == :spoiled }
+
+  @round.interrupt()
+}
+
 pub fn Showing.can_open_gate(self) -> Bool { not @is_replay_missing and @round.can_open_gate() }
 
 // Lets the water in, and returns the answer if it's one that counts.
