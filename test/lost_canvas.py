@@ -122,6 +122,14 @@ def check_page(tab):
     wait_until("the maze stands", lambda: tab.has("canvas[aria-label='A corn maze']"))
     check_picture_comes_back(tab, "the standing maze")
 
+    tab.click(".gate")
+    wait_until("the water settles", lambda: tab.has(".gate.right, .gate.wrong"))
+    check_picture_comes_back(tab, "the flood")
+
+    tab.click(".actions .primary")
+    wait_until("the mist is down", lambda: tab.has("canvas[aria-label='A field under mist']"))
+    check_picture_comes_back(tab, "the mist")
+
 
 def main():
     signal.alarm(400)

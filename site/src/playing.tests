@@ -133,17 +133,29 @@ test "leaving the tab for under half a second interrupts the look too" {
   expect prompt(tab) == "That look was interrupted"
 }
 
-test "however briefly the tab is left, a round is spoiled just if its maze was standing" {
-  set_time_limit(300s)
+// Tries this before the look, during it and after it.
+fn expect_only_a_look_is_spoiled_by(lose_sight: fn(BrowserTab)) {
   field = each("A field of shoots", "A corn maze", "A field under mist")
   tab = start_game()
   expect becomes_true(9s, () => tab.attribute(css("canvas"), "aria-label") == field)
-  tab.hide()
-  wait(each(1ms, 200ms, 1m))
-  tab.show()
+  lose_sight(tab)
   expect becomes_true(9s, () => prompt(tab) != "Eyes on the scarecrow")
   expect prompt(tab)
     == if field == "A corn maze" { "That look was interrupted" } else { "Which gate?" }
+}
+
+test "however briefly the tab is left, a round is spoiled just if its maze was standing" {
+  set_time_limit(300s)
+  expect_only_a_look_is_spoiled_by(tab => {
+    tab.hide()
+    wait(each(1ms, 200ms, 1m))
+    tab.show()
+  })
+}
+
+test "if the browser loses the canvas, a round is spoiled just if its maze was standing" {
+  set_time_limit(120s)
+  expect_only_a_look_is_spoiled_by(tab => tab.fire_event(css("canvas"), "contextlost"))
 }
 
 // How many of the places between two shoots have corn on them.
