@@ -30,13 +30,26 @@ table description(stage: round.Stage) -> Str {
 }
 
 pub view Stage() {
+  var canvases_lost = 0
+
+  // When the browser's graphics are reset, it wipes the scene's pens and layers too. A new canvas
+  // gets a new scene.
+  fn replace_canvas() {
+    play.interrupt()
+    @canvases_lost += 1
+  }
+
   <div class="stage">
     <canvas
+      key={@canvases_lost}
       width={picture_pixels}
       height={picture_pixels}
       role="img"
       aria-label={description(play.round.stage)}
-      on.mount={await animate(element)}
+      on.mount={
+        element.on_contextlost(_ => replace_canvas())
+        await animate(element)
+      }
     ></canvas>
     for gate in Side.all { <Gate gate={gate}/> }
 
