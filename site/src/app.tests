@@ -38,6 +38,13 @@ test "the report opens at its top, and fits the width of a phone" {
   expect last_column.x + last_column.width <= 360.0
 }
 
+test "the replays can be stepped through on a phone that's on its side" {
+  tab = open_report(games_by([Eye { bearings: 200.0, pace: 30.0, bend: 80.0, fork: 120.0 }]))
+  tab.resize(740, 350)
+  tab.click("Later maze")
+  expect tab.has_text(css(".caption p"), "Maze 32 had")
+}
+
 test "random clicks and reloads break nothing" {
   set_time_limit(120s)
   tab = open_report(games_by([Eye { bearings: 200.0, pace: 30.0, bend: 80.0, fork: 120.0 }]))
