@@ -45,6 +45,22 @@ test "the replays can be stepped through on a phone that's on its side" {
   expect tab.has_text(css(".caption p"), "Maze 32 had")
 }
 
+test "whatever the window's shape, each of the report's controls can be scrolled to" {
+  set_time_limit(300s)
+  tab = open_report(games_by([Eye { bearings: 200.0, pace: 30.0, bend: 80.0, fork: 120.0 }]))
+  controls: List<Text> = ["Home", "South gate", "Later maze", "Play again", "Forget my games"]
+  for width in [360, 740, 1280] {
+    for height in [300, 400, 500, 600, 900] {
+      tab.resize(width, height)
+      for control in controls {
+        tab.hover(control)
+        box = tab.bounding_box(control)
+        expect 0.0 < box.y + box.height / 2.0 < F64(height)
+      }
+    }
+  }
+}
+
 test "random clicks and reloads break nothing" {
   set_time_limit(120s)
   tab = open_report(games_by([Eye { bearings: 200.0, pace: 30.0, bend: 80.0, fork: 120.0 }]))
