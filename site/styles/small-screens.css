@@ -19,6 +19,11 @@
   .field { position: sticky; top: var(--gutter); align-self: start }
 }
 
+/* If the field and its replays don't fit in the window together, they scroll with the report. */
+@media (max-height: 35rem) {
+  main.report .field { position: static }
+}
+
 /* An upright window has one column, with the field between the heading and the rest. */
 @media (max-aspect-ratio: 1) {
   main, main.report {
