@@ -90,6 +90,13 @@ test "the speed and the costs are close to those of the eye that played" {
   expect tab.is_visible("A fork slows you more than a bend does.")
 }
 
+test "someone whose forks cost 700 ms isn't told only that they cost about 520" {
+  set_time_limit(120s)
+  tab = open_report(games_by(List.filled(10, Eye { ..wary, fork: 700.0 })))
+  tab.click("Last 10 games")
+  expect tab.has_text(css(".findings section:has(.costs)"), "A fork may cost you more")
+}
+
 test "someone who did no better than guessing is told so, and given no estimate" {
   right = each(0, 12)
   var book = Logbook()
