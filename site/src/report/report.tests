@@ -97,6 +97,23 @@ test "someone whose forks cost 700 ms isn't told only that they cost about 520" 
   expect tab.has_text(css(".findings section:has(.costs)"), "A fork may cost you more")
 }
 
+test "a slow eye's cost is within its band, or else the report says that it may be more" {
+  set_time_limit(300s)
+  quick = Eye { bearings: 200.0, pace: 5.0, bend: 10.0, fork: 20.0 }
+  slowness = each(1.0, 3.0, 4.5)
+  (row, cost, eye) = each(
+    ("pace", 40.0 * slowness, Eye { ..quick, pace: 40.0 * slowness }),
+    ("bend", 100.0 * slowness, Eye { ..quick, bend: 100.0 * slowness }),
+    ("fork", 200.0 * slowness, Eye { ..quick, fork: 200.0 * slowness }),
+  )
+  tab = open_report(games_by([eye]))
+  may_be_more = tab.has_text(css(".findings"), "A {row} may cost you more")
+  expect cost <= number_before(tab.texts(css(".{row} small"))[0], "ms") or may_be_more
+  if slowness == 1.0 {
+    expect not tab.has_text(css(".findings"), "may cost you more")
+  }
+}
+
 test "someone who did no better than guessing is told so, and given no estimate" {
   right = each(0, 12)
   var book = Logbook()
