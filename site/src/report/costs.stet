@@ -42,6 +42,14 @@ pub view Costs(estimate: Estimate) {
         <CostRow feature={feature} cost={cost_of(feature, estimate)} scale={@scale}/>
       }
     </ul>
+    for feature in Feature.all {
+      if cost_of(feature, estimate).may_be_more {
+        <p>
+          "A {feature.name} may cost you more than this, since its band reaches the most that the "
+          "game can measure."
+        </p>
+      }
+    }
     <p class="comparison">{comparison(estimate)}</p>
     <p class="muted">
       "The dot is the best guess, and the band has about four chances in five of holding the truth. "

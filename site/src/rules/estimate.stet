@@ -21,8 +21,9 @@ fn Scale.step_of(self, value: F64) -> Int {
   ((value / @most).sqrt() * F64(@steps)).floor().to_int_clamped(0, @steps - 1)
 }
 
-// A best guess in milliseconds, and the range that holds the middle 80% of the weight.
-pub data Cost { likely: F64, low: F64, high: F64 }
+// A best guess in milliseconds, and the range that holds the middle 80% of the weight. If that
+// reaches the last value that's tried, the truth may be beyond them all.
+pub data Cost { likely: F64, low: F64, high: F64, may_be_more: Bool }
 
 pub data Estimate { bearings: Cost, pace: Cost, bend: Cost, fork: Cost }
 
@@ -92,6 +93,7 @@ fn cost(candidates: [Candidate], scale: Scale, part: fn(Eye) -> F64) -> Cost {
     likely: weighted_sum / total,
     low: scale.at(position_of(weights, 0.1 * total)),
     high: scale.at(position_of(weights, 0.9 * total)),
+    may_be_more: weights[scale.steps - 1] > 0.1 * total,
   }
 }
 
