@@ -34,7 +34,11 @@ tested claim if @screen == :playing {
   }
 }
 
-fn new_seed() -> u32 { u32(Random.below(1 << 32)) }
+fn new_seed() -> u32 {
+  claim any Random.below(limit) returned drawn { limit == 1 << 32 and drawn == result }
+
+  u32(Random.below(1 << 32))
+}
 
 fn welcome() -> Showing { Showing.welcome(Rank.all[Random.below(4)], new_seed()) }
 

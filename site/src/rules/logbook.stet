@@ -12,6 +12,9 @@ pub type Logbook { pub readonly finished: List<Game>, pub readonly unfinished: G
   claim if @unfinished is some(game) { not game.is_over() }
   claim every method { keeps_finished_games(old @finished, @finished) }
 
+  // Only starting a new game can drop the answers of an unfinished one.
+  claim every method except [start, try_start] { @latest_trials().starts_with(old @at_stake()) }
+
 // A finished game never changes, and only the oldest of ten is ever dropped, for a newer one.
 spec fn keeps_finished_games(was: [Game], now: [Game]) -> Bool {
   now.starts_with(was) or (was.size == 10 and now.size == 10 and now[..9] == was[1..])

@@ -50,6 +50,7 @@ pub fn Showing.welcome(rank: Rank, seed: u32) -> Showing {
 pub fn Showing.next_round(game: Game, seed: u32) -> Showing {
   claim result.screen == :playing and result.round.stage == :sprouting
   claim result.round.maze.order == game.next_order() and result.round.seed == seed
+  claim result.round.look == next_look(game.trials, result.round.maze.order.recipe)
 
   order = game.next_order() else panic("An unfinished game has no rounds left.")
   Showing { screen: :playing, round: Round(order, seed, next_look(game.trials, order.recipe)) }
@@ -87,6 +88,15 @@ fn put_on_field(edit round: Round, trial: Trial) -> Bool {
 
 pub fn Showing.advance(edit self, gap: u32) {
   claim identical(self, Showing { ..old self, round: @round })
+
+  // The look is charged for all of the time that passes, and for no more.
+  claim if old @round.stage == :standing and @round.look is some(look) and gap <= 500 {
+    if old @round.time_in_stage + gap < look {
+      @round.stage == :standing and @round.time_in_stage == old @round.time_in_stage + gap
+    } else {
+      @round.stage == :misted
+    }
+  }
 
   @round.advance(gap)
 }
