@@ -4,11 +4,21 @@ A corn maze springs up, stands for a moment and vanishes under mist. Which of it
 
 The looks get shorter while you're right and longer while you're wrong, until you get about three in four. After 32 mazes, a report says how fast your eye travels, and how much looking time each pace, bend and fork costs it. A *pace* is one square of the maze. You can replay any maze of the game, and count your last ten games together. They're saved in your browser, and nothing is sent anywhere.
 
-    stet run --watch    # serves it at http://127.0.0.1:8080
-    stet prove          # proves the claims
-    stet test           # runs the tests, which need Chromium
+    stet run --watch      # serves it at http://127.0.0.1:8080
+    stet prove            # proves the claims
+    stet test --scripts   # runs the tests, which need Chromium, and a script that needs Python
 
 It's written in Stet, whose pages are experimental. It has been tried only in Chromium.
+
+## Questions for the owner
+
+The spec leaves these open. The scores are means of 200 made-up games, which no test repeats. Guessing scores 8 of 32, and 13 earns a speed in the report.
+
+1. **Should the balance be exact?** Each kind of maze comes once with each rank of gate, so the later rounds can be foretold. Without following any path, picking the rank that has been right least often scores 12. Doing that within each kind scores 16, and nearly always earns a speed. Drawing each rank by lot would stop that, but the nearest gate would be right 8 times only on average.
+2. **Should part of a route earn a speed?** Guessing well after the second bend scores 13, and after the third 17. The report then gives a speed over the whole route. A new grower could shrink the hint, but saved games would lose their replays. Asking for a higher score would leave slow players with no estimate.
+3. **Should a player be able to skip a maze that they didn't solve?** Going home or reloading under the mist scores nothing, so nobody has to take a miss. The new maze has the same rank of gate, too. Counting that as a miss would punish someone who was really called away.
+4. **How much may a look stutter?** A gap between frames of up to half a second is let pass. At worst, a maze stays on the screen for 0.8 s and is scored as a look of 0.3 s. A tighter limit could stop a slow device from ever finishing a round.
+5. **Should the page say when it can't read the saved games?** One damaged answer makes them all unreadable. The page then starts afresh without a word, and at the next save it sets the old text aside under `logbook.unread`, where a player won't find it.
 
 ## The rules that it keeps
 
@@ -32,29 +42,30 @@ That the grower always finds such a maze is only tested. The tests ask it for ev
 - A round takes one answer, and only under the mist. By the round's own clock, its maze stands for just its look, and doesn't stand again. A gap of over half a second in the look spoils the round, and then it can't be answered.
 - An answer has its round's seed and look, the counts of its maze's route, and a 32-bit checksum of the maze. While the grower stays as it is, the answer's replay is that very maze. A replay is checked against the checksum every time, and is refused only if that differs.
 - The logbook adds an answer just when it's for the round that's due, and keeps all the others. A finished game never changes, and the logbook drops one only when an eleventh pushes out the oldest.
-- The report's score, best run and quickest find are worked out rightly from the answers.
+- The report's score, best run and quickest find are worked out rightly from the answers. A run never carries on from one game into the next.
 
 **Proved of the page,** whatever its handlers do. These rely on Stet's model of a page, which is experimental.
 
 - Only opening a gate under the mist, in a game, records an answer, and it's the answer that the round gave. That the page does then save it is only tested.
 - Beside the report, the round on the field has the seed and the checksum of the answer that the caption is for, or else it's marked as missing. That the views draw those two is only tested.
-- The page forgets the games, or starts over on a game that has answers, only after a yes in a dialog. What the dialog asks is only tested.
+- The page forgets the games only after a yes in a dialog. A new game drops only the very answers that the player agreed to lose, even if another tab has played since. The dialogs' words are only tested, and saved games that can't be read aren't covered.
 - Each round is dealt with a seed that has just been drawn at random.
 - The page's code sends nothing anywhere.
 
-No claim says what's drawn, or how the browser's clock and storage behave. Nor does one cover the estimate, or the length of a look. The proofs take it as given where a gate stands and what counts as a gap (`Layout.entrance` and `Field.joins`), and say nothing of a call that panics or never ends.
+No claim says what's drawn, or how the browser's clock and storage behave. Nor does one say that the estimate is right, or the length of look that it chooses. The proofs take it as given where a gate stands and what counts as a gap (`Layout.entrance` and `Field.joins`), and say nothing of a call that panics or never ends.
 
 **Only tested.**
 
 - All that's drawn and written. The page's tests read mazes back from the canvas's pixels, solve them, and compare that with the water, the verdict and the figures. One plays a whole game by picking the gate that's nearest on the screen, and scores 8.
 - In mazes that were really grown, the way that a route starts is no help in picking the gate, even together with where the gates stand. A look's length doesn't depend on the extra bend, since that would be a hint. The figures for the other hints, below, are tested too.
 - Each wrong gate has a trail with the same paces, bends and forks as the route. The route is the only way to the scarecrow, and each dead end off it is at least three paces long.
-- Nothing of the maze shows before or after the look. Leaving the tab interrupts the look, and then a new maze takes its place and nothing is scored. Going home or reloading before you answer does the same.
+- Nothing of the maze shows before or after the look. Leaving the tab, however briefly, interrupts the look, and then a new maze takes its place and nothing is scored. Going home or reloading before you answer does the same.
+- If the browser loses the canvas, as when its graphics are reset, that interrupts the look too, and the picture comes back.
 - Saving, including two tabs on one game, and a tab that has missed another's save. After every event in the page's tests, the round on the field is the one that the saved game is at, and the replays are the latest finished game's.
 - A seed grows the maze that it always has, with the same checksum. The tests pin 1,025 mazes, and replay a whole game that the page once saved.
 - The checksum tells one maze from another. If a maze can't be grown again, the page says so in place of the field.
 - Answers from early versions, which saved no counts or checksum, keep their scores and figures, and an unfinished game can be finished. Their routes had 16 or 28 paces and 5 or 11 bends, and can't be replayed.
-- The estimate. With made-up players, it tells an eye that's slowed by bends from one that's slowed by forks, and about four of its ranges in five hold the truth.
+- The estimate. With made-up players, it tells an eye that's slowed by bends from one that's slowed by forks, and about four of its ranges in five hold the truth, for eyes like those that it tries.
 
 The sounds are run by the tests, but nobody has listened to them.
 
@@ -64,7 +75,9 @@ The model says that an eye needs a fixed time to get its bearings, and then some
 
 Only a route's start is sure to tell you nothing. Following it further does give hints, since it has to get to its gate in the paces that it has left. A test has a guesser learn from 2,000 mazes of each kind, by the route so far and where the gates stand. After the first bend it's right 28% of the time at most, which is luck. After the second, it's right 30% to 37% of the time on long routes, and 43% to 50% on short ones. After the third, that's 40% to 50%, and 55% to 68%. The first five paces in from the gates give a smaller hint, of up to 36%. A cleverer guesser may do better. Someone who guesses from part of a route will be reported as faster than they are. That may be so of games from early versions too, where the start did give the gate away.
 
-Thirty-two answers are few. After one game the ranges are wide, and the best guesses still lean toward where the model starts. It assumes that no cost is below zero, and that you don't improve as you play, and it hasn't been checked against real people. A score that's no better than guessing gets no estimate. A look includes the eighth of a second in which the corn springs up, and the tenth in which the mist falls.
+Thirty-two answers are few. After one game the ranges are wide, and the best guesses still lean toward where the model starts, which makes a quick eye seem slower than it is. It assumes that no cost is below zero, and that you don't improve as you play, and it hasn't been checked against real people. A score that's no better than guessing gets no estimate. A look includes the eighth of a second in which the corn springs up, and the tenth in which the mist falls.
+
+The model tries costs of up to 140 ms for a pace, 280 for a bend and 560 for a fork, and up to a second for getting your bearings. When a range reaches its limit, the report says that the cost may be more. Time that's beyond one limit gets put down to the other costs, so those then come out too high.
 
 ## Where things are
 

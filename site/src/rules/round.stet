@@ -22,7 +22,7 @@ pub type Round {
   pub readonly stage: Stage = :sprouting,
   pub readonly time_in_stage: Int = 0,
 }
-  // A maze never stands for longer than its look.
+  // No frame shows a maze once its look is over.
   claim if @stage == :standing and @look is some(look) { @time_in_stage < look }
 
   // A replay relies on the order and the seed to name the maze, and so does the canvas's cache.
