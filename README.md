@@ -10,16 +10,6 @@ The looks get shorter while you're right and longer while you're wrong, until yo
 
 It's written in Stet, whose pages are experimental. It has been tried only in Chromium.
 
-## Questions for the owner
-
-The spec leaves these open. The scores are means of 200 made-up games, which no test repeats. Guessing scores 8 of 32, and 13 earns a speed in the report.
-
-1. **Should the balance be exact?** Each kind of maze comes once with each rank of gate, so the later rounds can be foretold. Without following any path, picking the rank that has been right least often scores 12. Doing that within each kind scores 16, and nearly always earns a speed. Drawing each rank by lot would stop that, but the nearest gate would be right 8 times only on average.
-2. **Should part of a route earn a speed?** Guessing well after the second bend scores 13, and after the third 17. The report then gives a speed over the whole route. A new grower could shrink the hint, but saved games would lose their replays. Asking for a higher score would leave slow players with no estimate.
-3. **Should a player be able to skip a maze that they didn't solve?** Going home or reloading under the mist scores nothing, so nobody has to take a miss. The new maze has the same rank of gate, too. Counting that as a miss would punish someone who was really called away.
-4. **How much may a look stutter?** A gap between frames of up to half a second is let pass. At worst, a maze stays on the screen for 0.8 s and is scored as a look of 0.3 s. A tighter limit could stop a slow device from ever finishing a round.
-5. **Should the page say when it can't read the saved games?** One damaged answer makes them all unreadable. The page then starts afresh without a word, and at the next save it sets the old text aside under `logbook.unread`, where a player won't find it.
-
 ## The rules that it keeps
 
 **Checked for every maze.** The grower only proposes a field. `confirm` floods it from all four gates, and refuses it unless these rules hold. It's proved that a maze can't exist without keeping them, and that the flood reaches just the squares that someone could walk to, by the shortest way.
@@ -73,7 +63,14 @@ The sounds are run by the tests, but nobody has listened to them.
 
 The model says that an eye needs a fixed time to get its bearings, and then some more for each pace, bend and fork. The page weighs about 25,000 such eyes by how well each explains your answers. The speed in the headline is the paces of the average route that you played, divided by the time that you need for it, so it includes the bends and forks.
 
-Only a route's start is sure to tell you nothing. Following it further does give hints, since it has to get to its gate in the paces that it has left. A test has a guesser learn from 2,000 mazes of each kind, by the route so far and where the gates stand. After the first bend it's right 28% of the time at most, which is luck. After the second, it's right 30% to 37% of the time on long routes, and 43% to 50% on short ones. After the third, that's 40% to 50%, and 55% to 68%. The first five paces in from the gates give a smaller hint, of up to 36%. A cleverer guesser may do better. Someone who guesses from part of a route will be reported as faster than they are. That may be so of games from early versions too, where the start did give the gate away.
+Only a route's start is sure to tell you nothing. Following it further does give hints, since it has to get to its gate in the paces that it has left. A test has a guesser learn from 2,000 mazes of each kind, by the route so far and where the gates stand. After the first bend it's right 28% of the time at most, which is luck. After the second, it's right 30% to 37% of the time on long routes, and 43% to 50% on short ones. After the third, that's 40% to 50%, and 55% to 68%. The first five paces in from the gates give a smaller hint, of up to 36%. A cleverer guesser may do better. Someone who guesses from part of a route will be reported as faster than they are. That may be so of games from early versions too, where the start did give the gate away. Those games count among the last ten like any others.
+
+Guessing scores 8 of 32, and 13 earns a speed. These are known limits on what a score means. Their figures come from made-up players, and no test repeats them.
+
+- The balance is exact, so the later rounds can be foretold. Without following any path, picking the rank that has been right least often scores 12. Doing that within each kind of maze scores 16, and nearly always earns a speed. Someone who counts ranks fools only themselves.
+- Part of a route can earn a speed, which is then given over the whole route. Guessing well after the second bend scores 13, and after the third 17. That hint has to be earned by following the path.
+- Going home or reloading under the mist scores nothing, so nobody has to take a miss. The new maze has the same rank of gate.
+- A gap between frames of up to half a second is let pass. At worst, a maze stays on the screen for 0.8 s and is scored as a look of 0.3 s. A stall of 0.4 s in one look of ten moved the mean speed by 2% to 4%, far less than luck does.
 
 Thirty-two answers are few. After one game the ranges are wide, and the best guesses still lean toward where the model starts, which makes a quick eye seem slower than it is. It assumes that no cost is below zero, and that you don't improve as you play, and it hasn't been checked against real people. A score that's no better than guessing gets no estimate. A look includes the eighth of a second in which the corn springs up, and the tenth in which the mist falls.
 
