@@ -46,3 +46,17 @@ pub fn play_rounds(edit logbook: Logbook, count: Int, outcome: fn(Order) -> (Int
     logbook.record(Trial { ..trial, fingerprint: grow(order, trial.seed).fingerprint() })
   }
 }
+
+// A game with some right answers and then some wrong ones. The seed sets its looks too, so that
+// one game's report can be told from another's.
+pub fn game_with(seed: u32, right: Int, wrong: Int, can_be_replayed: Bool = false) -> Game {
+  var game = Game(seed)
+  for i in 0..right + wrong {
+    order = game.next_order() else panic("That's too many answers.")
+    var trial = answer(order, 1000 + 100 * seed + 10 * i, i < right)
+    if can_be_replayed { trial.fingerprint = grow(order, trial.seed).fingerprint() }
+    game.record(trial)
+  }
+
+  game
+}
