@@ -1,7 +1,11 @@
 // What the page does with a save that's damaged.
 import json
+import random
 import test_tabs { BrowserTab, css }
 import ./driver { open_page }
+import ./rules/damage { Damage, damaged, save_of, with_first }
+import ./rules/game { Game }
+import ./rules/logbook { Logbook }
 import ./rules/players { game_with }
 
 with test_tabs
@@ -12,18 +16,6 @@ const game_a = json.encode(game_with(seed: 1, right: 23, wrong: 9))
 const game_b = json.encode(game_with(seed: 2, right: 20, wrong: 12))
 const game_c = json.encode(game_with(seed: 3, right: 26, wrong: 6))
 const game_d = json.encode(game_with(seed: 4, right: 7, wrong: 3))
-
-fn save_of(finished: [Str], unfinished: Str? = none) -> Text {
-  rest = if unfinished is some(game) { `,"unfinished":` + game } else { "" }
-  `{"finished":[` + finished.join(",") + "]" + rest + "}"
-}
-
-// Changes one field of a game's first answer.
-fn with_first(game: Str, field: Str, value: Str) -> Text {
-  (before, some(after)) = game.cut_text("\"{field}\":") else panic("There's no such field.")
-  (_, some(rest)) = after.cut(',') else panic("That's the last field.")
-  "{before}\"{field}\":{value},{rest}"
-}
 
 fn open_save(text: Str) -> BrowserTab {
   tab = open_page()
@@ -56,4 +48,55 @@ test "a look of 7 ms in one game costs only that game" {
   tab.store(:local, "logbook", save_of([game_a, game_c]))
   tab.click("See your last report")
   expect pooled_report(tab, 2) == report
+}
+
+fn saved_games(tab: BrowserTab) -> List<Game>? {
+  json.try_decode<Logbook>(try tab.stored(:local, "logbook"))?.finished
+}
+
+fn is_set_aside(tab: BrowserTab, text: Str) -> Bool {
+  tab.stored_keys(:local).any(key => key != "logbook" and tab.stored(:local, key) == text)
+}
+
+// The text of a game, which is damaged one time in three, and whether it's still sound.
+fn by_lot(game: Game, edit rng: random.Rng) -> (Text, Bool) {
+  if rng.below(3) > 0 { return (json.encode(game), true) }
+  (damaged(game, Damage.all[rng.below(Damage.all.size)]), false)
+}
+
+test "whichever games are damaged, the others are kept, the page says so and the text is set aside" {
+  set_time_limit(300s)
+  var rng = random.new(each(1, 2, 3))
+  tab = open_page()
+  var damaged_saves = List<Text>()
+  for _ in 0..12 {
+    var texts = List<Text>(), sound = List<Game>()
+    for seed in 0..rng.below(11) {
+      game = game_with(u32(seed), right: 20, wrong: 12)
+      (text, is_sound) = by_lot(game, edit rng)
+      texts.push(text)
+      if is_sound { sound.push(game) }
+    }
+
+    answered = 2 + rng.below(30)
+    (unfinished, can_go_on) = by_lot(game_with(11, right: answered, wrong: 0), edit rng)
+    save = save_of(texts, unfinished)
+    is_damaged = sound.size < texts.size or not can_go_on
+    if is_damaged { damaged_saves.push(save) }
+
+    // The page may be open when the damage is done.
+    tab.store(:local, "logbook", save)
+    if rng.chance(0.5) { tab.reload() }
+    expect choices(tab)[0] == if can_go_on { "Go on from maze {answered + 1}" } else { "Start" }
+    expect tab.is_visible(notice) == is_damaged
+
+    tab.click(if can_go_on { "Start over" } else { "Start" })
+    if can_go_on { tab.click("New game") }
+    expect not tab.is_visible(notice)
+    expect saved_games(tab) == sound
+    tab.reload()
+    expect tab.is_visible(notice) == is_damaged
+  }
+
+  for save in damaged_saves { expect is_set_aside(tab, save) }
 }
