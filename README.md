@@ -10,6 +10,18 @@ The looks get shorter while you're right and longer while you're wrong, until yo
 
 It's written in Stet, whose pages are experimental. It has been tried only in Chromium.
 
+## Saved games
+
+- Each saved game, finished or not, stands or falls whole. It's damaged if any part of it can't be read, or breaks a rule that a saved game has to keep, such as having 32 answers if it's filed as finished. A maze that can't be replayed isn't damage.
+- A damaged game is left out, and nothing in it is repaired or guessed. The others open in their order. If a damaged save somehow has more than ten sound finished games, the latest ten are kept.
+- Whenever something is left out, the first screen says so. The notice stays, through reloads and further games, until you press OK or forget your games. It comes back only for new damage.
+- Opening the page saves nothing. Before a save replaces a damaged text, that's set aside in the browser's storage, under `logbook.unread`, then `logbook.unread.2` and so on. If there's no room for it, nothing is saved, and you can still play. The page never reads those copies.
+
+These are the limits:
+
+- If the save can't be split into games, as when its text is cut short or isn't JSON, all of them are left out.
+- Damage that leaves a game within the rules, such as a look of 700 ms that becomes 800, can't be seen.
+
 ## The rules that it keeps
 
 **Checked for every maze.** The grower only proposes a field. `confirm` floods it from all four gates, and refuses it unless these rules hold. It's proved that a maze can't exist without keeping them, and that the flood reaches just the squares that someone could walk to, by the shortest way.
@@ -32,13 +44,14 @@ That the grower always finds such a maze is only tested. The tests ask it for ev
 - A round takes one answer, and only under the mist. By the round's own clock, its maze stands for just its look, and doesn't stand again. A gap of over half a second in the look spoils the round, and then it can't be answered.
 - An answer has its round's seed and look, the counts of its maze's route, and a 32-bit checksum of the maze. While the grower stays as it is, the answer's replay is that very maze. A replay is checked against the checksum every time, and is refused only if that differs.
 - The logbook adds an answer just when it's for the round that's due, and keeps all the others. A finished game never changes, and the logbook drops one only when an eleventh pushes out the oldest.
+- Of the games that a damaged save is split into, just the sound ones are kept, whole and in order, up to ten finished ones. What's kept always has the notice, and no move in a game takes that down. Splitting the text into games is only tested, and so is that the page uses what's kept and shows the notice.
 - The report's score, best run and quickest find are worked out rightly from the answers. A run never carries on from one game into the next.
 
 **Proved of the page,** whatever its handlers do. These rely on Stet's model of a page, which is experimental.
 
 - Only opening a gate under the mist, in a game, records an answer, and it's the answer that the round gave. That the page does then save it is only tested.
 - Beside the report, the round on the field has the seed and the checksum of the answer that the caption is for, or else it's marked as missing. That the views draw those two is only tested.
-- The page forgets the games only after a yes in a dialog. A new game drops only the very answers that the player agreed to lose, even if another tab has played since. The dialogs' words are only tested, and saved games that can't be read aren't covered.
+- The page forgets the games only after a yes in a dialog. A new game drops only the very answers that the player agreed to lose, even if another tab has played since. The dialogs' words are only tested, and a damaged game is left out without asking.
 - Each round is dealt with a seed that has just been drawn at random.
 - The page's code sends nothing anywhere.
 
@@ -52,6 +65,7 @@ No claim says what's drawn, or how the browser's clock and storage behave. Nor d
 - Nothing of the maze shows before or after the look. Leaving the tab, however briefly, interrupts the look, and then a new maze takes its place and nothing is scored. Going home or reloading before you answer does the same.
 - If the browser loses the canvas, as when its graphics are reset, that interrupts the look too, and the picture comes back.
 - Saving, including two tabs on one game, and a tab that has missed another's save. After every event in the page's tests, the round on the field is the one that the saved game is at, and the replays are the latest finished game's.
+- Damaged saves, with eleven kinds of damage in any of the games, whether the page was open or not. That includes setting the text aside, full storage, and that OK in one tab doesn't end a round in another.
 - A seed grows the maze that it always has, with the same checksum. The tests pin 1,025 mazes, and replay a whole game that the page once saved.
 - The checksum tells one maze from another. If a maze can't be grown again, the page says so in place of the field.
 - Answers from early versions, which saved no counts or checksum, keep their scores and figures, and an unfinished game can be finished. Their routes had 16 or 28 paces and 5 or 11 bends, and can't be replayed.
@@ -80,6 +94,6 @@ The model tries costs of up to 140 ms for a pace, 280 for a bend and 560 for a f
 
 - site/src/rules has the mazes, the game, the estimate and what each screen has on the field. It knows nothing about the browser. Start with maze.stet and game.stet.
 - site/src/picture draws the field, and site/src/report has the report's views.
-- site/src/play.stet has the page's state, and the other files beside it have its screens and sounds. The claims about every handler are at the top of app.stet.
+- site/src/play.stet has the page's state, and saves.stet keeps the logbook in the browser. The other files beside them have the page's screens and sounds. The claims about every handler are at the top of app.stet.
 
 Of Stet's own parts, it uses the look, icons, dialog, tabs, shortcuts and data_table. It leaves out tooltips, since the caption under the replay bars already says what one would, and zoomable, since a maze has to be seen whole.

@@ -9,6 +9,7 @@ import ./rules/field { Side }
 import ./rules/logbook { Logbook }
 import ./rules/round { Round }
 import ./rules/showing { Showing }
+import ./saves
 import ./sound
 import ./stage { Stage }
 import ./welcome { Welcome }
@@ -32,9 +33,20 @@ claim before Logbook.start(logbook, _) {
 }
 
 claim never uses Logbook.start except [Logbook.try_start]
-claim never uses Logbook.new except [play.forget, play.saved]
+claim never uses Logbook.new except [saves.forget, saves.slot]
+claim never uses saves.forget except [play.forget]
 
-claim never uses Storage.set except [play.open, play.try_start, play.forget, sound.toggle]
+// A game is left out only of a save that can't be read, and only the notice's button takes it down.
+claim never uses Logbook.salvage except [saves.newest]
+claim never uses Logbook.dismiss_notice except [play.dismiss_notice]
+
+claim never uses Storage.set except [
+  play.open,
+  play.try_start,
+  play.forget,
+  play.dismiss_notice,
+  sound.toggle,
+]
 
 // Each round is dealt with a seed that has just been drawn.
 claim before Showing.next_round(_, seed) { play.new_seed returned seed }

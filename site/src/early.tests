@@ -16,6 +16,7 @@ fn open_early_page() -> BrowserTab {
 
 test "an early game's report has the figures that the early page gave it" {
   tab = open_early_page()
+  expect tab.count(css(".notice")) == 0
   tab.click("See your last report")
   expect heading(tab) == "Your eye travels 12.3 paces a second"
   expect tab.has_text(css(".lead"), "22 paces, 8 bends and 2 forks, you need about 1.78 s")

@@ -1,10 +1,9 @@
 // What's on the field, and the moves that change it.
-import storage
 import ./rules/field { Side }
 import ./rules/game { Trial, streak }
 import ./rules/layout { Rank }
-import ./rules/logbook { Logbook }
 import ./rules/showing { Showing }
+import ./saves
 import ./sound
 
 var showing = welcome()
@@ -14,10 +13,7 @@ pub live answers = @showing.answers
 pub live replayed = @showing.replayed
 pub live is_replay_missing = @showing.is_replay_missing
 
-// If another tab plays, what this one is showing is out of date.
-live saved = storage.slot("logbook", Logbook(), on.outside_change: go_home())
-pub live logbook = @saved.value
-
+pub live logbook = saves.logbook
 pub live verdict = @round.verdict()
 pub live can_go_on = @screen == :playing and (@verdict is not none or @round.stage == :spoiled)
 
@@ -58,15 +54,17 @@ pub fn go_home() {
 }
 
 pub fn forget() {
-  @saved.set(Logbook())
+  saves.forget()
   go_home()
 }
+
+pub fn dismiss_notice() { saves.change(logbook => logbook.dismiss_notice()) }
 
 // Returns false if that would lose answers other than those `given_up`. It goes by the newest save,
 // which a tab that has been asleep may not have heard of.
 pub fn try_start(given_up: [Trial]) -> Bool {
   seed = new_seed()
-  has_started = @saved.change(logbook => logbook.try_start(seed, given_up))
+  has_started = saves.change(logbook => logbook.try_start(seed, given_up))
   if has_started { deal() }
   has_started
 }
@@ -74,7 +72,7 @@ pub fn try_start(given_up: [Trial]) -> Bool {
 pub fn open(gate: Side) {
   if not @showing.can_open_gate() { return }
   sound.trickle()
-  if @showing.open(gate) is some(trial) { @saved.change(logbook => logbook.record(trial)) }
+  if @showing.open(gate) is some(trial) { saves.change(logbook => logbook.record(trial)) }
 }
 
 pub fn go_on() {

@@ -1,6 +1,7 @@
 import json
 import test_tabs { BrowserTab, css, wait }
 import ./driver { answer, heading, look, open_page, open_page_with, wait_for_mist }
+import ./rules/logbook { Logbook }
 import ./rules/players { play_rounds }
 
 with test_tabs

@@ -2,7 +2,7 @@
 import json
 import random
 import test_tabs { BrowserTab, css }
-import ./driver { open_page }
+import ./driver { answer, heading, open_page, wait_for_mist }
 import ./rules/damage { Damage, damaged, save_of, with_first }
 import ./rules/game { Game }
 import ./rules/logbook { Logbook }
@@ -16,6 +16,10 @@ const game_a = json.encode(game_with(seed: 1, right: 23, wrong: 9))
 const game_b = json.encode(game_with(seed: 2, right: 20, wrong: 12))
 const game_c = json.encode(game_with(seed: 3, right: 26, wrong: 6))
 const game_d = json.encode(game_with(seed: 4, right: 7, wrong: 3))
+
+const sound_save = save_of([game_a, game_b, game_c], game_d)
+const b_is_damaged = save_of([game_a, with_first(game_b, "look", "7"), game_c], game_d)
+const cut_short = sound_save.first_bytes(sound_save.size / 2)
 
 fn open_save(text: Str) -> BrowserTab {
   tab = open_page()
@@ -36,7 +40,7 @@ fn pooled_report(tab: BrowserTab, games: Int) -> List<Text> {
 
 test "a look of 7 ms in one game costs only that game" {
   set_time_limit(120s)
-  tab = open_save(save_of([game_a, with_first(game_b, "look", "7"), game_c], game_d))
+  tab = open_save(b_is_damaged)
   expect choices(tab) == ["Go on from maze 11", "Start over", "See your last report"]
   expect tab.is_visible(notice)
   tab.click("See your last report")
@@ -48,6 +52,122 @@ test "a look of 7 ms in one game costs only that game" {
   tab.store(:local, "logbook", save_of([game_a, game_c]))
   tab.click("See your last report")
   expect pooled_report(tab, 2) == report
+}
+
+test "if the latest game has lost an answer, the report and the replays are the one before's" {
+  set_time_limit(120s)
+  replayable_b = json.encode(game_with(seed: 2, right: 20, wrong: 12, can_be_replayed: true))
+  short_c = json.encode(game_with(seed: 3, right: 26, wrong: 5))
+  tab = open_save(save_of([game_a, replayable_b, short_c], game_d))
+  expect tab.is_visible(notice)
+  tab.click("See your last report")
+  expect score(tab) == "20 of 32" and not tab.is_visible(notice)
+  expect tab.count(css(".looks .wrong")) == 12 and tab.is_visible(css("canvas"))
+  expect tab.attribute("Maze 32, 1.51 s, wrong", "aria-pressed") == "true"
+  tab.click("Last 2 games")
+  expect score(tab) == "43 of 64"
+}
+
+test "a damaged unfinished game can't be gone on with, and Start asks nothing" {
+  tab = open_save(save_of([game_a, game_b, game_c], with_first(game_d, "gate", `"up"`)))
+  expect tab.is_visible(notice) and choices(tab) == ["Start", "See your last report"]
+  tab.click("See your last report")
+  tab.click("Last 3 games")
+  expect score(tab) == "69 of 96"
+  tab.click("Home")
+  tab.click("Start")
+  expect heading(tab) == "Maze 1 of 32"
+}
+
+test "a save that's cut short is all left out, and its text is set aside whole" {
+  tab = open_save(cut_short)
+  expect tab.is_visible(notice) and choices(tab) == ["Start"]
+  expect tab.stored(:local, "logbook") == cut_short
+  tab.click("Start")
+  answer(tab, "North")
+  expect tab.stored(:local, "logbook.unread") == cut_short
+}
+
+test "the notice stays until OK is pressed, and comes back only for new damage" {
+  set_time_limit(120s)
+  tab = open_save(b_is_damaged)
+  tab.click("Go on from maze 11")
+  answer(tab, "North")
+  expect not tab.is_visible(notice)
+  tab.reload()
+  expect tab.is_visible(notice) and choices(tab)[0] == "Go on from maze 12"
+  tab.click("OK")
+  expect not tab.is_visible(notice)
+  tab.reload()
+  expect not tab.is_visible(notice)
+  tab.click("See your last report")
+  tab.click("Last 2 games")
+  expect score(tab) == "49 of 64"
+
+  tab.store(:local, "logbook", with_first(tab.stored(:local, "logbook") else "", "look", "7"))
+  expect tab.is_visible(notice) and choices(tab)[0] == "Go on from maze 12"
+}
+
+test "OK lasts even if it's the first thing that's pressed" {
+  save = each(b_is_damaged, cut_short, "")
+  tab = open_save(save)
+  before = choices(tab)
+  tab.click("OK")
+  tab.reload()
+  expect not tab.is_visible(notice) and choices(tab) == before and is_set_aside(tab, save)
+}
+
+test "there's no notice on a first visit, or for a maze that can't be replayed" {
+  tab = open_page()
+  expect not tab.is_visible(notice) and tab.stored_keys(:local).is_empty()
+  tab.store(:local, "logbook", sound_save)
+  tab.reload()
+  expect not tab.is_visible(notice)
+  tab.click("See your last report")
+  expect tab.is_visible("This maze can't be shown")
+}
+
+test "OK in one tab takes the notice down in another, and doesn't end its round" {
+  set_time_limit(120s)
+  first = open_save(b_is_damaged)
+  second = open_page()
+  second.click("Go on from maze 11")
+  wait_for_mist(second)
+  first.click("OK")
+  answer(second, "North")
+  second.click("Home")
+  for tab in [first, second] {
+    expect not tab.is_visible(notice) and choices(tab)[0] == "Go on from maze 12"
+  }
+}
+
+test "a tab that hasn't heard of the damage keeps the sound games when it saves, and says so" {
+  tab = open_save(save_of([game_a], game_d))
+  tab.click("Go on from maze 11")
+  wait_for_mist(tab)
+  tab.store(:local, "logbook", b_is_damaged, is_heard: false)
+  tab.press("up")
+  expect tab.is_visible(notice) and choices(tab)[0] == "Go on from maze 12"
+  expect saved_games(tab)?.map(game => json.encode(game)) == [game_a, game_c]
+  expect is_set_aside(tab, b_is_damaged)
+}
+
+test "while there's no room to set the damaged text aside, it stays, and the game goes on" {
+  set_time_limit(120s)
+  tab = open_save(b_is_damaged)
+  tab.set_storage_full(true)
+  tab.click("Go on from maze 11")
+  for _ in 0..2 {
+    answer(tab, "North")
+    tab.click("Next maze")
+  }
+
+  expect heading(tab) == "Maze 13 of 32" and tab.stored(:local, "logbook") == b_is_damaged
+  tab.set_storage_full(false)
+  answer(tab, "North")
+  tab.reload()
+  expect tab.is_visible(notice) and choices(tab)[0] == "Go on from maze 14"
+  expect is_set_aside(tab, b_is_damaged)
 }
 
 fn saved_games(tab: BrowserTab) -> List<Game>? {

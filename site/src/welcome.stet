@@ -27,6 +27,7 @@ pub view Welcome() {
     <h1>"One Look " <br/> <em>"at the Maze"</em></h1>
     <p class="lead">"Only one gate reaches the scarecrow. How fast can your eye find it?"</p>
   </hgroup>
+  if play.logbook.has_notice { <Notice/> }
   <p class="hint" role="status">
     match play.verdict {
       none => "This maze will wait for you. Pick a gate to flood it."
@@ -58,5 +59,12 @@ pub view Welcome() {
       <button on.click={play.show_report()}>"See your last report"</button>
     }
     <p class="muted footnote">"{rounds_per_game} mazes, in about four minutes"</p>
+  </div>
+}
+
+view Notice() {
+  <div class="notice">
+    <p role="alert">"At least one saved game couldn't be read, and has been left out."</p>
+    <button on.click={play.dismiss_notice()}>"OK"</button>
   </div>
 }

@@ -14,6 +14,19 @@ main :where(p, h2, ol) { margin-block: 0 }
   align-content: center;
 }
 
+.notice {
+  display: flex;
+  gap: 0.9rem;
+  align-items: center;
+  padding: 0.6rem 0.6rem 0.6rem 0.9rem;
+  border-radius: var(--radius);
+  background: #ff94781f;
+  color: #ffd3c7;
+}
+
+.notice p { flex: 1 }
+.notice button { border: 1px solid currentColor; color: inherit }
+
 .steps { display: grid; gap: 0.55rem; padding-left: 1.3rem; color: #d3d1bc }
 .steps li { margin: 0 }
 .steps strong, .steps ::marker { color: var(--gold) }

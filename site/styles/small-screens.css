@@ -34,7 +34,7 @@
 
   main:not(.report) .panel { display: contents }
   .toolbar { order: -2; margin-inline: 0 }
-  .panel > :is(hgroup, .progress) { order: -1 }
+  .panel > :is(hgroup, .notice, .progress) { order: -1 }
   .welcome h1 { font-size: clamp(1.6rem, 8.4vw, 3rem) }
   .welcome h1 br { display: none }
   .steps { order: 1; margin-top: 0.6rem }

@@ -1,11 +1,17 @@
 // The player's latest games, oldest first. This is what the page saves.
-import json { Json }
+import json { Json, RawJson }
 import ./game { Game, Trial }
 
 // People get quicker with practice, so old games would only blur the estimate.
 pub const games_kept = 10
 
-pub type Logbook { pub readonly finished: List<Game>, pub readonly unfinished: Game? }
+// `has_notice` is saved with the games, so the save that drops a damaged one also records that the
+// player has to be told.
+pub type Logbook {
+  pub readonly finished: List<Game>,
+  pub readonly unfinished: Game?,
+  pub readonly has_notice: Bool = false,
+}
   // Half a game isn't balanced, so it never gets into a report.
   claim every game in @finished { game.is_over() }
   claim @finished.size <= games_kept
@@ -15,6 +21,9 @@ pub type Logbook { pub readonly finished: List<Game>, pub readonly unfinished: G
   // Only starting a new game can drop the answers of an unfinished one.
   claim every method except [start, try_start] { @latest_trials().starts_with(old @at_stake()) }
 
+  // The notice neither comes nor goes with play.
+  claim every method except [dismiss_notice] { @has_notice == old @has_notice }
+
 // A finished game never changes, and only the oldest of ten is ever dropped, for a newer one.
 spec fn keeps_finished_games(was: [Game], now: [Game]) -> Bool {
   now.starts_with(was) or (was.size == 10 and now.size == 10 and now[..9] == was[1..])
@@ -23,6 +32,55 @@ spec fn keeps_finished_games(was: [Game], now: [Game]) -> Bool {
 pub Logbook is Json
 
 pub fn Logbook.new() -> Logbook { Logbook { finished: [], unfinished: none } }
+
+// What's left of a save that can't be read whole. Each game stands or falls by itself.
+pub fn Logbook.salvage(text: Str) -> Logbook {
+  spec texts = split(text)
+  claim result.has_notice
+
+  // These are the sound games in their order, or the latest ten if a save somehow has more.
+  spec sound = texts.finished.filter_map(part => read_game(part, is_over: true))
+  claim sound.ends_with(result.finished) and result.finished.size == min(sound.size, 10)
+  claim result.unfinished
+    == if texts.unfinished is some(part) { read_game(part, is_over: false) } else { none }
+
+  parts = split(text)
+  finished = parts.finished.filter_map(part => read_game(part, is_over: true))
+  Logbook {
+    finished: finished[max(0, finished.size - games_kept)..],
+    unfinished: if parts.unfinished is some(part) { read_game(part, is_over: false) } else { none },
+    has_notice: true,
+  }
+}
+
+// The text of each game in a save.
+data Parts { finished: List<RawJson> = [], unfinished: RawJson? = none }
+
+fn split(text: Str) -> Parts {
+  members = json.try_decode<Map<Text, RawJson>>(text) else return Parts {}
+  list = members.get("finished")?.text() else "[]"
+  Parts {
+    finished: json.try_decode<List<RawJson>>(list) else [],
+    unfinished: members.get("unfinished"),
+  }
+}
+
+// Decoding tests all of Game's claims. A game that's filed in the wrong place is damaged too.
+fn read_game(part: RawJson, is_over: Bool) -> Game? {
+  claim every game: Game {
+    (result == game)
+      == (json.try_decode<Game>(part.text()) == game and (game.trials.size == 32) == is_over)
+  }
+
+  game = try json.try_decode<Game>(part.text())
+  if game.is_over() == is_over { game } else { none }
+}
+
+pub fn Logbook.dismiss_notice(edit self) {
+  claim identical(self, Logbook { ..old self, has_notice: false })
+
+  @has_notice = false
+}
 
 // The answers that starting a new game would lose.
 pub fn Logbook.at_stake(self) -> List<Trial> { @unfinished?.trials else [] }

@@ -1,4 +1,5 @@
-import ./players { play_rounds }
+import ./damage { Damage, damaged, save_of }
+import ./players { game_with, play_rounds }
 
 test "a game is filed when its last round is answered" {
   var logbook = Logbook()
@@ -39,4 +40,27 @@ test "the eleventh game pushes out the first" {
 
   expect logbook.finished.map(game => game.trials[0].look - 1000)
     == [2, 3, 4, 5, 6, 7, 8, 9, 10, 11]
+}
+
+test "each kind of damage costs just its own game, wherever that is" {
+  (damage, at) = (Damage.all[each(0..Damage.all.size)], each(0..4))
+  games = List.filled_by(4, i => game_with(u32(i), right: 10, wrong: if i < 3 { 22 } else { 0 }))
+  texts =
+    List.filled_by(4, i => if i == at { damaged(games[i], damage) } else { json.encode(games[i]) })
+  save = save_of(texts[..3], texts[3])
+  expect json.try_decode<Logbook>(save) is none
+  logbook = Logbook.salvage(save)
+  expect logbook.finished == games[..3].filter(game => game != games[at])
+  expect logbook.unfinished == if at == 3 { none } else { some(games[3]) }
+}
+
+test "a save that has too many sound games keeps the latest ten" {
+  games = List.filled_by(12, i => game_with(u32(i), right: 32, wrong: 0))
+  expect Logbook.salvage(save_of(games.map(game => json.encode(game)))).finished == games[2..]
+}
+
+test "the unfinished game outlives a list of finished ones that's missing, or isn't a list" {
+  game = game_with(1, right: 3, wrong: 0)
+  start = each(`{`, `{"finished":null,`, `{"finished":{},`)
+  expect Logbook.salvage(start + `"unfinished":` + json.encode(game) + "}").unfinished == game
 }
