@@ -88,6 +88,23 @@ test "a save that's cut short is all left out, and its text is set aside whole" 
   expect tab.stored(:local, "logbook.unread") == cut_short
 }
 
+test "an unfinished game whose name in the save is damaged isn't dropped without a word" {
+  save = sound_save.replace(`"unfinished"`, `"unfinishec"`)
+  tab = open_save(save)
+  expect tab.is_visible(notice) and choices(tab) == ["Start", "See your last report"]
+  tab.click("Start")
+  expect saved_games(tab)?.size == 3 and tab.stored(:local, "logbook.unread") == save
+}
+
+test "a field that a later version added isn't damage" {
+  tab = open_save(
+    sound_save
+      .replace(`{"finished"`, `{"theme":{"trials":1},"finished"`)
+      .replace(`"look"`, `"wait":9,"look"`)
+  )
+  expect not tab.is_visible(notice) and choices(tab)[0] == "Go on from maze 11"
+}
+
 test "the notice stays until OK is pressed, and comes back only for new damage" {
   set_time_limit(120s)
   tab = open_save(b_is_damaged)
