@@ -96,6 +96,25 @@ test "an unfinished game whose name in the save is damaged isn't dropped without
   expect saved_games(tab)?.size == 3 and tab.stored(:local, "logbook.unread") == save
 }
 
+test "damage to any one character outside the games brings the notice" {
+  set_time_limit(300s)
+  tab = open_page()
+  frame = save_of(["A", "B"], "D")
+  stray = each("", "x")
+  for at in 0..frame.size {
+    if frame[at] is 'A'..='Z' { continue }
+    tab.store(:local, "logbook", sound_save)
+    expect not tab.is_visible(notice)
+    save = frame[..at] + stray + frame[at + 1..]
+    tab.store(
+      :local,
+      "logbook",
+      save.replace("A", game_a).replace("B", game_b).replace("D", game_d),
+    )
+    expect tab.is_visible(notice)
+  }
+}
+
 test "a field that a later version added isn't damage" {
   tab = open_save(
     sound_save
