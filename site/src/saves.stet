@@ -8,7 +8,7 @@ const key = "logbook"
 // The slot reads a save whole or not at all. Before it replaces a text that it can't read, it sets
 // that aside, and it saves nothing if there's no room to. It doesn't report such a text as an
 // outside change, so the key is watched too.
-live slot = storage.slot(key, Logbook(), on.outside_change: catch_up())
+live slot = storage.slot(key, Logbook(), from_text: Logbook.read, on.outside_change: catch_up())
 live other_tabs = storage.watch(key, on.outside_change: catch_up())
 
 pub var logbook = newest()

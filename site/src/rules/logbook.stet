@@ -33,6 +33,17 @@ pub Logbook is Json
 
 pub fn Logbook.new() -> Logbook { Logbook { finished: [], unfinished: none } }
 
+// Reads a save that's sound. Decoding skips a name that it doesn't know, since a later version may
+// have added it, but a game under such a name would be lost in silence.
+pub fn Logbook.read(text: Str) -> Logbook? {
+  if members(text)
+      .any((name, value) => name != "unfinished" and members(value.text()).has("plan")) {
+    return none
+  }
+
+  json.try_decode<Logbook>(text)
+}
+
 // What's left of a save that can't be read whole. Each game stands or falls by itself.
 pub fn Logbook.salvage(text: Str) -> Logbook {
   spec texts = split(text)
@@ -54,16 +65,21 @@ pub fn Logbook.salvage(text: Str) -> Logbook {
 }
 
 // The text of each game in a save.
-data Parts { finished: List<RawJson> = [], unfinished: RawJson? = none }
+data Parts { finished: List<RawJson>, unfinished: RawJson? }
 
 fn split(text: Str) -> Parts {
-  members = json.try_decode<Map<Text, RawJson>>(text) else return Parts {}
-  list = members.get("finished")?.text() else "[]"
-  Parts {
-    finished: json.try_decode<List<RawJson>>(list) else [],
-    unfinished: members.get("unfinished"),
+  found = members(text)
+  finished = if found.get("finished") is some(list) {
+    json.try_decode<List<RawJson>>(list.text())
+  } else {
+    none
   }
+
+  Parts { finished: finished else [], unfinished: found.get("unfinished") }
 }
+
+// It's empty if the text isn't a JSON object.
+fn members(text: Str) -> Map<Text, RawJson> { json.try_decode<Map<Text, RawJson>>(text) else Map() }
 
 // Decoding tests all of Game's claims. A game that's filed in the wrong place is damaged too.
 fn read_game(part: RawJson, is_over: Bool) -> Game? {

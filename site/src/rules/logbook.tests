@@ -48,7 +48,7 @@ test "each kind of damage costs just its own game, wherever that is" {
   texts =
     List.filled_by(4, i => if i == at { damaged(games[i], damage) } else { json.encode(games[i]) })
   save = save_of(texts[..3], texts[3])
-  expect json.try_decode<Logbook>(save) is none
+  expect Logbook.read(save) is none
   logbook = Logbook.salvage(save)
   expect logbook.finished == games[..3].filter(game => game != games[at])
   expect logbook.unfinished == if at == 3 { none } else { some(games[3]) }
