@@ -1,4 +1,4 @@
-// What the page does with a save that's damaged.
+// What the page does with a save that's damaged, and with the copies that it sets aside.
 import json
 import random
 import test_tabs { BrowserTab, css }
@@ -255,4 +255,36 @@ test "whichever games are damaged, the others are kept, the page says so and the
   }
 
   for save in damaged_saves { expect is_set_aside(tab, save) }
+}
+
+fn all_stored(tab: BrowserTab) -> List<(Text, Text?)> {
+  tab.stored_keys(:local).map(key => (key, tab.stored(:local, key)))
+}
+
+fn keys_with_answers(tab: BrowserTab) -> List<Text> {
+  tab.stored_keys(:local).filter(key => tab.stored(:local, key)?.contains(`"gate"`) == true)
+}
+
+test "forgetting removes the texts that were set aside too, and leaves the sound off" {
+  set_time_limit(120s)
+  tab = open_save(save_of([game_a, with_first(game_b, "look", "7")]))
+  tab.store(:local, "logbook.unread", b_is_damaged)  // Earlier versions set this aside.
+  tab.click("Sound")
+  tab.click("Start")
+  tab.click("Home")
+  expect tab.is_visible(notice) and keys_with_answers(tab).size == 3
+  before = all_stored(tab)
+
+  tab.click("See your last report")
+  tab.click("Forget my games")
+  tab.click("Cancel")
+  expect all_stored(tab) == before
+  tab.click("Forget my games")
+  tab.click("Forget them")
+  expect keys_with_answers(tab) == []
+  for _ in 0..2 {
+    expect not tab.is_visible(notice) and choices(tab) == ["Start"]
+    expect tab.attribute("Sound", "aria-pressed") == "false"
+    tab.reload()
+  }
 }
