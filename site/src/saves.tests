@@ -288,3 +288,42 @@ test "forgetting removes the texts that were set aside too, and leaves the sound
     tab.reload()
   }
 }
+
+test "whatever has been saved, set aside or refused, no answer outlasts Forget them" {
+  set_time_limit(300s)
+  with_later_field = sound_save.replace(`"look"`, `"wait":9,"look"`)
+  saves: List<Text> = [sound_save, b_is_damaged, cut_short, with_later_field]
+  var rng = random.new(each(1, 2))
+  tab = open_page()
+  tab.store(:local, "logbooks of another page", "theirs")
+  for _ in 0..6 {
+    // Each of these is replaced by a save, which may keep a copy.
+    for _ in 0..rng.below(4) {
+      tab.store(:local, "logbook", saves[rng.below(saves.size)])
+      tab.click(css(".actions .primary"))
+      answer(tab, "North")
+      tab.click("Home")
+    }
+
+    // The last may be damaged still, or may come while the question is open.
+    tab.store(:local, "logbook", saves[rng.below(2)])
+    tab.click("See your last report")
+    tab.click("Forget my games")
+    if rng.chance(0.5) {
+      tab.store(:local, "logbook", saves[rng.below(saves.size)], is_heard: rng.chance(0.5))
+    }
+
+    tab.set_storage_full(rng.chance(0.5))
+    tab.click("Forget them")
+    expect keys_with_answers(tab) == []
+    expect not tab.is_visible(notice) and choices(tab) == ["Start"]
+
+    // Nor does a later save bring any back.
+    tab.set_storage_full(false)
+    tab.click("Start")
+    expect keys_with_answers(tab) == [] and saved_games(tab) == []
+    tab.click("Home")
+  }
+
+  expect tab.stored(:local, "logbooks of another page") == "theirs"
+}
