@@ -16,6 +16,7 @@ It's written in Stet, whose pages are experimental. It has been tried only in Ch
 - A damaged game is left out, and nothing in it is repaired or guessed. The others open in their order. If a damaged save somehow has more than ten sound finished games, the latest ten are kept.
 - Whenever something is left out, the first screen says so. The notice stays, through reloads and further games, until you press OK or forget your games. It comes back only for new damage.
 - Opening the page saves nothing. Before a save replaces a damaged text, that's set aside in the browser's storage, under `logbook.unread`, then `logbook.unread.2` and so on. If there's no room for it, nothing is saved, and you can still play. The page never reads those copies.
+- "Forget my games" removes the save and every copy that was ever set aside, even if the storage is full. It leaves the sound setting alone.
 
 These are the limits:
 
@@ -52,6 +53,7 @@ That the grower always finds such a maze is only tested. The tests ask it for ev
 - Only opening a gate under the mist, in a game, records an answer, and it's the answer that the round gave. That the page does then save it is only tested.
 - Beside the report, the round on the field has the seed and the checksum of the answer that the caption is for, or else it's marked as missing. That the views draw those two is only tested.
 - The page forgets the games only after a yes in a dialog. A new game drops only the very answers that the player agreed to lose, even if another tab has played since. The dialogs' words are only tested, and a damaged game is left out without asking.
+- Forgetting asks the browser to remove `logbook` and every key that begins with `logbook.`, and never to remove the sound setting. That no answer is then left in the browser is only tested.
 - Each round is dealt with a seed that has just been drawn at random.
 - The page's code sends nothing anywhere.
 

@@ -37,7 +37,35 @@ pub fn change<R: Owned>(make_change: pure fn(edit Logbook) -> R) -> R {
   outcome
 }
 
+// The texts go first, so that the slot has none to set aside, and even if it can't save.
 pub fn forget() {
+  claim remove_texts called
+
+  remove_texts()
   @slot.set(Logbook())
   @logbook = @slot.value
+}
+
+// The slot's copies are under names such as "logbook.unread.2" and "logbook.replaced".
+fn remove_texts() {
+  claim any Storage.keys(area) returned names {
+    area == :local and every name in names {
+      if name == "logbook" or name.starts_with("logbook.") {
+        Storage.set(:local, name, none) called
+      }
+    }
+  }
+
+  // Nothing is written, and the sound setting is left alone.
+  claim before Storage.set(_, name, text) { text is none and name != "muted" }
+
+  stored = Storage.keys(:local)
+  for at, name in stored {
+    invariant every done in stored[..at] {
+      if done == key or done.starts_with("logbook.") { Storage.set(:local, done, none) called }
+    }
+
+    // Removing a text needs no room, so it can't fail for want of any.
+    if name == key or name.starts_with("{key}.") { _ = Storage.set(:local, name, none) }
+  }
 }
