@@ -90,7 +90,7 @@ Guessing scores 8 of 32, and 13 earns a speed. These are known limits on what a 
 
 Thirty-two answers are few. After one game the ranges are wide, and the best guesses still lean toward where the model starts, which makes a quick eye seem slower than it is. It assumes that no cost is below zero, and that you don't improve as you play, and it hasn't been checked against real people. A score that's no better than guessing gets no estimate. A look includes the eighth of a second in which the corn springs up, and the tenth in which the mist falls.
 
-The model tries costs of up to 140 ms for a pace, 280 for a bend and 560 for a fork, and up to a second for getting your bearings. When a range reaches its limit, the report says that the cost may be more. Time that's beyond one limit gets put down to the other costs, so those then come out too high.
+The model tries costs of up to 140 ms for a pace, 280 for a bend and 560 for a fork, and up to a second for getting your bearings. When ranges reach their limits, one note in the report names those costs and their limits, and says that they may be more. Time that's beyond one limit gets put down to the other costs, so those then come out too high.
 
 ## Where things are
 

@@ -17,3 +17,14 @@ pub fn route_summary(route: Traits) -> Text {
 pub fn seconds(milliseconds: F64) -> Text { "{(milliseconds / 1000.0).to_fixed(2)} s" }
 
 pub fn milliseconds(time: F64) -> Text { "{time.to_fixed(0)} ms" }
+
+// With "or", this gives "a, b or c".
+pub fn listed(items: [Text], conjunction: Str) -> Text {
+  if items.size < 2 { return items.join("") }
+  "{items[..items.size - 1].join(", ")} {conjunction} {items[items.size - 1]}"
+}
+
+pub fn capitalized(text: Str) -> Text {
+  first = text.first_bytes(1)
+  first.upper_ascii() + text[first.size..]
+}

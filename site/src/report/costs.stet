@@ -2,7 +2,7 @@
 import ../rules/estimate { Cost, Estimate }
 import ../rules/findings { paces_per_second }
 import ../rules/recipe { Traits }
-import ../words { milliseconds, route_summary, seconds }
+import ../words { capitalized, listed, milliseconds, route_summary, seconds }
 
 table Feature | label: Str  | sketch: Literal {
   pace        | "Each pace" | "M4 16 H28"
@@ -42,14 +42,7 @@ pub view Costs(estimate: Estimate) {
         <CostRow feature={feature} cost={cost_of(feature, estimate)} scale={@scale}/>
       }
     </ul>
-    for feature in Feature.all {
-      if cost_of(feature, estimate).may_be_more {
-        <p>
-          "A {feature.name} may cost you more than this, since its band reaches the most that the "
-          "game can measure."
-        </p>
-      }
-    }
+    if limits_note(estimate) is some(note) { <p class="limits">{note}</p> }
     <p class="comparison">{comparison(estimate)}</p>
     <p class="muted">
       "The dot is the best guess, and the band has about four chances in five of holding the truth. "
@@ -73,6 +66,16 @@ view CostRow(feature: Feature, cost: Cost, scale: F64) {
     </div>
     <small>"{cost.low.to_fixed(0)} to {milliseconds(cost.high)}"</small>
   </li>
+}
+
+// One note covers all of the costs that may be more than the game can measure.
+fn limits_note(estimate: Estimate) -> Text? {
+  features = Feature.all.filter(feature => cost_of(feature, estimate).may_be_more)
+  if features.is_empty() { return none }
+  names = features.map(feature => "a {feature.name}")
+  limits = features.map(feature => "{milliseconds(cost_of(feature, estimate).limit)} for a {feature.name}")
+  "{capitalized(listed(names, "or"))} may cost you more than this. "
+    + "The game measures up to {listed(limits, "and")}."
 }
 
 // It only names the worse of the two when their bands are clear of each other.

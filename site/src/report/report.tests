@@ -4,6 +4,7 @@ import ../rules/estimate { estimate }
 import ../rules/eye { Eye }
 import ../rules/logbook { Logbook }
 import ../rules/players { play_rounds, route_of }
+import ../rules/recipe { Recipe }
 
 with test_tabs
 
@@ -97,6 +98,34 @@ test "someone whose forks cost 700 ms isn't told only that they cost about 520" 
   expect tab.has_text(css(".findings section:has(.costs)"), "A fork may cost you more")
 }
 
+fn notes_on_limits(book: Logbook) -> List<Text> {
+  open_report(book).texts(css(".findings p")).filter(text => text.contains("may cost you more"))
+}
+
+// Every look is the longest, and still this player misses one in four of the hard mazes.
+fn slow_game(is_hard: fn(Recipe) -> Bool) -> Logbook {
+  var book = Logbook()
+  book.start(1)
+  play_rounds(edit book, 32, order => (6000, not is_hard(order.recipe) or order.rank != :farthest))
+  book
+}
+
+test "one note covers all of the costs that may be more, and gives their limits" {
+  set_time_limit(120s)
+  expect notes_on_limits(games_by([Eye { ..wary, fork: 700.0 }]))
+    == ["A fork may cost you more than this. The game measures up to 560 ms for a fork."]
+
+  expect notes_on_limits(slow_game(recipe => recipe.is_long or recipe.is_twisty)) == [
+    "A pace or a bend may cost you more than this. "
+      + "The game measures up to 140 ms for a pace and 280 ms for a bend.",
+  ]
+
+  expect notes_on_limits(slow_game(_ => true)) == [
+    "A pace, a bend or a fork may cost you more than this. "
+      + "The game measures up to 140 ms for a pace, 280 ms for a bend and 560 ms for a fork.",
+  ]
+}
+
 test "a slow eye's cost is within its band, or else the report says that it may be more" {
   set_time_limit(300s)
   quick = Eye { bearings: 200.0, pace: 5.0, bend: 10.0, fork: 20.0 }
@@ -107,7 +136,7 @@ test "a slow eye's cost is within its band, or else the report says that it may 
     ("fork", 200.0 * slowness, Eye { ..quick, fork: 200.0 * slowness }),
   )
   tab = open_report(games_by([eye]))
-  may_be_more = tab.has_text(css(".findings"), "A {row} may cost you more")
+  may_be_more = tab.texts(css(".limits")).any(note => note.contains("ms for a {row}"))
   expect cost <= number_before(tab.texts(css(".{row} small"))[0], "ms") or may_be_more
   if slowness == 1.0 {
     expect not tab.has_text(css(".findings"), "may cost you more")

@@ -22,8 +22,8 @@ fn Scale.step_of(self, value: F64) -> Int {
 }
 
 // A best guess in milliseconds, and the range that holds the middle 80% of the weight. If that
-// reaches the last value that's tried, the truth may be beyond them all.
-pub data Cost { likely: F64, low: F64, high: F64, may_be_more: Bool }
+// reaches the last value that's tried, the truth may be beyond `limit`.
+pub data Cost { likely: F64, low: F64, high: F64, limit: F64, may_be_more: Bool }
 
 pub data Estimate { bearings: Cost, pace: Cost, bend: Cost, fork: Cost }
 
@@ -93,6 +93,7 @@ fn cost(candidates: [Candidate], scale: Scale, part: fn(Eye) -> F64) -> Cost {
     likely: weighted_sum / total,
     low: scale.at(position_of(weights, 0.1 * total)),
     high: scale.at(position_of(weights, 0.9 * total)),
+    limit: scale.most,
     may_be_more: weights[scale.steps - 1] > 0.1 * total,
   }
 }
