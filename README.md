@@ -21,7 +21,8 @@ It's written in Stet, whose pages are experimental. It has been tried only in Ch
 These are the limits:
 
 - If the save can't be split into games, as when its text is cut short or isn't JSON, all of them are left out.
-- Damage that leaves a game within the rules, such as a look of 700 ms that becomes 800, can't be seen. A field with an unknown name is skipped, since a later version may have added it, unless it's a whole game. So an answer whose counts or checksum have lost their name is read as an early version's.
+- Damage that leaves a game within the rules, such as a look of 700 ms that becomes 800, can't be seen. A field with an unknown name is skipped, since a later version may have added it, unless it's a game that stands beside the others. So an answer whose counts or checksum have lost their name is read as an early version's.
+- "Forget my games" is in the report, so it isn't offered while no finished game can be read.
 
 ## The rules that it keeps
 

@@ -36,9 +36,10 @@ claim never uses Logbook.start except [Logbook.try_start]
 claim never uses Logbook.new except [saves.forget, saves.slot]
 claim never uses saves.forget except [play.forget]
 
-// A game is left out only of a save that can't be read, and only the notice's button takes it down.
+// A save is salvaged only as it's read, and only the notice's own button takes the notice down.
 claim never uses Logbook.salvage except [saves.newest]
 claim never uses Logbook.dismiss_notice except [play.dismiss_notice]
+claim never uses play.dismiss_notice except [welcome.Notice]
 
 claim never uses Storage.set except [
   play.open,

@@ -73,7 +73,8 @@ fn limits_note(estimate: Estimate) -> Text? {
   features = Feature.all.filter(feature => cost_of(feature, estimate).may_be_more)
   if features.is_empty() { return none }
   names = features.map(feature => "a {feature.name}")
-  limits = features.map(feature => "{milliseconds(cost_of(feature, estimate).limit)} for a {feature.name}")
+  limits =
+    features.map(feature => "{milliseconds(cost_of(feature, estimate).limit)} for a {feature.name}")
   "{capitalized(listed(names, "or"))} may cost you more than this. "
     + "The game measures up to {listed(limits, "and")}."
 }
