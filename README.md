@@ -2,7 +2,7 @@
 
 A corn maze springs up, stands for a moment and vanishes under mist. Which of its four gates reaches the scarecrow? Click a gate or press its arrow key, and water floods in to settle it. Space, or a click on the field, brings the next maze.
 
-The looks get shorter while you're right and longer while you're wrong, until you get about three in four. After 32 mazes, a report says how fast your eye travels, and how much looking time each pace, bend and fork costs it. A *pace* is one square of the maze. You can replay any maze of the game, and count your last ten games together. They're saved in your browser, and nothing is sent anywhere.
+The looks get shorter while you're right and longer while you're wrong, until you get about three in four. After 32 mazes, a report says how fast your eye travels, and how much looking time each pace, bend and fork costs it. A *pace* is one square of the maze. You can look back at any of your last ten games, replay its mazes, and count them all together. Up to eight players each have their own games. They're saved in your browser, and nothing is sent anywhere.
 
     stet run --watch      # serves it at http://127.0.0.1:8080
     stet prove            # proves the claims
@@ -10,19 +10,40 @@ The looks get shorter while you're right and longer while you're wrong, until yo
 
 It's written in Stet, whose pages are experimental. It has been tried only in Chromium.
 
+## Players
+
+- Every screen says who's playing. On the first, "Players" lets you switch, add, rename or forget one. A first visit has "Player 1", who also gets the games that were saved before there were players.
+- There are eight at most, in the order that they were added. Adding one switches to them, and switching asks nothing and drops nothing.
+- A name has 1 to 20 characters once its ends are trimmed, and differs from the others' even ignoring case. A letter with its accents, or an emoji, is one character. A refusal says why, and changes nothing.
+- Each player has their own last ten games, unfinished game and notice. Sound is one setting for the browser.
+- Each tab keeps its player, and other players' moves never interrupt it. Opening or reloading the page brings up the player who was last switched to or added in any tab, or the first if that one has been forgotten.
+- Forgetting a player, which "Forget my games" does too, asks first and names them. Each of their tabs then shows the first screen, with the first remaining player, or a new Player 1 if there's none.
+
+Three things must always hold:
+
+- Nothing that one player does, or forgetting them, changes another's games, figures or looks. An answer goes only to the player whose maze it was, in any tab.
+- Every sound game that an earlier version saved is kept, with its figures and replays.
+- The figures and replays that are shown for a game are that very game's.
+
+## Looking back, and looks that carry on
+
+- Each player's finished games are numbered from 1, and keep their numbers when others drop out, by age or by damage. Games that were saved without numbers go by their places in the save.
+- With two or more, the report lists them, newest first, with their scores and speeds, and charts the speeds, oldest first. Picking one shows its own figures and replays. The report always opens on the latest.
+- If your latest finished game earned a speed, each look is worked out from that game's answers together with this game's so far. Otherwise the looks start afresh. Older games never count, and a game's own report counts only its own 32 answers. A game that was left out as damaged isn't anyone's latest.
+
 ## Saved games
 
 - Each saved game, finished or not, stands or falls whole. It's damaged if any part of it can't be read, or breaks a rule that a saved game has to keep, such as having 32 answers if it's filed as finished. A maze that can't be replayed isn't damage.
 - A damaged game is left out, and nothing in it is repaired or guessed. The others open in their order. If a damaged save somehow has more than ten sound finished games, the latest ten are kept.
-- Whenever something is left out, the first screen says so. The notice stays, through reloads and further games, until you press OK or forget your games. It comes back only for new damage.
+- Whenever something is left out, the first screen says so to the player who lost it. The notice stays, through reloads and further games, until they press OK or are forgotten. It comes back only for new damage.
+- A player whose name can't be read keeps their sound games, as "Player N" with the lowest free N. That brings no notice.
 - Opening the page saves nothing. Before a save replaces a damaged text, that's set aside in the browser's storage, under `logbook.unread`, then `logbook.unread.2` and so on. If there's no room for it, nothing is saved, and you can still play. The page never reads those copies.
-- "Forget my games" removes the save and every copy that was ever set aside, even if the storage is full. It leaves the sound setting alone.
+- Forgetting a player removes their name, their save and every copy of it that was ever set aside, even if the storage is full. It leaves the other players and the sound setting alone.
 
 These are the limits:
 
 - If the save can't be split into games, as when its text is cut short or isn't JSON, all of them are left out.
 - Damage that leaves a game within the rules, such as a look of 700 ms that becomes 800, can't be seen. A field with an unknown name is skipped, since a later version may have added it, unless it's a game that stands beside the others. So an answer whose counts or checksum have lost their name is read as an early version's.
-- "Forget my games" is in the report, so it isn't offered while no finished game can be read.
 
 ## The rules that it keeps
 
