@@ -82,7 +82,7 @@ pub fn go_on() {
 // The seed is new each time, so a round that's dealt again never has a maze that's been seen.
 pub fn deal() {
   game = @logbook.unfinished else return show_report()
-  @showing = Showing.next_round(game, new_seed())
+  @showing = Showing.next_round(game, new_seed(), @logbook.finished)
   sound.sprout()
 }
 

@@ -1,8 +1,11 @@
 import json
 import test_tabs { BrowserTab, css, wait }
 import ./driver { answer, heading, look, open_page, open_page_with, wait_for_mist }
+import ./rules/damage { save_of }
+import ./rules/estimate { next_look }
 import ./rules/logbook { Logbook }
-import ./rules/players { play_rounds }
+import ./rules/players { game_q, game_s, play_rounds }
+import ./words { seconds }
 
 with test_tabs
 
@@ -102,6 +105,14 @@ test "the look gets shorter for someone who's right, and longer for someone who 
   }
 
   expect looks[0] < 1.5 < looks[1]
+}
+
+test "a game's looks carry on from the latest finished game" {
+  tab = open_page()
+  tab.store(:local, "logbook", save_of([json.encode(game_s), json.encode(game_q)]))
+  tab.click("Start")
+  order = saved_in(tab)?.unfinished?.next_order() else panic("No game has started.")
+  expect tab.texts(css(".tally dd"))[2] == seconds(F64(next_look(game_q.trials, order.recipe)))
 }
 
 test "if another tab forgets the games while the water runs, this one just goes home" {

@@ -56,6 +56,18 @@ fn beats_guessing(right: Int, answered: Int) -> Bool {
 
 expect not beats_guessing(12, 32) and beats_guessing(13, 32) and not beats_guessing(0, 0)
 
+// The answers that the next game's looks start from. A bad day doesn't follow anyone.
+pub fn carried_over(finished: [Game]) -> List<Trial> {
+  claim if finished.last() is some(latest) and findings([latest]) returns found {
+    result == if found.estimate is none { [] } else { latest.trials }
+  }
+
+  claim if finished.is_empty() { result.is_empty() }
+
+  trials = finished.last()?.trials else return []
+  if beats_guessing(trials.count(trial => trial.is_right()), trials.size) { trials } else { [] }
+}
+
 // The mean of the routes that were played, in whole paces, bends and forks.
 pub fn average_route(trials: [Trial]) -> Traits {
   require not trials.is_empty()

@@ -7,7 +7,7 @@ import ./grower { grow }
 import ./layout { Rank }
 import ./logbook { Logbook }
 import ./maze { Order }
-import ./recipe { Traits }
+import ./recipe { Recipe, Traits }
 
 // The route that a made-up player meets. In each kind, two of the four have the extra bend, and
 // which two varies, so that it doesn't go with any one rank or trait.
@@ -59,4 +59,26 @@ pub fn game_with(seed: u32, right: Int, wrong: Int, can_be_replayed: Bool = fals
   }
 
   game
+}
+
+// A game from an early version, which saved no counts.
+fn early_game(look: Look, is_right: fn(Int, Order) -> Bool) -> Game {
+  var game = Game(u32(look))
+  while game.next_order() is some(order) {
+    game.record(Trial { ..answer(order, look, is_right(game.trials.size, order)), counted: none })
+  }
+
+  game
+}
+
+// S is slow and Q is quick, and both miss just the farthest gates. G is no better than guessing.
+pub const game_s = early_game(3000, (_, order) => order.rank != :farthest)
+pub const game_q = early_game(800, (_, order) => order.rank != :farthest)
+pub const game_g = early_game(2000, (round, _) => round < 12)
+
+// A new game whose first maze is long, twisty and forked, or else is none of those.
+pub fn game_starting_with(is_hard: Bool) -> Game {
+  recipe = Recipe { is_long: is_hard, is_twisty: is_hard, is_forked: is_hard }
+  games = List.filled_by(100, seed => Game(u32(seed)))
+  games.first_where(game => game.next_order()?.recipe == recipe) else panic("No seed gives that.")
 }

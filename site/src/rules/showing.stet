@@ -2,7 +2,7 @@
 // together so that no handler can change one and forget the other.
 import ./estimate { next_look }
 import ./field { Side }
-import ./findings { worst_miss }
+import ./findings { carried_over, worst_miss }
 import ./game { Game, Trial }
 import ./grower { grow }
 import ./layout { Rank }
@@ -46,14 +46,19 @@ pub fn Showing.welcome(rank: Rank, seed: u32) -> Showing {
   Showing { screen: :welcome, round: Round(Order { recipe, rank }, seed, none) }
 }
 
-// The round that's due in an unfinished game.
-pub fn Showing.next_round(game: Game, seed: u32) -> Showing {
+// The round that's due in an unfinished game, for a player who has `finished` those others.
+pub fn Showing.next_round(game: Game, seed: u32, finished: [Game]) -> Showing {
   claim result.screen == :playing and result.round.stage == :sprouting
   claim result.round.maze.order == game.next_order() and result.round.seed == seed
-  claim result.round.look == next_look(game.trials, result.round.maze.order.recipe)
+  claim any next_look(trials, recipe) returned look {
+    trials == carried_over(finished) + game.trials
+      and recipe == result.round.maze.order.recipe
+      and result.round.look == look
+  }
 
   order = game.next_order() else panic("An unfinished game has no rounds left.")
-  Showing { screen: :playing, round: Round(order, seed, next_look(game.trials, order.recipe)) }
+  look = next_look(carried_over(finished) + game.trials, order.recipe)
+  Showing { screen: :playing, round: Round(order, seed, look) }
 }
 
 // The report opens on the game's worst miss.

@@ -1,5 +1,5 @@
 import ./logbook { Logbook }
-import ./players { answer }
+import ./players { answer, game_g, game_q, game_s, game_starting_with, game_with }
 
 // Every third answer has lost its fingerprint, as if it came from an early version.
 fn patchy_game() -> Game {
@@ -14,7 +14,7 @@ fn patchy_game() -> Game {
 }
 
 fn misted_showing() -> Showing {
-  var showing = Showing.next_round(Game(1), 7)
+  var showing = Showing.next_round(Game(1), 7, finished: [])
   while showing.round.stage != :misted { showing.advance(100) }
   showing
 }
@@ -47,4 +47,31 @@ test "a maze that's left behind a missing replay can't be answered" {
   showing.show_report(logbook.finished[0])
   expect showing.is_replay_missing and showing.round.stage == :misted
   expect showing.open(:north) is none
+}
+
+// The first look of a game, if its maze is of the easiest kind and if it's of the hardest.
+fn first_looks(finished: [Game]) -> List<Int?> {
+  [false, true].map(
+    is_hard => Showing.next_round(game_starting_with(is_hard), 7, finished).round.look
+  )
+}
+
+test "the looks carry on from the latest game, and older ones never count" {
+  older: List<Game> = each([], [game_s], [game_g], [game_q, game_s])
+  expect first_looks(older + [game_q]) == [697, 1091]
+}
+
+test "the looks start afresh with no games, or after one that earned no speed" {
+  expect first_looks([]) == [1777, 3455]
+  expect first_looks([game_q, game_g]) == [1777, 3455]
+  expect first_looks([game_with(1, right: 13, wrong: 19)]) != [1777, 3455]
+}
+
+test "later looks count this game's answers together with those that were carried over" {
+  game = game_with(1, right: 2, wrong: 8)
+  round = Showing.next_round(game, 7, [game_s, game_q]).round
+  recipe = round.maze.order.recipe
+  expect round.look == next_look(game_q.trials + game.trials, recipe)
+  expect round.look != next_look(game_q.trials, recipe)
+  expect round.look != next_look(game.trials, recipe)
 }
