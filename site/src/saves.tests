@@ -21,6 +21,10 @@ const sound_save = save_of([game_a, game_b, game_c], game_d)
 const b_is_damaged = save_of([game_a, with_first(game_b, "look", "7"), game_c], game_d)
 const cut_short = sound_save.first_bytes(sound_save.size / 2)
 
+fn numbered(game: Str, number: Size) -> Text {
+  json.encode(json.decode<Game>(game).numbered(number))
+}
+
 fn open_save(text: Str) -> BrowserTab {
   tab = open_page()
   tab.store(:local, "logbook", text)
@@ -184,7 +188,8 @@ test "a tab that hasn't heard of the damage keeps the sound games when it saves,
   tab.store(:local, "logbook", b_is_damaged, is_heard: false)
   tab.press("up")
   expect tab.is_visible(notice) and choices(tab)[0] == "Go on from maze 12"
-  expect saved_games(tab)?.map(game => json.encode(game)) == [game_a, game_c]
+  expect saved_games(tab)?.map(game => json.encode(game))
+    == [numbered(game_a, 1), numbered(game_c, 3)]
   expect is_set_aside(tab, b_is_damaged)
 }
 
@@ -231,7 +236,7 @@ test "whichever games are damaged, the others are kept, the page says so and the
       game = game_with(u32(seed), right: 20, wrong: 12)
       (text, is_sound) = by_lot(game, edit rng)
       texts.push(text)
-      if is_sound { sound.push(game) }
+      if is_sound { sound.push(game.numbered(texts.size)) }
     }
 
     answered = 2 + rng.below(30)

@@ -14,6 +14,13 @@ pub fn with_first(game: Str, field: Str, value: Str) -> Text {
   "{before}\"{field}\":{value},{rest}"
 }
 
+// Gives a look of 7 ms to one game in a save, counting from 1.
+pub fn with_short_look(save: Str, game: Int) -> Text {
+  var parts: List<Text> = save.split_text(`"trials":`).list().map(part => "{part}")
+  parts[game] = with_first(parts[game], "look", "7")
+  parts.join(`"trials":`)
+}
+
 pub type Damage =
   | short_look
   | long_look

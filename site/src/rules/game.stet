@@ -73,7 +73,12 @@ pub fn streak(trials: [Trial]) -> Int {
   trials.size - 1 - (trials.find_last_where(trial => not trial.is_right()) else -1)
 }
 
-pub type Game { plan: List<Order>, pub readonly trials: List<Trial> }
+// A game gets its number when it's filed as finished. Earlier versions saved none.
+pub type Game {
+  plan: List<Order>,
+  pub readonly trials: List<Trial>,
+  pub readonly number: Size? = none,
+}
   claim @plan.size == rounds_per_game
   claim every order in all_orders { @plan.count(planned => planned == order) == 1 }
   claim every rank in Rank.all { @plan.count(planned => planned.rank == rank) == 8 }
@@ -92,6 +97,12 @@ pub fn Game.new(seed: u32) -> Game {
   var rng = random.new(seed)
   rng.shuffle(edit plan)
   Game { plan, trials: [] }
+}
+
+pub fn Game.numbered(self, number: Size) -> Game {
+  claim identical(result, Game { ..self, number })
+
+  Game { ..self, number }
 }
 
 pub fn Game.is_over(self) -> Bool { @trials.size == rounds_per_game }

@@ -1,4 +1,4 @@
-// The player's latest games, oldest first. This is what the page saves.
+// One player's latest games, oldest first. This is what the page saves.
 import json { Json, RawJson }
 import ./game { Game, Trial }
 
@@ -6,11 +6,12 @@ import ./game { Game, Trial }
 pub const games_kept = 10
 
 // `has_notice` is saved with the games, so the save that drops a damaged one also records that the
-// player has to be told.
+// player has to be told. `last_number` is saved so that a lost game's number isn't given again.
 pub type Logbook {
   pub readonly finished: List<Game>,
   pub readonly unfinished: Game?,
   pub readonly has_notice: Bool = false,
+  last_number: Size = 0,
 }
   // Half a game isn't balanced, so it never gets into a report.
   claim every game in @finished { game.is_over() }
@@ -36,12 +37,46 @@ pub fn Logbook.new() -> Logbook { Logbook { finished: [], unfinished: none } }
 // Reads a save that's sound. Decoding skips a name that it doesn't know, since a later version may
 // have added it, but a game under such a name would be lost in silence.
 pub fn Logbook.read(text: Str) -> Logbook? {
+  claim if result is some(logbook) {
+    json.try_decode<Logbook>(text) is some(saved)
+      and are_kept(saved.finished, logbook.finished)
+      and logbook.unfinished == saved.unfinished
+      and logbook.has_notice == saved.has_notice
+  }
+
   if members(text)
       .any((name, value) => name != "unfinished" and members(value.text()).has("plan")) {
     return none
   }
 
-  json.try_decode<Logbook>(text)
+  saved = try json.try_decode<Logbook>(text)
+  (finished, _) = number_games(saved.finished.map(game => some(game)))
+  Logbook { ..saved, finished }
+}
+
+// Gives the games in these places, and the last place's number. A place that has no number of its
+// own follows on from the one before, even if its game has been left out.
+fn number_games(places: [Game?]) -> (List<Game>, Size) {
+  claim are_kept(places.filter_map(place => place), result.0)
+
+  var games = List<Game>(), number: Size = 0
+  for at, place in places {
+    invariant are_kept(places[..at].filter_map(each => each), games)
+
+    number = place?.number else (number + 1)
+    if place is some(game) { games.push(game.numbered(number)) }
+  }
+
+  (games, number)
+}
+
+// They're the same games in the same order, each with a number, which is its own if it had one.
+spec fn are_kept(saved: [Game], kept: [Game]) -> Bool {
+  kept.size == saved.size and every i, game in kept {
+    game.trials == saved[i].trials
+      and game.number is not none
+      and (saved[i].number is none or game.number == saved[i].number)
+  }
 }
 
 // What's left of a save that can't be read whole. Each game stands or falls by itself.
@@ -51,21 +86,22 @@ pub fn Logbook.salvage(text: Str) -> Logbook {
 
   // These are the sound games in their order, or the latest ten if a save somehow has more.
   spec sound = texts.finished.filter_map(part => read_game(part, is_over: true))
-  claim sound.ends_with(result.finished) and result.finished.size == min(sound.size, 10)
+  claim are_kept(sound[max(0, sound.size - 10)..], result.finished)
   claim result.unfinished
     == if texts.unfinished is some(part) { read_game(part, is_over: false) } else { none }
 
   parts = split(text)
-  finished = parts.finished.filter_map(part => read_game(part, is_over: true))
+  (finished, last_place) = number_games(parts.finished.map(part => read_game(part, is_over: true)))
   Logbook {
     finished: finished[max(0, finished.size - games_kept)..],
     unfinished: if parts.unfinished is some(part) { read_game(part, is_over: false) } else { none },
     has_notice: true,
+    last_number: max(last_place, parts.last_number else 0),
   }
 }
 
-// The text of each game in a save.
-data Parts { finished: List<RawJson>, unfinished: RawJson? }
+// The text of each game in a save, and its last number if that can be read.
+data Parts { finished: List<RawJson>, unfinished: RawJson?, last_number: Size? }
 
 fn split(text: Str) -> Parts {
   found = members(text)
@@ -75,7 +111,8 @@ fn split(text: Str) -> Parts {
     none
   }
 
-  Parts { finished: finished else [], unfinished: found.get("unfinished") }
+  last_number = json.try_decode<Size>(found.get("last_number")?.text() else "")
+  Parts { finished: finished else [], unfinished: found.get("unfinished"), last_number }
 }
 
 // It's empty if the text isn't a JSON object.
@@ -144,15 +181,28 @@ pub fn Logbook.record(edit self, trial: Trial) {
     identical(self, old self)
   }
 
+  // A game that's filed gets the next number.
+  claim if old @unfinished is not none and @unfinished is none {
+    @finished.last()?.number == old @next_number()
+  }
+
   var game = @unfinished else return
   game.record(trial)
   if game.is_over() {
+    @last_number = @next_number()
     if @finished.size == games_kept { _ = @finished.remove(0) }
-    @finished.push(game)
+    @finished.push(game.numbered(@last_number))
     @unfinished = none
   } else {
     @unfinished = game
   }
+}
+
+fn Logbook.next_number(self) -> Int {
+  claim result > @last_number
+  claim every game in @finished { (game.number else 0) < result }
+
+  max(@last_number, @finished.map(game => game.number else 0).max() else 0) + 1
 }
 
 // The answers in the game that's being played, or that has just ended.

@@ -1,4 +1,4 @@
-import ./damage { Damage, damaged, save_of }
+import ./damage { Damage, damaged, save_of, with_short_look }
 import ./players { game_with, play_rounds }
 
 test "a game is filed when its last round is answered" {
@@ -40,6 +40,7 @@ test "the eleventh game pushes out the first" {
 
   expect logbook.finished.map(game => game.trials[0].look - 1000)
     == [2, 3, 4, 5, 6, 7, 8, 9, 10, 11]
+  expect numbers(logbook) == [2, 3, 4, 5, 6, 7, 8, 9, 10, 11]
 }
 
 test "each kind of damage costs just its own game, wherever that is" {
@@ -50,17 +51,60 @@ test "each kind of damage costs just its own game, wherever that is" {
   save = save_of(texts[..3], texts[3])
   expect Logbook.read(save) is none
   logbook = Logbook.salvage(save)
-  expect logbook.finished == games[..3].filter(game => game != games[at])
+  expect logbook.finished == [0, 1, 2].filter(i => i != at).map(i => games[i].numbered(i + 1))
   expect logbook.unfinished == if at == 3 { none } else { some(games[3]) }
 }
 
 test "a save that has too many sound games keeps the latest ten" {
   games = List.filled_by(12, i => game_with(u32(i), right: 32, wrong: 0))
-  expect Logbook.salvage(save_of(games.map(game => json.encode(game)))).finished == games[2..]
+  expect Logbook.salvage(save_of(games.map(game => json.encode(game)))).finished
+    == List.filled_by(10, i => games[i + 2].numbered(i + 3))
 }
 
 test "the unfinished game outlives a list of finished ones that's missing, or isn't a list" {
   game = game_with(1, right: 3, wrong: 0)
   start = each(`{`, `{"finished":null,`, `{"finished":{},`)
   expect Logbook.salvage(start + `"unfinished":` + json.encode(game) + "}").unfinished == game
+}
+
+fn numbers(logbook: Logbook) -> List<Int> { logbook.finished.filter_map(game => game.number) }
+
+// Finishes some games, and reads the logbook back after each.
+fn after_games(take logbook: Logbook, count: Int) -> Logbook {
+  for _ in 0..count {
+    logbook.start(1)
+    play_rounds(edit logbook, 32, _ => (1000, true))
+    logbook = Logbook.read(json.encode(logbook)) else panic("It can't be read back.")
+  }
+
+  logbook
+}
+
+test "games that were saved without numbers go by their places, and keep those numbers" {
+  games = List.filled_by(10, i => game_with(u32(i), right: 32, wrong: 0))
+  logbook = Logbook.read(save_of(games.map(game => json.encode(game)))) else panic("It's sound.")
+  expect logbook.finished == List.filled_by(10, i => games[i].numbered(i + 1))
+  expect after_games(logbook, 2).finished[..8] == logbook.finished[2..]
+  expect numbers(after_games(logbook, 2))[8..] == [11, 12]
+}
+
+test "a damaged game's number is left empty, even if it was the latest" {
+  game = json.encode(game_with(1, right: 32, wrong: 0))
+  save = each(save_of([game, game, game]), json.encode(after_games(Logbook(), 3)))
+  lost = each(1, 2, 3)
+  logbook = Logbook.salvage(with_short_look(save, game: lost))
+  expect numbers(after_games(logbook, 1)) == [1, 2, 3, 4].filter(number => number != lost)
+}
+
+test "nor is a number given again when damage comes twice" {
+  once = Logbook.salvage(with_short_look(json.encode(after_games(Logbook(), 3)), game: 3))
+  twice = Logbook.salvage(with_short_look(json.encode(once), game: 2))
+  expect numbers(after_games(twice, 1)) == [1, 4]
+}
+
+test "a number that can't be read costs its game, and a last number that can't costs none" {
+  save = json.encode(after_games(Logbook(), 3))
+  expect numbers(Logbook.salvage(save.replace(`"number":2`, `"number":-2`))) == [1, 3]
+  logbook = Logbook.salvage(save.replace(`"last_number":3`, `"last_number":"x"`))
+  expect numbers(after_games(logbook, 1)) == [1, 2, 3, 4]
 }
