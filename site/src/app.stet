@@ -107,7 +107,9 @@ view Page() {
       match play.screen {
         :welcome => <Welcome/>
         :playing => <Playing/>
-        :report => <Report games={play.logbook.finished}/>
+        :report => if play.reported is some(game) {
+          <Report games={play.logbook.finished} picked={game}/>
+        }
       }
     </div>
     <dialog.ConfirmDialog/>

@@ -17,6 +17,11 @@ pub fn open_page_with(logbook: Logbook) -> BrowserTab {
   tab
 }
 
+// The rows in the report's list of games.
+pub fn listed_games(tab: BrowserTab) -> List<Text> {
+  tab.texts(css(".history td")).chunks(3).list().map(row => row.join(" | "))
+}
+
 pub fn prompt(tab: BrowserTab) -> Text { tab.texts(css(".prompt h2")).join("") }
 
 pub fn heading(tab: BrowserTab) -> Text { tab.texts(css("h1")).join("") }

@@ -82,7 +82,7 @@ test "an early game can be finished, and its new mazes can be replayed" {
   sight = look(tab)
   answer(tab, sight.wrong_gate())
   tab.click("See your report")
-  expect tab.has_text(css(".picks"), "was right 8 times") and tab.count(css("tbody tr")) == 8
+  expect tab.has_text(css(".picks"), "was right 8 times") and tab.count(css(".kinds tbody tr")) == 8
 
   tab.reload()
   tab.click("See your last report")

@@ -9,7 +9,8 @@ import ./sound
 var showing = welcome()
 pub live screen = @showing.screen
 pub live round = @showing.round
-pub live answers = @showing.answers
+pub live reported = @showing.game
+pub live answers = @reported?.trials else []
 pub live replayed = @showing.replayed
 pub live is_replay_missing = @showing.is_replay_missing
 
@@ -18,7 +19,7 @@ pub live verdict = @round.verdict()
 pub live can_go_on = @screen == :playing and (@verdict is not none or @round.stage == :spoiled)
 
 // What's showing keeps in step with what's saved.
-tested claim if @screen == :report { @logbook.finished.last()?.trials == @answers }
+tested claim if @screen == :report { @reported is some(game) and @logbook.finished.has(game) }
 
 tested claim if @screen == :playing {
   if @round.stage is :flooding(gate) {
@@ -86,8 +87,11 @@ pub fn deal() {
   sound.sprout()
 }
 
-pub fn show_report() {
-  if @logbook.finished.last() is some(game) { @showing.show_report(game) }
+pub fn show_report() { show_game(@logbook.finished.size - 1) }
+
+// Puts one of the finished games in the report.
+pub fn show_game(position: Int) {
+  if @logbook.finished.get(position) is some(game) { @showing.show_report(game) }
 }
 
 pub fn replay(index: Int) { @showing.replay(index) }

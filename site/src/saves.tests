@@ -53,7 +53,7 @@ test "a look of 7 ms in one game costs only that game" {
   expect score(tab) == "49 of 64" and tab.has_text(css(".picks"), "was right 16 times")
   expect tab.count(css(".cost")) == 3
 
-  tab.store(:local, "logbook", save_of([game_a, game_c]))
+  tab.store(:local, "logbook", save_of([numbered(game_a, 1), numbered(game_c, 3)]))
   tab.click("See your last report")
   expect pooled_report(tab, 2) == report
 }

@@ -1,5 +1,6 @@
 // How things are put to the player.
 import ./rules/field { Side }
+import ./rules/game { Game }
 import ./rules/recipe { Traits }
 
 pub table gate_name(gate: Side) -> Str {
@@ -8,6 +9,8 @@ pub table gate_name(gate: Side) -> Str {
   :south => "South"
   :west  => "West"
 }
+
+pub fn game_name(game: Game) -> Text { "Game {game.number else panic("It hasn't been filed.")}" }
 
 pub fn route_summary(route: Traits) -> Text {
   forks = if route.forks == 0 { "no forks" } else { route.forks.with_noun("fork", "forks") }

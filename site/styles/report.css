@@ -90,11 +90,20 @@ main.report .panel { gap: 0.6rem; padding-bottom: 2rem }
 .caption { display: flex; gap: 0.5rem; align-items: center; min-height: 3em; color: #bfe3f7 }
 .caption p { flex: 1 }
 
-.kinds { --background: transparent; --row-background: transparent }
+/* The speeds stand above their bars, and the games' numbers below the line. */
+.speeds { display: grid; gap: 0.4rem; margin: 0 }
+.chart { display: flex; height: 4.5rem; margin-block: 1.3rem; border-bottom: 1px solid #ffffff44 }
+.chart .slot { position: relative; display: flex; flex: 1; align-items: end; justify-content: center }
+.chart .bar { position: relative; width: min(60%, 2.4rem); border-radius: 0.25rem 0.25rem 0 0; background: var(--gold) }
+.chart small { position: absolute; left: 50%; translate: -50%; font-size: 0.75rem; color: #aeb39b }
+.chart .bar small { bottom: 100%; color: #fff3d1 }
+.chart .game { top: 100% }
+
+.kinds, .history { --background: transparent; --row-background: transparent }
 
 /* The table would rather scroll sideways than have narrow columns, but these numbers are short. */
-.kinds table { min-width: 0 !important; width: 100% }
-.kinds :is(th, td) { padding: 0.35rem 0.3rem }
+:is(.kinds, .history) table { min-width: 0 !important; width: 100% }
+:is(.kinds, .history) :is(th, td) { padding: 0.35rem 0.3rem }
 
 .findings footer { display: flex; flex-wrap: wrap; justify-content: space-between; align-items: center }
 .findings [role="tabpanel"] { padding: 0 }

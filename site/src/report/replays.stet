@@ -1,4 +1,4 @@
-// A bar for each round of the latest game. Picking one puts its maze back on the field.
+// A bar for each round of the game in the report. Picking one puts its maze back on the field.
 import icons { Icon }
 import ../play
 import ../rules/game { Trial }

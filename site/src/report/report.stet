@@ -5,16 +5,25 @@ import ../play
 import ../rules/findings { Findings }
 import ../rules/game { Game }
 import ../welcome { start_game }
-import ../words { seconds }
+import ../words { game_name, seconds }
 import ./costs { Costs, Speed }
 import ./evidence { Kinds, Picks }
+import ./history { History }
 
-type Scope = latest | pooled
+type Scope = picked | pooled
 
-// The latest game has a tab to itself, since it may have been a friend's turn.
-pub view Report(games: [Game]) {
-  var scope = Scope.latest
-  live counted = if @scope == :pooled { games } else { games[max(0, games.size - 1)..] }
+// `picked` is one of the player's `games`, and has a tab to itself.
+pub view Report(games: [Game], picked: Game) {
+  var scope = Scope.picked
+  live counted: List<Game> = if @scope == :pooled { games } else { [picked] }
+  live trials = @counted.flat_map(game => game.trials)
+
+  // The list is far below the figures that it changes.
+  fn pick(position: Int) {
+    play.show_game(position)
+    @scope = :picked
+    Window.scroll_to("top")
+  }
 
   // The focus starts here and not on a button, so that one more press of Space can't lose the
   // report.
@@ -28,13 +37,20 @@ pub view Report(games: [Game]) {
         on.select={@scope = value}
       >
         view label(choice) {
-          if choice == :latest { "Latest game" } else { "Last {games.size} games" }
+          match choice {
+            :picked if picked == games.last() => "Latest game"
+            :picked => "{game_name(picked)}"
+            :pooled => "Last {games.size} games"
+          }
         }
       </tabs.Tabs>
       <tabs.Panel id="scope" class="findings"><Results games={@counted}/></tabs.Panel>
+      <History games={games} picked={picked} on.pick={pick(value)}/>
     } else {
       <Results games={@counted}/>
     }
+    <Picks trials={@trials}/>
+    <Kinds trials={@trials}/>
     <footer>
       <small class="muted">"Your games are kept only in this browser."</small>
       <button class="ghost small" on.click={await forget()}>"Forget my games"</button>
@@ -60,8 +76,6 @@ view Results(games: [Game]) {
   <Score found={@found}/>
   if @found.estimate is some(estimate) { <Costs estimate={estimate}/> }
   <button class="primary large" on.click={await start_game()}>"Play again"</button>
-  <Picks trials={@trials}/>
-  <Kinds trials={@trials}/>
 }
 
 view Guessed() {

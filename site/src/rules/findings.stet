@@ -86,6 +86,11 @@ pub fn paces_per_second(estimate: Estimate, route: Traits) -> F64 {
   F64(route.paces) * 1000.0 / estimate.eye().need(route)
 }
 
+// The speed in the headline of a game's own report, if it earned one.
+pub fn speed(game: Game) -> F64? {
+  paces_per_second(try findings([game]).estimate, average_route(game.trials))
+}
+
 // The position of the miss that had the longest look. If there were no misses, it's the longest
 // look.
 pub fn worst_miss(trials: [Trial]) -> Int {

@@ -12,31 +12,33 @@ import ./round { Round }
 
 pub type Screen = welcome | playing | report
 
-// Beside the report, the bars are for `answers`, and the caption is for the one at `replayed`. If
-// its maze can't be grown again, `round` still has some other maze, which mustn't show.
+// In the report, the figures and the bars are for `game`, and the caption is for its answer at
+// `replayed`. If that maze can't be grown again, `round` still has some other, which mustn't show.
 pub type Showing {
   pub readonly screen: Screen,
   pub readonly round: Round,
-  pub readonly answers: List<Trial> = [],
+  pub readonly game: Game? = none,
   pub readonly replayed: Int = 0,
   pub readonly is_replay_missing: Bool = false,
 }
   // A game's maze is never left on show, and no other maze has a look or can be answered.
   claim @is_replay_missing or (@round.look is not none) == (@screen == :playing)
-  claim if @screen == :report { 0 <= @replayed < @answers.size } else { not @is_replay_missing }
+  claim if @screen == :report { 0 <= @replayed < @answers().size } else { not @is_replay_missing }
 
   // The maze beside a caption is that round's, and it's only missing if it has to be.
   claim if @screen == :report {
     if @is_replay_missing {
-      is_lost(@answers[@replayed])
+      is_lost(@answers()[@replayed])
     } else {
-      @round.is_replay_of(@answers[@replayed])
+      @round.is_replay_of(@answers()[@replayed])
     }
   }
 
 spec fn is_lost(trial: Trial) -> Bool {
   grow(trial.order, trial.seed).fingerprint() != trial.fingerprint
 }
+
+pub fn Showing.answers(self) -> List<Trial> { @game?.trials else [] }
 
 // The first screen, with a maze to look at for as long as you like.
 pub fn Showing.welcome(rank: Rank, seed: u32) -> Showing {
@@ -64,25 +66,27 @@ pub fn Showing.next_round(game: Game, seed: u32, finished: [Game]) -> Showing {
 // The report opens on the game's worst miss.
 pub fn Showing.show_report(edit self, game: Game) {
   proved require game.is_over()
-  claim @screen == :report and @answers == game.trials
+  claim @screen == :report and @game == game
+  claim @replayed == worst_miss(game.trials)
 
   @screen = :report
-  @answers = game.trials
+  @game = game
   @replayed = worst_miss(game.trials)
-  @is_replay_missing = not put_on_field(edit @round, @answers[@replayed])
+  @is_replay_missing = not put_on_field(edit @round, game.trials[@replayed])
 }
 
 pub fn Showing.replay(edit self, index: Int) {
-  claim @screen == old @screen and @answers == old @answers
-  claim if @screen == :report and 0 <= index < @answers.size {
-    @replayed == index and (@is_replay_missing or @round.stage == :flooding(@answers[index].gate))
+  claim @screen == old @screen and @game == old @game
+  claim if @screen == :report and 0 <= index < @answers().size {
+    @replayed == index and (@is_replay_missing or @round.stage == :flooding(@answers()[index].gate))
   } else {
     identical(self, old self)
   }
 
-  if @screen != :report or not (0 <= index < @answers.size) { return }
+  if @screen != :report or not (0 <= index < @answers().size) { return }
+  trial = @answers()[index]
   @replayed = index
-  @is_replay_missing = not put_on_field(edit @round, @answers[index])
+  @is_replay_missing = not put_on_field(edit @round, trial)
 }
 
 // Returns false, and leaves the round as it was, if that answer's maze can't be grown again.

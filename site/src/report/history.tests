@@ -1,0 +1,86 @@
+import json
+import test_tabs { BrowserTab, css, wait }
+import ../driver { heading, listed_games, open_page }
+import ../rules/damage { save_of }
+import ../rules/game { Game }
+import ../rules/players { game_g, game_q, game_s, game_with }
+import ../sight { canvas_of }
+
+with test_tabs
+
+// The games are as an earlier version saved them, with no numbers.
+fn open_report_of(games: [Game]) -> BrowserTab {
+  tab = open_page()
+  tab.store(:local, "logbook", save_of(games.map(game => json.encode(game))))
+  tab.click("See your last report")
+  tab
+}
+
+fn open_tabs(tab: BrowserTab) -> List<Text> { tab.texts(css("[role=tab][aria-selected=true]")) }
+
+fn score(tab: BrowserTab) -> Text { tab.texts(css(".score dd"))[0] }
+
+test "the report lists the games newest first, and shows the one that's picked" {
+  tab = open_report_of([game_s, game_g, game_q])
+  expect listed_games(tab)
+    == ["Game 3 | 24 of 32 | 25.6", "Game 2 | 12 of 32 | No speed", "Game 1 | 24 of 32 | 7.3"]
+  expect open_tabs(tab) == ["Latest game"]
+  expect heading(tab) == "Your eye travels 25.6 paces a second"
+
+  tab.click("Game 1")
+  expect open_tabs(tab) == ["Game 1"] and heading(tab) == "Your eye travels 7.3 paces a second"
+  expect tab.texts(css(".history [aria-current=true]")) == ["Game 1"]
+  expect tab.count(css(".looks button[aria-label*=', 3.00 s,']")) == 32
+  tab.click("Last 3 games")
+  expect score(tab) == "60 of 96"
+
+  tab.click("Game 2")
+  expect open_tabs(tab) == ["Game 2"] and heading(tab) == "The mist kept its secrets"
+  tab.click("Home")
+  tab.click("See your last report")
+  expect open_tabs(tab) == ["Latest game"] and tab.has_text(css("h1"), "25.6")
+}
+
+test "one game has no list or chart" {
+  tab = open_report_of([game_q])
+  expect tab.count(css(".history, .chart, [role=tab]")) == 0
+}
+
+test "the chart has the speeds oldest first, with a gap for a game that has none" {
+  tab = open_report_of([game_s, game_g, game_q])
+  expect tab.texts(css(".chart .game")) == ["1", "2", "3"]
+  expect tab.texts(css(".chart .bar")) == ["7.3", "25.6"]
+  expect tab.count(css(".chart .slot:nth-child(2) .bar")) == 0
+  bars = tab.bounding_boxes(css(".chart .bar"))
+  expect bars[0].x < bars[1].x and (bars[0].height / bars[1].height).is_near(7.3 / 25.6, 0.01)
+  expect tab.has_text(css(".speeds"), "Luck alone moves one game's speed by about a quarter.")
+}
+
+test "the chart is empty if no game has a speed" {
+  tab = open_report_of([game_g, game_g])
+  expect tab.texts(css(".chart .game")) == ["1", "2"] and tab.count(css(".chart .bar")) == 0
+}
+
+// A game's figures, bars and caption, and where the water runs in the replay that's showing.
+fn all_shown(tab: BrowserTab) -> (List<Text>, List<Text?>, List<(Int, Int)>) {
+  wait(3s)
+  (
+    tab.texts(css("hgroup, .score, .costs, .picks, .kinds, .replays")),
+    List.filled_by(32, i => tab.attribute(css(".looks > :nth-child({i + 1})"), "aria-label")),
+    canvas_of(tab).wet_spots(),
+  )
+}
+
+test "a game that's picked is shown just as it was when it was the latest" {
+  set_time_limit(120s)
+  games =
+    List.filled_by(3, i => game_with(u32(i), right: 20 + i, wrong: 12 - i, can_be_replayed: true))
+  as_latest = [1, 2, 3].map(count => all_shown(open_report_of(games[..count])))
+  tab = open_report_of(games)
+  for number in [2, 1, 3] {
+    tab.click("Later maze")
+    tab.click("Last 3 games")
+    tab.click("Game {number}")
+    expect all_shown(tab) == as_latest[number - 1]
+  }
+}
