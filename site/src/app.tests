@@ -38,6 +38,22 @@ test "the report opens at its top, and fits the width of a phone" {
   expect last_column.x + last_column.width <= 360.0
 }
 
+test "on a phone, the replays come after the speed, and before the kinds and Forget my games" {
+  tab = open_report(games_by(List.filled(each(1, 2), Eye {
+    bearings: 200.0,
+    pace: 30.0,
+    bend: 80.0,
+    fork: 120.0,
+  })))
+
+  tab.resize(360, 640)
+  boxes = [css("h1"), css("canvas"), css(".replays"), css(".kinds"), "Forget my games"].map(
+    target => tab.bounding_box(target)
+  )
+  for i in 1..boxes.size { expect boxes[i - 1].y + boxes[i - 1].height <= boxes[i].y }
+  expect not tab.overflows_horizontally(css("html"))
+}
+
 test "the replays can be stepped through on a phone that's on its side" {
   tab = open_report(games_by([Eye { bearings: 200.0, pace: 30.0, bend: 80.0, fork: 120.0 }]))
   tab.resize(740, 350)

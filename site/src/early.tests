@@ -41,7 +41,7 @@ test "an early game's report has the figures that the early page gave it" {
 }
 
 fn says_it_cant_replay(tab: BrowserTab) -> Bool {
-  tab.is_visible("This maze can't be shown") and tab.count(css("canvas, .gate")) == 0
+  tab.is_visible("This maze can't be shown") and tab.count(css("canvas, .gate, .crosses")) == 0
 }
 
 test "each replay of an early game says that it can't be shown, and no other maze shows" {

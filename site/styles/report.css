@@ -1,6 +1,6 @@
 /* The report is long, so it scrolls while the field stays in view. */
 main.report {
-  --stage-width: max(20rem, min(100dvh - 13rem, 46vw, 52rem));
+  --stage-width: max(20rem, min(100dvh - 15rem, 46vw, 52rem));
   grid-template-columns: var(--stage-width) minmax(0, 38rem);
   align-items: start;
 }
@@ -15,6 +15,7 @@ main.report .panel { gap: 0.6rem; padding-bottom: 2rem }
 .findings h2 { font-size: 1.45rem }
 .findings .lead { font-size: 1.05rem }
 .findings .muted { font-size: 0.9rem }
+.evidence { margin-top: 0.8rem }
 
 .costs { display: grid; gap: 0.5rem; margin: 0; padding: 0; list-style: none }
 
@@ -89,6 +90,7 @@ main.report .panel { gap: 0.6rem; padding-bottom: 2rem }
 
 .caption { display: flex; gap: 0.5rem; align-items: center; min-height: 3em; color: #bfe3f7 }
 .caption p { flex: 1 }
+.crosses { color: var(--wrong) }
 
 /* The speeds stand above their bars, and the games' numbers below the line. */
 .speeds { display: grid; gap: 0.4rem; margin: 0 }

@@ -20,7 +20,7 @@
 }
 
 /* If the field and its replays don't fit in the window together, they scroll with the report. */
-@media (max-height: 35rem) {
+@media (max-height: 37rem) {
   main.report .field { position: static }
 }
 
@@ -32,15 +32,15 @@
     gap: 0.6rem;
   }
 
-  main:not(.report) .panel { display: contents }
+  .panel { display: contents }
   .toolbar { order: -2; margin-inline: 0 }
   .panel > :is(hgroup, .notice, .progress) { order: -1 }
   .welcome h1 { font-size: clamp(1.6rem, 8.4vw, 3rem) }
   .welcome h1 br { display: none }
   .steps { order: 1; margin-top: 0.6rem }
 
-  main.report .field { position: static; order: 1 }
-  main.report .panel { padding-bottom: 0 }
+  main.report .field { position: static; order: 1; margin-top: 0.8rem }
+  .evidence { order: 2 }
   .findings .tally { gap: 1.3rem }
   .findings .tally dd { font-size: 1.35rem }
 }

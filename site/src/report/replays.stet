@@ -7,6 +7,12 @@ import ../words { route_summary, seconds }
 pub view Replays(trials: [Trial]) {
   live longest = trials.map(trial => trial.look).max() else 1
 
+  // Any gate can be tried in a replay, and the marks are red after a wrong one.
+  live has_red_crosses = not play.is_replay_missing
+    and play.round.stage is :flooding(gate)
+    and gate != play.round.maze.right_gate
+    and play.round.maze.order.recipe.is_forked
+
   <section class="replays" aria-label="Replays">
     <div class="looks" role="group" aria-label="Mazes">
       for i, trial in trials key i {
@@ -31,6 +37,11 @@ pub view Replays(trials: [Trial]) {
         />
         <Step label="Later maze" icon={icons.chevron_right} to={(play.replayed + 1) % trials.size}/>
       </div>
+    }
+    if @has_red_crosses {
+      <small class="crosses">
+        "Each red cross marks a dead end that forks off the dotted route."
+      </small>
     }
     <small class="muted">
       "Pick a bar to replay its maze. Tall ones were long looks, and striped ones were misses."

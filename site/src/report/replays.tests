@@ -1,8 +1,8 @@
-import test_tabs { css, role, wait }
+import test_tabs { BrowserTab, css, role, wait }
 import ../driver { answer, look, open_page, open_page_with, wait_for_verdict }
 import ../rules/logbook { Logbook }
 import ../rules/players { play_rounds }
-import ../sight { canvas_of }
+import ../sight { all_spots, canvas_of }
 import ./report { open_report }
 
 with test_tabs
@@ -49,6 +49,36 @@ test "a replay is the maze that was played, flooded from the gate that was picke
   expect caption.ends_with(
     "After {look_time} you picked {gate.lower_ascii()}, which was a dead end."
   )
+}
+
+// The route's dots are the same red, but don't reach this far from a cell's middle on a slant.
+fn red_crosses(tab: BrowserTab) -> Int {
+  canvas = canvas_of(tab)
+  all_spots().count(spot => [(0.11, 0.11), (0.11, -0.11)].all(((x, y)) => {
+    color = canvas.color(spot, x, y)
+    color.r > 150 and color.g < 90 and color.b < 70
+  }))
+}
+
+test "the red crosses are explained beside just the replays that have them" {
+  set_time_limit(120s)
+  var book = Logbook()
+  book.start(1)
+  play_rounds(edit book, 32, order => (2000, order.rank != :third))
+  tab = open_report(book)
+  note = "Each red cross marks a dead end that forks off the dotted route."
+  for is_forked in [true, false] {
+    maze = book.latest_trials().find_where(trial => trial.order.recipe.is_forked == is_forked)
+      else panic("There's no such maze.")
+    tab.click(css(".looks button:nth-child({maze + 1})"))
+    for gate in ["North", "East", "South", "West"] {
+      tab.click("{gate} gate")
+      wait(4s)
+      has_crosses = is_forked and tab.is_visible(css(".gate.wrong"))
+      expect red_crosses(tab) == (if has_crosses { 4 } else { 0 })
+      expect tab.is_visible(note) == has_crosses
+    }
+  }
 }
 
 // The page saved this after a real game, in which the gates were picked in turn from the north.

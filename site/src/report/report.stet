@@ -49,13 +49,17 @@ pub view Report(games: [Game], picked: Game) {
     } else {
       <Results games={@counted}/>
     }
+  </article>
+
+  // On a phone, the replays come between these two parts.
+  <div class="findings evidence">
     <Picks trials={@trials}/>
     <Kinds trials={@trials}/>
     <footer>
       <small class="muted">"Your games are kept only in this browser."</small>
       <button class="ghost small" on.click={await forget()}>"Forget my games"</button>
     </footer>
-  </article>
+  </div>
 }
 
 fn forget() {
