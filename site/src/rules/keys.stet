@@ -1,0 +1,65 @@
+// The keys that a player's things are saved under. No key is shared, so one player's save never
+// rewrites another's, and forgetting a player needs no room.
+import ./roster { Id }
+
+// This is whoever played before there were players. Their save stays where it was.
+const early_player = 0
+
+// Copies of the save go under this and a suffix, such as ".unread.2".
+pub fn logbook_key(id: Id) -> Text {
+  if id == early_player { "logbook" } else { "player.{id}" }
+}
+
+pub fn name_key(id: Id) -> Text { "{logbook_key(id)}.name" }
+
+// It has the id of the player who was last chosen.
+pub const chosen_key = "chosen"
+
+pub fn owner(key: Str) -> Id? {
+  claim if result is some(id) {
+    key == logbook_key(id) or key.starts_with("{logbook_key(id)}.")
+  }
+
+  id = if key.strip_prefix("player.") is some(rest) {
+    try Id.of(try rest.cut('.').0.to_int())
+  } else {
+    early_player
+  }
+
+  if key == logbook_key(id) or key.starts_with("{logbook_key(id)}.") { id } else { none }
+}
+
+// Their owners, in the order that they were added.
+pub fn owners(keys: [Text]) -> List<Id> {
+  var ids = List<Id>()
+  for key in keys {
+    if owner(key) is some(id) and not ids.has(id) { ids.push(id) }
+  }
+
+  ids.sorted()
+}
+
+test "each of a player's keys is theirs" (id: Id) {
+  save = logbook_key(id)
+  for key in [save, name_key(id), "{save}.unread", "{save}.unread.2", "{save}.replaced"] {
+    expect owner(key) == id
+  }
+}
+
+test "other keys are nobody's" {
+  key = each(
+    "muted",
+    "chosen",
+    "logbooks",
+    "player.",
+    "player.0",
+    "player.07",
+    "player.7x",
+    "player.-7",
+    "",
+  )
+  expect owner(key) is none
+}
+
+expect owners(["logbook.unread", "muted", "player.10", "player.10.name", "player.9.name"])
+  == [0, 9, 10]
