@@ -1,7 +1,9 @@
 import icons { Icon }
 import widgets/dialog
 import widgets/shortcuts { Command, Keys }
+import widgets/toasts
 import ./play
+import ./player_list { WhoIsPlaying }
 import ./playing { Playing }
 import ./report/replays { MissingReplay, Replays }
 import ./report/report { Report }
@@ -10,6 +12,7 @@ import ./rules/logbook { Logbook }
 import ./rules/round { Round }
 import ./rules/showing { Showing }
 import ./saves
+import ./shelf
 import ./sound
 import ./stage { Stage }
 import ./welcome { Welcome }
@@ -25,7 +28,7 @@ claim never uses Logbook.record except [play.open]
 claim never uses Showing.open except [play.open]
 
 // Answers are lost only after a yes.
-claim before play.forget() { dialog.confirm returned true }
+claim before saves.forget(_) { dialog.confirm returned true }
 
 claim before Logbook.start(logbook, _) {
   logbook.at_stake().is_empty()
@@ -33,18 +36,19 @@ claim before Logbook.start(logbook, _) {
 }
 
 claim never uses Logbook.start except [Logbook.try_start]
-claim never uses Logbook.new except [saves.forget, saves.slot]
-claim never uses saves.forget except [play.forget]
+claim never uses Logbook.new except [saves.opened]
+claim never uses saves.forget except [player_list.ask_to_forget]
+claim never uses shelf.remove except [saves.forget]
 
 // A save is salvaged only as it's read, and only the notice's own button takes the notice down.
-claim never uses Logbook.salvage except [saves.newest]
+claim never uses Logbook.salvage except [saves.opened]
 claim never uses Logbook.dismiss_notice except [play.dismiss_notice]
 claim never uses play.dismiss_notice except [welcome.Notice]
 
 claim never uses Storage.set except [
   play.open,
   play.try_start,
-  play.forget,
+  saves.forget,
   play.dismiss_notice,
   sound.toggle,
 ]
@@ -86,6 +90,13 @@ task start_at_top {
   Window.scroll_to("top")
 }
 
+task tell_of_failed_save {
+  run while shelf.has_failed
+
+  message = "Your changes couldn't be saved on this device."
+  _ = await toasts.show_with_button(message, "Dismiss", kind: :error, duration: 0s)
+}
+
 view Page() {
   var listener = shortcuts.Listener()
 
@@ -113,6 +124,7 @@ view Page() {
       }
     </div>
     <dialog.ConfirmDialog/>
+    <toasts.ToastList/>
   </main>
 }
 
@@ -123,6 +135,7 @@ view Toolbar() {
         <Icon name={icons.house}/>"Home"
       </button>
     }
+    <WhoIsPlaying/>
     <button class="ghost small end" aria-pressed={sound.is_on} on.click={sound.toggle()}>
       <Icon name={if sound.is_on { icons.volume_2 } else { icons.volume_x }}/>"Sound"
     </button>

@@ -2,6 +2,7 @@
 import ./rules/field { Side }
 import ./rules/game { Trial, streak }
 import ./rules/layout { Rank }
+import ./rules/roster { Id }
 import ./rules/showing { Showing }
 import ./saves
 import ./sound
@@ -54,18 +55,15 @@ pub fn go_home() {
   if @screen != :welcome { @showing = welcome() }
 }
 
-pub fn forget() {
-  saves.forget()
-  go_home()
+pub fn dismiss_notice() {
+  _ = saves.change(saves.player.id, logbook => logbook.dismiss_notice())
 }
 
-pub fn dismiss_notice() { saves.change(logbook => logbook.dismiss_notice()) }
-
-// Returns false if that would lose answers other than those `given_up`. It goes by the newest save,
-// which a tab that has been asleep may not have heard of.
-pub fn try_start(given_up: [Trial]) -> Bool {
+// Returns false if that would lose answers other than those `given_up`, or if the player has gone.
+// It goes by the newest save, which a tab that has been asleep may not have heard of.
+pub fn try_start(player: Id, given_up: [Trial]) -> Bool {
   seed = new_seed()
-  has_started = saves.change(logbook => logbook.try_start(seed, given_up))
+  has_started = saves.change(player, logbook => logbook.try_start(seed, given_up)) == true
   if has_started { deal() }
   has_started
 }
@@ -73,7 +71,9 @@ pub fn try_start(given_up: [Trial]) -> Bool {
 pub fn open(gate: Side) {
   if not @showing.can_open_gate() { return }
   sound.trickle()
-  if @showing.open(gate) is some(trial) { saves.change(logbook => logbook.record(trial)) }
+  if @showing.open(gate) is some(trial) {
+    _ = saves.change(saves.player.id, logbook => logbook.record(trial))
+  }
 }
 
 pub fn go_on() {

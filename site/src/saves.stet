@@ -1,71 +1,74 @@
-// Keeps the logbook in the browser's storage.
+// Keeps the players and their logbooks in the browser, and knows who's playing in this tab.
+import json
 import storage
 import ./play
+import ./rules/keys { chosen_key, logbook_key, name_key }
 import ./rules/logbook { Logbook }
+import ./rules/roster { Id, Player, Roster }
+import ./shelf
 
-const key = "logbook"
+live other_tabs = storage.watch("", on.outside_change: _ = catch_up())
 
-// The slot reads a save whole or not at all. Before it replaces a text that it can't read, it sets
-// that aside, and it saves nothing if there's no room to. It doesn't report such a text as an
-// outside change, so the key is watched too.
-live slot = storage.slot(key, Logbook(), from_text: Logbook.read, on.outside_change: catch_up())
-live other_tabs = storage.watch(key, on.outside_change: catch_up())
+// While nothing of anyone's is saved, the roster has a Player 1 that only this tab knows of.
+var is_first_visit = shelf.players().is_empty()
+pub var roster = read_roster()
+pub var player = @roster.find_or_first(json.try_decode<Id>(shelf.get(chosen_key) else ""))
+var logbook_text = shelf.get(logbook_key(@player.id))
+pub live logbook = opened(@logbook_text)
 
-pub var logbook = newest()
-
-// After a save has failed, the slot has changes that the damaged text doesn't.
-fn is_damaged() -> Bool { @slot.is_unreadable and not @slot.has_failed }
-
-fn newest() -> Logbook {
-  if is_damaged() and Storage.get(:local, key) is some(text) { return Logbook.salvage(text) }
-  @slot.value
+fn read_roster() -> Roster {
+  saved = shelf.players().map(id => (id, shelf.get(name_key(id))))
+  if saved.is_empty() { Roster.read([(1 + Int(id_step()), none)]) } else { Roster.read(saved) }
 }
 
-// If another tab has played, what this one is showing is out of date.
-fn catch_up() {
-  @slot.read_again()
-  was = replace(edit @logbook, newest())
-  if was.finished != @logbook.finished or was.unfinished != @logbook.unfinished { play.go_home() }
+fn id_step() -> u32 { u32(Random.below(1 << 32)) }
+
+fn opened(text: Text?) -> Logbook {
+  found = text else return Logbook()
+  Logbook.read(found) else Logbook.salvage(found)
 }
 
-// Makes a change to the newest save, which a tab that has been asleep may not have heard of.
-pub fn change<R: Owned>(make_change: pure fn(edit Logbook) -> R) -> R {
-  catch_up()
-  if is_damaged() { @slot.set(@logbook) }
-  outcome = @slot.change(make_change)
-  @logbook = @slot.value
-  outcome
+// Takes in what other tabs have saved, which a tab that has been asleep may not have heard of.
+// Returns false if this tab's player has been forgotten.
+pub fn catch_up() -> Bool {
+  shelf.catch_up()
+  was_first_visit = replace(edit @is_first_visit, shelf.players().is_empty())
+  if not (was_first_visit and @is_first_visit) { @roster = read_roster() }
+  was_playing = @player.id
+  take_up(@roster.find_or_first(was_playing))
+  was_first_visit or @player.id == was_playing
 }
 
-// The texts go first, so that the slot has none to set aside, and even if it can't save.
-pub fn forget() {
-  claim remove_texts called
-
-  remove_texts()
-  @slot.set(Logbook())
-  @logbook = @slot.value
+// What this tab is showing is out of date, unless it has the same player with the same games.
+fn take_up(next: Player) {
+  (was_playing, was) = (@player.id, copy @logbook)
+  @player = next
+  @logbook_text = shelf.get(logbook_key(next.id))
+  has_same_games = was.finished == @logbook.finished and was.unfinished == @logbook.unfinished
+  if next.id != was_playing or not has_same_games { play.go_home() }
 }
 
-// The slot's copies are under names such as "logbook.unread.2" and "logbook.replaced".
-fn remove_texts() {
-  claim any Storage.keys(area) returned names {
-    area == :local and every name in names {
-      if name == "logbook" or name.starts_with("logbook.") {
-        Storage.set(:local, name, none) called
-      }
-    }
+// Makes a change to a player's newest save. It's none if they're no longer this tab's player.
+pub fn change<R: Owned>(whose: Id, make_change: pure fn(edit Logbook) -> R) -> R? {
+  claim before shelf.put(key, _) { key == logbook_key(whose) }
+
+  _ = catch_up()
+  if @player.id != whose { return none }
+  var changed = copy @logbook
+  outcome = make_change(edit changed)
+  if changed != @logbook {
+    text = json.encode(changed)
+    shelf.put(logbook_key(whose), text)
+    (@logbook_text, @is_first_visit) = (text, false)
   }
 
-  // Nothing is written, and the sound setting is left alone.
-  claim before Storage.set(_, name, text) { text is none and name != "muted" }
+  some(outcome)
+}
 
-  stored = Storage.keys(:local)
-  for at, name in stored {
-    invariant every done in stored[..at] {
-      if done == key or done.starts_with("logbook.") { Storage.set(:local, done, none) called }
-    }
+pub fn forget(whom: Id) {
+  claim shelf.remove(whom) called
+  claim before shelf.remove(removed) { removed == whom }
 
-    // Removing a text needs no room, so it can't fail for want of any.
-    if name == key or name.starts_with("{key}.") { _ = Storage.set(:local, name, none) }
-  }
+  shelf.remove(whom)
+  _ = catch_up()
 }

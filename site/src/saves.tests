@@ -128,6 +128,15 @@ test "a field that a later version added isn't damage" {
   expect not tab.is_visible(notice) and choices(tab)[0] == "Go on from maze 11"
 }
 
+test "a sound save is copied only if the next would lose a later version's fields" {
+  has_later_field = each(true, false)
+  save = if has_later_field { sound_save.replace(`"look"`, `"wait":9,"look"`) } else { sound_save }
+  tab = open_save(save)
+  tab.click("Go on from maze 11")
+  answer(tab, "North")
+  expect is_set_aside(tab, save) == has_later_field
+}
+
 test "the notice stays until OK is pressed, and comes back only for new damage" {
   set_time_limit(120s)
   tab = open_save(b_is_damaged)
@@ -204,15 +213,17 @@ test "while there's no room to set the damaged text aside, it stays, and the gam
   }
 
   expect heading(tab) == "Maze 13 of 32" and tab.stored(:local, "logbook") == b_is_damaged
+  expect tab.is_visible("Your changes couldn't be saved on this device.")
   tab.set_storage_full(false)
   answer(tab, "North")
+  expect not tab.is_visible("Your changes couldn't be saved on this device.")
   tab.reload()
   expect tab.is_visible(notice) and choices(tab)[0] == "Go on from maze 14"
   expect is_set_aside(tab, b_is_damaged)
 }
 
-fn saved_games(tab: BrowserTab) -> List<Game>? {
-  json.try_decode<Logbook>(try tab.stored(:local, "logbook"))?.finished
+fn saved_games(tab: BrowserTab, key: Str = "logbook") -> List<Game>? {
+  json.try_decode<Logbook>(try tab.stored(:local, key))?.finished
 }
 
 fn is_set_aside(tab: BrowserTab, text: Str) -> Bool {
@@ -326,8 +337,13 @@ test "whatever has been saved, set aside or refused, no answer outlasts Forget t
     // Nor does a later save bring any back.
     tab.set_storage_full(false)
     tab.click("Start")
-    expect keys_with_answers(tab) == [] and saved_games(tab) == []
-    tab.click("Home")
+    expect keys_with_answers(tab) == []
+    [key] = tab.stored_keys(:local).filter(key => key.starts_with("player."))
+      else panic("It isn't just the new Player 1 that's saved.")
+    expect saved_games(tab, key: key) == []
+
+    // The next pass is with a save from before there were players again.
+    tab.store(:local, key, none)
   }
 
   expect tab.stored(:local, "logbooks of another page") == "theirs"

@@ -1,9 +1,10 @@
 // What the game has learned about the player's eye.
-import widgets/dialog
 import widgets/tabs
 import ../play
+import ../player_list { ask_to_forget }
 import ../rules/findings { Findings }
 import ../rules/game { Game }
+import ../saves
 import ../welcome { start_game }
 import ../words { game_name, seconds }
 import ./costs { Costs, Speed }
@@ -57,15 +58,11 @@ pub view Report(games: [Game], picked: Game) {
     <Kinds trials={@trials}/>
     <footer>
       <small class="muted">"Your games are kept only in this browser."</small>
-      <button class="ghost small" on.click={await forget()}>"Forget my games"</button>
+      <button class="ghost small" on.click={await ask_to_forget(saves.player)}>
+        "Forget my games"
+      </button>
     </footer>
   </div>
-}
-
-fn forget() {
-  if await dialog.confirm("Forget all your games?", accept: "Forget them", is_destructive: true) {
-    play.forget()
-  }
 }
 
 view Results(games: [Game]) {

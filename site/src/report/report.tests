@@ -190,7 +190,9 @@ test "playing again from an old report asks before it drops an unfinished game" 
 
 test "games are forgotten only when that's confirmed" {
   tab = open_report(games_by([wary]))
+  expect tab.texts(css(".who")) == ["Player 1 is playing"]
   tab.click("Forget my games")
+  expect tab.is_visible("Forget Player 1?")
   tab.press("escape")
   tab.reload()
   tab.click("See your last report")

@@ -30,7 +30,7 @@ spec fn keeps_finished_games(was: [Game], now: [Game]) -> Bool {
   now.starts_with(was) or (was.size == 10 and now.size == 10 and now[..9] == was[1..])
 }
 
-pub Logbook is Json
+pub Logbook is Json { is_saved = true }
 
 pub fn Logbook.new() -> Logbook { Logbook { finished: [], unfinished: none } }
 
