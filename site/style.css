@@ -2,6 +2,7 @@
 @import "./styles/frame.css";
 @import "./styles/stage.css";
 @import "./styles/panel.css";
+@import "./styles/players.css";
 @import "./styles/report.css";
 @import "./styles/small-screens.css";
 

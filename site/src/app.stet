@@ -3,7 +3,7 @@ import widgets/dialog
 import widgets/shortcuts { Command, Keys }
 import widgets/toasts
 import ./play
-import ./player_list { WhoIsPlaying }
+import ./player_list { PlayersButton, WhoIsPlaying }
 import ./playing { Playing }
 import ./report/replays { MissingReplay, Replays }
 import ./report/report { Report }
@@ -48,6 +48,9 @@ claim never uses play.dismiss_notice except [welcome.Notice]
 claim never uses Storage.set except [
   play.open,
   play.try_start,
+  saves.choose,
+  saves.add_player,
+  saves.rename,
   saves.forget,
   play.dismiss_notice,
   sound.toggle,
@@ -130,7 +133,9 @@ view Page() {
 
 view Toolbar() {
   <nav class="toolbar" aria-label="Game">
-    if play.screen != :welcome {
+    if play.screen == :welcome {
+      <PlayersButton/>
+    } else {
       <button class="ghost small" on.click={play.go_home()}>
         <Icon name={icons.house}/>"Home"
       </button>

@@ -1,5 +1,5 @@
 import test_tabs { BrowserTab, css }
-import ./driver { answer, open_page, wait_for_mist }
+import ./driver { answer, open_page, rename_player, wait_for_mist, who }
 import ./report/report { games_by, open_report }
 import ./rules/eye { Eye }
 import ./sight { canvas_of }
@@ -27,6 +27,27 @@ test "a game needs no scrolling on a phone, a tablet or a laptop" {
   }
 
   expect not tab.overflows_horizontally(css("html"))
+}
+
+test "a name of 20 wide letters shows on every screen of a phone, and pushes nothing out of view" {
+  set_time_limit(120s)
+  name = "W".repeat(20)
+  tab = open_report(games_by([Eye { bearings: 200.0, pace: 30.0, bend: 80.0, fork: 120.0 }]))
+  tab.resize(360, 640)
+  tab.click("Home")
+  rename_player(tab, "Player 1", name)
+  for (button, target) in [
+    ("Players", "Add player"),
+    ("Forget {name}", "Forget them"),
+    ("Cancel", "Close"),
+    ("Close", "Start"),
+    ("See your last report", "Home"),
+    ("Play again", "Next maze"),
+  ] {
+    tab.click(button)
+    expect is_in_view(tab, target, 360, 640) and is_in_view(tab, css(".who"), 360, 640)
+    expect who(tab) == name and not tab.overflows_horizontally(css("html"))
+  }
 }
 
 test "the report opens at its top, and fits the width of a phone" {

@@ -65,3 +65,48 @@ pub fn answer(tab: BrowserTab, gate: Str) {
   tab.click("{gate} gate")
   wait_for_verdict(tab)
 }
+
+pub fn choices(tab: BrowserTab) -> List<Text> { tab.texts(css(".actions button")) }
+
+pub fn score(tab: BrowserTab) -> Text { tab.texts(css(".score dd"))[0] }
+
+pub fn who(tab: BrowserTab) -> Text { tab.texts(css(".who strong")).join("") }
+
+// These start and end on the first screen.
+
+pub fn add_player(tab: BrowserTab, name: Str) {
+  tab.click("Players")
+  tab.type("New player's name", name)
+  tab.click("Add player")
+}
+
+pub fn rename_player(tab: BrowserTab, from: Str, to: Str) {
+  tab.click("Players")
+  tab.click("Rename {from}")
+  tab.type("New name for {from}", to)
+  tab.click("Save name")
+  tab.click("Close")
+}
+
+pub fn switch_to(tab: BrowserTab, name: Str) {
+  tab.click("Players")
+  tab.click("Play as {name}")
+}
+
+pub fn forget_player(tab: BrowserTab, name: Str) {
+  tab.click("Players")
+  tab.click("Forget {name}")
+  tab.click("Forget them")
+  if tab.is_visible("Close") { tab.click("Close") }
+}
+
+pub fn player_names(tab: BrowserTab) -> List<Text> {
+  tab.click("Players")
+  names = tab.texts(css(".players .name"))
+  tab.click("Close")
+  names
+}
+
+pub fn all_stored(tab: BrowserTab) -> List<(Text, Text?)> {
+  tab.stored_keys(:local).map(key => (key, tab.stored(:local, key)))
+}

@@ -65,10 +65,43 @@ pub fn change<R: Owned>(whose: Id, make_change: pure fn(edit Logbook) -> R) -> R
   some(outcome)
 }
 
+pub fn choose(id: Id) {
+  _ = catch_up()
+  chosen = @roster.players.first_where(other => other.id == id) else return
+  shelf.put(chosen_key, json.encode(id))
+  take_up(chosen)
+}
+
+pub fn add_player(typed: Str) {
+  _ = catch_up()
+  id = @roster.add(typed, id_step())
+  save_names()
+  choose(id)
+}
+
+pub fn rename(id: Id, typed: Str) {
+  _ = catch_up()
+  @roster.rename(id, typed)
+  save_names()
+  _ = catch_up()
+}
+
+// That includes each "Player N" who has no name saved, or N would change as other names do.
+fn save_names() {
+  claim before shelf.put(key, _) { key.ends_with(".name") }
+
+  for named in @roster.players {
+    (key, text) = (name_key(named.id), named.name_text())
+    if shelf.get(key) != text { shelf.put(key, text) }
+  }
+}
+
 pub fn forget(whom: Id) {
   claim shelf.remove(whom) called
   claim before shelf.remove(removed) { removed == whom }
 
+  _ = catch_up()
+  save_names()
   shelf.remove(whom)
   _ = catch_up()
 }

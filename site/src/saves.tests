@@ -2,7 +2,7 @@
 import json
 import random
 import test_tabs { BrowserTab, css }
-import ./driver { answer, heading, open_page, wait_for_mist }
+import ./driver { all_stored, answer, choices, heading, open_page, score, wait_for_mist }
 import ./rules/damage { Damage, damaged, save_of, with_first }
 import ./rules/game { Game }
 import ./rules/logbook { Logbook }
@@ -31,10 +31,6 @@ fn open_save(text: Str) -> BrowserTab {
   tab.reload()
   tab
 }
-
-fn choices(tab: BrowserTab) -> List<Text> { tab.texts(css(".actions button")) }
-
-fn score(tab: BrowserTab) -> Text { tab.texts(css(".score dd"))[0] }
 
 // The whole report, with the games counted together.
 fn pooled_report(tab: BrowserTab, games: Int) -> List<Text> {
@@ -271,10 +267,6 @@ test "whichever games are damaged, the others are kept, the page says so and the
   }
 
   for save in damaged_saves { expect is_set_aside(tab, save) }
-}
-
-fn all_stored(tab: BrowserTab) -> List<(Text, Text?)> {
-  tab.stored_keys(:local).map(key => (key, tab.stored(:local, key)))
 }
 
 fn keys_with_answers(tab: BrowserTab) -> List<Text> {

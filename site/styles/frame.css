@@ -10,3 +10,6 @@ main {
   padding: var(--gutter);
   background: radial-gradient(120% 90vh at 25% 0%, #2c3b24, var(--dusk) 75%) var(--dusk);
 }
+
+/* The one toast has its own Dismiss button, so it needs no cross. */
+.toast button[aria-label] { display: none }

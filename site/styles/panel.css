@@ -36,14 +36,9 @@ main :where(p, h2, ol) { margin-block: 0 }
 .footnote { text-align: center; font-size: 0.9rem }
 
 .toolbar { display: flex; align-items: center; margin-inline: -0.6rem }
-.toolbar button { flex: none; color: #c4c7b0 }
-.toolbar button:not(:hover) { background: none }
+.toolbar > button { flex: none; color: #c4c7b0 }
+.toolbar > button:not(:hover) { background: none }
 .toolbar .end { margin-left: auto }
-
-/* A name is shown whole and just as it was typed, however wide it is. */
-.who { flex: 1; font-size: 0.875rem; line-height: 1.15; text-align: center; color: #c4c7b0 }
-.who strong { color: #fff3d1 }
-.who, dialog { overflow-wrap: anywhere; white-space: pre-wrap }
 
 button.large { min-height: 3.2rem; font-size: 1.1rem; font-weight: 600; gap: 0.8rem }
 button.primary:enabled { background: var(--gold); color: #2c1d05 }

@@ -1,6 +1,6 @@
 import json
 import test_tabs { BrowserTab, css, wait }
-import ../driver { heading, listed_games, open_page }
+import ../driver { heading, listed_games, open_page, score }
 import ../rules/damage { save_of }
 import ../rules/game { Game }
 import ../rules/players { game_g, game_q, game_s, game_with }
@@ -17,8 +17,6 @@ fn open_report_of(games: [Game]) -> BrowserTab {
 }
 
 fn open_tabs(tab: BrowserTab) -> List<Text> { tab.texts(css("[role=tab][aria-selected=true]")) }
-
-fn score(tab: BrowserTab) -> Text { tab.texts(css(".score dd"))[0] }
 
 test "the report lists the games newest first, and shows the one that's picked" {
   tab = open_report_of([game_s, game_g, game_q])

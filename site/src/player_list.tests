@@ -1,0 +1,127 @@
+import json
+import test_tabs { BrowserTab, css, role }
+import ./driver {
+  add_player, all_stored, answer, choices, forget_player, heading, listed_games, open_page,
+  player_names, rename_player, score, switch_to, who,
+}
+import ./rules/damage { save_of }
+import ./rules/players { game_g, game_q, game_s, game_with }
+
+with test_tabs
+
+const early_save = save_of(
+  [game_s, game_g, game_q].map(game => json.encode(game)),
+  json.encode(game_with(seed: 4, right: 7, wrong: 3)),
+)
+
+fn open_with_ann_and_ben() -> BrowserTab {
+  tab = open_page()
+  tab.store(:local, "logbook", early_save)
+  rename_player(tab, "Player 1", "Ann")
+  add_player(tab, "  Ben ")
+  tab
+}
+
+test "a first visit has Player 1, who stays when another is added" {
+  tab = open_page()
+  expect who(tab) == "Player 1" and player_names(tab) == ["Player 1"]
+  expect tab.stored_keys(:local).is_empty()
+  add_player(tab, "Ben")
+  tab.reload()
+  expect who(tab) == "Ben" and player_names(tab) == ["Player 1", "Ben"]
+}
+
+test "the games that were saved before there were players are Player 1's" {
+  tab = open_page()
+  tab.store(:local, "logbook", early_save)
+  tab.reload()
+  expect who(tab) == "Player 1" and choices(tab)[0] == "Go on from maze 11"
+  expect tab.count(css(".notice")) == 0
+  tab.click("See your last report")
+  expect listed_games(tab).size == 3 and who(tab) == "Player 1"
+}
+
+test "a player who's added has games of their own, and the other's are as they were" {
+  set_time_limit(300s)
+  tab = open_with_ann_and_ben()
+  expect who(tab) == "Ben" and choices(tab) == ["Start"]
+  tab.click("Start")
+  expect heading(tab) == "Maze 1 of 32" and who(tab) == "Ben"
+  for _ in 0..32 {
+    answer(tab, "North")
+    tab.press("space")
+  }
+
+  expect who(tab) == "Ben" and score(tab).ends_with(" of 32") and tab.count(role(:tab)) == 0
+  expect all_stored(tab).count(((_, text)) => text?.contains(`"number":1}`) == true) == 1
+
+  tab.reload()
+  expect who(tab) == "Ben"
+  switch_to(tab, "Ann")
+  expect choices(tab)[0] == "Go on from maze 11"
+  tab.click("See your last report")
+  tab.click("Last 3 games")
+  expect score(tab) == "60 of 96"
+}
+
+test "a name that's refused says why, and changes nothing" {
+  tab = open_with_ann_and_ben()
+  before = all_stored(tab)
+  tab.click("Players")
+  for (name, why) in [
+    ("ann", "Another player already has that name."),
+    ("   ", "A name needs at least one character that isn't a space."),
+    ("x".repeat(21), "A name can have 20 characters at most."),
+  ] {
+    tab.type("New player's name", name)
+    expect tab.count(role(:alert)) == 0
+    tab.click("Add player")
+    expect tab.texts(role(:alert)) == [why]
+  }
+
+  tab.click("Rename Ben")
+  tab.type("New name for Ben", "ANN")
+  tab.press("enter")
+  expect tab.texts(role(:alert)) == ["Another player already has that name."]
+  expect all_stored(tab) == before and who(tab) == "Ben"
+
+  tab.type("New name for Ben", "BEN")
+  tab.press("enter")
+  expect tab.texts(css(".players .name")) == ["Ann", "BEN"] and who(tab) == "BEN"
+}
+
+test "a name shows just as it was typed, and a ninth player is refused" {
+  tab = open_with_ann_and_ben()
+  added: List<Text> = ["<b>Cy</b>", "Zed", "Di", "8", "\"Em\"", "Al"]
+  for name in added {
+    add_player(tab, name)
+    expect who(tab) == name
+  }
+
+  add_player(tab, "Ida")
+  expect tab.texts(role(:alert)) == ["There can be 8 players at most. Forget one to make room."]
+  tab.click("Close")
+  tab.reload()
+  expect player_names(tab) == ["Ann", "Ben"] + added and who(tab) == "Al"
+}
+
+test "spaces and arrow keys work in the name's box, and open no gate" {
+  tab = open_page()
+  _ = tab.bounding_box("Players")  // This needs Chromium, which moves the caret.
+  tab.click("Players")
+  tab.focus("New player's name")
+  for key in ["a", "c", "left", "space", "b", "right", "d", "down", "up"] { tab.press(key) }
+  expect tab.value("New player's name") == "a bcd" and tab.count(css(".gate.opened")) == 0
+}
+
+test "forgetting another player keeps this one, and forgetting this one brings up the first" {
+  tab = open_with_ann_and_ben()
+  for name in ["Cy", "Di"] { add_player(tab, name) }
+  forget_player(tab, "Cy")
+  expect who(tab) == "Di"
+  forget_player(tab, "Di")
+  for _ in 0..2 {
+    expect who(tab) == "Ann" and player_names(tab) == ["Ann", "Ben"]
+    tab.reload()
+  }
+}
