@@ -1,0 +1,285 @@
+// Several players in one browser: in several tabs, with damage, and with the storage full.
+import json
+import test_tabs { BrowserTab, TabStorageArea, css }
+import ./driver {
+  add_player, all_stored, answer, choices, forget_player, heading, listed_games, open_page,
+  player_names, prompt, rename_player, switch_to, wait_for_mist, who,
+}
+import ./rules/damage { save_of, with_short_look }
+import ./rules/estimate { next_look }
+import ./rules/game { Game, Trial }
+import ./rules/keys { logbook_key, name_key }
+import ./rules/logbook { Logbook }
+import ./rules/players { game_g, game_q, game_s, game_with }
+import ./words { seconds }
+
+with test_tabs
+
+// Ann's is the save from before there were players.
+const ann = 0
+const ben = 5
+
+fn save_with(finished: [Game], unfinished: Game? = none) -> Text {
+  save_of(finished.map(game => json.encode(game)), unfinished.map(game => json.encode(game)))
+}
+
+fn store_player(tab: BrowserTab, id: Id, name: Str, save: Str) {
+  tab.store(:local, name_key(id), `{"name":` + json.quote(name) + "}")
+  tab.store(:local, logbook_key(id), save)
+}
+
+fn open_with(anns: Str, bens: Str) -> BrowserTab {
+  tab = open_page()
+  store_player(tab, ann, "Ann", anns)
+  store_player(tab, ben, "Ben", bens)
+  tab.reload()
+  tab
+}
+
+fn games_in(tab: BrowserTab) -> List<Text> {
+  tab.click("See your last report")
+  names = tab.texts(css(".history .row-link"))
+  tab.click("Home")
+  names
+}
+
+fn three_games(first_seed: Int) -> List<Game> {
+  List.filled_by(3, i => game_with(u32(first_seed + i), right: 20 + i, wrong: 12 - i))
+}
+
+const ten_answers = game_with(seed: 4, right: 7, wrong: 3)
+
+fn expect_first_look_from(carried: [Trial], tab: BrowserTab, player: Id) {
+  logbook = json.decode<Logbook>(tab.stored(:local, logbook_key(player)) else "")
+  order = logbook.unfinished?.next_order() else panic("No game has started.")
+  expect tab.texts(css(".tally dd"))[2] == seconds(F64(next_look(carried, order.recipe)))
+  tab.click("Home")
+}
+
+test "each player's looks carry on from their own latest game, whichever is in the report" {
+  tab = open_with(save_with([game_s, game_q]), save_with([]))
+  store_player(tab, 9, "Cy", save_with([game_q, game_g]))
+  tab.click("See your last report")
+  tab.click("Game 1")
+  tab.click("Play again")
+  expect_first_look_from(game_q.trials, tab, ann)
+  for (id, name) in [(ben, "Ben"), (9, "Cy")] {
+    switch_to(tab, name)
+    tab.click("Start")
+    expect_first_look_from([], tab, id)
+  }
+}
+
+const pinned_logbook: Str = embed "report/pinned-logbook.json"
+
+test "an eleventh game pushes out only its own player's first, and the others still replay" {
+  set_time_limit(120s)
+  var games = List.filled_by(10, i => game_with(u32(i), right: 20, wrong: 12))
+  games[3] = json.decode<Logbook>(pinned_logbook).finished[0]
+  tab = open_with(save_with(games, game_with(11, right: 31, wrong: 0)), save_with([game_s, game_q]))
+  tab.click("Go on from maze 32")
+  answer(tab, "North")
+  tab.click("See your report")
+  expect tab.texts(css(".history .row-link")) == List.filled_by(10, i => "Game {11 - i}")
+
+  tab.click("Game 4")
+  trials = games[3].trials
+  longest_miss = trials.filter(trial => not trial.is_right()).map(trial => trial.look).max()
+  worst = trials.find_where(trial => not trial.is_right() and trial.look == longest_miss)
+    else panic("None was missed.")
+  for step in 0..32 {
+    maze = (worst + step) % 32
+    gate = ["North", "East", "South", "West"][maze % 4]
+    expect tab.texts(css(".caption p"))[0].starts_with("Maze {maze + 1} had")
+    expect tab.attribute(css(".gate.opened"), "aria-label") == "{gate} gate"
+    tab.click("Later maze")
+  }
+
+  tab.click("Home")
+  switch_to(tab, "Ben")
+  tab.click("See your last report")
+  expect listed_games(tab) == ["Game 2 | 24 of 32 | 25.6", "Game 1 | 24 of 32 | 7.3"]
+}
+
+test "another player's moves don't end a round, but being forgotten does" {
+  set_time_limit(300s)
+  first = open_with(save_with([], ten_answers), save_with([]))
+  first.click("Go on from maze 11")
+  wait_for_mist(first)
+
+  second = open_page()
+  switch_to(second, "Ben")
+  second.click("Start")
+  for _ in 0..3 {
+    answer(second, "North")
+    second.click("Next maze")
+  }
+
+  second.click("Home")
+  rename_player(second, "Ben", "Benjamin")
+  expect prompt(first) == "Which gate?" and who(first) == "Ann"
+  answer(first, "North")
+  first.click("Next maze")
+  wait_for_mist(first)
+  expect heading(first) == "Maze 12 of 32" and choices(second)[0] == "Go on from maze 4"
+
+  forget_player(second, "Ann")
+  add_player(second, "Ann")
+  expect who(first) == "Benjamin" and choices(first)[0] == "Go on from maze 4"
+  first.press("up")
+  first.reload()
+  expect who(first) == "Ann" and choices(first) == ["Start"]
+}
+
+test "a tab that slept while its player was forgotten gives the answer to nobody" {
+  same_game = save_with([], ten_answers)
+  tab = open_with(same_game, same_game)
+  tab.click("Go on from maze 11")
+  wait_for_mist(tab)
+  for key in [logbook_key(ann), name_key(ann)] { tab.store(:local, key, none, is_heard: false) }
+  tab.store(:local, name_key(ben), `{"name":"Ann"}`, is_heard: false)
+  before = all_stored(tab)
+  tab.press("up")
+  expect all_stored(tab) == before and choices(tab)[0] == "Go on from maze 11"
+}
+
+test "a yes that was meant for a forgotten player costs the next one nothing" {
+  same_game = save_with([game_q], ten_answers)
+  tab = open_with(same_game, same_game)
+  (button, yes) = each(("Play again", "New game"), ("Forget my games", "Forget them"))
+  tab.click("See your last report")
+  tab.click(button)
+  is_heard = each(true, false)
+  for key in [logbook_key(ann), name_key(ann)] { tab.store(:local, key, none, is_heard: is_heard) }
+  before = all_stored(tab)
+  tab.click(yes)
+  expect all_stored(tab) == before and who(tab) == "Ben" and choices(tab)[0] == "Go on from maze 11"
+}
+
+test "two tabs of a first visit have the same Player 1, and the same new one after forgetting" {
+  set_time_limit(120s)
+  (first, second) = (open_page(), open_page())
+  for _ in 0..2 {
+    first.click("Start")
+    answer(first, "North")
+    expect choices(second)[0] == "Go on from maze 2" and player_names(second) == ["Player 1"]
+    forget_player(second, "Player 1")
+    expect choices(first) == ["Start"] and first.stored_keys(:local).is_empty()
+  }
+}
+
+// In any of the browser's stores.
+fn is_anywhere(tab: BrowserTab, text: Str) -> Bool {
+  TabStorageArea.all.any(area => {
+    tab.stored_keys(area).any(key => "{key} {tab.stored(area, key) else ""}".contains(text))
+  })
+}
+
+test "forgetting a player removes all of theirs and none of another's, with the storage full" {
+  set_time_limit(120s)
+  tab = open_with(
+    save_with(three_games(1)),
+    with_short_look(save_with([game_g] + three_games(20)), game: 1),
+  )
+  rename_player(tab, "Ben", "Benjamin")
+  switch_to(tab, "Benjamin")
+  tab.click("OK")
+  bens_look = `"look":3110,`
+  expect all_stored(tab).count(((_, text)) => text?.contains(bens_look) == true) == 2
+  tab.set_storage_full(true)
+
+  before = all_stored(tab)
+  tab.click("See your last report")
+  tab.click("Forget my games")
+  expect tab.is_visible("Forget Benjamin?")
+  tab.click("Cancel")
+  expect all_stored(tab) == before and is_anywhere(tab, "Benjamin")
+
+  tab.click("Forget my games")
+  tab.click("Forget them")
+  tab.reload()
+  expect not is_anywhere(tab, "Ben") and not is_anywhere(tab, bens_look)
+  expect player_names(tab) == ["Ann"] and tab.stored(:local, "logbook") == save_with(three_games(1))
+
+  forget_player(tab, "Ann")
+  for _ in 0..2 {
+    expect player_names(tab) == ["Player 1"] and choices(tab) == ["Start"]
+    expect not is_anywhere(tab, "Ann") and not is_anywhere(tab, `"look"`)
+    tab.reload()
+  }
+}
+
+test "with the storage full, switching drops nothing, and it's all saved once there's room" {
+  set_time_limit(120s)
+  tab = open_with(save_with([], ten_answers), save_with([]))
+  tab.set_storage_full(true)
+  tab.click("Go on from maze 11")
+  answer(tab, "North")
+  tab.click("Home")
+  add_player(tab, "Cy")
+  switch_to(tab, "Ann")
+  expect choices(tab)[0] == "Go on from maze 12"
+  tab.set_storage_full(false)
+  switch_to(tab, "Ben")
+  tab.reload()
+  expect player_names(tab) == ["Ann", "Ben", "Cy"]
+  switch_to(tab, "Ann")
+  expect choices(tab)[0] == "Go on from maze 12"
+}
+
+test "an answer that there was no room for doesn't bring back a forgotten player" {
+  set_time_limit(120s)
+  first = open_page()
+  add_player(first, "Ben")
+  second = open_page()
+  first.set_storage_full(true)
+  first.click("Start")
+  answer(first, "North")
+  first.set_storage_full(false)
+  forget_player(second, "Ben")
+  expect who(first) == "Player 1"
+  first.click("Start")
+  expect player_names(second) == ["Player 1"] and not is_anywhere(first, `"look"`)
+}
+
+test "damage to a game brings the notice to just its own player" {
+  set_time_limit(120s)
+  tab = open_with(
+    save_with(three_games(1), ten_answers),
+    with_short_look(save_with(three_games(20)), game: 2),
+  )
+  expect games_in(tab) == ["Game 3", "Game 2", "Game 1"] and tab.count(css(".notice")) == 0
+  tab.click("Go on from maze 11")
+  answer(tab, "North")
+  tab.reload()
+  expect tab.count(css(".notice")) == 0
+  switch_to(tab, "Ben")
+  expect games_in(tab) == ["Game 3", "Game 1"] and tab.count(css(".notice")) == 1
+}
+
+test "a player whose name can't be read keeps their games, with no notice" {
+  tab = open_with(save_with(three_games(1)), save_with(three_games(20)))
+  tab.store(:local, name_key(ben), each(some(`{"name":7}`), some(`{"na`), none))
+  switch_to(tab, "Player 1")
+  expect games_in(tab) == ["Game 3", "Game 2", "Game 1"] and tab.count(css(".notice")) == 0
+}
+
+test "such a player keeps their N when a lower one comes free" {
+  tab = open_with(save_with([]), save_with([]))
+  for id in [ann, ben] { tab.store(:local, name_key(id), "") }
+  if each(true, false) {
+    forget_player(tab, "Player 1")
+  } else {
+    rename_player(tab, "Player 1", "Ann")
+  }
+
+  tab.reload()
+  expect player_names(tab).last() == "Player 2"
+}
+
+test "a save that's cut short costs no name, and no other player's games" {
+  tab = open_with(save_with(three_games(1)), save_with(three_games(20)).first_bytes(5000))
+  expect games_in(tab).size == 3
+  switch_to(tab, "Ben")
+  expect choices(tab) == ["Start"] and tab.count(css(".notice")) == 1
+}
