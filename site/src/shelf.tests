@@ -1,5 +1,6 @@
 // Several players in one browser: in several tabs, with damage, and with the storage full.
 import json
+import random
 import test_tabs { BrowserTab, TabStorageArea, css }
 import ./driver {
   add_player, all_stored, answer, choices, forget_player, heading, listed_games, open_page,
@@ -282,4 +283,89 @@ test "a save that's cut short costs no name, and no other player's games" {
   expect games_in(tab).size == 3
   switch_to(tab, "Ben")
   expect choices(tab) == ["Start"] and tab.count(css(".notice")) == 1
+}
+
+// A plain model of one player, who is known by their name.
+data Modeled { name: Text, answers: Int = 0 }
+
+// A plain model of one tab. It waits while it has a round under the mist.
+data Seat { tab: BrowserTab, name: Text, is_waiting: Bool = false }
+
+fn expect_as_modeled(seat: Seat, players: [Modeled]) {
+  answers = players.first_where(one => one.name == seat.name)?.answers else panic("They've gone.")
+  expect who(seat.tab) == seat.name
+  if seat.is_waiting {
+    expect heading(seat.tab) == "Maze {answers + 1} of 32" and prompt(seat.tab) == "Which gate?"
+  } else {
+    expect choices(seat.tab)[0]
+      == if answers == 0 { "Start" } else { "Go on from maze {answers + 1}" }
+  }
+}
+
+test "whatever two tabs do, each has the player and the answers that a plain model gives" {
+  set_time_limit(400s)
+  var rng = random.new(each(1, 2))
+  var players: List<Modeled> = [Modeled { name: "Player 1" }], last_chosen: Text? = none
+  var seats = List.filled_by(2, _ => Seat { tab: open_page(), name: "Player 1" })
+  for step in 0..40 {
+    (at, picked) = (rng.below(2), rng.below(players.size))
+    (tab, playing, name) = (seats[at].tab, copy seats[at].name, copy players[picked].name)
+    if seats[at].is_waiting {
+      // A round is often left waiting, so that the other tab's moves can meet it.
+      if rng.chance(0.5) { continue }
+      tab.press("up")
+      tab.click("Home")
+      for edit one in players { one.answers += Int(one.name == playing) }
+      for edit seat in seats { seat.is_waiting = seat.is_waiting and seat.name != playing }
+    } else {
+      match rng.below(7) {
+        0 if players.size < 8 => {
+          add_player(tab, "Added {step}")
+          players.push(Modeled { name: "Added {step}" })
+          (seats[at].name, last_chosen) = ("Added {step}", "Added {step}")
+        }
+        1 => {
+          switch_to(tab, name)
+          (seats[at].name, last_chosen) = (copy name, copy name)
+        }
+        2 => {
+          rename_player(tab, name, "Renamed {step}")
+          players[picked].name = "Renamed {step}"
+          for edit seat in seats {
+            if seat.name == name { seat.name = "Renamed {step}" }
+          }
+
+          if last_chosen == name { last_chosen = "Renamed {step}" }
+        }
+        3 => {
+          forget_player(tab, name)
+          _ = players.remove(picked)
+          if players.is_empty() { players.push(Modeled { name: "Player 1" }) }
+          for edit seat in seats {
+            if seat.name == name { seat = Seat { tab: seat.tab, name: players[0].name } }
+          }
+
+          if last_chosen == name { last_chosen = none }
+        }
+        4 => {
+          tab.reload()
+          seats[at].name = last_chosen else players[0].name
+        }
+        else => {
+          // Start deals a new game, which ends the other tab's first round of the old one.
+          if choices(tab)[0] == "Start" {
+            for edit seat in seats { seat.is_waiting = seat.is_waiting and seat.name != playing }
+          }
+
+          tab.click(css(".actions .primary"))
+          wait_for_mist(tab)
+          seats[at].is_waiting = true
+        }
+      }
+    }
+
+    for seat in seats { expect_as_modeled(seat, players) }
+  }
+
+  expect player_names(open_page()) == players.map(one => one.name)
 }
