@@ -28,7 +28,9 @@ claim never uses Logbook.record except [play.open]
 claim never uses Showing.open except [play.open]
 
 // Answers are lost only after a yes.
-claim before saves.forget(_) { dialog.confirm returned true }
+claim before saves.forget(whom) {
+  any player_list.agrees_to_forget(player) returned true { player.id == whom }
+}
 
 claim before Logbook.start(logbook, _) {
   logbook.at_stake().is_empty()

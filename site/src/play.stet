@@ -22,6 +22,8 @@ pub live can_go_on = @screen == :playing and (@verdict is not none or @round.sta
 // What's showing keeps in step with what's saved.
 tested claim if @screen == :report { @reported is some(game) and @logbook.finished.has(game) }
 
+tested claim if @screen == :playing { @showing.dealt_to == saves.player.id }
+
 tested claim if @screen == :playing {
   if @round.stage is :flooding(gate) {
     @logbook.latest_trials().last() is some(trial)
@@ -69,11 +71,16 @@ pub fn try_start(player: Id, given_up: [Trial]) -> Bool {
 }
 
 pub fn open(gate: Side) {
+  // The answer goes to the logbook of the player whose maze it was.
+  claim before saves.change(whose, _) {
+    any Showing.open(opened, _) returned some(_) { opened.dealt_to == whose }
+  }
+
   if not @showing.can_open_gate() { return }
   sound.trickle()
-  if @showing.open(gate) is some(trial) {
-    _ = saves.change(saves.player.id, logbook => logbook.record(trial))
-  }
+  trial = @showing.open(gate) else return
+  player = @showing.dealt_to else panic("An answer's maze is nobody's.")
+  _ = saves.change(player, logbook => logbook.record(trial))
 }
 
 pub fn go_on() {
@@ -83,7 +90,7 @@ pub fn go_on() {
 // The seed is new each time, so a round that's dealt again never has a maze that's been seen.
 pub fn deal() {
   game = @logbook.unfinished else return show_report()
-  @showing = Showing.next_round(game, new_seed(), @logbook.finished)
+  @showing = Showing.next_round(game, new_seed(), saves.player.id, @logbook.finished)
   sound.sprout()
 }
 

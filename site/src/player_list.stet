@@ -130,15 +130,12 @@ fn explanation(refusal: Refusal) -> Text {
 
 // The question is about this player, whoever is playing by the time that it's answered.
 pub fn ask_to_forget(player: Player) {
-  claim before saves.forget(whom) { whom == player.id }
+  if await agrees_to_forget(player) { saves.forget(player.id) }
+}
+
+fn agrees_to_forget(player: Player) -> Bool {
+  claim not result or dialog.confirm returned true
 
   detail = "Their name and all of their games will be removed from this browser."
-  if await dialog.confirm(
-    "Forget {player.name}?",
-    detail,
-    accept: "Forget them",
-    is_destructive: true,
-  ) {
-    saves.forget(player.id)
-  }
+  await dialog.confirm("Forget {player.name}?", detail, accept: "Forget them", is_destructive: true)
 }

@@ -29,6 +29,12 @@ pub fn owner(key: Str) -> Id? {
   if key == logbook_key(id) or key.starts_with("{logbook_key(id)}.") { id } else { none }
 }
 
+// So no two players share a key, and forgetting one asks for all of their keys and no others.
+pub proof fn keys_are_their_own(id: Id, key: Str) {
+  claim owner(logbook_key(id)) == id and owner(name_key(id)) == id
+  claim if key.starts_with("{logbook_key(id)}.") { owner(key) == id }
+}
+
 // Their owners, in the order that they were added.
 pub fn owners(keys: [Text]) -> List<Id> {
   var ids = List<Id>()

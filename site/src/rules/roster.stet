@@ -25,6 +25,7 @@ pub type Refusal = blank | too_long | taken | too_many | forgotten
 pub type Roster { pub readonly players: List<Player> }
   claim not @players.is_empty()
   claim are_told_apart(@players)
+  claim every method { @players.size <= max(8, old @players.size) }
 
 spec fn are_told_apart(players: [Player]) -> Bool {
   every later in 0..players.size {
@@ -119,14 +120,22 @@ pub fn Roster.add(edit self, typed: Str, step: u32) -> Id {
 }
 
 pub fn Roster.rename(edit self, id: Id, typed: Str) {
+  spec name = unicode.trim(typed)
   claim if fails { identical(self, old self) }
+  claim if old @players.find_where(player => player.id == id) is some(at) {
+    succeeds
+      == (not name.is_empty()
+        and Name.of(name) is not none
+        and every i, other in old @players { i == at or not are_alike(other.name, name) })
+  }
+
   claim @players.size == old @players.size
   claim every i, player in old @players {
     @players[i].id == player.id and (player.id == id or @players[i] == player)
   }
 
   claim if succeeds {
-    any player in @players { player.id == id and player.name == unicode.trim(typed) }
+    any player in @players { player.id == id and player.name == name }
   }
 
   at = @players.find_where(player => player.id == id) else fail Refusal.forgotten

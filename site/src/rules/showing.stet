@@ -8,6 +8,7 @@ import ./grower { grow }
 import ./layout { Rank }
 import ./maze { Order }
 import ./recipe { Recipe }
+import ./roster { Id }
 import ./round { Round }
 
 pub type Screen = welcome | playing | report
@@ -17,6 +18,7 @@ pub type Screen = welcome | playing | report
 pub type Showing {
   pub readonly screen: Screen,
   pub readonly round: Round,
+  pub readonly dealt_to: Id? = none,
   pub readonly game: Game? = none,
   pub readonly replayed: Int = 0,
   pub readonly is_replay_missing: Bool = false,
@@ -24,6 +26,10 @@ pub type Showing {
   // A game's maze is never left on show, and no other maze has a look or can be answered.
   claim @is_replay_missing or (@round.look is not none) == (@screen == :playing)
   claim if @screen == :report { 0 <= @replayed < @answers().size } else { not @is_replay_missing }
+
+  // A maze that can be answered is one player's, and never becomes another's.
+  claim if @screen == :playing { @dealt_to is not none }
+  claim every method { @dealt_to == old @dealt_to }
 
   // The maze beside a caption is that round's, and it's only missing if it has to be.
   claim if @screen == :report {
@@ -48,9 +54,9 @@ pub fn Showing.welcome(rank: Rank, seed: u32) -> Showing {
   Showing { screen: :welcome, round: Round(Order { recipe, rank }, seed, none) }
 }
 
-// The round that's due in an unfinished game, for a player who has `finished` those others.
-pub fn Showing.next_round(game: Game, seed: u32, finished: [Game]) -> Showing {
-  claim result.screen == :playing and result.round.stage == :sprouting
+// The round that's due in an unfinished game, whose player has `finished` those others.
+pub fn Showing.next_round(game: Game, seed: u32, player: Id, finished: [Game]) -> Showing {
+  claim result.screen == :playing and result.round.stage == :sprouting and result.dealt_to == player
   claim result.round.maze.order == game.next_order() and result.round.seed == seed
   claim any next_look(trials, recipe) returned look {
     trials == carried_over(finished) + game.trials
@@ -60,7 +66,7 @@ pub fn Showing.next_round(game: Game, seed: u32, finished: [Game]) -> Showing {
 
   order = game.next_order() else panic("An unfinished game has no rounds left.")
   look = next_look(carried_over(finished) + game.trials, order.recipe)
-  Showing { screen: :playing, round: Round(order, seed, look) }
+  Showing { screen: :playing, round: Round(order, seed, look), dealt_to: player }
 }
 
 // The report opens on the game's worst miss.

@@ -14,7 +14,7 @@ fn patchy_game() -> Game {
 }
 
 fn misted_showing() -> Showing {
-  var showing = Showing.next_round(Game(1), 7, finished: [])
+  var showing = Showing.next_round(Game(1), 7, player: 0, finished: [])
   while showing.round.stage != :misted { showing.advance(100) }
   showing
 }
@@ -52,7 +52,12 @@ test "a maze that's left behind a missing replay can't be answered" {
 // The first look of a game, if its maze is of the easiest kind and if it's of the hardest.
 fn first_looks(finished: [Game]) -> List<Int?> {
   [false, true].map(
-    is_hard => Showing.next_round(game_starting_with(is_hard), 7, finished).round.look
+    is_hard => Showing.next_round(
+      game_starting_with(is_hard),
+      7,
+      player: 0,
+      finished: finished,
+    ).round.look
   )
 }
 
@@ -69,7 +74,7 @@ test "the looks start afresh with no games, or after one that earned no speed" {
 
 test "later looks count this game's answers together with those that were carried over" {
   game = game_with(1, right: 2, wrong: 8)
-  round = Showing.next_round(game, 7, [game_s, game_q]).round
+  round = Showing.next_round(game, 7, player: 0, finished: [game_s, game_q]).round
   recipe = round.maze.order.recipe
   expect round.look == next_look(game_q.trials + game.trials, recipe)
   expect round.look != next_look(game_q.trials, recipe)
