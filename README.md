@@ -33,17 +33,21 @@ Three things must always hold:
 
 ## Saved games
 
+- No two players share a key in the browser's storage. A player's games are under `player.ID`, or `logbook` for the player of an earlier version's save, and their name is under that key with `.name`.
 - Each saved game, finished or not, stands or falls whole. It's damaged if any part of it can't be read, or breaks a rule that a saved game has to keep, such as having 32 answers if it's filed as finished. A maze that can't be replayed isn't damage.
 - A damaged game is left out, and nothing in it is repaired or guessed. The others open in their order. If a damaged save somehow has more than ten sound finished games, the latest ten are kept.
 - Whenever something is left out, the first screen says so to the player who lost it. The notice stays, through reloads and further games, until they press OK or are forgotten. It comes back only for new damage.
 - A player whose name can't be read keeps their sound games, as "Player N" with the lowest free N. That brings no notice.
-- Opening the page saves nothing. Before a save replaces a damaged text, that's set aside in the browser's storage, under `logbook.unread`, then `logbook.unread.2` and so on. If there's no room for it, nothing is saved, and you can still play. The page never reads those copies.
+- Opening the page saves nothing. Before a save replaces a damaged text, that's set aside in the browser's storage, under its key with `.unread`, then `.unread.2` and so on. If there's no room for it, that player's games aren't saved. The page never opens those copies.
+- What there's no room for is held in the tab, which says so, and you can still play and switch. It's tried again with the tab's next save, unless another tab has saved over it or forgotten its player.
 - Forgetting a player removes their name, their save and every copy of it that was ever set aside, even if the storage is full. It leaves the other players and the sound setting alone.
 
 These are the limits:
 
-- If the save can't be split into games, as when its text is cut short or isn't JSON, all of them are left out.
-- Damage that leaves a game within the rules, such as a look of 700 ms that becomes 800, can't be seen. A field with an unknown name is skipped, since a later version may have added it, unless it's a game that stands beside the others. So an answer whose counts or checksum have lost their name is read as an early version's.
+- If a player's save can't be split into games, as when its text is cut short or isn't JSON, all of theirs are left out, and their numbers start again from 1.
+- Damage that leaves a game within the rules, such as a look of 700 ms that becomes 800 or a Game 2 that becomes Game 7, can't be seen. A field with an unknown name is skipped, since a later version may have added it, unless it's a game that stands beside the others. So an answer whose counts or checksum have lost their name is read as an early version's.
+- An earlier version of the page sees only the games under `logbook`, and drops their numbers if it saves. If it saves after that player has been forgotten, its games come up as a "Player N".
+- The limit of eight is checked as a player is added. If more are saved all the same, as when two tabs add one while the storage is full, they're all listed, so that nobody's games are hidden.
 
 ## The rules that it keeps
 
@@ -67,15 +71,19 @@ That the grower always finds such a maze is only tested. The tests ask it for ev
 - A round takes one answer, and only under the mist. By the round's own clock, its maze stands for just its look, and doesn't stand again. A gap of over half a second in the look spoils the round, and then it can't be answered.
 - An answer has its round's seed and look, the counts of its maze's route, and a 32-bit checksum of the maze. While the grower stays as it is, the answer's replay is that very maze. A replay is checked against the checksum every time, and is refused only if that differs.
 - The logbook adds an answer just when it's for the round that's due, and keeps all the others. A finished game never changes, and the logbook drops one only when an eleventh pushes out the oldest.
-- Of the games that a damaged save is split into, just the sound ones are kept, whole and in order, up to ten finished ones. What's kept always has the notice, and no move in a game takes that down. Splitting the text into games is only tested, and so is that the page uses what's kept and shows the notice.
+- A game that's filed gets a higher number than any that's kept. Reading a save keeps each game's answers and its number, and gives a number to a game that has none. Which number that is, and that a lost game's isn't given again, are only tested.
+- Of the games that a damaged save is split into, just the sound ones are kept, with their answers and in order, up to ten finished ones. What's kept always has the notice, and no move in a game takes that down. Splitting the text into games is only tested, and so is that the page uses what's kept and shows the notice.
 - The report's score, best run and quickest find are worked out rightly from the answers. A run never carries on from one game into the next.
+- A round's look is worked out from this game's answers, after those of the latest finished game just if that game's report has an estimate. That the page passes the right player's games is only tested.
+- No two players' names are alike, by Unicode's rules for case. Adding or renaming is refused just when the name breaks a rule, or the player would be a ninth or has gone. A refusal leaves the list as it was, and otherwise only that player changes. Reading the list keeps every player, in order. Which names they get then is only tested.
+- Each of a player's keys belongs to them, and to no other player.
 
 **Proved of the page,** whatever its handlers do. These rely on Stet's model of a page, which is experimental.
 
-- Only opening a gate under the mist, in a game, records an answer, and it's the answer that the round gave. That the page does then save it is only tested.
-- Beside the report, the round on the field has the seed and the checksum of the answer that the caption is for, or else it's marked as missing. That the views draw those two is only tested.
-- The page forgets the games only after a yes in a dialog. A new game drops only the very answers that the player agreed to lose, even if another tab has played since. The dialogs' words are only tested, and a damaged game is left out without asking.
-- Forgetting asks the browser to remove `logbook` and every key that begins with `logbook.`, and never to remove the sound setting. That no answer is then left in the browser is only tested.
+- Only opening a gate under the mist, in a game, records an answer, and it's the answer that the round gave. It's put under no key but that of the player who was dealt the maze. That the page does then save it, and deals to the player whose name shows, is only tested.
+- Beside the report, the round on the field has the seed and the checksum of one of the picked game's answers, the one that the caption is for, or else it's marked as missing. That the views draw those two, and that game's figures, is only tested.
+- The page forgets a player only after a yes in a dialog that was opened for that player. A new game drops only the very answers that the player agreed to lose, even if another tab has played since. The dialogs' words are only tested, and a damaged game is left out without asking.
+- Forgetting asks the browser to remove every key of that player's, and its removals touch no other player's key, nor the sound setting. That neither their name nor an answer is then left in the browser is only tested.
 - Each round is dealt with a seed that has just been drawn at random.
 - The page's code sends nothing anywhere.
 
@@ -88,7 +96,9 @@ No claim says what's drawn, or how the browser's clock and storage behave. Nor d
 - Each wrong gate has a trail with the same paces, bends and forks as the route. The route is the only way to the scarecrow, and each dead end off it is at least three paces long.
 - Nothing of the maze shows before or after the look. Leaving the tab, however briefly, interrupts the look, and then a new maze takes its place and nothing is scored. Going home or reloading before you answer does the same.
 - If the browser loses the canvas, as when its graphics are reset, that interrupts the look too, and the picture comes back.
-- Saving, including two tabs on one game, and a tab that has missed another's save. After every event in the page's tests, the round on the field is the one that the saved game is at, and the replays are the latest finished game's.
+- Saving, including two tabs on one game, and a tab that has missed another's save. After every event in the page's tests, the round on the field is the one that the saved game is at, and was dealt to the tab's player, and the report's game is one of theirs.
+- Several players, in two tabs, with the storage full, and in a tab that slept while its player was forgotten. Drawn moves in two tabs are compared with a plain model.
+- The list of games and its chart, and that a picked game is shown just as when it was the latest.
 - Damaged saves, with eleven kinds of damage in any of the games, whether the page was open or not. That includes setting the text aside, full storage, and that OK in one tab doesn't end a round in another.
 - A seed grows the maze that it always has, with the same checksum. The tests pin 1,025 mazes, and replay a whole game that the page once saved.
 - The checksum tells one maze from another. If a maze can't be grown again, the page says so in place of the field.
@@ -116,8 +126,8 @@ The model tries costs of up to 140 ms for a pace, 280 for a bend and 560 for a f
 
 ## Where things are
 
-- site/src/rules has the mazes, the game, the estimate and what each screen has on the field. It knows nothing about the browser. Start with maze.stet and game.stet.
+- site/src/rules has the mazes, the game, the players, the estimate and what each screen has on the field. It knows nothing about the browser. Start with maze.stet and game.stet.
 - site/src/picture draws the field, and site/src/report has the report's views.
-- site/src/play.stet has the page's state, and saves.stet keeps the logbook in the browser. The other files beside them have the page's screens and sounds. The claims about every handler are at the top of app.stet.
+- site/src/play.stet has the page's state, saves.stet has the players and their logbooks, and shelf.stet keeps those in the browser. The other files beside them have the page's screens and sounds. The claims about every handler are at the top of app.stet.
 
-Of Stet's own parts, it uses the look, icons, dialog, tabs, shortcuts and data_table. It leaves out tooltips, since the caption under the replay bars already says what one would, and zoomable, since a maze has to be seen whole.
+Of Stet's own parts, it uses the look, icons, dialog, tabs, toasts, shortcuts and data_table. It leaves out tooltips, since the caption under the replay bars already says what one would, and zoomable, since a maze has to be seen whole. The players are in a dialog, and not in a menu or a combobox, since each row has three buttons and there's a form below them. Their saves aren't in storage's slots, whose keys are fixed, or its records, which arrive only after the page has opened. There's no part for charts.
