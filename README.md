@@ -47,6 +47,7 @@ These are the limits:
 - If a player's save can't be split into games, as when its text is cut short or isn't JSON, all of theirs are left out, and their numbers start again from 1.
 - Damage that leaves a game within the rules, such as a look of 700 ms that becomes 800 or a Game 2 that becomes Game 7, can't be seen. A field with an unknown name is skipped, since a later version may have added it, unless it's a game that stands beside the others. So an answer whose counts or checksum have lost their name is read as an early version's.
 - An earlier version of the page sees only the games under `logbook`, and drops their numbers if it saves. If it saves after that player has been forgotten, its games come up as a "Player N".
+- A browser has no lock on its storage. So if a player answers in one tab within a few milliseconds of being forgotten in another, their games may come back as a "Player N".
 - The limit of eight is checked as a player is added. If more are saved all the same, as when two tabs add one while the storage is full, they're all listed, so that nobody's games are hidden.
 
 ## The rules that it keeps

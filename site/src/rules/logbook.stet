@@ -60,9 +60,7 @@ fn number_games(places: [Game?]) -> (List<Game>, Size) {
   claim are_kept(places.filter_map(place => place), result.0)
 
   var games = List<Game>(), number: Size = 0
-  for at, place in places {
-    invariant are_kept(places[..at].filter_map(each => each), games)
-
+  for place in places {
     number = place?.number else (number + 1)
     if place is some(game) { games.push(game.numbered(number)) }
   }

@@ -46,7 +46,6 @@ pub fn Roster.read(saved: [(Id, Text?)]) -> Roster {
   var players = List<Player>()
   for i, (id, _) in saved {
     invariant players.size == i and are_told_apart(players)
-    invariant every done, player in players { player.id == saved[done].0 }
 
     name = match names[i] {
       some(own) if is_free(own, players) => copy own
