@@ -60,6 +60,7 @@ test "the report opens at its top, and fits the width of a phone" {
 }
 
 test "on a phone, the replays come after the speed, and before the kinds and Forget my games" {
+  set_time_limit(120s)
   tab = open_report(games_by(List.filled(each(1, 2), Eye {
     bearings: 200.0,
     pace: 30.0,

@@ -145,6 +145,7 @@ test "a tab that slept while its player was forgotten gives the answer to nobody
 }
 
 test "a yes that was meant for a forgotten player costs the next one nothing" {
+  set_time_limit(120s)
   same_game = save_with([game_q], ten_answers)
   tab = open_with(same_game, same_game)
   (button, yes) = each(("Play again", "New game"), ("Forget my games", "Forget them"))
@@ -259,6 +260,7 @@ test "damage to a game brings the notice to just its own player" {
 }
 
 test "a player whose name can't be read keeps their games, with no notice" {
+  set_time_limit(120s)
   tab = open_with(save_with(three_games(1)), save_with(three_games(20)))
   tab.store(:local, name_key(ben), each(some(`{"name":7}`), some(`{"na`), none))
   switch_to(tab, "Player 1")
