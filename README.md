@@ -10,6 +10,24 @@ The looks get shorter while you're right and longer while you're wrong, until yo
 
 It's written in Stet, whose pages are experimental. It has been tried only in Chromium.
 
+## An open question
+
+Should a maze wait if it's left in the middle of its look? For now it doesn't, and a new one takes its place, as after any interrupted look. A maze stands just once, for all of its look, and an answer is scored by that time. Showing it again would be a second look, and bringing it back under the mist would score a look that was never given. The price is that someone who leaves before the mist comes still takes no miss.
+
+## A maze that waits
+
+- A maze that's left unanswered, by Home, a reload or closing the tab, waits for as long as it takes, and can be left again. Leaving asks nothing and scores nothing.
+- "Go on from maze N" brings back the same maze, gates and look. If it was left under the mist, it comes back under the mist. If it was left before it stood, the corn starts again, and it gets its one look. If it was left during its look, a new maze takes its place.
+- That goes for maze 1 too. The first screen then has "Go on from maze 1" and "Start over", which asks nothing.
+- Each player has one waiting maze at most, and switching keeps it. Picking a gate drops it, even if you leave while the water runs. So does starting a new game, or forgetting its player.
+- A player's tabs share that maze. Any of them can have its mist, but only one gets its look. A tab with an unanswered round shows the first screen once another has shown, answered or replaced that maze.
+- If the waiting maze can't be read or grown again, a new one takes its place. That costs no answer and brings no notice. Earlier versions' saves have no maze waiting.
+
+Two things must always hold:
+
+- A maze that comes back is the very one that was left, and its answer is scored and replayed just as if the player had stayed.
+- A waiting maze is only ever its own player's.
+
 ## Players
 
 - Every screen says who's playing. On the first, "Players" lets you switch, add, rename or forget one. A first visit has "Player 1", who also gets the games that were saved before there were players.
@@ -33,14 +51,14 @@ Three things must always hold:
 
 ## Saved games
 
-- No two players share a key in the browser's storage. A player's games are under `player.ID`, or `logbook` for the player of an earlier version's save, and their name is under that key with `.name`.
+- No two players share a key in the browser's storage. A player's games are under `player.ID`, or `logbook` for the player of an earlier version's save, and their name and waiting maze are under that key with `.name` and `.maze`.
 - Each saved game, finished or not, stands or falls whole. It's damaged if any part of it can't be read, or breaks a rule that a saved game has to keep, such as having 32 answers if it's filed as finished. A maze that can't be replayed isn't damage.
 - A damaged game is left out, and nothing in it is repaired or guessed. The others open in their order. If a damaged save somehow has more than ten sound finished games, the latest ten are kept.
 - Whenever something is left out, the first screen says so to the player who lost it. The notice stays, through reloads and further games, until they press OK or are forgotten. It comes back only for new damage.
 - A player whose name can't be read keeps their sound games, as "Player N" with the lowest free N. That brings no notice.
 - Opening the page saves nothing. Before a save replaces a damaged text, that's set aside in the browser's storage, under its key with `.unread`, then `.unread.2` and so on. If there's no room for it, that player's games aren't saved. The page never opens those copies.
 - What there's no room for is held in the tab, which says so, and you can still play and switch. It's tried again with the tab's next save, unless another tab has saved over it or forgotten its player.
-- Forgetting a player removes their name, their save and every copy of it that was ever set aside, even if the storage is full. It leaves the other players and the sound setting alone.
+- Forgetting a player removes their name, their waiting maze, their save and every copy of it that was ever set aside, even if the storage is full. It leaves the other players and the sound setting alone.
 
 These are the limits:
 
