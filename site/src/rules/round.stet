@@ -3,6 +3,7 @@ import ./field { Side }
 import ./game { Look, Trial }
 import ./grower { grow }
 import ./maze { Maze, Order }
+import ./waiting { Seen, Waiting }
 
 pub const sprouting_time = 900
 pub const clearing_time = 250
@@ -62,6 +63,53 @@ pub spec fn Round.is_replay_of(self, trial: Trial) -> Bool {
     and @seed == trial.seed
     and @maze.fingerprint() == trial.fingerprint
     and @look is none
+}
+
+// What it takes to come back to this round. It's none once that's answered, or if it's only on
+// show.
+pub fn Round.as_waiting(self) -> Waiting? {
+  claim (result is none) == (@look is none or @stage is :flooding(_))
+
+  seen: Seen = match @stage {
+    :sprouting => :nothing
+    :standing | :spoiled => :part
+    :misted => :whole
+    :flooding(_) => return none
+  }
+
+  look = try @look
+  Waiting { order: @maze.order, seed: @seed, look, fingerprint: @maze.fingerprint(), seen }
+}
+
+// Picks up a round that was left. This is none if that interrupted its look, since a maze stands
+// just once and for all of its time. It's none too if the seed no longer gives that maze.
+pub fn Round.resume(left: Waiting) -> Round? {
+  claim (result is not none)
+    == (left.seen != :part and grow(left.order, left.seed).fingerprint() == left.fingerprint)
+  claim if result is some(round) { round.as_waiting() == left and round.time_in_stage == 0 }
+
+  stage: Stage = match left.seen {
+    :nothing => :sprouting
+    :part => return none
+    :whole => :misted
+  }
+
+  maze = grow(left.order, left.seed)
+  if maze.fingerprint() != left.fingerprint { return none }
+  Round { maze, seed: left.seed, look: left.look, stage }
+}
+
+// A round that's left before or after its look comes back as it was. No other comes back at all, so
+// leaving never gives a second look, nor has an answer scored by a look that was cut short.
+pub proof fn comes_back_as_it_was(round: Round, left: Waiting) {
+  require round.as_waiting() == left
+  claim (Round.resume(left) is not none) == (round.stage is :sprouting | :misted)
+  claim if Round.resume(left) is some(again) {
+    identical(again.maze, round.maze)
+      and again.seed == round.seed
+      and again.look == round.look
+      and again.stage == round.stage
+  }
 }
 
 // `gap` is the time since the last frame.

@@ -78,3 +78,38 @@ test "a maze on show never mists over, and its gates can all be tried for nothin
     expect round.open(gate) is none and round.stage == :flooding(gate)
   }
 }
+
+fn left_and_resumed(round: Round) -> Round? { Round.resume(try round.as_waiting()) }
+
+test "a round that's left under the mist gives the answer that it would have" (
+  played: Order,
+  seed: u32,
+  look: Look,
+  gate: Side,
+) {
+  var stayed = Round(played, seed, look)
+  while stayed.stage != :misted { stayed.advance(400) }
+  var resumed = left_and_resumed(stayed) else panic("It didn't wait.")
+  answer = resumed.open(gate)
+  expect answer is not none and answer == stayed.open(gate) and resumed == stayed
+}
+
+test "a round that's left before its maze has stood starts again from its first shoots" {
+  var round = Round(order, 1, 1200)
+  round.run(890)
+  expect left_and_resumed(round) == Round(order, 1, 1200)
+}
+
+test "a round doesn't come back if it's left during its look, spoiled, answered or only on show" {
+  var round = Round(order, 1, 1200), answered = misted_round()
+  round.run(each(900, 900 + 1190))
+  expect round.stage == :standing and left_and_resumed(round) is none
+  round.interrupt()
+  _ = answered.open(:north)
+  for other in [round, answered, Round(order, 1, none)] { expect left_and_resumed(other) is none }
+}
+
+test "a waiting maze that can't be grown again doesn't come back" {
+  left = misted_round().as_waiting() else panic("It didn't wait.")
+  expect Round.resume(Waiting { ..left, seed: 2 }) is none
+}
