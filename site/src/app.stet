@@ -50,6 +50,7 @@ claim never uses play.dismiss_notice except [welcome.Notice]
 claim never uses Storage.set except [
   play.open,
   play.try_start,
+  play.save_round,
   saves.choose,
   saves.add_player,
   saves.rename,

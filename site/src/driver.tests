@@ -26,6 +26,14 @@ pub fn prompt(tab: BrowserTab) -> Text { tab.texts(css(".prompt h2")).join("") }
 
 pub fn heading(tab: BrowserTab) -> Text { tab.texts(css("h1")).join("") }
 
+// The heading, the tally with its look, and where each gate stands.
+pub fn round_shown(tab: BrowserTab) -> List<Text> {
+  tab.texts(css("h1, .tally dd")) + ["North", "East", "South", "West"].map(gate => {
+    style = tab.attribute("{gate} gate", "style") else panic("That gate is nowhere.")
+    style.split(';').list().map(part => "{part.trim()}").sorted().join(" ")
+  })
+}
+
 pub fn wait_for_maze(tab: BrowserTab) {
   expect becomes_true(3s, () => tab.attribute(css("canvas"), "aria-label") == "A corn maze")
 }

@@ -1,6 +1,6 @@
 // What's on the field, and the moves that change it.
 import ./rules/field { Side }
-import ./rules/game { Trial, streak }
+import ./rules/game { Game, Trial, streak }
 import ./rules/layout { Rank }
 import ./rules/roster { Id }
 import ./rules/showing { Showing }
@@ -17,6 +17,7 @@ pub live is_replay_missing = @showing.is_replay_missing
 
 pub live logbook = saves.logbook
 pub live verdict = @round.verdict()
+pub live is_unanswered = @screen == :playing and @round.stage is not :flooding(_)
 pub live can_go_on = @screen == :playing and (@verdict is not none or @round.stage == :spoiled)
 
 // What's showing keeps in step with what's saved.
@@ -34,6 +35,9 @@ tested claim if @screen == :playing {
   }
 }
 
+// So however the page is left, what's saved of an unanswered round is up to date.
+tested claim if @is_unanswered { saves.waiting == @round.as_waiting() }
+
 fn new_seed() -> u32 {
   claim any Random.below(limit) returned drawn { limit == 1 << 32 and drawn == result }
 
@@ -43,8 +47,9 @@ fn new_seed() -> u32 {
 fn welcome() -> Showing { Showing.welcome(Rank.all[Random.below(4)], new_seed()) }
 
 pub fn advance(gap: u32) {
-  was_settled = @verdict is not none
+  (was_settled, was_at) = (@verdict is not none, @round.stage)
   @showing.advance(gap)
+  if @screen == :playing and @round.stage != was_at and saves.catch_up() { save_round() }
   if not was_settled and @screen != :report and @verdict is some(verdict) {
     run = if @screen == :playing { streak(@logbook.latest_trials()) } else { 0 }
     if verdict.is_right { sound.chime(run) } else { sound.thud() }
@@ -87,11 +92,27 @@ pub fn go_on() {
   if @can_go_on { deal() }
 }
 
-// The seed is new each time, so a round that's dealt again never has a maze that's been seen.
+// Picks up the waiting maze, or else deals one. The seed is then new, so a round that's dealt again
+// never has a maze that's been seen.
 pub fn deal() {
+  if not saves.catch_up() { return }
   game = @logbook.unfinished else return show_report()
-  @showing = Showing.next_round(game, new_seed(), saves.player.id, @logbook.finished)
-  sound.sprout()
+  player = saves.player.id
+  @showing =
+    resumed(player, game) else Showing.next_round(game, new_seed(), player, @logbook.finished)
+  save_round()
+  if @round.stage == :sprouting { sound.sprout() }
+}
+
+fn resumed(player: Id, game: Game) -> Showing? {
+  Showing.resume(try saves.read_waiting(player, game), player)
+}
+
+// A page may be closed with no warning, so a round is saved at each stage, before that's drawn.
+fn save_round() {
+  if @screen == :playing and @round.as_waiting() is some(maze) {
+    saves.keep_waiting(@showing.dealt_to else panic("A maze is nobody's."), maze)
+  }
 }
 
 pub fn show_report() { show_game(@logbook.finished.size - 1) }

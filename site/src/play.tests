@@ -67,8 +67,11 @@ test "two tabs that have the same round can't both answer it" {
   set_time_limit(120s)
   first = open_page_with(after_rounds(3))
   second = open_page()
-  for tab in [first, second] { tab.click("Go on from maze 4") }
-  wait_for_mist(second)
+  for tab in [first, second] {
+    tab.click("Go on from maze 4")
+    wait_for_mist(tab)
+  }
+
   first.press("up")
   second.press("down")
   wait(1s)

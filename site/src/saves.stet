@@ -1,10 +1,13 @@
-// Keeps the players and their logbooks in the browser, and knows who's playing in this tab.
+// Keeps the players, their logbooks and their waiting mazes in the browser, and knows who's playing
+// in this tab.
 import json
 import storage
 import ./play
-import ./rules/keys { chosen_key, logbook_key, name_key }
+import ./rules/game { Game }
+import ./rules/keys { chosen_key, logbook_key, name_key, waiting_key }
 import ./rules/logbook { Logbook }
 import ./rules/roster { Id, Player, Roster }
+import ./rules/waiting { Waiting }
 import ./shelf
 
 live other_tabs = storage.watch("", on.outside_change: _ = catch_up())
@@ -15,6 +18,7 @@ pub var roster = read_roster()
 pub var player = @roster.find_or_first(json.try_decode<Id>(shelf.get(chosen_key) else ""))
 var logbook_text = shelf.get(logbook_key(@player.id))
 pub live logbook = opened(@logbook_text)
+pub var waiting = read_waiting(@player.id, @logbook.unfinished)
 
 fn read_roster() -> Roster {
   saved = shelf.players().map(id => (id, shelf.get(name_key(id))))
@@ -28,6 +32,10 @@ fn opened(text: Text?) -> Logbook {
   Logbook.read(found) else Logbook.salvage(found)
 }
 
+pub fn read_waiting(whose: Id, game: Game?) -> Waiting? {
+  Waiting.read(try shelf.get(waiting_key(whose)), try game)
+}
+
 // Takes in what other tabs have saved, which a tab that has been asleep may not have heard of.
 // Returns false if this tab's player has been forgotten.
 pub fn catch_up() -> Bool {
@@ -39,13 +47,16 @@ pub fn catch_up() -> Bool {
   was_first_visit or @player.id == was_playing
 }
 
-// What this tab is showing is out of date, unless it has the same player with the same games.
+// What this tab is showing is out of date, unless it has the same player with the same games. So is
+// an unanswered round, once another tab has shown or replaced its maze.
 fn take_up(next: Player) {
-  (was_playing, was) = (@player.id, copy @logbook)
+  (was_playing, was, was_waiting) = (@player.id, copy @logbook, copy @waiting)
   @player = next
   @logbook_text = shelf.get(logbook_key(next.id))
+  @waiting = read_waiting(next.id, @logbook.unfinished)
   has_same_games = was.finished == @logbook.finished and was.unfinished == @logbook.unfinished
   if next.id != was_playing or not has_same_games { play.go_home() }
+  if play.is_unanswered and @waiting != was_waiting { play.go_home() }
 }
 
 // Makes a change to a player's newest save. It's none if they're no longer this tab's player.
@@ -56,6 +67,13 @@ pub fn change<R: Owned>(whose: Id, make_change: pure fn(edit Logbook) -> R) -> R
   if @player.id != whose { return none }
   var changed = copy @logbook
   outcome = make_change(edit changed)
+
+  // An answer or a new game drops the waiting maze, even if there's no room to save either.
+  if changed.unfinished != @logbook.unfinished {
+    shelf.discard(waiting_key(whose))
+    @waiting = none
+  }
+
   if changed != @logbook {
     text = json.encode(changed)
     shelf.put(logbook_key(whose), text)
@@ -63,6 +81,13 @@ pub fn change<R: Owned>(whose: Id, make_change: pure fn(edit Logbook) -> R) -> R
   }
 
   some(outcome)
+}
+
+pub fn keep_waiting(whose: Id, maze: Waiting) {
+  if @waiting == maze { return }
+  game = @logbook.unfinished else panic("A maze is in no game.")
+  shelf.put(waiting_key(whose), maze.text(game))
+  @waiting = maze
 }
 
 pub fn choose(id: Id) {

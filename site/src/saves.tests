@@ -330,12 +330,12 @@ test "whatever has been saved, set aside or refused, no answer outlasts Forget t
     tab.set_storage_full(false)
     tab.click("Start")
     expect keys_with_answers(tab) == []
-    [key] = tab.stored_keys(:local).filter(key => key.starts_with("player."))
+    [key, maze_key] = tab.stored_keys(:local).filter(key => key.starts_with("player.")).sorted()
       else panic("It isn't just the new Player 1 that's saved.")
-    expect saved_games(tab, key: key) == []
+    expect saved_games(tab, key: key) == [] and maze_key == "{key}.maze"
 
     // The next pass is with a save from before there were players again.
-    tab.store(:local, key, none)
+    for saved in [key, maze_key] { tab.store(:local, saved, none) }
   }
 
   expect tab.stored(:local, "logbooks of another page") == "theirs"

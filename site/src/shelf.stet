@@ -35,6 +35,12 @@ pub fn put(key: Str, text: Str) {
   @players_last_seen = stored_players()
 }
 
+// Removing a text needs no room, so it can't fail for want of any.
+pub fn discard(key: Str) {
+  @held.retain((name, _) => name != key)
+  _ = Storage.set(:local, key, none)
+}
+
 fn write(key: Str, waiting: Held) -> Bool {
   is_logbook = owner(key) is some(id) and key == logbook_key(id)
   if is_logbook and waiting.over is some(replaced) and not keep_copy(key, replaced) { return false }

@@ -4,12 +4,12 @@ import random
 import test_tabs { BrowserTab, TabStorageArea, css }
 import ./driver {
   add_player, all_stored, answer, choices, forget_player, heading, listed_games, open_page,
-  player_names, prompt, rename_player, switch_to, wait_for_mist, who,
+  player_names, prompt, rename_player, round_shown, switch_to, wait_for_mist, who,
 }
 import ./rules/damage { save_of, with_short_look }
 import ./rules/estimate { next_look }
 import ./rules/game { Game, Trial }
-import ./rules/keys { logbook_key, name_key }
+import ./rules/keys { logbook_key, name_key, waiting_key }
 import ./rules/logbook { Logbook }
 import ./rules/players { game_g, game_q, game_s, game_with }
 import ./words { seconds }
@@ -137,7 +137,10 @@ test "a tab that slept while its player was forgotten gives the answer to nobody
   tab = open_with(same_game, same_game)
   tab.click("Go on from maze 11")
   wait_for_mist(tab)
-  for key in [logbook_key(ann), name_key(ann)] { tab.store(:local, key, none, is_heard: false) }
+  for key in [logbook_key(ann), name_key(ann), waiting_key(ann)] {
+    tab.store(:local, key, none, is_heard: false)
+  }
+
   tab.store(:local, name_key(ben), `{"name":"Ann"}`, is_heard: false)
   before = all_stored(tab)
   tab.press("up")
@@ -241,7 +244,7 @@ test "an answer that there was no room for doesn't bring back a forgotten player
   forget_player(second, "Ben")
   expect who(first) == "Player 1"
   first.click("Start")
-  expect player_names(second) == ["Player 1"] and not is_anywhere(first, `"look"`)
+  expect player_names(second) == ["Player 1"] and not is_anywhere(first, `"gate"`)
 }
 
 test "damage to a game brings the notice to just its own player" {
@@ -287,24 +290,31 @@ test "a save that's cut short costs no name, and no other player's games" {
   expect choices(tab) == ["Start"] and tab.count(css(".notice")) == 1
 }
 
-// A plain model of one player, who is known by their name.
-data Modeled { name: Text, answers: Int = 0 }
+// A plain model of one player, who is known by their name. `maze` is how their unanswered round
+// looked.
+data Modeled { name: Text, answers: Int = 0, maze: List<Text>? = none }
 
 // A plain model of one tab. It waits while it has a round under the mist.
 data Seat { tab: BrowserTab, name: Text, is_waiting: Bool = false }
 
 fn expect_as_modeled(seat: Seat, players: [Modeled]) {
-  answers = players.first_where(one => one.name == seat.name)?.answers else panic("They've gone.")
+  player = players.first_where(one => one.name == seat.name) else panic("They've gone.")
+  answers = player.answers
   expect who(seat.tab) == seat.name
   if seat.is_waiting {
     expect heading(seat.tab) == "Maze {answers + 1} of 32" and prompt(seat.tab) == "Which gate?"
+    expect round_shown(seat.tab) == player.maze
   } else {
     expect choices(seat.tab)[0]
-      == if answers == 0 { "Start" } else { "Go on from maze {answers + 1}" }
+      == if answers == 0 and player.maze is none {
+        "Start"
+      } else {
+        "Go on from maze {answers + 1}"
+      }
   }
 }
 
-test "whatever two tabs do, each has the player and the answers that a plain model gives" {
+test "whatever two tabs do, each has the player, the answers and the maze that a plain model gives" {
   set_time_limit(400s)
   var rng = random.new(each(1, 2))
   var players: List<Modeled> = [Modeled { name: "Player 1" }], last_chosen: Text? = none
@@ -314,11 +324,18 @@ test "whatever two tabs do, each has the player and the answers that a plain mod
     (tab, playing, name) = (seats[at].tab, copy seats[at].name, copy players[picked].name)
     if seats[at].is_waiting {
       // A round is often left waiting, so that the other tab's moves can meet it.
-      if rng.chance(0.5) { continue }
-      tab.press("up")
+      if rng.chance(0.3) { continue }
+      if rng.chance(0.5) {
+        tab.press("up")
+        for edit one in players {
+          if one.name == playing { one = Modeled { name: playing, answers: one.answers + 1 } }
+        }
+
+        for edit seat in seats { seat.is_waiting = seat.is_waiting and seat.name != playing }
+      }
+
       tab.click("Home")
-      for edit one in players { one.answers += Int(one.name == playing) }
-      for edit seat in seats { seat.is_waiting = seat.is_waiting and seat.name != playing }
+      seats[at].is_waiting = false
     } else {
       match rng.below(7) {
         0 if players.size < 8 => {
@@ -354,13 +371,14 @@ test "whatever two tabs do, each has the player and the answers that a plain mod
           seats[at].name = last_chosen else players[0].name
         }
         else => {
-          // Start deals a new game, which ends the other tab's first round of the old one.
-          if choices(tab)[0] == "Start" {
-            for edit seat in seats { seat.is_waiting = seat.is_waiting and seat.name != playing }
+          tab.click(css(".actions .primary"))
+          for edit one in players {
+            if one.name == playing and one.maze is none {
+              wait_for_mist(tab)
+              one.maze = round_shown(tab)
+            }
           }
 
-          tab.click(css(".actions .primary"))
-          wait_for_mist(tab)
           seats[at].is_waiting = true
         }
       }

@@ -51,7 +51,7 @@ pub view Welcome() {
     </li>
   </ol>
   <div class="actions">
-    if @answered > 0 {
+    if @answered > 0 or saves.waiting is not none {
       <button class="primary large" autofocus on.click={play.deal()}>
         "Go on from maze {@answered + 1}"
       </button>

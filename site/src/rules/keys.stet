@@ -12,6 +12,8 @@ pub fn logbook_key(id: Id) -> Text {
 
 pub fn name_key(id: Id) -> Text { "{logbook_key(id)}.name" }
 
+pub fn waiting_key(id: Id) -> Text { "{logbook_key(id)}.maze" }
+
 // It has the id of the player who was last chosen.
 pub const chosen_key = "chosen"
 
@@ -31,7 +33,7 @@ pub fn owner(key: Str) -> Id? {
 
 // So no two players share a key, and forgetting one asks for all of their keys and no others.
 pub proof fn keys_are_their_own(id: Id, key: Str) {
-  claim owner(logbook_key(id)) == id and owner(name_key(id)) == id
+  claim owner(logbook_key(id)) == id and owner(name_key(id)) == id and owner(waiting_key(id)) == id
   claim if key.starts_with("{logbook_key(id)}.") { owner(key) == id }
 }
 
@@ -47,9 +49,8 @@ pub fn owners(keys: [Text]) -> List<Id> {
 
 test "each of a player's keys is theirs" (id: Id) {
   save = logbook_key(id)
-  for key in [save, name_key(id), "{save}.unread", "{save}.unread.2", "{save}.replaced"] {
-    expect owner(key) == id
-  }
+  copies: List<Text> = ["{save}.unread", "{save}.unread.2", "{save}.replaced"]
+  for key in copies + [save, name_key(id), waiting_key(id)] { expect owner(key) == id }
 }
 
 test "other keys are nobody's" {

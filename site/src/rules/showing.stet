@@ -10,6 +10,7 @@ import ./maze { Order }
 import ./recipe { Recipe }
 import ./roster { Id }
 import ./round { Round }
+import ./waiting { Waiting }
 
 pub type Screen = welcome | playing | report
 
@@ -67,6 +68,14 @@ pub fn Showing.next_round(game: Game, seed: u32, player: Id, finished: [Game]) -
   order = game.next_order() else panic("An unfinished game has no rounds left.")
   look = next_look(carried_over(finished) + game.trials, order.recipe)
   Showing { screen: :playing, round: Round(order, seed, look), dealt_to: player }
+}
+
+// The round that this player left, if it can be picked up.
+pub fn Showing.resume(left: Waiting, player: Id) -> Showing? {
+  claim identical(result?.round, Round.resume(left))
+  claim if result is some(showing) { showing.screen == :playing and showing.dealt_to == player }
+
+  Showing { screen: :playing, round: try Round.resume(left), dealt_to: player }
 }
 
 // The report opens on the game's worst miss.
