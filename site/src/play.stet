@@ -85,7 +85,10 @@ pub fn open(gate: Side) {
   sound.trickle()
   trial = @showing.open(gate) else return
   player = @showing.dealt_to else panic("An answer's maze is nobody's.")
-  _ = saves.change(player, logbook => logbook.record(trial))
+
+  // A tab that has been asleep may have a maze from a game that has since been dropped.
+  game = copy @logbook.unfinished
+  _ = saves.change(player, logbook => if logbook.unfinished == game { logbook.record(trial) })
 }
 
 pub fn go_on() {

@@ -86,6 +86,9 @@ pub fn change<R: Owned>(whose: Id, make_change: pure fn(edit Logbook) -> R) -> R
 pub fn keep_waiting(whose: Id, maze: Waiting) {
   if @waiting == maze { return }
   game = @logbook.unfinished else panic("A maze is in no game.")
+
+  // If there's no room for this, the text before it mustn't stay, and give the maze a second look.
+  shelf.discard(waiting_key(whose))
   shelf.put(waiting_key(whose), maze.text(game))
   @waiting = maze
 }

@@ -6,8 +6,10 @@ import ./driver {
   open_page, prompt, rename_player, round_shown, switch_to, wait_for_maze, wait_for_mist,
 }
 import ./rules/damage { save_of }
+import ./rules/game { Game }
 import ./rules/logbook { Logbook }
 import ./rules/players { game_g, game_q, game_s, game_with }
+import ./rules/showing { Showing }
 import ./sight { Sight, canvas_of }
 
 with test_tabs
@@ -225,4 +227,111 @@ test "a maze that's left in its look's first frame gives way to a new one, and n
   leave(tab)
   tab.click("Go on from maze 1")
   expect_new_maze(tab, 1, left)
+}
+
+test "two tabs have the mist of the same maze, and an answer in one sends the other home" {
+  set_time_limit(120s)
+  first = open_as_ann()
+  left = go_to_mist(first)
+  first.click("Home")
+  second = open_page()
+  for tab in [first, second] { expect_mist_at_once(tab, 11, left) }
+  answer(first, "North")
+  expect choices(second)[0] == "Go on from maze 12" and saved(second).at_stake().size == 11
+
+  // The next maze may be dealt in either, and that doesn't take the verdict off the other.
+  next = go_to_mist(second)
+  first.click("Next maze")
+  expect prompt(first) == "Which gate?" and round_shown(first) == next
+}
+
+test "of two tabs that have a maze's shoots, only one gets its look" {
+  set_time_limit(120s)
+  hidden = open_as_ann()
+  hidden.click("Go on from maze 11")
+  left = round_shown(hidden)
+  hidden.hide()
+  expect go_to_mist(open_page()) == left
+  hidden.show()
+  wait(2s)
+  expect_mist_at_once(hidden, 11, left)
+}
+
+test "nor does a tab that hasn't heard of that look give it again" {
+  set_time_limit(120s)
+  tab = open_as_ann()
+  tab.click("Go on from maze 11")
+  left = round_shown(tab)
+  text = tab.stored(:local, "logbook.maze") else panic("Nothing waits.")
+  tab.store(:local, "logbook.maze", text.replace("nothing", "whole"), is_heard: false)
+  always(
+    () => prompt(tab) == "" or not tab.is_visible(css("[aria-label='A corn maze']")),
+    () => { wait(2s) },
+  )
+
+  expect_mist_at_once(tab, 11, left)
+}
+
+test "going on in a second tab during the look replaces that maze in both" {
+  set_time_limit(120s)
+  (first, second) = (open_as_ann(), open_page())
+  first.click("Go on from maze 11")
+  wait_for_maze(first)
+  left = round_shown(first)
+  second.click("Go on from maze 11")
+  expect_new_maze(second, 11, left)
+  wait_for_mist(second)
+  expect_mist_at_once(first, 11, round_shown(second))
+}
+
+test "a tab that slept through a new game can't answer the old maze, or drop the new one" {
+  set_time_limit(120s)
+  tab = open_as_ann()
+  _ = go_to_mist(tab)
+
+  // The new game may start with the very kind of maze and rank of gate that the tab has.
+  (due, is_alike) = (saved(tab).unfinished?.next_order(), each(true, false))
+  game = List
+      .filled_by(200, seed => Game(u32(seed)))
+      .first_where(fresh => (fresh.next_order() == due) == is_alike)
+    else panic("No seed gives that.")
+  maze = Showing.next_round(game, 7, player: 0, finished: []).round.as_waiting()
+    else panic("It didn't wait.")
+  tab.store(:local, "logbook", save_of([], json.encode(game)), is_heard: false)
+  tab.store(:local, "logbook.maze", maze.text(game), is_heard: false)
+  before = all_stored(tab)
+  tab.press("up")
+  expect all_stored(tab) == before and choices(tab) == ["Go on from maze 1", "Start over"]
+}
+
+test "with the storage full, a maze waits in its tab, and is saved once there's room" {
+  set_time_limit(120s)
+  tab = open_as_ann()
+  tab.set_storage_full(true)
+  left = go_to_mist(tab)
+  expect tab.is_visible("Your changes couldn't be saved on this device.")
+  tab.click("Home")
+  add_player(tab, "Ben")
+  expect choices(tab) == ["Start"]
+  switch_to(tab, "Ann")
+  expect_mist_at_once(tab, 11, left)
+  tab.click("Home")
+  tab.set_storage_full(false)
+  switch_to(tab, "Ann")
+  tab.reload()
+  expect_mist_at_once(tab, 11, left)
+}
+
+test "storage that fills up never brings a second look, or a maze that has been answered" {
+  set_time_limit(120s)
+  tab = open_as_ann()
+  tab.click("Go on from maze 11")
+  left = round_shown(tab)
+  is_answered = each(true, false)
+  if is_answered { wait_for_mist(tab) }
+  tab.set_storage_full(true)
+  if is_answered { answer(tab, "North") } else { wait_for_mist(tab) }
+  tab.reload()
+  tab.click("Go on from maze 11")
+  expect_new_maze(tab, 11, left)
 }
