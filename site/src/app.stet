@@ -59,9 +59,18 @@ claim never uses Storage.set except [
   sound.toggle,
 ]
 
-// Each round is dealt with a seed that has just been drawn.
+// Each new maze is dealt with a seed that has just been drawn.
 claim before Showing.next_round(_, seed) { play.new_seed returned seed }
 claim never uses Round.new except [Showing.welcome, Showing.next_round]
+
+// Any other is the one that's waiting for that very player.
+claim before Showing.resume(left, player) {
+  any saves.read_waiting(whose, _) returned some(found) { whose == player and found == left }
+}
+
+claim never uses Round.resume except [Showing.resume]
+claim never uses saves.keep_waiting except [play.save_round]
+claim never uses shelf.discard except [saves.change, saves.keep_waiting]
 
 // Nothing is sent anywhere.
 claim never uses network

@@ -49,7 +49,7 @@ fn welcome() -> Showing { Showing.welcome(Rank.all[Random.below(4)], new_seed())
 pub fn advance(gap: u32) {
   (was_settled, was_at) = (@verdict is not none, @round.stage)
   @showing.advance(gap)
-  if @screen == :playing and @round.stage != was_at and saves.catch_up() { save_round() }
+  if @screen == :playing and @round.stage != was_at and saves.catch_up() { save_round(@showing) }
   if not was_settled and @screen != :report and @verdict is some(verdict) {
     run = if @screen == :playing { streak(@logbook.latest_trials()) } else { 0 }
     if verdict.is_right { sound.chime(run) } else { sound.thud() }
@@ -103,7 +103,7 @@ pub fn deal() {
   player = saves.player.id
   @showing =
     resumed(player, game) else Showing.next_round(game, new_seed(), player, @logbook.finished)
-  save_round()
+  save_round(@showing)
   if @round.stage == :sprouting { sound.sprout() }
 }
 
@@ -112,9 +112,14 @@ fn resumed(player: Id, game: Game) -> Showing? {
 }
 
 // A page may be closed with no warning, so a round is saved at each stage, before that's drawn.
-fn save_round() {
-  if @screen == :playing and @round.as_waiting() is some(maze) {
-    saves.keep_waiting(@showing.dealt_to else panic("A maze is nobody's."), maze)
+fn save_round(shown: Showing) {
+  // It waits for the player who was dealt it.
+  claim before saves.keep_waiting(whose, left) {
+    whose == shown.dealt_to and left == shown.round.as_waiting()
+  }
+
+  if shown.screen == :playing and shown.round.as_waiting() is some(maze) {
+    saves.keep_waiting(shown.dealt_to else panic("A maze is nobody's."), maze)
   }
 }
 

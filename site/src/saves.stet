@@ -32,7 +32,13 @@ fn opened(text: Text?) -> Logbook {
   Logbook.read(found) else Logbook.salvage(found)
 }
 
-pub fn read_waiting(whose: Id, game: Game?) -> Waiting? {
+pub fn read_waiting(whose: Id, game: read Game?) -> Waiting? {
+  claim if result is some(maze) {
+    game is some(unfinished) and any shelf.get(key) returned some(text) {
+      key == waiting_key(whose) and Waiting.read(text, unfinished) == maze
+    }
+  }
+
   Waiting.read(try shelf.get(waiting_key(whose)), try game)
 }
 
@@ -62,6 +68,7 @@ fn take_up(next: Player) {
 // Makes a change to a player's newest save. It's none if they're no longer this tab's player.
 pub fn change<R: Owned>(whose: Id, make_change: pure fn(edit Logbook) -> R) -> R? {
   claim before shelf.put(key, _) { key == logbook_key(whose) }
+  claim before shelf.discard(key) { key == waiting_key(whose) }
 
   _ = catch_up()
   if @player.id != whose { return none }
@@ -84,6 +91,9 @@ pub fn change<R: Owned>(whose: Id, make_change: pure fn(edit Logbook) -> R) -> R
 }
 
 pub fn keep_waiting(whose: Id, maze: Waiting) {
+  claim before shelf.put(key, _) { key == waiting_key(whose) }
+  claim before shelf.discard(key) { key == waiting_key(whose) }
+
   if @waiting == maze { return }
   game = @logbook.unfinished else panic("A maze is in no game.")
 

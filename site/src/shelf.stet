@@ -37,6 +37,8 @@ pub fn put(key: Str, text: Str) {
 
 // Removing a text needs no room, so it can't fail for want of any.
 pub fn discard(key: Str) {
+  claim before Storage.set(_, removed, text) { removed == key and text is none }
+
   @held.retain((name, _) => name != key)
   _ = Storage.set(:local, key, none)
 }

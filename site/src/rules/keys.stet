@@ -37,6 +37,11 @@ pub proof fn keys_are_their_own(id: Id, key: Str) {
   claim if key.starts_with("{logbook_key(id)}.") { owner(key) == id }
 }
 
+// So keeping or dropping a waiting maze costs its player no answer, nor their name.
+pub proof fn waiting_key_is_apart(id: Id) {
+  claim waiting_key(id) != logbook_key(id) and waiting_key(id) != name_key(id)
+}
+
 // Their owners, in the order that they were added.
 pub fn owners(keys: [Text]) -> List<Id> {
   var ids = List<Id>()

@@ -65,10 +65,17 @@ pub spec fn Round.is_replay_of(self, trial: Trial) -> Bool {
     and @look is none
 }
 
-// What it takes to come back to this round. It's none once that's answered, or if it's only on
-// show.
+// What it takes to come back to this round. It's none if that's answered, or only on show.
 pub fn Round.as_waiting(self) -> Waiting? {
   claim (result is none) == (@look is none or @stage is :flooding(_))
+  claim if result is some(left) {
+    left.order == @maze.order
+      and left.seed == @seed
+      and left.look == @look
+      and left.fingerprint == @maze.fingerprint()
+      and (left.seen == :nothing) == (@stage == :sprouting)
+      and (left.seen == :whole) == (@stage == :misted)
+  }
 
   seen: Seen = match @stage {
     :sprouting => :nothing
@@ -103,12 +110,28 @@ pub fn Round.resume(left: Waiting) -> Round? {
 // leaving never gives a second look, nor has an answer scored by a look that was cut short.
 pub proof fn comes_back_as_it_was(round: Round, left: Waiting) {
   require round.as_waiting() == left
-  claim (Round.resume(left) is not none) == (round.stage is :sprouting | :misted)
+  claim if Round.resume(left) returns resumed {
+    (resumed is not none) == (round.stage is :sprouting | :misted)
+  }
+
   claim if Round.resume(left) is some(again) {
     identical(again.maze, round.maze)
       and again.seed == round.seed
       and again.look == round.look
       and again.stage == round.stage
+  }
+}
+
+// This is for the proof below, since a claim can't edit a round.
+fn answer_to(take round: Round, gate: Side) -> Trial? { round.open(gate) }
+
+// The score and the replay come from the answer, so they're just as if the player had stayed.
+pub proof fn is_answered_as_if_never_left(round: Round, left: Waiting, gate: Side) {
+  require round.as_waiting() == left and round.stage == :misted
+  claim if Round.resume(left) is some(again)
+      and answer_to(again, gate) returns answer
+      and answer_to(round, gate) returns if_stayed {
+    answer is not none and answer == if_stayed
   }
 }
 
