@@ -56,8 +56,8 @@ Three things must always hold:
 - A damaged game is left out, and nothing in it is repaired or guessed. The others open in their order. If a damaged save somehow has more than ten sound finished games, the latest ten are kept.
 - Whenever something is left out, the first screen says so to the player who lost it. The notice stays, through reloads and further games, until they press OK or are forgotten. It comes back only for new damage.
 - A player whose name can't be read keeps their sound games, as "Player N" with the lowest free N. That brings no notice.
-- Opening the page saves nothing. Before a save replaces a damaged text, that's set aside in the browser's storage, under its key with `.unread`, then `.unread.2` and so on. If there's no room for it, that player's games aren't saved. The page never opens those copies.
-- What there's no room for is held in the tab, which says so, and you can still play and switch. It's tried again with the tab's next save, unless another tab has saved over it or forgotten its player.
+- Opening the page saves nothing. Before a save replaces damaged games, their text is set aside in the browser's storage, under its key with `.unread`, then `.unread.2` and so on. If there's no room for it, that player's games aren't saved. The page never opens those copies.
+- What there's no room for is held in the tab, which says so, and you can still play and switch. It's tried again with the tab's next save, unless another tab has saved over it or forgotten its player. A waiting maze that's only held doesn't outlast a reload.
 - Forgetting a player removes their name, their waiting maze, their save and every copy of it that was ever set aside, even if the storage is full. It leaves the other players and the sound setting alone.
 
 These are the limits:
@@ -65,7 +65,7 @@ These are the limits:
 - If a player's save can't be split into games, as when its text is cut short or isn't JSON, all of theirs are left out, and their numbers start again from 1.
 - Damage that leaves a game within the rules, such as a look of 700 ms that becomes 800 or a Game 2 that becomes Game 7, can't be seen. A field with an unknown name is skipped, since a later version may have added it, unless it's a game that stands beside the others. So an answer whose counts or checksum have lost their name is read as an early version's.
 - An earlier version of the page sees only the games under `logbook`, and drops their numbers if it saves. If it saves after that player has been forgotten, its games come up as a "Player N".
-- A browser has no lock on its storage. So if a player answers in one tab within a few milliseconds of being forgotten in another, their games may come back as a "Player N".
+- A browser has no lock on its storage. So if a player answers in one tab within a few milliseconds of being forgotten in another, their games may come back as a "Player N". If it's their waiting maze that's saved then, that "Player N" has no games.
 - The limit of eight is checked as a player is added. If more are saved all the same, as when two tabs add one while the storage is full, they're all listed, so that nobody's games are hidden.
 
 ## The rules that it keeps
@@ -88,6 +88,8 @@ That the grower always finds such a maze is only tested. The tests ask it for ev
 - A lot is a throw of three dice, and each start with each gate comes from just one of the 32 ways that they can fall. So if the dice are fair, every gate is equally likely after each start, and half of the routes of each kind have the extra bend. That they're thrown separately, and are fair, is only tested.
 - An answer is scored as right just when the water from its gate reaches the scarecrow.
 - A round takes one answer, and only under the mist. By the round's own clock, its maze stands for just its look, and doesn't stand again. A gap of over half a second in the look spoils the round, and then it can't be answered.
+- While the grower stays as it is, a round that's left before or after its look comes back at the same stage, with the very same maze and look, and each gate then gives the answer that it would have. One that's left during its look, or spoiled, never comes back. A waiting maze is checked against its checksum every time.
+- A waiting maze's text reads back as it was written, and is only ever read for the kind of maze and rank of gate that are due. That it isn't read for another game is only tested.
 - An answer has its round's seed and look, the counts of its maze's route, and a 32-bit checksum of the maze. While the grower stays as it is, the answer's replay is that very maze. A replay is checked against the checksum every time, and is refused only if that differs.
 - The logbook adds an answer just when it's for the round that's due, and keeps all the others. A finished game never changes, and the logbook drops one only when an eleventh pushes out the oldest.
 - A game that's filed gets a higher number than any that's kept. Reading a save keeps each game's answers and its number, and gives a number to a game that has none. Which number that is, and that a lost game's isn't given again, are only tested.
@@ -103,7 +105,7 @@ That the grower always finds such a maze is only tested. The tests ask it for ev
 - Beside the report, the round on the field has the seed and the checksum of one of the picked game's answers, the one that the caption is for, or else it's marked as missing. That the views draw those two, and that game's figures, is only tested.
 - The page forgets a player only after a yes in a dialog that was opened for that player. A new game drops only the very answers that the player agreed to lose, even if another tab has played since. The dialogs' words are only tested, and a damaged game is left out without asking.
 - Forgetting asks the browser to remove every key of that player's, and its removals touch no other player's key, nor the sound setting. That neither their name nor an answer is then left in the browser is only tested.
-- Each round is dealt with a seed that has just been drawn at random.
+- Each new maze is dealt with a seed that has just been drawn at random. Any other was read from the key of the player that it's dealt to, and a waiting maze is put under no key but that of the player who was dealt it. That it's saved at each stage, and dropped by an answer or a new game, is only tested.
 - The page's code sends nothing anywhere.
 
 No claim says what's drawn, or how the browser's clock and storage behave. Nor does one say that the estimate is right, or the length of look that it chooses. The proofs take it as given where a gate stands and what counts as a gap (`Layout.entrance` and `Field.joins`), and say nothing of a call that panics or never ends.
@@ -113,10 +115,11 @@ No claim says what's drawn, or how the browser's clock and storage behave. Nor d
 - All that's drawn and written. The page's tests read mazes back from the canvas's pixels, solve them, and compare that with the water, the verdict and the figures. One plays a whole game by picking the gate that's nearest on the screen, and scores 8.
 - In mazes that were really grown, the way that a route starts is no help in picking the gate, even together with where the gates stand. A look's length doesn't depend on the extra bend, since that would be a hint. The figures for the other hints, below, are tested too.
 - Each wrong gate has a trail with the same paces, bends and forks as the route. The route is the only way to the scarecrow, and each dead end off it is at least three paces long.
-- Nothing of the maze shows before or after the look. Leaving the tab, however briefly, interrupts the look, and then a new maze takes its place and nothing is scored. Going home or reloading before you answer does the same.
+- Nothing of the maze shows before or after the look. Leaving the tab, however briefly, interrupts the look, and then a new maze takes its place and nothing is scored. Going home or reloading during the look does the same.
 - If the browser loses the canvas, as when its graphics are reset, that interrupts the look too, and the picture comes back.
-- Saving, including two tabs on one game, and a tab that has missed another's save. After every event in the page's tests, the round on the field is the one that the saved game is at, and was dealt to the tab's player, and the report's game is one of theirs.
+- Saving, including two tabs on one game, and a tab that has missed another's save. After every event in the page's tests, the round on the field is the one that the saved game is at, and was dealt to the tab's player, and the report's game is one of theirs. An unanswered round is also just the one that's waiting.
 - Several players, in two tabs, with the storage full, and in a tab that slept while its player was forgotten. Drawn moves in two tabs are compared with a plain model.
+- Going on with a waiting maze after Home, a reload, a closed tab or a switch, in two tabs, with the storage full, and when its text is damaged.
 - The list of games and its chart, and that a picked game is shown just as when it was the latest.
 - Damaged saves, with eleven kinds of damage in any of the games, whether the page was open or not. That includes setting the text aside, full storage, and that OK in one tab doesn't end a round in another.
 - A seed grows the maze that it always has, with the same checksum. The tests pin 1,025 mazes, and replay a whole game that the page once saved.
@@ -136,7 +139,7 @@ Guessing scores 8 of 32, and 13 earns a speed. These are known limits on what a 
 
 - The balance is exact, so the later rounds can be foretold. Without following any path, picking the rank that has been right least often scores 12. Doing that within each kind of maze scores 16, and nearly always earns a speed. Someone who counts ranks fools only themselves.
 - Part of a route can earn a speed, which is then given over the whole route. Guessing well after the second bend scores 13, and after the third 17. That hint has to be earned by following the path.
-- Going home or reloading under the mist scores nothing, so nobody has to take a miss. The new maze has the same rank of gate.
+- An interrupted look scores nothing, so someone who leaves before the mist comes needn't take a miss. The new maze has the same rank of gate.
 - A gap between frames of up to half a second is let pass. At worst, a maze stays on the screen for 0.8 s and is scored as a look of 0.3 s. A stall of 0.4 s in one look of ten moved the mean speed by 2% to 4%, far less than luck does.
 
 Thirty-two answers are few. After one game the ranges are wide, and the best guesses still lean toward where the model starts, which makes a quick eye seem slower than it is. It assumes that no cost is below zero, and that you don't improve as you play, and it hasn't been checked against real people. A score that's no better than guessing gets no estimate. A look includes the eighth of a second in which the corn springs up, and the tenth in which the mist falls.
@@ -147,6 +150,6 @@ The model tries costs of up to 140 ms for a pace, 280 for a bend and 560 for a f
 
 - site/src/rules has the mazes, the game, the players, the estimate and what each screen has on the field. It knows nothing about the browser. Start with maze.stet and game.stet.
 - site/src/picture draws the field, and site/src/report has the report's views.
-- site/src/play.stet has the page's state, saves.stet has the players and their logbooks, and shelf.stet keeps those in the browser. The other files beside them have the page's screens and sounds. The claims about every handler are at the top of app.stet.
+- site/src/play.stet has the page's state, saves.stet has the players, their logbooks and their waiting mazes, and shelf.stet keeps those in the browser. The other files beside them have the page's screens and sounds. The claims about every handler are at the top of app.stet.
 
 Of Stet's own parts, it uses the look, icons, dialog, tabs, toasts, shortcuts and data_table. It leaves out tooltips, since the caption under the replay bars already says what one would, and zoomable, since a maze has to be seen whole. The players are in a dialog, and not in a menu or a combobox, since each row has three buttons and there's a form below them. Their saves aren't in storage's slots, whose keys are fixed, or its records, which arrive only after the page has opened. There's no part for charts.
