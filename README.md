@@ -70,12 +70,12 @@ These are the limits:
 
 ## The rules that it keeps
 
-**Checked for every maze.** The grower only proposes a field. `confirm` floods it from all four gates, and refuses it unless these rules hold. It's proved that a maze can't exist without keeping them, and that the flood reaches just the squares that someone could walk to, by the shortest way.
+**Checked for every maze.** The *grower* proposes a maze, from a random number that's called its *seed*. The page floods it from all four gates, and refuses it unless these rules hold. It's proved that a maze can't exist without keeping them, and that the flood reaches just the squares that someone could walk to, by the shortest way.
 
 - Exactly one gate connects to the scarecrow.
 - Every wrong gate leads at least 16 paces before it ends. The field is 15 across.
 - The route is the shortest way from its gate, and has just the paces (18 or 28), bends (6 to 7, or 11 to 12) and forks (0 or 4) that its round asked for. The counting is proved too: a bend is a change of heading, and a fork is a gap in the corn that leads off the route.
-- No two gates are equally near the scarecrow, and the right one is the nearest, second, third or farthest, as its round asked. It's proved that all four ranks follow the distance, as the crow flies, from just outside each gate.
+- No two gates are equally near the scarecrow, and the right one has the *rank* that its round asked for: nearest, second, third or farthest. It's proved that all four ranks follow the distance, as the crow flies, from just outside each gate.
 
 A route starts in one of eight ways: it leaves the scarecrow north, east, south or west, and after one pace it bends left or right. Its start and its gate are drawn by lot before the maze is grown. Half of these pairs take one more bend than the others, which is why each kind of maze has two counts of bends. The grower checks that each maze has just the start, the gate and the bends of its lot.
 
@@ -83,32 +83,35 @@ That the grower always finds such a maze is only tested. The tests ask it for ev
 
 **Proved of the rules.**
 
-- In a finished game, the nearest gate is right 8 times, and so is each of the others. Only finished games are filed for the report.
+- In a finished game, the nearest gate is right 8 times, and so is each of the others. Only finished games get into the report.
 - Length, bends and forks vary separately. A finished game has each of their eight combinations once with each rank of gate.
-- A lot is a throw of three dice, and each start with each gate comes from just one of the 32 ways that they can fall. So if the dice are fair, every gate is equally likely after each start, and half of the routes of each kind have the extra bend. That they're thrown separately, and are fair, is only tested.
+- If the lots are drawn fairly, every gate is equally likely after each start, and half of the routes of each kind have the extra bend. That they're drawn fairly is only tested.
 - An answer is scored as right just when the water from its gate reaches the scarecrow.
-- A round takes one answer, and only under the mist. By the round's own clock, its maze stands for just its look, and doesn't stand again. A gap of over half a second in the look spoils the round, and then it can't be answered.
-- While the grower stays as it is, a round that's left before or after its look comes back at the same stage, with the very same maze and look, and each gate then gives the answer that it would have. One that's left during its look, or spoiled, never comes back. A waiting maze is checked against its checksum every time.
-- A waiting maze's text reads back as it was written, and is only ever read for the kind of maze and rank of gate that are due. That it isn't read for another game is only tested.
-- An answer has its round's seed and look, the counts of its maze's route, and a 32-bit checksum of the maze. While the grower stays as it is, the answer's replay is that very maze. A replay is checked against the checksum every time, and is refused only if that differs.
-- The logbook adds an answer just when it's for the round that's due, and keeps all the others. A finished game never changes, and the logbook drops one only when an eleventh pushes out the oldest.
-- A game that's filed gets a higher number than any that's kept. Reading a save keeps each game's answers and its number, and gives a number to a game that has none. Which number that is, and that a lost game's isn't given again, are only tested.
+- A round takes one answer, and only under the mist. Its maze stands once, for just its look. A gap between frames of over half a second interrupts the look, and then it can't be answered. That the page gives the round the real time is only tested.
+- A round that's saved before or after its look comes back at that stage, with the very same maze and look, and each gate gives the answer that it would have. One that's saved during its look, or after an interrupted one, never comes back. That the page saves it at each stage, so that leaving gives no second look, is only tested.
+- A waiting maze comes back only for the kind of maze and rank of gate that are due. That it never comes back in another game, or after it's answered, is only tested.
+- An answer keeps its round's look, and its route's paces, bends and forks. Its replay is the very maze that was played.
+- Replays and waiting mazes are grown again from their seeds, so they last only while the grower stays as it is. Each is checked against a 32-bit checksum of the maze every time, and a replay is refused only if that differs.
+- An answer is added just when it's for the round that's due, and the earlier ones are kept. A finished game never changes, and play drops one only when an eleventh pushes out the oldest.
+- A newly finished game gets a higher number than any that's kept. Reading a save keeps each game's answers and its number, and gives a number to a game that has none. Which number that is, and that a lost game's isn't given again, are only tested.
 - Of the games that a damaged save is split into, just the sound ones are kept, with their answers and in order, up to ten finished ones. What's kept always has the notice, and no move in a game takes that down. Splitting the text into games is only tested, and so is that the page uses what's kept and shows the notice.
 - The report's score, best run and quickest find are worked out rightly from the answers. A run never carries on from one game into the next.
-- A round's look is worked out from this game's answers, after those of the latest finished game just if that game's report has an estimate. That the page passes the right player's games is only tested.
+- A new maze's look is worked out from this game's answers so far. If the latest finished game earned a speed, its answers count too, and no other game's ever do. That the page passes the right player's games is only tested.
 - No two players' names are alike, by Unicode's rules for case. Adding or renaming is refused just when the name breaks a rule, or the player would be a ninth or has gone. A refusal leaves the list as it was, and otherwise only that player changes. Reading the list keeps every player, in order. Which names they get then is only tested.
-- Each of a player's keys belongs to them, and to no other player.
+- No two players share a key in the browser's storage.
 
 **Proved of the page,** whatever its handlers do. These rely on Stet's model of a page, which is experimental.
 
-- Only opening a gate under the mist, in a game, records an answer, and it's the answer that the round gave. It's put under no key but that of the player who was dealt the maze. That the page does then save it, and deals to the player whose name shows, is only tested.
-- Beside the report, the round on the field has the seed and the checksum of one of the picked game's answers, the one that the caption is for, or else it's marked as missing. That the views draw those two, and that game's figures, is only tested.
-- The page forgets a player only after a yes in a dialog that was opened for that player. A new game drops only the very answers that the player agreed to lose, even if another tab has played since. The dialogs' words are only tested, and a damaged game is left out without asking.
+- Only opening a gate under the mist, in a game, records an answer, and it's the answer that the round gave. It's sent to be saved only for the player who was dealt the maze. That the page deals to the player whose name shows is only tested.
+- The maze beside the report is the replay of the picked answer in the picked game, or else it's marked as missing. That the page draws it, with that answer's caption and that game's figures, is only tested.
+- The page forgets a player only after a yes in a dialog that was opened for that player. Of the answers that a tab knows of, a new game drops only the very ones that the player agreed to lose. The dialogs' words are only tested, and a damaged game is left out without asking.
 - Forgetting asks the browser to remove every key of that player's, and its removals touch no other player's key, nor the sound setting. That neither their name nor an answer is then left in the browser is only tested.
-- Each new maze is dealt with a seed that has just been drawn at random. Any other was read from the key of the player that it's dealt to, and a waiting maze is put under no key but that of the player who was dealt it. That it's saved at each stage, and dropped by an answer or a new game, is only tested.
+- Each new maze is dealt with a seed that has just been drawn at random. A waiting maze is sent to be saved, and asked for again, only under its own player's key.
 - The page's code sends nothing anywhere.
 
-No claim says what's drawn, or how the browser's clock and storage behave. Nor does one say that the estimate is right, or the length of look that it chooses. The proofs take it as given where a gate stands and what counts as a gap (`Layout.entrance` and `Field.joins`), and say nothing of a call that panics or never ends.
+**Saving itself is only tested.** The proofs stop where the page asks for something to be saved or read. They don't say that it then goes to or comes from that key, that the games which a tab holds are its own player's, or that a tab takes in another's answers before it saves. So it's tested, and not proved, that one player's play never changes another's games, and that a tab never drops, without asking, answers that another has saved.
+
+No claim says what's drawn, or how the browser's clock and storage behave. Nor does one say that the estimate is right, or the length of look that it chooses. The proofs take it as given where a gate stands and what counts as a gap in the corn (`Layout.entrance` and `Field.joins`), and say nothing of a call that panics or never ends.
 
 **Only tested.**
 
