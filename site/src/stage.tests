@@ -1,5 +1,6 @@
 // The field is in view for all of a maze, whatever the window's size.
 import json
+import random
 import test_tabs { BrowserTab, css, open_blank_tab, wait }
 import ./driver { open_page, rename_player, wait_for_maze, wait_for_mist, wait_for_verdict }
 import ./rules/damage { save_of }
@@ -13,6 +14,10 @@ fn expect_whole_field(tab: BrowserTab, width: Int, height: Int) {
   for box in boxes {
     expect box.x >= 0.0 and box.x + box.width <= F64(width)
     expect box.y >= 0.0 and box.y + box.height <= F64(height)
+  }
+
+  if tab.count(css(".toast")) > 0 {
+    expect not tab.bounding_box(css(".toast")).overlaps(boxes[0])
   }
 
   expect not tab.overflows_horizontally(css("html"))
@@ -93,5 +98,33 @@ test "where everything fits, the field is as large as there's room for" {
   for (width, height, across) in [(360, 640, 340.8), (640, 320, 300.8), (1280, 800, 761.6)] {
     tab.resize(width, height)
     expect tab.bounding_box(css("canvas")).width.is_near(across, 0.1)
+  }
+}
+
+// Most of these are under 480, since small windows are the hard ones.
+fn drawn_length(edit rng: random.Rng) -> Int { 320 + rng.below([80, 160, 400, 1000][rng.below(4)]) }
+
+test "whatever the window and the name, a maze is in view, and no warning covers it" {
+  set_time_limit(300s)
+  (seed, name) = each((1, "Ann"), (2, "W".repeat(20)), (3, "﷽".repeat(20)))
+  var rng = random.new(seed)
+  tab = open_page()
+  rename_player(tab, "Player 1", name)
+  tab.set_storage_full(true)
+  tab.click("Start")
+  expect tab.is_visible(css(".toast"))
+  for _ in 0..4 {
+    (width, height) = (drawn_length(edit rng), drawn_length(edit rng))
+    tab.resize(width, height)
+    play_in_view(tab, width, height)
+    tab.press("space")
+  }
+
+  // The window may change while a maze is up, as when a phone is turned.
+  wait_for_mist(tab)
+  for _ in 0..80 {
+    (width, height) = (drawn_length(edit rng), drawn_length(edit rng))
+    tab.resize(width, height)
+    expect_whole_field(tab, width, height)
   }
 }
