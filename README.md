@@ -14,6 +14,13 @@ It's written in Stet, whose pages are experimental. It has been tried only in Ch
 
 Should a maze wait if it's left in the middle of its look? For now it doesn't, and a new one takes its place, as after any interrupted look. A maze stands just once, for all of its look, and an answer is scored by that time. Showing it again would be a second look, and bringing it back under the mist would score a look that was never given. The price is that someone who leaves before the mist comes still takes no miss.
 
+## Small windows
+
+- The smallest window is 320 by 320. In any that's at least that, each maze of a game starts with the whole field and its four gates in view, and stays so through its verdict unless you scroll. Nothing in a game runs off the side, and the warning about a failed save keeps off the field.
+- In a window that's too low for a whole game's panel, and has no room for it at the side, the field comes first and you scroll to the rest. The field is at least 200 across. A game shows up to four lines of a name.
+
+One thing must always hold: the page never hides part of a game's maze while it stands.
+
 ## A maze that waits
 
 - A maze that's left unanswered, by Home, a reload or closing the tab, waits for as long as it takes, and can be left again. Leaving asks nothing and scores nothing.
@@ -119,6 +126,7 @@ No claim says what's drawn, or how the browser's clock and storage behave. Nor d
 - In mazes that were really grown, the way that a route starts is no help in picking the gate, even together with where the gates stand. A look's length doesn't depend on the extra bend, since that would be a hint. The figures for the other hints, below, are tested too.
 - Each wrong gate has a trail with the same paces, bends and forks as the route. The route is the only way to the scarecrow, and each dead end off it is at least three paces long.
 - Nothing of the maze shows before or after the look. Leaving the tab, however briefly, interrupts the look, and then a new maze takes its place and nothing is scored. Going home or reloading during the look does the same.
+- That the field is in view and uncovered, in about 250 drawn windows and with long names.
 - If the browser loses the canvas, as when its graphics are reset, that interrupts the look too, and the picture comes back.
 - Saving, including two tabs on one game, and a tab that has missed another's save. After every event in the page's tests, the round on the field is the one that the saved game is at, and was dealt to the tab's player, and the report's game is one of theirs. An unanswered round is also just the one that's waiting.
 - Several players, in two tabs, with the storage full, and in a tab that slept while its player was forgotten. Drawn moves in two tabs are compared with a plain model.

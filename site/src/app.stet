@@ -97,16 +97,19 @@ fn command(id: Move, label: Str, keys: Str) -> Command<Move> {
   Command { id, label, keys: Keys.of(keys) else panic("That isn't a shortcut.") }
 }
 
-// The focus may scroll the page when a screen appears, but each one has to start from its top.
+live seed_in_play = if play.screen == :playing { some(play.round.seed) } else { none }
+
+// Each screen starts from its top, though the focus may have scrolled it. So does each maze of a
+// game, since that's where all of the field is in view.
 task start_at_top {
-  restart on play.screen
+  restart on play.screen, @seed_in_play
 
   await next_draw()
   Window.scroll_to("top")
 }
 
 task tell_of_failed_save {
-  run while shelf.has_failed
+  run while shelf.has_failed or sound.has_failed
 
   message = "Your changes couldn't be saved on this device."
   _ = await toasts.show_with_button(message, "Dismiss", kind: :error, duration: 0s)

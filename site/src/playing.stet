@@ -1,4 +1,5 @@
 // The panel beside the field during a game.
+import browser
 import ./play
 import ./rules/game { Trial, rounds_per_game }
 import ./words { route_summary, seconds }
@@ -12,6 +13,14 @@ live is_unsettled = @is_answered and play.verdict is none
 live settled = @trials[..@trials.size - Int(@is_unsettled)].list()
 
 pub view Playing() {
+  // `autofocus` would scroll to the button, and in a low window that takes the field out of view.
+  task focus_next_maze {
+    run while play.can_go_on
+
+    await next_draw()
+    document.element("button#next-maze").focus(prevent_scroll: true)
+  }
+
   <header class="progress">
     <h1>"Maze {@maze_number} " <em>"of {rounds_per_game}"</em></h1>
     <Cob trials={@settled}/>
@@ -25,9 +34,9 @@ pub view Playing() {
   </header>
   <div class="prompt" role="status"><Prompt/></div>
   <button
+    id="next-maze"
     class="primary large"
     disabled={not play.can_go_on}
-    autofocus={play.can_go_on}
     on.click={play.go_on()}
   >
     if play.logbook.unfinished is none { "See your report" } else { "Next maze" }

@@ -2,8 +2,10 @@
 import browser
 import storage
 
-live muted = storage.slot("muted", false)
+// The slot's own notice would cover the field, so the page tells of a failed save itself.
+live muted = storage.slot("muted", false, shows_notice: false)
 pub live is_on = not @muted.value
+pub live has_failed = @muted.has_failed
 
 // A browser allows sound only after a click or a key press, so this is made for the first tone.
 var audio: AudioContext? = none

@@ -55,6 +55,7 @@ test "in half of a phone's screen, each maze is in view, even after scrolling do
   if is_by_touch { tab.tap("Start") } else { tab.press("enter") }
   for maze in 1..=3 {
     play_in_view(tab, width, height, is_by_touch: is_by_touch)
+    expect tab.is_focused("Next maze")
     if maze == 2 { scroll_down(tab) }
     if is_by_touch {
       tab.tap(if maze == 2 { "Next maze" } else { css(".go-on") })
@@ -127,4 +128,15 @@ test "whatever the window and the name, a maze is in view, and no warning covers
     tab.resize(width, height)
     expect_whole_field(tab, width, height)
   }
+}
+
+test "nor does the warning that the sound setting couldn't be saved cover the field" {
+  set_time_limit(120s)
+  tab = open_page()
+  tab.resize(640, 320)
+  tab.click("Start")
+  tab.set_storage_full(true)
+  tab.click("Sound")
+  expect tab.has_text(css(".toast"), "couldn't be saved") and tab.count(css("#notices p")) == 0
+  expect_whole_field(tab, 640, 320)
 }

@@ -13,3 +13,8 @@ main {
 
 /* The one toast has its own Dismiss button, so it needs no cross. */
 .toast button[aria-label] { display: none }
+
+/* During a game, a toast keeps off the field. It's beside that or below it, as the panel is. */
+main.playing { --toast-width: calc(100vw - var(--stage-width) - 4 * var(--gutter)) }
+.playing .toasts { --toasts-inset: auto var(--gutter) var(--gutter) auto; max-width: var(--toast-width) }
+.playing .toast { font-size: 0.8rem }

@@ -6,6 +6,9 @@
 /* A name is shown whole and just as it was typed, however wide it is. */
 .who, dialog, .players .name { overflow-wrap: anywhere; white-space: pre-wrap }
 
+/* But in a game it mustn't push the field out of view. */
+.playing .who { min-width: 0; max-height: 4lh; overflow: clip }
+
 .players header { display: flex; justify-content: space-between; align-items: center }
 .players ul { display: grid; gap: 0.3rem; margin-block: 0.8rem 1rem; padding: 0; list-style: none; outline: none }
 .players li { display: flex; gap: 0.2rem; align-items: center; margin: 0 }
