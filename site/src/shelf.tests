@@ -17,19 +17,19 @@ import ./words { seconds }
 with test_tabs
 
 // Ann's is the save from before there were players.
-const ann = 0
-const ben = 5
+pub const ann = 0
+pub const ben = 5
 
-fn save_with(finished: [Game], unfinished: Game? = none) -> Text {
+pub fn save_with(finished: [Game], unfinished: Game? = none) -> Text {
   save_of(finished.map(game => json.encode(game)), unfinished.map(game => json.encode(game)))
 }
 
-fn store_player(tab: BrowserTab, id: Id, name: Str, save: Str) {
+pub fn store_player(tab: BrowserTab, id: Id, name: Str, save: Str) {
   tab.store(:local, name_key(id), `{"name":` + json.quote(name) + "}")
   tab.store(:local, logbook_key(id), save)
 }
 
-fn open_with(anns: Str, bens: Str) -> BrowserTab {
+pub fn open_with(anns: Str, bens: Str) -> BrowserTab {
   tab = open_page()
   store_player(tab, ann, "Ann", anns)
   store_player(tab, ben, "Ben", bens)
@@ -48,7 +48,7 @@ fn three_games(first_seed: Int) -> List<Game> {
   List.filled_by(3, i => game_with(u32(first_seed + i), right: 20 + i, wrong: 12 - i))
 }
 
-const ten_answers = game_with(seed: 4, right: 7, wrong: 3)
+pub const ten_answers = game_with(seed: 4, right: 7, wrong: 3)
 
 fn expect_first_look_from(carried: [Trial], tab: BrowserTab, player: Id) {
   logbook = json.decode<Logbook>(tab.stored(:local, logbook_key(player)) else "")
