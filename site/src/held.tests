@@ -1,9 +1,13 @@
 // What becomes of the saves that a tab holds for lack of room, once there's room.
+import random
 import test_tabs { BrowserTab, css }
-import ./driver { all_stored, answer, choices, listed_games, open_page, player_names, score, who }
+import ./driver {
+  add_player, all_stored, answer, choices, listed_games, open_page, player_names, rename_player,
+  score, switch_to, wait_for_mist, who,
+}
 import ./rules/keys { owner }
 import ./rules/players { game_g, game_q, game_s, game_with }
-import ./shelf { ben, open_with, save_with }
+import ./shelf { ben, open_with, save_with, store_player, ten_answers }
 
 with test_tabs
 
@@ -72,4 +76,90 @@ test "if it's Ann who's forgotten, nothing of hers is saved, then or later" {
   expect tab.stored_keys(:local).all(key => owner(key) == ben)
   tab.click("See your last report")
   expect listed_games(tab) == ["Game 2 | 24 of 32 | 7.3", "Game 1 | 24 of 32 | 25.6"]
+}
+
+// Makes a few drawn changes, as any of the players.
+fn change_things(tab: BrowserTab, edit rng: random.Rng) {
+  for step in 0..4 {
+    names = player_names(tab)
+    switch_to(tab, names[rng.below(names.size)])
+    match rng.below(6) {
+      0 => add_player(tab, "Added {step}")
+      1 if who(tab) != "Ben" => rename_player(tab, who(tab), "Renamed {step}")
+      2 => tab.click("Sound")
+      move => {
+        tab.click(css(".actions .primary"))
+        if move > 3 {
+          wait_for_mist(tab)
+          tab.press("up")
+        }
+
+        tab.click("Home")
+      }
+    }
+  }
+}
+
+// The sound setting, and each player with how far they've got.
+fn overview(tab: BrowserTab) -> List<Text> {
+  var lines: List<Text> = [tab.attribute("Sound", "aria-pressed") else ""]
+  for name in player_names(tab) {
+    switch_to(tab, name)
+    lines.push("{name}: {choices(tab).join(", ")}")
+  }
+
+  lines
+}
+
+// A tab may hear of each key's removal by itself, or may sleep through them all.
+type Forgetting = in_this_tab | in_another | key_by_key | unheard
+
+test "whatever is held, and however Ben is forgotten, a reload then loses only what was his" {
+  set_time_limit(400s)
+  (how, seed) = (Forgetting.all[each(0..4)], each(0..3))
+  var rng = random.new(3 * Int(how) + seed)
+  tab = open_with(save_with([], ten_answers), save_with([game_q], ten_answers))
+  store_player(tab, 9, "Cy", save_with([]))
+  tab.set_storage_full(true)
+  change_things(tab, edit rng)
+  others = overview(tab).filter(line => not line.starts_with("Ben:"))
+
+  // He has something held too.
+  switch_to(tab, "Ben")
+  tab.click(css(".actions .primary"))
+  tab.click("Home")
+  expect is_warning(tab)
+  match how {
+    :in_this_tab => forget_to_make_room(tab, "Ben")
+    :in_another => forget_to_make_room(open_page(), "Ben")
+    :key_by_key | :unheard => {
+      var keys = tab.stored_keys(:local).filter(key => owner(key) == ben)
+      rng.shuffle(edit keys)
+      tab.set_storage_full(false)
+      for key in keys { tab.store(:local, key, none, is_heard: how == :key_by_key) }
+    }
+  }
+
+  expect is_warning(tab) == (how == :unheard)
+  tab.reload()
+  expect overview(tab) == others and not tab.stored_keys(:local).any(key => owner(key) == ben)
+}
+
+test "however the room was made, a held game outlasts a reload or a closed tab" {
+  set_time_limit(120s)
+  tab = open_with_game_held()
+  tab.set_storage_full(false)
+  if each(true, false) { tab.reload() } else { tab.close() }
+  expect report_of(open_page())[0].starts_with("Game 4 |")
+}
+
+test "a held game gives way to another tab's save, even one that this tab hasn't heard of" {
+  set_time_limit(120s)
+  tab = open_with_game_held()
+  newer = save_with([game_s], ten_answers)
+  tab.store(:local, "logbook", newer, is_heard: each(true, false))
+  forget_to_make_room(tab, "Ben")
+  expect not is_warning(tab)
+  tab.reload()
+  expect tab.stored(:local, "logbook") == newer
 }
