@@ -64,8 +64,10 @@ Three things must always hold:
 - Whenever something is left out, the first screen says so to the player who lost it. The notice stays, through reloads and further games, until they press OK or are forgotten. It comes back only for new damage.
 - A player whose name can't be read keeps their sound games, as "Player N" with the lowest free N. That brings no notice.
 - Opening the page saves nothing. Before a save replaces damaged games, their text is set aside in the browser's storage, under its key with `.unread`, then `.unread.2` and so on. If there's no room for it, that player's games aren't saved. The page never opens those copies.
-- What there's no room for is held in the tab, which says so, and you can still play and switch. It's tried again with the tab's next save, unless another tab has saved over it or forgotten its player. A waiting maze that's only held doesn't outlast a reload.
+- What there's no room for is held in the tab, which says so, and you can still play and switch. It's tried again at once when a player is forgotten in any tab, with the tab's next save, and as the tab is hidden, shown, reloaded or closed. It gives way if another tab has saved over it, or its player has been forgotten. The warning goes when nothing is held. What still doesn't fit, such as a waiting maze, doesn't outlast a reload.
 - Forgetting a player removes their name, their waiting maze, their save and every copy of it that was ever set aside, even if the storage is full. It leaves the other players and the sound setting alone.
+
+One thing must always hold: once you've made room, an answer that was held for lack of it outlasts a reload.
 
 These are the limits:
 
@@ -130,6 +132,7 @@ No claim says what's drawn, or how the browser's clock and storage behave. Nor d
 - If the browser loses the canvas, as when its graphics are reset, that interrupts the look too, and the picture comes back.
 - Saving, including two tabs on one game, and a tab that has missed another's save. After every event in the page's tests, the round on the field is the one that the saved game is at, and was dealt to the tab's player, and the report's game is one of theirs. An unanswered round is also just the one that's waiting.
 - Several players, in two tabs, with the storage full, and in a tab that slept while its player was forgotten. Drawn moves in two tabs are compared with a plain model.
+- That what's held is saved once there's room, and that nothing of a forgotten player's is.
 - Going on with a waiting maze after Home, a reload, a closed tab or a switch, in two tabs, with the storage full, and when its text is damaged.
 - The list of games and its chart, and that a picked game is shown just as when it was the latest.
 - Damaged saves, with eleven kinds of damage in any of the games, whether the page was open or not. That includes setting the text aside, full storage, and that OK in one tab doesn't end a round in another.

@@ -56,7 +56,10 @@ claim never uses Storage.set except [
   saves.rename,
   saves.forget,
   play.dismiss_notice,
+  shelf.catch_up,
+  shelf.save_held,
   sound.toggle,
+  sound.save_held,
 ]
 
 // Each new maze is dealt with a seed that has just been drawn.
@@ -109,7 +112,7 @@ task start_at_top {
 }
 
 task tell_of_failed_save {
-  run while shelf.has_failed or sound.has_failed
+  run while saves.has_failed
 
   message = "Your changes couldn't be saved on this device."
   _ = await toasts.show_with_button(message, "Dismiss", kind: :error, duration: 0s)

@@ -163,3 +163,13 @@ test "a held game gives way to another tab's save, even one that this tab hasn't
   tab.reload()
   expect tab.stored(:local, "logbook") == newer
 }
+
+test "forgetting a player saves the sound setting too" {
+  set_time_limit(120s)
+  tab = open_with(save_with([]), save_with([game_q]))
+  tab.set_storage_full(true)
+  tab.click("Sound")
+  expect is_warning(tab)
+  forget_to_make_room(if each(true, false) { tab } else { open_page() }, "Ben")
+  expect not is_warning(tab) and open_page().attribute("Sound", "aria-pressed") == "false"
+}

@@ -9,6 +9,7 @@ import ./rules/logbook { Logbook }
 import ./rules/roster { Id, Player, Roster }
 import ./rules/waiting { Waiting }
 import ./shelf
+import ./sound
 
 live other_tabs = storage.watch("", on.outside_change: _ = catch_up())
 
@@ -19,6 +20,26 @@ pub var player = @roster.find_or_first(json.try_decode<Id>(shelf.get(chosen_key)
 var logbook_text = shelf.get(logbook_key(@player.id))
 pub live logbook = opened(@logbook_text)
 pub var waiting = read_waiting(@player.id, @logbook.unfinished)
+pub live has_failed = shelf.has_failed or sound.has_failed
+
+// There may be room for the sound setting once a player has been forgotten.
+task save_sound {
+  restart on @roster
+
+  sound.save_held()
+}
+
+// Room can be made in other ways too, and leaving the page is the last chance to use it.
+task save_on_leaving {
+  run while @has_failed
+
+  loop {
+    await Window.wait_for(["pagehide", "visibilitychange"])
+    shelf.save_held()
+    sound.save_held()
+    _ = catch_up()
+  }
+}
 
 fn read_roster() -> Roster {
   saved = shelf.players().map(id => (id, shelf.get(name_key(id))))
@@ -141,5 +162,6 @@ pub fn forget(whom: Id) {
   _ = catch_up()
   save_names()
   shelf.remove(whom)
+  shelf.save_held()
   _ = catch_up()
 }

@@ -1,5 +1,5 @@
 // The browser's storage. A text that there's no room for is held here, so that play can go on, and
-// is tried again with each later save. Stet's slots do that too, but their keys are fixed.
+// is tried again later. Stet's slots do that too, but their keys are fixed.
 import json
 import ./rules/keys { logbook_key, owner, owners }
 import ./rules/logbook { Logbook }
@@ -20,17 +20,36 @@ pub fn get(key: Str) -> Text? {
   if @held.get(key) is some(waiting) { waiting.text } else { Storage.get(:local, key) }
 }
 
-// A held text gives way if another tab has saved over it, or has forgotten its player.
+// Forgetting makes room. But another tab removes a player's keys one by one, and a write before the
+// last has gone could bring that player back.
 pub fn catch_up() {
+  forgotten = give_way()
+  if not forgotten.is_empty() { write_held() }
+}
+
+pub fn save_held() {
+  _ = give_way()
+  write_held()
+}
+
+// A held text gives way if another tab has saved over it, or has forgotten its player. Returns the
+// players who have been forgotten since the last call.
+fn give_way() -> List<Id> {
   was_stored = replace(edit @players_last_seen, stored_players())
   forgotten = was_stored.filter(id => not @players_last_seen.has(id))
   @held.retain((key, waiting) => {
     Storage.get(:local, key) == waiting.over and not forgotten.any(id => owner(key) == id)
   })
+
+  forgotten
 }
 
 pub fn put(key: Str, text: Str) {
   @held[key] = Held { text, over: Storage.get(:local, key) }
+  write_held()
+}
+
+fn write_held() {
   @held.retain((name, waiting) => not write(name, waiting))
   @players_last_seen = stored_players()
 }

@@ -15,6 +15,12 @@ const scale = [392.0, 440.0, 523.25, 587.33, 659.25, 783.99, 880.0, 1046.5]
 
 pub fn toggle() { @muted.set(@is_on) }
 
+pub fn save_held() {
+  if @has_failed {
+    @muted.change(_ => {})
+  }
+}
+
 // This counts the player in to the look.
 pub fn sprout() {
   for i in 0..3 { tone(0.3 * F64(i), 0.12, scale[i] / 2.0, scale[i], 0.06) }
