@@ -4,6 +4,7 @@ import test_tabs { BrowserTab, css, wait }
 import ./driver {
   add_player, all_stored, answer, choices, expect_look_as_promised, forget_player, heading, look,
   open_page, prompt, rename_player, round_shown, switch_to, wait_for_maze, wait_for_mist,
+  wait_for_verdict,
 }
 import ./rules/damage { save_of }
 import ./rules/game { Game }
@@ -71,6 +72,21 @@ test "a maze that's left by Home comes back under its mist, and the find counts"
   expect_water_in(sight, tab, sight.right_gate())
   expect prompt(tab) == "You found the scarecrow!" and round_shown(tab)[1] == "8"
   expect saved(tab).at_stake().size == 11
+}
+
+const practice_hint = "This maze is just for practice. Pick a gate to flood it."
+
+test "the first screen calls its maze practice, and flooding that leaves the waiting one alone" {
+  set_time_limit(120s)
+  tab = open_as_ann()
+  left = go_to_mist(tab)
+  tab.click("Home")
+  expect tab.texts(css(".hint")) == [practice_hint]
+  wait_for_maze(tab)
+  tab.click("North gate")
+  wait_for_verdict(tab)
+  expect_mist_at_once(tab, 11, left)
+  expect saved(tab).at_stake().size == 10
 }
 
 test "it waits through a reload, a closed tab and a day, and a wrong gate is then one miss" {
