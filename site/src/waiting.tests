@@ -89,6 +89,22 @@ test "the first screen calls its maze practice, and flooding that leaves the wai
   expect saved(tab).at_stake().size == 10
 }
 
+test "it has the same words on a first visit, and at whatever stage a maze was left" {
+  set_time_limit(120s)
+  tab = open_page()
+  expect tab.texts(css(".hint")) == [practice_hint]
+  tab.click("Start")
+  match each(0..4) {
+    0 => {}
+    1 => wait_for_maze(tab)
+    2 => wait_for_mist(tab)
+    else => answer(tab, "North")
+  }
+
+  leave(tab)
+  expect tab.texts(css(".hint")) == [practice_hint]
+}
+
 test "it waits through a reload, a closed tab and a day, and a wrong gate is then one miss" {
   set_time_limit(120s)
   tab = open_as_ann()
