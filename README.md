@@ -26,6 +26,7 @@ One thing must always hold: the page never hides part of a game's maze while it 
 - A maze that's left unanswered, by Home, a reload or closing the tab, waits for as long as it takes, and can be left again. Leaving asks nothing and scores nothing.
 - "Go on from maze N" brings back the same maze, gates and look. If it was left under the mist, it comes back under the mist. If it was left before it stood, the corn starts again, and it gets its one look. If it was left during its look, a new maze takes its place.
 - That goes for maze 1 too. The first screen then has "Go on from maze 1" and "Start over", which asks nothing.
+- The maze on the first screen is never the one that waits, and it says that it's just for practice.
 - Each player has one waiting maze at most, and switching keeps it. Picking a gate drops it, even if you leave while the water runs. So does starting a new game, or forgetting its player.
 - A player's tabs share that maze. Any of them can have its mist, but only one gets its look. A tab with an unanswered round shows the first screen once another has shown, answered or replaced that maze.
 - If the waiting maze can't be read or grown again, a new one takes its place. That costs no answer and brings no notice. Earlier versions' saves have no maze waiting.

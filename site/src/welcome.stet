@@ -34,7 +34,7 @@ pub view Welcome() {
   if play.logbook.has_notice { <Notice/> }
   <p class="hint" role="status">
     match play.verdict {
-      none => "This maze will wait for you. Pick a gate to flood it."
+      none => "This maze is just for practice. Pick a gate to flood it."
       some(verdict)
         if verdict.is_right => "Yes! The {verdict.gate.name} gate reaches the scarecrow."
       some(verdict) => "The {verdict.gate.name} gate is a dead end. The red dots show the way."
