@@ -2,7 +2,9 @@
 import json
 import random
 import test_tabs { BrowserTab, css }
-import ./driver { all_stored, answer, choices, heading, open_page, score, wait_for_mist }
+import ./driver {
+  all_stored, answer, choices, heading, listed_games, open_page, score, wait_for_mist,
+}
 import ./rules/damage { Damage, damaged, save_of, with_first }
 import ./rules/game { Game }
 import ./rules/logbook { Logbook }
@@ -77,6 +79,56 @@ test "a damaged unfinished game can't be gone on with, and Start asks nothing" {
   tab.click("Home")
   tab.click("Start")
   expect heading(tab) == "Maze 1 of 32"
+}
+
+// Changes the counts of one answer, which is for a long, plain maze with no forks.
+fn with_counts(game: Str, paces: Int, bends: Int, forks: Int) -> Text {
+  (before, some(after)) =
+    game.cut_text(`"paces":28,"bends":7,"forks":0`) else panic("No answer has those counts.")
+  "{before}\"paces\":{paces},\"bends\":{bends},\"forks\":{forks}{after}"
+}
+
+test "counts that an answer's kind of maze never has cost just its game" {
+  set_time_limit(120s)
+  tab = open_page()
+  almost_done = json.encode(game_with(seed: 4, right: 31, wrong: 0))
+  for (paces, bends, forks) in [
+    (28, -700, 0), (28, 8, 0), (2800, 7, 0), (18, 7, 0), (28, 7, 1), (28, 7, 4),
+  ] {
+    tab.store(:local, "logbook", save_of([game_b, with_counts(game_a, paces, bends, forks)]))
+    expect tab.is_visible(notice)
+    tab.click("See your last report")
+    expect score(tab) == "20 of 32" and tab.count(css(".history")) == 0
+
+    tab.store(:local, "logbook", save_of([game_b], with_counts(almost_done, paces, bends, forks)))
+    expect tab.is_visible(notice) and choices(tab) == ["Start", "See your last report"]
+  }
+
+  tab.store(:local, "logbook", save_of([game_b, with_counts(game_a, 28, 6, 0)]))
+  expect not tab.is_visible(notice)
+  tab.click("See your last report")
+  tab.click("Last 2 games")
+  expect score(tab) == "43 of 64"
+}
+
+test "a game's huge number doesn't stop the page from opening" {
+  tab = open_save(save_of([numbered(game_b, 72057594037927936), game_a]))
+  tab.click("See your last report")
+  expect score(tab) == "23 of 32"
+}
+
+test "nor does it stop the next game from being finished and kept" {
+  set_time_limit(120s)
+  almost_done = json.encode(game_with(seed: 4, right: 10, wrong: 21))
+  tab = open_save(save_of([numbered(game_b, 72057594037927936)], almost_done))
+  tab.click("Go on from maze 32")
+  answer(tab, "North")
+  tab.click("See your report")
+  games = listed_games(tab)
+  expect games.size == 2 and games[0].starts_with("Game 2 | {score(tab)} |")
+  tab.reload()
+  tab.click("See your last report")
+  expect listed_games(tab) == games
 }
 
 test "a save that's cut short is all left out, and its text is set aside whole" {
