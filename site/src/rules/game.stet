@@ -150,3 +150,21 @@ pub proof fn has_every_order_once(game: Game, order: Order) {
 
   prove game.trials.map(trial => trial.order).count(planned => planned == order) == 1
 }
+
+// Every report is of games, so none counts a route that its kind of maze couldn't have had. The
+// counts are written out, so that they don't follow a slip in the recipe.
+pub proof fn has_only_possible_routes(game: Game, at: Int) {
+  require 0 <= at < game.trials.size
+  spec (kind, route) = (game.trials[at].order.recipe, game.trials[at].traits())
+  spec is_early = game.trials[at].counted is none
+  claim route.paces == if kind.is_long { 28 } else if is_early { 16 } else { 18 }
+  claim if kind.is_twisty {
+    route.bends is 11 | 12
+  } else if is_early {
+    route.bends == 5
+  } else {
+    route.bends is 6 | 7
+  }
+
+  claim route.forks == if kind.is_forked { 4 } else { 0 }
+}

@@ -1,5 +1,6 @@
 import ./damage { Damage, damaged, save_of, with_short_look }
-import ./players { game_with, play_rounds }
+import ./findings { average_route }
+import ./players { answer, game_with, play_rounds }
 
 test "a game is filed when its last round is answered" {
   var logbook = Logbook()
@@ -107,4 +108,47 @@ test "a number that can't be read costs its game, and a last number that can't c
   expect numbers(Logbook.salvage(save.replace(`"number":2`, `"number":-2`))) == [1, 3]
   logbook = Logbook.salvage(save.replace(`"last_number":3`, `"last_number":"x"`))
   expect numbers(after_games(logbook, 1)) == [1, 2, 3, 4]
+}
+
+fn opened(save: Str) -> Logbook { Logbook.read(save) else Logbook.salvage(save) }
+
+// Changes the first number that has this name.
+fn with_number(save: Str, name: Str, number: Int) -> Text {
+  (before, some(after)) = save.cut_text("\"{name}\":") else panic("There's no such field.")
+  "{before}\"{name}\":{number}{after[after.bytes.skip(0, digits)..]}"
+}
+
+const digits = ascii_set("0123456789")
+
+// A limit or an overflow is likely to be at one of these.
+fn round_numbers() -> List<Int> {
+  powers =
+    [8, 16, 31, 32, 53, 56, 62].map(n => Int(2).pow(n)) + List.filled_by(19, n => Int(10).pow(n))
+  powers.flat_map(power => [power - 1, power, -power]) + [Int.max_value(), Int.min_value()]
+}
+
+test "whatever number a save has, it opens, and the games that are finished next are kept" {
+  set_time_limit(120s)
+  name = each("number", "last_number", "seed", "look", "paces", "bends", "forks", "fingerprint")
+
+  // The second game has no number, and the third may be damaged.
+  sound = json.encode(after_games(Logbook(), 3)).replace(`,"number":2`, "")
+  save = each(sound, with_short_look(sound, game: 3))
+  for number in round_numbers() {
+    var logbook = opened(with_number(save, name, number))
+    for seed in 0..2 {
+      earlier = logbook.finished.map(game => game.trials)
+      logbook.start(u32(seed))
+      while logbook.unfinished?.next_order() is some(order) {
+        logbook.record(answer(order, 900, true))
+      }
+
+      answers = logbook.latest_trials()
+      logbook = opened(json.encode(logbook))
+      expect logbook.finished.map(game => game.trials) == earlier + [answers]
+      expect numbers(logbook).last() == numbers(logbook).max()
+    }
+
+    expect 18 <= average_route(logbook.finished.flat_map(game => game.trials)).paces <= 28
+  }
 }
