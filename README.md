@@ -61,6 +61,8 @@ Three things must always hold:
 
 - No two players share a key in the browser's storage. A player's games are under `player.ID`, or `logbook` for the player of an earlier version's save, and their name and waiting maze are under that key with `.name` and `.maze`.
 - Each saved game, finished or not, stands or falls whole. It's damaged if any part of it can't be read, or breaks a rule that a saved game has to keep, such as having 32 answers if it's filed as finished. A maze that can't be replayed isn't damage.
+- A game is damaged if any answer has counts of paces, bends or forks that its kind of maze never has. Early answers with no counts are sound.
+- No number in a save stops the page from opening, or a game from being finished. A game's number that's over a billion counts as missing, so the game is kept, and follows on from the highest before it, or is Game 1. The same goes for the saved number of the last game that was filed. A number that's below 0 or over 2^56 can't be read, and is damage.
 - A damaged game is left out, and nothing in it is repaired or guessed. The others open in their order. If a damaged save somehow has more than ten sound finished games, the latest ten are kept.
 - Whenever something is left out, the first screen says so to the player who lost it. The notice stays, through reloads and further games, until they press OK or are forgotten. It comes back only for new damage.
 - A player whose name can't be read keeps their sound games, as "Player N" with the lowest free N. That brings no notice.
@@ -68,7 +70,10 @@ Three things must always hold:
 - What there's no room for is held in the tab, which says so, and you can still play and switch. It's tried again at once when a player is forgotten in any tab, with the tab's next save, and as the tab is hidden, shown, reloaded or closed. It gives way if another tab has saved over it, or its player has been forgotten. The warning goes when nothing is held. What still doesn't fit, such as a waiting maze, doesn't outlast a reload.
 - Forgetting a player removes their name, their waiting maze, their save and every copy of it that was ever set aside, even if the storage is full. It leaves the other players and the sound setting alone.
 
-One thing must always hold: once you've made room, an answer that was held for lack of it outlasts a reload.
+Two things must always hold:
+
+- Once you've made room, an answer that was held for lack of it outlasts a reload.
+- No report counts a route that its kind of maze couldn't have had.
 
 These are the limits:
 
@@ -101,9 +106,10 @@ That the grower always finds such a maze is only tested. The tests ask it for ev
 - A round that's saved before or after its look comes back at that stage, with the very same maze and look, and each gate gives the answer that it would have. One that's saved during its look, or after an interrupted one, never comes back. That the page saves it at each stage, so that leaving gives no second look, is only tested.
 - A waiting maze comes back only for the kind of maze and rank of gate that are due. That it never comes back in another game, or after it's answered, is only tested.
 - An answer keeps its round's look, and its route's paces, bends and forks. Its replay is the very maze that was played.
+- Every answer in a game, however it was read or played, has counts that its kind of maze can have, or else an early version's. That a report shows just its games' counts is only tested.
 - Replays and waiting mazes are grown again from their seeds, so they last only while the grower stays as it is. Each is checked against a 32-bit checksum of the maze every time, and a replay is refused only if that differs.
 - An answer is added just when it's for the round that's due, and the earlier ones are kept. A finished game never changes, and play drops one only when an eleventh pushes out the oldest.
-- A newly finished game gets a higher number than any that's kept. Reading a save keeps each game's answers and its number, and gives a number to a game that has none. Which number that is, and that a lost game's isn't given again, are only tested.
+- A newly finished game gets a higher number than any that's kept. Reading a save keeps each game's answers, and its number if that's a billion at most, and gives a number to any other game. Which number that is, that a lost game's isn't given again, and that no number stops the page or a game, are only tested.
 - Of the games that a damaged save is split into, just the sound ones are kept, with their answers and in order, up to ten finished ones. What's kept always has the notice, and no move in a game takes that down. Splitting the text into games is only tested, and so is that the page uses what's kept and shows the notice.
 - The report's score, best run and quickest find are worked out rightly from the answers. A run never carries on from one game into the next.
 - A new maze's look is worked out from this game's answers so far. If the latest finished game earned a speed, its answers count too, and no other game's ever do. That the page passes the right player's games is only tested.
@@ -136,7 +142,7 @@ No claim says what's drawn, or how the browser's clock and storage behave. Nor d
 - That what's held is saved once there's room, and that nothing of a forgotten player's is.
 - Going on with a waiting maze after Home, a reload, a closed tab or a switch, in two tabs, with the storage full, and when its text is damaged.
 - The list of games and its chart, and that a picked game is shown just as when it was the latest.
-- Damaged saves, with eleven kinds of damage in any of the games, whether the page was open or not. That includes setting the text aside, full storage, and that OK in one tab doesn't end a round in another.
+- Damaged saves, with twelve kinds of damage in any of the games, whether the page was open or not. That includes setting the text aside, full storage, and that OK in one tab doesn't end a round in another.
 - A seed grows the maze that it always has, with the same checksum. The tests pin 1,025 mazes, and replay a whole game that the page once saved.
 - The checksum tells one maze from another. If a maze can't be grown again, the page says so in place of the field.
 - Answers from early versions, which saved no counts or checksum, keep their scores and figures, and an unfinished game can be finished. Their routes had 16 or 28 paces and 5 or 11 bends, and can't be replayed.

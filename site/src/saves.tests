@@ -99,6 +99,7 @@ test "counts that an answer's kind of maze never has cost just its game" {
     expect tab.is_visible(notice)
     tab.click("See your last report")
     expect score(tab) == "20 of 32" and tab.count(css(".history")) == 0
+    tab.click("Home")
 
     tab.store(:local, "logbook", save_of([game_b], with_counts(almost_done, paces, bends, forks)))
     expect tab.is_visible(notice) and choices(tab) == ["Start", "See your last report"]

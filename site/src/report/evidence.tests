@@ -2,7 +2,6 @@ import test_tabs { css }
 import ../rules/game { Trial }
 import ../rules/logbook { Logbook }
 import ../rules/players { answer, play_rounds, route_of }
-import ../rules/recipe { Traits }
 import ./report { open_report }
 
 with test_tabs
@@ -47,27 +46,30 @@ test "the report goes by the counts of the routes that were played" {
   var book = Logbook()
   book.start(1)
   while book.unfinished?.next_order() is some(order) {
-    paces = if order.recipe.is_long { 40 } else { 20 + Int(order.rank) }
-    bends = if order.recipe.is_twisty { 9 + Int(order.rank) } else { 3 }
-    counted = Traits { paces, bends, forks: 2 * Int(order.recipe.is_forked) }
-    book.record(Trial { ..answer(order, 1000 + paces, true), counted })
+    // Half of the answers are an early version's, and none of the rest has the extra bend.
+    route = order.recipe.traits(has_extra_bend: false)
+    counted = if order.rank is :nearest | :second { none } else { some(route) }
+    book.record(Trial {
+      ..answer(order, 1000 + 100 * Int(order.rank) - route.paces, true),
+      counted,
+    })
   }
 
   tab = open_report(book)
   expect tab.texts(css("tbody td")).chunks(5).list().map(row => row[..3].join(" | ")) == [
-    "20–23 | 3 | 0",
-    "20–23 | 3 | 2",
-    "20–23 | 9–12 | 0",
-    "20–23 | 9–12 | 2",
-    "40 | 3 | 0",
-    "40 | 3 | 2",
-    "40 | 9–12 | 0",
-    "40 | 9–12 | 2",
+    "16–18 | 5–6 | 0",
+    "16–18 | 5–6 | 4",
+    "16–18 | 11 | 0",
+    "16–18 | 11 | 4",
+    "28 | 5–6 | 0",
+    "28 | 5–6 | 4",
+    "28 | 11 | 0",
+    "28 | 11 | 4",
   ]
 
-  // The means are 30.75, 6.75 and 1.
-  expect tab.has_text(css(".lead"), "On a route of 31 paces, 7 bends and 1 fork,")
-  expect tab.has_text(css(".caption"), "had 40 paces")
+  // The means are 22.5, 8.25 and 2.
+  expect tab.has_text(css(".lead"), "On a route of 23 paces, 8 bends and 2 forks,")
+  expect tab.has_text(css(".caption"), "had 18 paces")
   tab.resize(360, 640)
   expect not tab.overflows_horizontally(css("html"))
 }

@@ -25,6 +25,7 @@ pub type Damage =
   | short_look
   | long_look
   | unknown_gate
+  | impossible_counts
   | text_for_a_number
   | missing_field
   | repeated_field
@@ -41,6 +42,7 @@ pub fn damaged(game: Game, damage: Damage) -> Text {
     :short_look => with_first(text, "look", "299")
     :long_look => with_first(text, "look", "6001")
     :unknown_gate => with_first(text, "gate", `"up"`)
+    :impossible_counts => with_first(text, "bends", "9")
     :text_for_a_number => with_first(text, "seed", `"seven"`)
     :missing_field => text.replace(`"gate":"north",`, "")
     :repeated_field => with_first(text, "look", `500,"look":600`)
@@ -49,7 +51,10 @@ pub fn damaged(game: Game, damage: Damage) -> Text {
     :wrong_number_of_answers => {
       // A finished game is one short, and an unfinished one has an answer for every round.
       var full = copy game
-      while full.next_order() is some(order) { full.record(Trial { ..game.trials[0], order }) }
+      while full.next_order() is some(order) {
+        full.record(Trial { ..game.trials[0], order, counted: none })
+      }
+
       with_answers(game, if game.is_over() { game.trials[..31] } else { full.trials })
     }
     :not_a_game => "7"

@@ -62,6 +62,11 @@ fn early_traits(recipe: Recipe) -> Traits {
   }
 }
 
+// Whether its kind of maze ever has those counts.
+pub fn Trial.is_possible(self) -> Bool {
+  if @counted is some(route) { @order.recipe.allows(route) } else { true }
+}
+
 pub fn Trial.is_right(self) -> Bool { @picked == @order.rank }
 
 // How many of the latest answers in a row were right.
@@ -84,6 +89,7 @@ pub type Game {
   claim every rank in Rank.all { @plan.count(planned => planned.rank == rank) == 8 }
   claim @trials.size <= @plan.size
   claim every i, trial in @trials { trial.order == @plan[i] }
+  claim every trial in @trials { trial.is_possible() }
 
   // An answer is never changed or taken back, and the rounds to come are never dealt again.
   claim every method { @trials.starts_with(old @trials) and @plan == old @plan }
@@ -115,6 +121,7 @@ pub fn Game.next_order(self) -> Order? {
 
 // No order comes up twice in a game, so this ignores a second answer to the same round.
 pub fn Game.record(edit self, trial: Trial) {
+  proved require trial.is_possible()
   claim if old @next_order() == trial.order {
     @trials == old @trials + [trial]
   } else {
@@ -155,6 +162,7 @@ pub proof fn has_every_order_once(game: Game, order: Order) {
 // counts are written out, so that they don't follow a slip in the recipe.
 pub proof fn has_only_possible_routes(game: Game, at: Int) {
   require 0 <= at < game.trials.size
+
   spec (kind, route) = (game.trials[at].order.recipe, game.trials[at].traits())
   spec is_early = game.trials[at].counted is none
   claim route.paces == if kind.is_long { 28 } else if is_early { 16 } else { 18 }

@@ -5,6 +5,10 @@ import ./game { Game, Trial }
 // People get quicker with practice, so old games would only blur the estimate.
 pub const games_kept = 10
 
+// Nobody plays this many games. A higher number isn't damage, or else the game after one that had
+// just this number would be lost.
+const highest_believed = 1_000_000_000
+
 // `has_notice` is saved with the games, so the save that drops a damaged one also records that the
 // player has to be told. `last_number` is saved so that a lost game's number isn't given again.
 pub type Logbook {
@@ -51,29 +55,37 @@ pub fn Logbook.read(text: Str) -> Logbook? {
 
   saved = try json.try_decode<Logbook>(text)
   (finished, _) = number_games(saved.finished.map(game => some(game)))
-  Logbook { ..saved, finished }
+  Logbook { ..saved, finished, last_number: believed(saved.last_number) else 0 }
 }
 
-// Gives the games in these places, and the last place's number. A place that has no number of its
-// own follows on from the one before, even if its game has been left out.
+// A saved number that's too high counts as missing, so there's always room to count on.
+fn believed(saved: Size?) -> Size? {
+  number = try saved
+  if number <= highest_believed { number } else { none }
+}
+
+// Gives the games in these places, and the highest place's number. A place that has no number of
+// its own follows on from the highest before it, even if its game has been left out.
 fn number_games(places: [Game?]) -> (List<Game>, Size) {
   claim are_kept(places.filter_map(place => place), result.0)
 
-  var games = List<Game>(), number: Size = 0
+  var games = List<Game>(), highest: Size = 0
   for place in places {
-    number = place?.number else (number + 1)
+    number: Size = believed(place?.number) else (highest + 1)
+    highest = max(highest, number)
     if place is some(game) { games.push(game.numbered(number)) }
   }
 
-  (games, number)
+  (games, highest)
 }
 
-// They're the same games in the same order, each with a number, which is its own if it had one.
+// They're the same games in the same order, each with a number, which is its own if it had one of
+// up to a billion.
 spec fn are_kept(saved: [Game], kept: [Game]) -> Bool {
   kept.size == saved.size and every i, game in kept {
     game.trials == saved[i].trials
       and game.number is not none
-      and (saved[i].number is none or game.number == saved[i].number)
+      and (if saved[i].number is some(own) and own <= 1_000_000_000 { game.number == own })
   }
 }
 
@@ -89,12 +101,12 @@ pub fn Logbook.salvage(text: Str) -> Logbook {
     == if texts.unfinished is some(part) { read_game(part, is_over: false) } else { none }
 
   parts = split(text)
-  (finished, last_place) = number_games(parts.finished.map(part => read_game(part, is_over: true)))
+  (finished, highest) = number_games(parts.finished.map(part => read_game(part, is_over: true)))
   Logbook {
     finished: finished[max(0, finished.size - games_kept)..],
     unfinished: if parts.unfinished is some(part) { read_game(part, is_over: false) } else { none },
     has_notice: true,
-    last_number: max(last_place, parts.last_number else 0),
+    last_number: max(highest, believed(parts.last_number) else 0),
   }
 }
 
@@ -166,6 +178,7 @@ pub fn Logbook.try_start(edit self, seed: u32, given_up: [Trial]) -> Bool {
 
 // Adds the answer to the unfinished game, if it's for the round that's due.
 pub fn Logbook.record(edit self, trial: Trial) {
+  require trial.is_possible()
   claim if old @unfinished is some(game) and game.next_order() == trial.order {
     if game.trials.size < 31 {
       @unfinished?.trials == game.trials + [trial] and @finished == old @finished
