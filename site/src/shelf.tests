@@ -147,6 +147,32 @@ test "a tab that slept while its player was forgotten gives the answer to nobody
   expect all_stored(tab) == before and choices(tab)[0] == "Go on from maze 11"
 }
 
+const five_answers = game_with(seed: 5, right: 3, wrong: 2)
+
+test "a question closes when its player is forgotten in another tab, and stays when another is" {
+  set_time_limit(120s)
+  tab = open_with(save_with([], ten_answers), save_with([], five_answers))
+  is_starting_over = each(true, false)
+  question = if is_starting_over { "Start a new game?" } else { "Forget Ann?" }
+  if not is_starting_over { tab.click("Players") }
+  tab.click(if is_starting_over { "Start over" } else { "Forget Ann" })
+  expect tab.is_visible(question)
+
+  forgotten = each("Ann", "Ben")
+  forget_player(open_page(), forgotten)
+  expect tab.is_visible(question) == (forgotten == "Ben")
+  if forgotten == "Ann" {
+    expect tab.count(css("dialog")) == 0 and who(tab) == "Ben"
+    tab.click("Go on from maze 6")
+  } else if is_starting_over {
+    tab.click("New game")
+    expect heading(tab) == "Maze 1 of 32" and who(tab) == "Ann"
+  } else {
+    tab.click("Forget them")
+    expect who(tab) == "Player 1" and choices(tab) == ["Start"]
+  }
+}
+
 test "a yes that was meant for a forgotten player costs the next one nothing" {
   set_time_limit(120s)
   same_game = save_with([game_q], ten_answers)
