@@ -173,6 +173,33 @@ test "a question closes when its player is forgotten in another tab, and stays w
   }
 }
 
+test "each question, wherever it was asked, lasts just as long as the player that it's about" {
+  set_time_limit(120s)
+  (first, second, about) = each(
+    ("Start over", "", "Ann"),
+    ("Players", "Forget Ann", "Ann"),
+    ("Players", "Forget Ben", "Ben"),
+    ("See your last report", "Play again", "Ann"),
+    ("See your last report", "Forget my games", "Ann"),
+  )
+  same_game = save_with([game_q], ten_answers)
+  tab = open_with(same_game, same_game)
+  store_player(tab, 9, "Cy", same_game)
+  for button in [first, second] {
+    if button != "" { tab.click(button) }
+  }
+
+  other = open_page()
+  for name in ["Cy", about] {
+    expect tab.count(css("dialog:not(.players)")) == 1
+    forget_player(other, name)
+  }
+
+  // It's as if it had been cancelled, and nothing more is said.
+  expect tab.count(css("dialog:not(.players), .toast, #notices p")) == 0
+  expect tab.stored(:local, logbook_key(if about == "Ann" { ben } else { ann })) == same_game
+}
+
 test "a yes that was meant for a forgotten player costs the next one nothing" {
   set_time_limit(120s)
   same_game = save_with([game_q], ten_answers)
