@@ -44,6 +44,7 @@ Two things must always hold:
 - Each player has their own last ten games, unfinished game and notice. Sound is one setting for the browser.
 - Each tab keeps its player, and other players' moves never interrupt it. Opening or reloading the page brings up the player who was last switched to or added in any tab, or the first if that one has been forgotten.
 - Forgetting a player, which "Forget my games" does too, asks first and names them. Each of their tabs then shows the first screen, with the first remaining player, or a new Player 1 if there's none.
+- A question about a player, "Start a new game?" or "Forget Ann?", closes by itself once that player is forgotten, as if it had been cancelled. A box for their new name stays, and refuses the name.
 
 Three things must always hold:
 
@@ -120,7 +121,7 @@ That the grower always finds such a maze is only tested. The tests ask it for ev
 
 - Only opening a gate under the mist, in a game, records an answer, and it's the answer that the round gave. It's sent to be saved only for the player who was dealt the maze. That the page deals to the player whose name shows is only tested.
 - The maze beside the report is the replay of the picked answer in the picked game, or else it's marked as missing. That the page draws it, with that answer's caption and that game's figures, is only tested.
-- The page forgets a player only after a yes in a dialog that was opened for that player. Of the answers that a tab knows of, a new game drops only the very ones that the player agreed to lose. The dialogs' words are only tested, and a damaged game is left out without asking.
+- The page forgets a player only after a yes in a dialog that was opened for that player. Of the answers that a tab knows of, a new game drops only the very ones that the player agreed to lose. The dialogs' words are only tested, as is that they close when their player is forgotten, and a damaged game is left out without asking.
 - Forgetting asks the browser to remove every key of that player's, and its removals touch no other player's key, nor the sound setting. That neither their name nor an answer is then left in the browser is only tested.
 - Each new maze is dealt with a seed that has just been drawn at random. A waiting maze is sent to be saved, and asked for again, only under its own player's key.
 - The page's code sends nothing anywhere.

@@ -130,7 +130,10 @@ fn explanation(refusal: Refusal) -> Text {
 
 // The question is about this player, whoever is playing by the time that it's answered.
 pub fn ask_to_forget(player: Player) {
-  if await agrees_to_forget(player) { saves.forget(player.id) }
+  await race(
+    () => if await agrees_to_forget(player) { saves.forget(player.id) },
+    () => await saves.wait_until_forgotten(player.id),
+  )
 }
 
 fn agrees_to_forget(player: Player) -> Bool {

@@ -165,3 +165,8 @@ pub fn forget(whom: Id) {
   shelf.save_held()
   _ = catch_up()
 }
+
+// A question about a player is raced against this, and so closes when they go.
+pub fn wait_until_forgotten(whom: Id) {
+  await until not @roster.players.any(listed => listed.id == whom)
+}

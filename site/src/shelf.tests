@@ -210,7 +210,8 @@ test "a yes that was meant for a forgotten player costs the next one nothing" {
   is_heard = each(true, false)
   for key in [logbook_key(ann), name_key(ann)] { tab.store(:local, key, none, is_heard: is_heard) }
   before = all_stored(tab)
-  tab.click(yes)
+  expect tab.is_visible(yes) == not is_heard
+  if not is_heard { tab.click(yes) }
   expect all_stored(tab) == before and who(tab) == "Ben" and choices(tab)[0] == "Go on from maze 11"
 }
 

@@ -2,16 +2,21 @@
 import widgets/dialog
 import ./play
 import ./rules/game { Trial, rounds_per_game }
+import ./rules/roster { Id }
 import ./saves
 
 live answered = play.logbook.unfinished?.trials.size else 0
 
-// This asks again if another tab has played while the question was open, and gives up if that has
-// forgotten the player.
 pub fn start_game() {
   if not saves.catch_up() { return }
   player = saves.player.id
   if play.try_start(player, given_up: []) { return }
+  await race(() => await ask_to_start(player), () => await saves.wait_until_forgotten(player))
+}
+
+// This asks again if another tab has played while the question was open, and gives up if that has
+// forgotten the player.
+fn ask_to_start(player: Id) {
   while saves.player.id == player {
     answers = play.logbook.at_stake()
     if not await agrees_to_lose(answers) { return }
