@@ -10,10 +10,6 @@ The looks get shorter while you're right and longer while you're wrong, until yo
 
 It's written in Stet, whose pages are experimental. It has been tried only in Chromium.
 
-## An open question
-
-Should a maze wait if it's left in the middle of its look? For now it doesn't, and a new one takes its place, as after any interrupted look. A maze stands just once, for all of its look, and an answer is scored by that time. Showing it again would be a second look, and bringing it back under the mist would score a look that was never given. The price is that someone who leaves before the mist comes still takes no miss.
-
 ## Small windows
 
 - The smallest window is 320 by 320. In any that's at least that, each maze of a game starts with the whole field and its four gates in view, and stays so through its verdict unless you scroll. Nothing in a game runs off the side, and the warning about a failed save keeps off the field.
@@ -24,8 +20,9 @@ One thing must always hold: the page never hides part of a game's maze while it 
 ## A maze that waits
 
 - A maze that's left unanswered, by Home, a reload or closing the tab, waits for as long as it takes, and can be left again. Leaving asks nothing and scores nothing.
-- "Go on from maze N" brings back the same maze, gates and look. If it was left under the mist, it comes back under the mist. If it was left before it stood, the corn starts again, and it gets its one look. If it was left during its look, a new maze takes its place.
+- "Go on from maze N" brings back the same maze, gates and look. If it was left under the mist, it comes back under the mist. If it was left before it stood, the corn starts again, and it gets its one look.
 - That goes for maze 1 too. The first screen then has "Go on from maze 1" and "Start over", which asks nothing.
+- A maze that's left during its look doesn't wait, and a new one takes its place, as after any interrupted look. A maze stands just once, for all of its look, and an answer is scored by that time.
 - The maze on the first screen is never the one that waits, and it says that it's just for practice.
 - Each player has one waiting maze at most, and switching keeps it. Picking a gate drops it, even if you leave while the water runs. So does starting a new game, or forgetting its player.
 - A player's tabs share that maze. Any of them can have its mist, but only one gets its look. A tab with an unanswered round shows the first screen once another has shown, answered or replaced that maze.
