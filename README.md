@@ -14,6 +14,7 @@ It's written in Stet, whose pages are experimental. It has been tried only in Ch
 
 - The smallest window is 320 by 320. In any that's at least that, each maze of a game starts with the whole field and its four gates in view, and stays so through its verdict unless you scroll. Nothing in a game runs off the side, and the warning about a failed save keeps off the field.
 - In a window that's too low for a whole game's panel, and has no room for it at the side, the field comes first and you scroll to the rest. The field is at least 200 across. A game shows up to four lines of a name.
+- The practice maze and the replays aren't timed, and in a small window you may have to scroll to them.
 
 One thing must always hold: the page never hides part of a game's maze while it stands.
 
