@@ -105,7 +105,7 @@ That the grower always finds such a maze is only tested. The tests ask it for ev
 - A round that's saved before or after its look comes back at that stage, with the very same maze and look, and each gate gives the answer that it would have. One that's saved during its look, or after an interrupted one, never comes back. That the page saves it at each stage, so that leaving gives no second look, is only tested.
 - A waiting maze comes back only for the kind of maze and rank of gate that are due. That it never comes back in another game, or after it's answered, is only tested.
 - An answer keeps its round's look, and its route's paces, bends and forks. Its replay is the very maze that was played.
-- Every answer in a game, however it was read or played, has counts that its kind of maze can have, or else an early version's. That a report shows just its games' counts is only tested.
+- Every answer in a game, however it was read or played, has counts that its kind of maze can have, or else an early version's. They're checked each time that a game is read or an answer is recorded. That a report shows just its games' counts is only tested.
 - Replays and waiting mazes are grown again from their seeds, so they last only while the grower stays as it is. Each is checked against a 32-bit checksum of the maze every time, and a replay is refused only if that differs.
 - An answer is added just when it's for the round that's due, and the earlier ones are kept. A finished game never changes, and play drops one only when an eleventh pushes out the oldest.
 - A newly finished game gets a higher number than any that's kept. Reading a save keeps each game's answers, and its number if that's a billion at most, and gives a number to any other game. Which number that is, that a lost game's isn't given again, and that no number stops the page or a game, are only tested.

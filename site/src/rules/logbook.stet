@@ -101,7 +101,9 @@ pub fn Logbook.salvage(text: Str) -> Logbook {
     == if texts.unfinished is some(part) { read_game(part, is_over: false) } else { none }
 
   parts = split(text)
-  (finished, highest) = number_games(parts.finished.map(part => read_game(part, is_over: true)))
+  places = parts.finished.map(part => read_game(part, is_over: true))
+  prove places.filter_map(place => place) == sound
+  (finished, highest) = number_games(places)
   Logbook {
     finished: finished[max(0, finished.size - games_kept)..],
     unfinished: if parts.unfinished is some(part) { read_game(part, is_over: false) } else { none },
