@@ -1,8 +1,9 @@
 import test_tabs { BrowserTab, css }
-import ./driver { answer, open_page, rename_player, wait_for_mist, who }
-import ./report/report { games_by, open_report }
+import ./helpers/driver { answer, open_page, rename_player, wait_for_mist, who }
+import ./helpers/made_up { games_by }
+import ./helpers/sight { canvas_of }
+import ./report/report { open_report }
 import ./rules/eye { Eye }
-import ./sight { canvas_of }
 
 with test_tabs
 

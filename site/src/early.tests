@@ -1,7 +1,7 @@
 // Games that were saved by an early version of the page, whose mazes were grown another way.
 import test_tabs { BrowserTab, css, wait }
-import ./driver { answer, expect_look_as_promised, heading, look, open_page }
-import ./sight { canvas_of }
+import ./helpers/driver { answer, expect_look_as_promised, heading, look, open_page }
+import ./helpers/sight { canvas_of }
 
 with test_tabs
 

@@ -1,12 +1,12 @@
 // What becomes of the saves that a tab holds for lack of room, once there's room.
 import random
 import test_tabs { BrowserTab, css }
-import ./driver {
+import ./helpers/driver {
   add_player, all_stored, answer, choices, listed_games, open_page, player_names, rename_player,
   score, switch_to, wait_for_mist, who,
 }
+import ./helpers/made_up { game_with, guessed_game, quick_game, slow_game }
 import ./rules/keys { owner }
-import ./rules/players { game_g, game_q, game_s, game_with }
 import ./shelf { ben, open_with, save_with, store_player, ten_answers }
 
 with test_tabs
@@ -18,7 +18,10 @@ fn is_warning(tab: BrowserTab) -> Bool {
 // Ann has finished Game 4, and gone home, but there was no room to save it.
 fn open_with_game_held() -> BrowserTab {
   almost_done = game_with(seed: 4, right: 20, wrong: 11, can_be_replayed: true)
-  tab = open_with(save_with([game_s, game_g, game_q], almost_done), save_with([game_q, game_s]))
+  tab = open_with(
+    save_with([slow_game, guessed_game, quick_game], almost_done),
+    save_with([quick_game, slow_game]),
+  )
   tab.set_storage_full(true)
   tab.click("Go on from maze 32")
   answer(tab, "North")
@@ -118,7 +121,7 @@ test "whatever is held, and however Ben is forgotten, a reload then loses only w
   set_time_limit(400s)
   (how, seed) = (Forgetting.all[each(0..4)], each(0..3))
   var rng = random.new(3 * Int(how) + seed)
-  tab = open_with(save_with([], ten_answers), save_with([game_q], ten_answers))
+  tab = open_with(save_with([], ten_answers), save_with([quick_game], ten_answers))
   store_player(tab, 9, "Cy", save_with([]))
   tab.set_storage_full(true)
   change_things(tab, edit rng)
@@ -156,7 +159,7 @@ test "however the room was made, a held game outlasts a reload or a closed tab" 
 test "a held game gives way to another tab's save, even one that this tab hasn't heard of" {
   set_time_limit(120s)
   tab = open_with_game_held()
-  newer = save_with([game_s], ten_answers)
+  newer = save_with([slow_game], ten_answers)
   tab.store(:local, "logbook", newer, is_heard: each(true, false))
   forget_to_make_room(tab, "Ben")
   expect not is_warning(tab)
@@ -166,7 +169,7 @@ test "a held game gives way to another tab's save, even one that this tab hasn't
 
 test "forgetting a player saves the sound setting too" {
   set_time_limit(120s)
-  tab = open_with(save_with([]), save_with([game_q]))
+  tab = open_with(save_with([]), save_with([quick_game]))
   tab.set_storage_full(true)
   tab.click("Sound")
   expect is_warning(tab)

@@ -1,10 +1,10 @@
 import json
 import test_tabs { BrowserTab, css, wait }
-import ./driver { answer, heading, look, open_page, open_page_with, wait_for_mist }
-import ./rules/damage { save_of }
+import ./helpers/damage { save_of }
+import ./helpers/driver { answer, heading, look, open_page, open_page_with, wait_for_mist }
+import ./helpers/made_up { play_rounds, quick_game, slow_game }
 import ./rules/estimate { next_look }
 import ./rules/logbook { Logbook }
-import ./rules/players { game_q, game_s, play_rounds }
 import ./words { seconds }
 
 with test_tabs
@@ -112,10 +112,10 @@ test "the look gets shorter for someone who's right, and longer for someone who 
 
 test "a game's looks carry on from the latest finished game" {
   tab = open_page()
-  tab.store(:local, "logbook", save_of([json.encode(game_s), json.encode(game_q)]))
+  tab.store(:local, "logbook", save_of([json.encode(slow_game), json.encode(quick_game)]))
   tab.click("Start")
   order = saved_in(tab)?.unfinished?.next_order() else panic("No game has started.")
-  expect tab.texts(css(".tally dd"))[2] == seconds(F64(next_look(game_q.trials, order.recipe)))
+  expect tab.texts(css(".tally dd"))[2] == seconds(F64(next_look(quick_game.trials, order.recipe)))
 }
 
 test "if another tab forgets the games while the water runs, this one just goes home" {

@@ -1,16 +1,16 @@
 import json
 import test_tabs { BrowserTab, css, role }
-import ./driver {
+import ./helpers/damage { save_of }
+import ./helpers/driver {
   add_player, all_stored, answer, choices, forget_player, heading, listed_games, open_page,
   player_names, rename_player, score, switch_to, who,
 }
-import ./rules/damage { save_of }
-import ./rules/players { game_g, game_q, game_s, game_with }
+import ./helpers/made_up { game_with, guessed_game, quick_game, slow_game }
 
 with test_tabs
 
 const early_save = save_of(
-  [game_s, game_g, game_q].map(game => json.encode(game)),
+  [slow_game, guessed_game, quick_game].map(game => json.encode(game)),
   json.encode(game_with(seed: 4, right: 7, wrong: 3)),
 )
 

@@ -1,26 +1,26 @@
 // What the page does with a save that's damaged, and with the copies that it sets aside.
-import json
 import random
 import test_tabs { BrowserTab, css }
-import ./driver {
+import ./helpers/damage { Damage, damaged, save_of, with_first }
+import ./helpers/driver {
   all_stored, answer, choices, heading, listed_games, open_page, score, wait_for_mist,
 }
-import ./rules/damage { Damage, damaged, save_of, with_first }
-import ./rules/game { Game }
-import ./rules/logbook { Logbook }
-import ./rules/players { game_with }
+import ./helpers/made_up { game_with }
 
 with test_tabs
 
 const notice = "At least one saved game couldn't be read, and has been left out."
 
-const game_a = json.encode(game_with(seed: 1, right: 23, wrong: 9))
-const game_b = json.encode(game_with(seed: 2, right: 20, wrong: 12))
-const game_c = json.encode(game_with(seed: 3, right: 26, wrong: 6))
-const game_d = json.encode(game_with(seed: 4, right: 7, wrong: 3))
+const first_game = json.encode(game_with(seed: 1, right: 23, wrong: 9))
+const second_game = json.encode(game_with(seed: 2, right: 20, wrong: 12))
+const third_game = json.encode(game_with(seed: 3, right: 26, wrong: 6))
+const unfinished_game = json.encode(game_with(seed: 4, right: 7, wrong: 3))
 
-const sound_save = save_of([game_a, game_b, game_c], game_d)
-const b_is_damaged = save_of([game_a, with_first(game_b, "look", "7"), game_c], game_d)
+const sound_save = save_of([first_game, second_game, third_game], unfinished_game)
+
+const second_is_damaged =
+  save_of([first_game, with_first(second_game, "look", "7"), third_game], unfinished_game)
+
 const cut_short = sound_save.first_bytes(sound_save.size / 2)
 
 fn numbered(game: Str, number: Size) -> Text {
@@ -42,7 +42,7 @@ fn pooled_report(tab: BrowserTab, games: Int) -> List<Text> {
 
 test "a look of 7 ms in one game costs only that game" {
   set_time_limit(120s)
-  tab = open_save(b_is_damaged)
+  tab = open_save(second_is_damaged)
   expect choices(tab) == ["Go on from maze 11", "Start over", "See your last report"]
   expect tab.is_visible(notice)
   tab.click("See your last report")
@@ -51,16 +51,16 @@ test "a look of 7 ms in one game costs only that game" {
   expect score(tab) == "49 of 64" and tab.has_text(css(".picks"), "was right 16 times")
   expect tab.count(css(".cost")) == 3
 
-  tab.store(:local, "logbook", save_of([numbered(game_a, 1), numbered(game_c, 3)]))
+  tab.store(:local, "logbook", save_of([numbered(first_game, 1), numbered(third_game, 3)]))
   tab.click("See your last report")
   expect pooled_report(tab, 2) == report
 }
 
 test "if the latest game has lost an answer, the report and the replays are the one before's" {
   set_time_limit(120s)
-  replayable_b = json.encode(game_with(seed: 2, right: 20, wrong: 12, can_be_replayed: true))
-  short_c = json.encode(game_with(seed: 3, right: 26, wrong: 5))
-  tab = open_save(save_of([game_a, replayable_b, short_c], game_d))
+  replayable_second = json.encode(game_with(seed: 2, right: 20, wrong: 12, can_be_replayed: true))
+  short_third = json.encode(game_with(seed: 3, right: 26, wrong: 5))
+  tab = open_save(save_of([first_game, replayable_second, short_third], unfinished_game))
   expect tab.is_visible(notice)
   tab.click("See your last report")
   expect score(tab) == "20 of 32" and not tab.is_visible(notice)
@@ -71,7 +71,9 @@ test "if the latest game has lost an answer, the report and the replays are the 
 }
 
 test "a damaged unfinished game can't be gone on with, and Start asks nothing" {
-  tab = open_save(save_of([game_a, game_b, game_c], with_first(game_d, "gate", `"up"`)))
+  tab = open_save(
+    save_of([first_game, second_game, third_game], with_first(unfinished_game, "gate", `"up"`))
+  )
   expect tab.is_visible(notice) and choices(tab) == ["Start", "See your last report"]
   tab.click("See your last report")
   tab.click("Last 3 games")
@@ -95,17 +97,24 @@ test "counts that an answer's kind of maze never has cost just its game" {
   for (paces, bends, forks) in [
     (28, -700, 0), (28, 8, 0), (2800, 7, 0), (18, 7, 0), (28, 7, 1), (28, 7, 4),
   ] {
-    tab.store(:local, "logbook", save_of([game_b, with_counts(game_a, paces, bends, forks)]))
+    tab.store(:local, "logbook", save_of([
+      second_game,
+      with_counts(first_game, paces, bends, forks),
+    ]))
     expect tab.is_visible(notice)
     tab.click("See your last report")
     expect score(tab) == "20 of 32" and tab.count(css(".history")) == 0
     tab.click("Home")
 
-    tab.store(:local, "logbook", save_of([game_b], with_counts(almost_done, paces, bends, forks)))
+    tab.store(
+      :local,
+      "logbook",
+      save_of([second_game], with_counts(almost_done, paces, bends, forks)),
+    )
     expect tab.is_visible(notice) and choices(tab) == ["Start", "See your last report"]
   }
 
-  tab.store(:local, "logbook", save_of([game_b, with_counts(game_a, 28, 6, 0)]))
+  tab.store(:local, "logbook", save_of([second_game, with_counts(first_game, 28, 6, 0)]))
   expect not tab.is_visible(notice)
   tab.click("See your last report")
   tab.click("Last 2 games")
@@ -113,7 +122,7 @@ test "counts that an answer's kind of maze never has cost just its game" {
 }
 
 test "a game's huge number doesn't stop the page from opening" {
-  tab = open_save(save_of([numbered(game_b, 72057594037927936), game_a]))
+  tab = open_save(save_of([numbered(second_game, 72057594037927936), first_game]))
   tab.click("See your last report")
   expect score(tab) == "23 of 32"
 }
@@ -121,7 +130,7 @@ test "a game's huge number doesn't stop the page from opening" {
 test "nor does it stop the next game from being finished and kept" {
   set_time_limit(120s)
   almost_done = json.encode(game_with(seed: 4, right: 10, wrong: 21))
-  tab = open_save(save_of([numbered(game_b, 72057594037927936)], almost_done))
+  tab = open_save(save_of([numbered(second_game, 72057594037927936)], almost_done))
   tab.click("Go on from maze 32")
   answer(tab, "North")
   tab.click("See your report")
@@ -162,7 +171,7 @@ test "damage to any one character outside the games brings the notice" {
     tab.store(
       :local,
       "logbook",
-      save.replace("A", game_a).replace("B", game_b).replace("D", game_d),
+      save.replace("A", first_game).replace("B", second_game).replace("D", unfinished_game),
     )
     expect tab.is_visible(notice)
   }
@@ -188,7 +197,7 @@ test "a sound save is copied only if the next would lose a later version's field
 
 test "the notice stays until OK is pressed, and comes back only for new damage" {
   set_time_limit(120s)
-  tab = open_save(b_is_damaged)
+  tab = open_save(second_is_damaged)
   tab.click("Go on from maze 11")
   answer(tab, "North")
   expect not tab.is_visible(notice)
@@ -207,7 +216,7 @@ test "the notice stays until OK is pressed, and comes back only for new damage" 
 }
 
 test "OK lasts even if it's the first thing that's pressed" {
-  save = each(b_is_damaged, cut_short, "")
+  save = each(second_is_damaged, cut_short, "")
   tab = open_save(save)
   before = choices(tab)
   tab.click("OK")
@@ -227,7 +236,7 @@ test "there's no notice on a first visit, or for a maze that can't be replayed" 
 
 test "OK in one tab takes the notice down in another, and doesn't end its round" {
   set_time_limit(120s)
-  first = open_save(b_is_damaged)
+  first = open_save(second_is_damaged)
   second = open_page()
   second.click("Go on from maze 11")
   wait_for_mist(second)
@@ -240,20 +249,20 @@ test "OK in one tab takes the notice down in another, and doesn't end its round"
 }
 
 test "a tab that hasn't heard of the damage keeps the sound games when it saves, and says so" {
-  tab = open_save(save_of([game_a], game_d))
+  tab = open_save(save_of([first_game], unfinished_game))
   tab.click("Go on from maze 11")
   wait_for_mist(tab)
-  tab.store(:local, "logbook", b_is_damaged, is_heard: false)
+  tab.store(:local, "logbook", second_is_damaged, is_heard: false)
   tab.press("up")
   expect tab.is_visible(notice) and choices(tab)[0] == "Go on from maze 12"
   expect saved_games(tab)?.map(game => json.encode(game))
-    == [numbered(game_a, 1), numbered(game_c, 3)]
-  expect is_set_aside(tab, b_is_damaged)
+    == [numbered(first_game, 1), numbered(third_game, 3)]
+  expect is_set_aside(tab, second_is_damaged)
 }
 
 test "while there's no room to set the damaged text aside, it stays, and the game goes on" {
   set_time_limit(120s)
-  tab = open_save(b_is_damaged)
+  tab = open_save(second_is_damaged)
   tab.set_storage_full(true)
   tab.click("Go on from maze 11")
   for _ in 0..2 {
@@ -261,14 +270,14 @@ test "while there's no room to set the damaged text aside, it stays, and the gam
     tab.click("Next maze")
   }
 
-  expect heading(tab) == "Maze 13 of 32" and tab.stored(:local, "logbook") == b_is_damaged
+  expect heading(tab) == "Maze 13 of 32" and tab.stored(:local, "logbook") == second_is_damaged
   expect tab.is_visible("Your changes couldn't be saved on this device.")
   tab.set_storage_full(false)
   answer(tab, "North")
   expect not tab.is_visible("Your changes couldn't be saved on this device.")
   tab.reload()
   expect tab.is_visible(notice) and choices(tab)[0] == "Go on from maze 14"
-  expect is_set_aside(tab, b_is_damaged)
+  expect is_set_aside(tab, second_is_damaged)
 }
 
 fn saved_games(tab: BrowserTab, key: Str = "logbook") -> List<Game>? {
@@ -328,8 +337,8 @@ fn keys_with_answers(tab: BrowserTab) -> List<Text> {
 
 test "forgetting removes the texts that were set aside too, and leaves the sound off" {
   set_time_limit(120s)
-  tab = open_save(save_of([game_a, with_first(game_b, "look", "7")]))
-  tab.store(:local, "logbook.unread", b_is_damaged)  // Earlier versions set this aside.
+  tab = open_save(save_of([first_game, with_first(second_game, "look", "7")]))
+  tab.store(:local, "logbook.unread", second_is_damaged)  // Earlier versions set this aside.
   tab.click("Sound")
   tab.click("Start")
   tab.click("Home")
@@ -353,7 +362,7 @@ test "forgetting removes the texts that were set aside too, and leaves the sound
 test "whatever has been saved, set aside or refused, no answer outlasts Forget them" {
   set_time_limit(300s)
   with_later_field = sound_save.replace(`"look"`, `"wait":9,"look"`)
-  saves: List<Text> = [sound_save, b_is_damaged, cut_short, with_later_field]
+  saves: List<Text> = [sound_save, second_is_damaged, cut_short, with_later_field]
   var rng = random.new(each(1, 2))
   tab = open_page()
   tab.store(:local, "logbooks of another page", "theirs")

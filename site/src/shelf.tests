@@ -1,17 +1,15 @@
 // Several players in one browser: in several tabs, with damage, and with the storage full.
-import json
 import random
 import test_tabs { BrowserTab, TabStorageArea, css }
-import ./driver {
+import ./helpers/damage { save_of, with_short_look }
+import ./helpers/driver {
   add_player, all_stored, answer, choices, forget_player, heading, listed_games, open_page,
   player_names, prompt, rename_player, round_shown, switch_to, wait_for_mist, who,
 }
-import ./rules/damage { save_of, with_short_look }
+import ./helpers/made_up { game_with, guessed_game, quick_game, slow_game }
 import ./rules/estimate { next_look }
 import ./rules/game { Game, Trial }
-import ./rules/keys { logbook_key, name_key, waiting_key }
-import ./rules/logbook { Logbook }
-import ./rules/players { game_g, game_q, game_s, game_with }
+import ./rules/keys { name_key, waiting_key }
 import ./words { seconds }
 
 with test_tabs
@@ -58,12 +56,12 @@ fn expect_first_look_from(carried: [Trial], tab: BrowserTab, player: Id) {
 }
 
 test "each player's looks carry on from their own latest game, whichever is in the report" {
-  tab = open_with(save_with([game_s, game_q]), save_with([]))
-  store_player(tab, 9, "Cy", save_with([game_q, game_g]))
+  tab = open_with(save_with([slow_game, quick_game]), save_with([]))
+  store_player(tab, 9, "Cy", save_with([quick_game, guessed_game]))
   tab.click("See your last report")
   tab.click("Game 1")
   tab.click("Play again")
-  expect_first_look_from(game_q.trials, tab, ann)
+  expect_first_look_from(quick_game.trials, tab, ann)
   for (id, name) in [(ben, "Ben"), (9, "Cy")] {
     switch_to(tab, name)
     tab.click("Start")
@@ -77,7 +75,10 @@ test "an eleventh game pushes out only its own player's first, and the others st
   set_time_limit(120s)
   var games = List.filled_by(10, i => game_with(u32(i), right: 20, wrong: 12))
   games[3] = json.decode<Logbook>(pinned_logbook).finished[0]
-  tab = open_with(save_with(games, game_with(11, right: 31, wrong: 0)), save_with([game_s, game_q]))
+  tab = open_with(
+    save_with(games, game_with(11, right: 31, wrong: 0)),
+    save_with([slow_game, quick_game]),
+  )
   tab.click("Go on from maze 32")
   answer(tab, "North")
   tab.click("See your report")
@@ -182,7 +183,7 @@ test "each question, wherever it was asked, lasts just as long as the player tha
     ("See your last report", "Play again", "Ann"),
     ("See your last report", "Forget my games", "Ann"),
   )
-  same_game = save_with([game_q], ten_answers)
+  same_game = save_with([quick_game], ten_answers)
   tab = open_with(same_game, same_game)
   store_player(tab, 9, "Cy", same_game)
   for button in [first, second] {
@@ -202,7 +203,7 @@ test "each question, wherever it was asked, lasts just as long as the player tha
 
 test "a yes that was meant for a forgotten player costs the next one nothing" {
   set_time_limit(120s)
-  same_game = save_with([game_q], ten_answers)
+  same_game = save_with([quick_game], ten_answers)
   tab = open_with(same_game, same_game)
   (button, yes) = each(("Play again", "New game"), ("Forget my games", "Forget them"))
   tab.click("See your last report")
@@ -238,7 +239,7 @@ test "forgetting a player removes all of theirs and none of another's, with the 
   set_time_limit(120s)
   tab = open_with(
     save_with(three_games(1)),
-    with_short_look(save_with([game_g] + three_games(20)), game: 1),
+    with_short_look(save_with([guessed_game] + three_games(20)), game: 1),
   )
   rename_player(tab, "Ben", "Benjamin")
   switch_to(tab, "Benjamin")

@@ -2,9 +2,9 @@
 import json
 import random
 import test_tabs { BrowserTab, css, open_blank_tab, wait }
-import ./driver { open_page, rename_player, wait_for_maze, wait_for_mist, wait_for_verdict }
-import ./rules/damage { save_of }
-import ./rules/players { game_q }
+import ./helpers/damage { save_of }
+import ./helpers/driver { open_page, rename_player, wait_for_maze, wait_for_mist, wait_for_verdict }
+import ./helpers/made_up { quick_game }
 
 with test_tabs
 
@@ -69,7 +69,7 @@ test "so is the first maze after Play again, and a waiting maze after Go on" {
   set_time_limit(120s)
   (width, height) = each((360, 370), (320, 320), (412, 420), (412, 440))
   tab = open_page()
-  tab.store(:local, "logbook", save_of([json.encode(game_q)]))
+  tab.store(:local, "logbook", save_of([json.encode(quick_game)]))
   tab.resize(width, height)
   tab.click("See your last report")
   tab.click("Play again")

@@ -1,24 +1,24 @@
 // Leaving a maze before it's answered, and going on with it.
 import json
 import test_tabs { BrowserTab, css, wait }
-import ./driver {
+import ./helpers/damage { save_of }
+import ./helpers/driver {
   add_player, all_stored, answer, choices, expect_look_as_promised, forget_player, heading, look,
   open_page, prompt, rename_player, round_shown, switch_to, wait_for_maze, wait_for_mist,
   wait_for_verdict,
 }
-import ./rules/damage { save_of }
+import ./helpers/made_up { game_with, guessed_game, quick_game, slow_game }
+import ./helpers/sight { Sight, canvas_of }
 import ./rules/game { Game }
 import ./rules/logbook { Logbook }
-import ./rules/players { game_g, game_q, game_s, game_with }
 import ./rules/showing { Showing }
-import ./sight { Sight, canvas_of }
 
 with test_tabs
 
 // Ann has three finished games, and seven right answers in her unfinished one.
 fn open_as_ann(answers: Int = 10) -> BrowserTab {
   tab = open_page()
-  finished = [game_s, game_g, game_q].map(game => json.encode(game))
+  finished = [slow_game, guessed_game, quick_game].map(game => json.encode(game))
   unfinished = json.encode(game_with(seed: 4, right: 7, wrong: answers - 7))
   tab.store(:local, "logbook", save_of(finished, unfinished))
   rename_player(tab, "Player 1", "Ann")

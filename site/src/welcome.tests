@@ -1,6 +1,6 @@
 import test_tabs { css, role, wait }
-import ./driver { open_page }
-import ./sight { canvas_of }
+import ./helpers/driver { open_page }
+import ./helpers/sight { canvas_of }
 
 with test_tabs
 

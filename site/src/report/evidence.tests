@@ -1,7 +1,6 @@
 import test_tabs { css }
-import ../rules/game { Trial }
+import ../helpers/made_up { made_up_answer, play_rounds, route_of }
 import ../rules/logbook { Logbook }
-import ../rules/players { answer, play_rounds, route_of }
 import ./report { open_report }
 
 with test_tabs
@@ -35,7 +34,7 @@ test "the table has each kind of maze, with its mean look and its score" {
 }
 
 test "the picks are counted by how near the gate was" {
-  // When a made-up player misses, it picks the nearest gate, or the second if the nearest is right.
+  // A made-up miss picks the nearest gate, or the second if the nearest is right.
   tab = open_report(uneven_game())
   expect tab.texts(css(".picks :is(dt, dd)"))
     == ["Nearest", "10", "Second", "10", "Third", "8", "Farthest", "4"]
@@ -50,7 +49,7 @@ test "the report goes by the counts of the routes that were played" {
     route = order.recipe.traits(has_extra_bend: false)
     counted = if order.rank is :nearest | :second { none } else { some(route) }
     book.record(Trial {
-      ..answer(order, 1000 + 100 * Int(order.rank) - route.paces, true),
+      ..made_up_answer(order, 1000 + 100 * Int(order.rank) - route.paces, true),
       counted,
     })
   }

@@ -1,10 +1,9 @@
 import json
 import test_tabs { BrowserTab, css, wait }
-import ../driver { heading, listed_games, open_page, score }
-import ../rules/damage { save_of }
-import ../rules/game { Game }
-import ../rules/players { game_g, game_q, game_s, game_with }
-import ../sight { canvas_of }
+import ../helpers/damage { save_of }
+import ../helpers/driver { heading, listed_games, open_page, score }
+import ../helpers/made_up { game_with, guessed_game, quick_game, slow_game }
+import ../helpers/sight { canvas_of }
 
 with test_tabs
 
@@ -19,7 +18,7 @@ fn open_report_of(games: [Game]) -> BrowserTab {
 fn open_tabs(tab: BrowserTab) -> List<Text> { tab.texts(css("[role=tab][aria-selected=true]")) }
 
 test "the report lists the games newest first, and shows the one that's picked" {
-  tab = open_report_of([game_s, game_g, game_q])
+  tab = open_report_of([slow_game, guessed_game, quick_game])
   expect listed_games(tab)
     == ["Game 3 | 24 of 32 | 25.6", "Game 2 | 12 of 32 | No speed", "Game 1 | 24 of 32 | 7.3"]
   expect open_tabs(tab) == ["Latest game"]
@@ -40,12 +39,12 @@ test "the report lists the games newest first, and shows the one that's picked" 
 }
 
 test "one game has no list or chart" {
-  tab = open_report_of([game_q])
+  tab = open_report_of([quick_game])
   expect tab.count(css(".history, .chart, [role=tab]")) == 0
 }
 
 test "the chart has the speeds oldest first, with a gap for a game that has none" {
-  tab = open_report_of([game_s, game_g, game_q])
+  tab = open_report_of([slow_game, guessed_game, quick_game])
   expect tab.texts(css(".chart .game")) == ["1", "2", "3"]
   expect tab.texts(css(".chart .bar")) == ["7.3", "25.6"]
   expect tab.count(css(".chart .slot:nth-child(2) .bar")) == 0
@@ -55,7 +54,7 @@ test "the chart has the speeds oldest first, with a gap for a game that has none
 }
 
 test "the chart is empty if no game has a speed" {
-  tab = open_report_of([game_g, game_g])
+  tab = open_report_of([guessed_game, guessed_game])
   expect tab.texts(css(".chart .game")) == ["1", "2"] and tab.count(css(".chart .bar")) == 0
 }
 

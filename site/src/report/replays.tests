@@ -1,8 +1,8 @@
 import test_tabs { BrowserTab, css, role, wait }
-import ../driver { answer, look, open_page, open_page_with, wait_for_verdict }
+import ../helpers/driver { answer, look, open_page, open_page_with, wait_for_verdict }
+import ../helpers/made_up { play_rounds }
+import ../helpers/sight { all_spots, canvas_of }
 import ../rules/logbook { Logbook }
-import ../rules/players { play_rounds }
-import ../sight { all_spots, canvas_of }
 import ./report { open_report }
 
 with test_tabs

@@ -1,25 +1,12 @@
 import test_tabs { BrowserTab, css }
-import ../driver { heading, open_page_with }
+import ../helpers/driver { heading, open_page_with }
+import ../helpers/made_up { games_by, play_rounds }
 import ../rules/estimate { estimate }
 import ../rules/eye { Eye }
 import ../rules/logbook { Logbook }
-import ../rules/players { play_rounds, route_of }
 import ../rules/recipe { Recipe }
 
 with test_tabs
-
-// Each of these eyes plays a game. It's given just the look that it needs, and misses one in four.
-pub fn games_by(eyes: [Eye]) -> Logbook {
-  var book = Logbook()
-  for seed, eye in eyes {
-    book.start(u32(seed))
-    play_rounds(edit book, 32, order => {
-      (eye.need(route_of(order)).to_int_clamped(), order.rank != :third)
-    })
-  }
-
-  book
-}
 
 pub fn open_report(book: Logbook) -> BrowserTab {
   tab = open_page_with(book)
@@ -102,8 +89,8 @@ fn notes_on_limits(book: Logbook) -> List<Text> {
   open_report(book).texts(css(".findings p")).filter(text => text.contains("may cost you more"))
 }
 
-// Every look is the longest, and still this player misses one in four of the hard mazes.
-fn slow_game(is_hard: fn(Recipe) -> Bool) -> Logbook {
+// Every look is the longest, and still this eye misses one in four of the hard mazes.
+fn game_of_longest_looks(is_hard: fn(Recipe) -> Bool) -> Logbook {
   var book = Logbook()
   book.start(1)
   play_rounds(edit book, 32, order => (6000, not is_hard(order.recipe) or order.rank != :farthest))
@@ -115,12 +102,12 @@ test "one note covers all of the costs that may be more, and gives their limits"
   expect notes_on_limits(games_by([Eye { ..wary, fork: 700.0 }]))
     == ["A fork may cost you more than this. The game measures up to 560 ms for a fork."]
 
-  expect notes_on_limits(slow_game(recipe => recipe.is_long or recipe.is_twisty)) == [
+  expect notes_on_limits(game_of_longest_looks(recipe => recipe.is_long or recipe.is_twisty)) == [
     "A pace or a bend may cost you more than this. "
       + "The game measures up to 140 ms for a pace and 280 ms for a bend.",
   ]
 
-  expect notes_on_limits(slow_game(_ => true)) == [
+  expect notes_on_limits(game_of_longest_looks(_ => true)) == [
     "A pace, a bend or a fork may cost you more than this. "
       + "The game measures up to 140 ms for a pace, 280 ms for a bend and 560 ms for a fork.",
   ]

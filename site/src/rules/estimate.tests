@@ -1,6 +1,6 @@
 import random
+import ../helpers/made_up { game_by, made_up_answer }
 import ./game { Game }
-import ./players { answer, game_by }
 import ./recipe { Traits }
 
 const plain = Recipe { is_long: false, is_twisty: false, is_forked: false }
@@ -9,10 +9,10 @@ const knotty = Recipe { is_long: true, is_twisty: true, is_forked: true }
 fn Cost.covers(self, truth: F64) -> Bool { @low <= truth <= @high }
 
 // Each round is given just the look that this eye needs, and three answers in four are right.
-fn perfect_evidence(player: Eye, games: Int) -> List<Trial> {
-  one_game = game_by(player, 1).trials.map(trial => {
-    need = player.need(trial.traits()).round()
-    answer(
+fn perfect_evidence(eye: Eye, games: Int) -> List<Trial> {
+  one_game = game_by(eye, 1).trials.map(trial => {
+    need = eye.need(trial.traits()).round()
+    made_up_answer(
       trial.order,
       need.to_int_clamped(shortest_look, longest_look),
       trial.order.rank != :third,
@@ -42,8 +42,8 @@ test "the estimate goes by the counts of the routes that were played" {
 }
 
 test "the ranges narrow as games are added" {
-  player = Eye { bearings: 250.0, pace: 30.0, bend: 80.0, fork: 150.0 }
-  (one, ten) = (estimate(perfect_evidence(player, 1)), estimate(perfect_evidence(player, 10)))
+  eye = Eye { bearings: 250.0, pace: 30.0, bend: 80.0, fork: 150.0 }
+  (one, ten) = (estimate(perfect_evidence(eye, 1)), estimate(perfect_evidence(eye, 10)))
   expect ten.bend.high - ten.bend.low < 0.7 * (one.bend.high - one.bend.low)
   expect ten.fork.high - ten.fork.low < 0.7 * (one.fork.high - one.fork.low)
 }
@@ -53,14 +53,10 @@ test "after one game, about four ranges in five hold the truth" {
   var rng = random.new(3), covered = 0, right = 0
   candidates = all_candidates()
   for seed in 0..40 {
-    player = candidates[rng.below(candidates.size)].eye
-    trials = game_by(player, u32(seed)).trials
+    eye = candidates[rng.below(candidates.size)].eye
+    trials = game_by(eye, u32(seed)).trials
     found = estimate(trials)
-    checks = [
-      found.pace.covers(player.pace),
-      found.bend.covers(player.bend),
-      found.fork.covers(player.fork),
-    ]
+    checks = [found.pace.covers(eye.pace), found.bend.covers(eye.bend), found.fork.covers(eye.fork)]
     covered += checks.count(is_covered => is_covered)
     right += trials.count(trial => trial.is_right())
   }
@@ -72,8 +68,8 @@ test "after one game, about four ranges in five hold the truth" {
 test "a right answer shortens the next look, and a wrong one lengthens it" {
   order = Game(1).next_order() else panic("A new game is over.")
   first = next_look([], order.recipe)
-  expect next_look([answer(order, first, true)], order.recipe) < first
-  expect next_look([answer(order, first, false)], order.recipe) > first
+  expect next_look([made_up_answer(order, first, true)], order.recipe) < first
+  expect next_look([made_up_answer(order, first, false)], order.recipe) > first
 }
 
 test "a harder maze gets a longer look" {
@@ -82,7 +78,8 @@ test "a harder maze gets a longer look" {
 
 test "the estimate is made of real numbers, whatever the answers" {
   order = Game(1).next_order() else panic("A new game is over.")
-  trials = List.filled(320, answer(order, each(shortest_look, longest_look), each(false, true)))
+  trials =
+    List.filled(320, made_up_answer(order, each(shortest_look, longest_look), each(false, true)))
   found = estimate(trials)
   for part in [found.bearings, found.pace, found.bend, found.fork] {
     expect 0.0 <= part.low <= part.likely <= part.high <= 1000.0

@@ -1,5 +1,6 @@
+import ../helpers/routes { heading_after_first_bend }
 import ./findings { findings }
-import ./grower { grow, heading_after_first_bend }
+import ./grower { grow }
 
 // Plays a whole game, by a rule that gives the gate to pick in each maze.
 fn play(seed: u32, pick: fn(Maze) -> Side) -> Game {

@@ -1,3 +1,4 @@
+import ../helpers/routes { heading_after_first_bend, headings }
 import ./field { Field, all_cells }
 import ./layout { Rank }
 import ./recipe { Recipe, forks, measure }
@@ -65,19 +66,6 @@ test "a seed always grows the same maze, and the next seed grows another" {
 test "no side of the field is favored" (rank: Rank) {
   right_gates = List.filled_by(400, seed => grow(Order { ..hard, rank }, u32(seed)).right_gate)
   for side in Side.all { expect 70 <= right_gates.count(gate => gate == side) <= 130 }
-}
-
-// The side that each pace of the route heads for, from the scarecrow out.
-pub fn headings(maze: Maze) -> List<Side> {
-  cells = maze.route.reversed()
-  List.filled_by(cells.size - 1, i => {
-    Side.all.first_where(side => cells[i].next(side) == cells[i + 1]) else panic("There's a gap.")
-  })
-}
-
-pub fn heading_after_first_bend(maze: Maze) -> Side {
-  sides = headings(maze)
-  sides.first_where(side => side != sides[0]) else panic("The route is straight.")
 }
 
 // A thousand mazes of one of the eight kinds, with the four ranks of gate equally often.

@@ -1,7 +1,8 @@
 // How much of a hint a part of a maze gives. README.md quotes these figures, so change it with
 // them. Each is out of 2,000 mazes, so luck moves it by a point or two if the grower is changed.
+import ../helpers/routes { headings }
 import ./field { Cell, Side }
-import ./grower { grow, headings }
+import ./grower { grow }
 import ./layout { Rank }
 import ./maze { Maze, Order }
 import ./recipe { Recipe }

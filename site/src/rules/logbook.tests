@@ -1,6 +1,6 @@
-import ./damage { Damage, damaged, save_of, with_short_look }
+import ../helpers/damage { Damage, damaged, save_of, with_short_look }
+import ../helpers/made_up { game_with, made_up_answer, play_rounds }
 import ./findings { average_route }
-import ./players { answer, game_with, play_rounds }
 
 test "a game is filed when its last round is answered" {
   var logbook = Logbook()
@@ -140,7 +140,7 @@ test "whatever number a save has, it opens, and the games that are finished next
       earlier = logbook.finished.map(game => game.trials)
       logbook.start(u32(seed))
       while logbook.unfinished?.next_order() is some(order) {
-        logbook.record(answer(order, 900, true))
+        logbook.record(made_up_answer(order, 900, true))
       }
 
       answers = logbook.latest_trials()

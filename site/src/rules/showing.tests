@@ -1,5 +1,7 @@
+import ../helpers/made_up {
+  game_starting_with, game_with, guessed_game, made_up_answer, quick_game, slow_game,
+}
 import ./logbook { Logbook }
-import ./players { answer, game_g, game_q, game_s, game_starting_with, game_with }
 
 // Every third answer has lost its fingerprint, as if it came from an early version.
 fn patchy_game() -> Game {
@@ -43,7 +45,10 @@ test "each replay is its own round's maze, whichever was shown before it" {
 test "a maze that's left behind a missing replay can't be answered" {
   var logbook = Logbook(), showing = misted_showing()
   logbook.start(1)
-  while logbook.unfinished?.next_order() is some(order) { logbook.record(answer(order, 900, true)) }
+  while logbook.unfinished?.next_order() is some(order) {
+    logbook.record(made_up_answer(order, 900, true))
+  }
+
   showing.show_report(logbook.finished[0])
   expect showing.is_replay_missing and showing.round.stage == :misted
   expect showing.open(:north) is none
@@ -62,21 +67,21 @@ fn first_looks(finished: [Game]) -> List<Int?> {
 }
 
 test "the looks carry on from the latest game, and older ones never count" {
-  older: List<Game> = each([], [game_s], [game_g], [game_q, game_s])
-  expect first_looks(older + [game_q]) == [697, 1091]
+  older: List<Game> = each([], [slow_game], [guessed_game], [quick_game, slow_game])
+  expect first_looks(older + [quick_game]) == [697, 1091]
 }
 
 test "the looks start afresh with no games, or after one that earned no speed" {
   expect first_looks([]) == [1777, 3455]
-  expect first_looks([game_q, game_g]) == [1777, 3455]
+  expect first_looks([quick_game, guessed_game]) == [1777, 3455]
   expect first_looks([game_with(1, right: 13, wrong: 19)]) != [1777, 3455]
 }
 
 test "later looks count this game's answers together with those that were carried over" {
   game = game_with(1, right: 2, wrong: 8)
-  round = Showing.next_round(game, 7, player: 0, finished: [game_s, game_q]).round
+  round = Showing.next_round(game, 7, player: 0, finished: [slow_game, quick_game]).round
   recipe = round.maze.order.recipe
-  expect round.look == next_look(game_q.trials + game.trials, recipe)
-  expect round.look != next_look(game_q.trials, recipe)
+  expect round.look == next_look(quick_game.trials + game.trials, recipe)
+  expect round.look != next_look(quick_game.trials, recipe)
   expect round.look != next_look(game.trials, recipe)
 }

@@ -1,4 +1,4 @@
-import ./players { answer, game_with }
+import ../helpers/made_up { game_with, made_up_answer }
 import ./round { Round }
 
 fn waiting_in(game: Game) -> Waiting {
@@ -12,7 +12,7 @@ test "a waiting maze is read back for its own round of its own game, and for no 
   expect Waiting.read(waiting.text(game), game) == waiting
 
   var answered = copy game
-  answered.record(answer(waiting.order, 1200, true))
+  answered.record(made_up_answer(waiting.order, 1200, true))
   with_same_plan = game_with(seed: 4, right: 8, wrong: 2)
   for other in [answered, with_same_plan, Game(4)] {
     expect Waiting.read(waiting.text(game), other) is none

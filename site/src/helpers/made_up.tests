@@ -1,15 +1,15 @@
-// Made-up players, for the tests of the estimate and the report.
+// Made-up answers and games, and the eyes that play them.
 import random
-import ./estimate { next_look }
-import ./eye { Eye, chance_of_right }
-import ./game { Game, Look, Trial }
-import ./grower { grow }
-import ./layout { Rank }
-import ./logbook { Logbook }
-import ./maze { Order }
-import ./recipe { Recipe, Traits }
+import ../rules/estimate { next_look }
+import ../rules/eye { Eye, chance_of_right }
+import ../rules/game { Game, Look, Trial }
+import ../rules/grower { grow }
+import ../rules/layout { Rank }
+import ../rules/logbook { Logbook }
+import ../rules/maze { Order }
+import ../rules/recipe { Recipe, Traits }
 
-// The route that a made-up player meets. In each kind, two of the four have the extra bend, and
+// The route that a made-up answer is for. In each kind, two of the four have the extra bend, and
 // which two varies, so that it doesn't go with any one rank or trait.
 pub fn route_of(order: Order) -> Traits {
   recipe = order.recipe
@@ -18,19 +18,19 @@ pub fn route_of(order: Order) -> Traits {
 }
 
 // An answer that's given without growing the maze.
-pub fn answer(order: Order, look: Look, is_right: Bool) -> Trial {
+pub fn made_up_answer(order: Order, look: Look, is_right: Bool) -> Trial {
   wrong = if order.rank == :nearest { Rank.second } else { Rank.nearest }
   picked = if is_right { order.rank } else { wrong }
   Trial { order, seed: 0, look, gate: :north, picked, counted: route_of(order) }
 }
 
 // A whole game, with the looks that the page would give, by someone who has this eye.
-pub fn game_by(player: Eye, seed: u32) -> Game {
+pub fn game_by(eye: Eye, seed: u32) -> Game {
   var game = Game(seed), rng = random.stream(seed, 1)
   while game.next_order() is some(order) {
     look = next_look(game.trials, order.recipe)
-    chance = chance_of_right(F64(look), player.need(route_of(order)))
-    game.record(answer(order, look, rng.chance(chance)))
+    chance = chance_of_right(F64(look), eye.need(route_of(order)))
+    game.record(made_up_answer(order, look, rng.chance(chance)))
   }
 
   game
@@ -42,9 +42,22 @@ pub fn play_rounds(edit logbook: Logbook, count: Int, outcome: fn(Order) -> (Int
   for _ in 0..count {
     order = logbook.unfinished?.next_order() else panic("No game is being played.")
     (look, is_right) = outcome(order)
-    trial = answer(order, look, is_right)
+    trial = made_up_answer(order, look, is_right)
     logbook.record(Trial { ..trial, fingerprint: grow(order, trial.seed).fingerprint() })
   }
+}
+
+// Each of these eyes plays a game. It's given just the look that it needs, and misses one in four.
+pub fn games_by(eyes: [Eye]) -> Logbook {
+  var book = Logbook()
+  for seed, eye in eyes {
+    book.start(u32(seed))
+    play_rounds(edit book, 32, order => {
+      (eye.need(route_of(order)).to_int_clamped(), order.rank != :third)
+    })
+  }
+
+  book
 }
 
 // A game with some right answers and then some wrong ones. The seed sets its looks too, so that
@@ -53,7 +66,7 @@ pub fn game_with(seed: u32, right: Int, wrong: Int, can_be_replayed: Bool = fals
   var game = Game(seed)
   for i in 0..right + wrong {
     order = game.next_order() else panic("That's too many answers.")
-    var trial = answer(order, 1000 + 100 * seed + 10 * i, i < right)
+    var trial = made_up_answer(order, 1000 + 100 * seed + 10 * i, i < right)
     if can_be_replayed { trial.fingerprint = grow(order, trial.seed).fingerprint() }
     game.record(trial)
   }
@@ -65,16 +78,19 @@ pub fn game_with(seed: u32, right: Int, wrong: Int, can_be_replayed: Bool = fals
 fn early_game(look: Look, is_right: fn(Int, Order) -> Bool) -> Game {
   var game = Game(u32(look))
   while game.next_order() is some(order) {
-    game.record(Trial { ..answer(order, look, is_right(game.trials.size, order)), counted: none })
+    game.record(Trial {
+      ..made_up_answer(order, look, is_right(game.trials.size, order)),
+      counted: none,
+    })
   }
 
   game
 }
 
-// S is slow and Q is quick, and both miss just the farthest gates. G is no better than guessing.
-pub const game_s = early_game(3000, (_, order) => order.rank != :farthest)
-pub const game_q = early_game(800, (_, order) => order.rank != :farthest)
-pub const game_g = early_game(2000, (round, _) => round < 12)
+// The first two miss just the farthest gates. The third is no better than guessing.
+pub const slow_game = early_game(3000, (_, order) => order.rank != :farthest)
+pub const quick_game = early_game(800, (_, order) => order.rank != :farthest)
+pub const guessed_game = early_game(2000, (round, _) => round < 12)
 
 // A new game whose first maze is long, twisty and forked, or else is none of those.
 pub fn game_starting_with(is_hard: Bool) -> Game {

@@ -1,7 +1,7 @@
 // Steps that several of the page's tests take.
 import json
 import test_tabs { BrowserTab, becomes_true, css, open_tab, wait }
-import ./rules/logbook { Logbook }
+import ../rules/logbook { Logbook }
 import ./sight { Sight, canvas_of }
 
 pub fn open_page() -> BrowserTab {

@@ -1,6 +1,6 @@
 // Saves that are put together from their games' texts, and the ways to damage one of those.
 import json
-import ./game { Game, Trial }
+import ../rules/game { Game, Trial }
 
 pub fn save_of(finished: [Text], unfinished: Text? = none) -> Text {
   rest = if unfinished is some(game) { `,"unfinished":` + game } else { "" }
