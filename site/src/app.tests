@@ -1,8 +1,8 @@
 import test_tabs { BrowserTab, css }
-import ./helpers/driver { answer, open_page, rename_player, wait_for_mist, who }
+import ./helpers/driver { answer, rename_player, wait_for_mist, who }
 import ./helpers/made_up { games_by }
+import ./helpers/opening { open_page, open_report }
 import ./helpers/sight { canvas_of }
-import ./report/report { open_report }
 import ./rules/eye { Eye }
 
 with test_tabs

@@ -1,21 +1,14 @@
 // Games that were saved by an early version of the page, whose mazes were grown another way.
 import test_tabs { BrowserTab, css, wait }
-import ./helpers/driver { answer, expect_look_as_promised, heading, look, open_page }
+import ./helpers/driver { answer, expect_look_as_promised, heading, look }
+import ./helpers/opening { open_save }
 import ./helpers/sight { canvas_of }
+import ./helpers/stored { early_logbook }
 
 with test_tabs
 
-// It has one finished game, and ten answers of another.
-const early_logbook: Str = embed "early-logbook.json"
-
-fn open_early_page() -> BrowserTab {
-  tab = open_page()
-  tab.store(:local, "logbook", early_logbook)
-  tab
-}
-
 test "an early game's report has the figures that the early page gave it" {
-  tab = open_early_page()
+  tab = open_save(early_logbook)
   expect tab.count(css(".notice")) == 0
   tab.click("See your last report")
   expect heading(tab) == "Your eye travels 12.3 paces a second"
@@ -45,7 +38,7 @@ fn says_it_cant_replay(tab: BrowserTab) -> Bool {
 }
 
 test "each replay of an early game says that it can't be shown, and no other maze shows" {
-  tab = open_early_page()
+  tab = open_save(early_logbook)
   tab.click("See your last report")
   for _ in 0..32 {
     expect says_it_cant_replay(tab)
@@ -59,7 +52,7 @@ test "each replay of an early game says that it can't be shown, and no other maz
 
 test "after the field has been taken away and put back, a look lasts as long as it should" {
   set_time_limit(120s)
-  tab = open_early_page()
+  tab = open_save(early_logbook)
   tab.click("See your last report")
   tab.click("Home")
   tab.click("Go on from maze 11")
@@ -68,7 +61,7 @@ test "after the field has been taken away and put back, a look lasts as long as 
 
 test "an early game can be finished, and its new mazes can be replayed" {
   set_time_limit(300s)
-  tab = open_early_page()
+  tab = open_save(early_logbook)
   tab.click("Go on from maze 11")
   var summaries = List<Text>()
   for _ in 11..32 {

@@ -2,12 +2,13 @@
 import random
 import test_tabs { BrowserTab, css }
 import ./helpers/driver {
-  add_player, all_stored, answer, choices, listed_games, open_page, player_names, rename_player,
-  score, switch_to, wait_for_mist, who,
+  add_player, answer, choices, forget_player, listed_games, player_names, rename_player, score,
+  switch_to, wait_for_mist, who,
 }
-import ./helpers/made_up { game_with, guessed_game, quick_game, slow_game }
+import ./helpers/made_up { game_with, guessed_game, quick_game, save_with, slow_game, ten_answers }
+import ./helpers/opening { open_page, open_players }
+import ./helpers/stored { all_stored, ben }
 import ./rules/keys { owner }
-import ./shelf { ben, open_with, save_with, store_player, ten_answers }
 
 with test_tabs
 
@@ -18,25 +19,16 @@ fn is_warning(tab: BrowserTab) -> Bool {
 // Ann has finished Game 4, and gone home, but there was no room to save it.
 fn open_with_game_held() -> BrowserTab {
   almost_done = game_with(seed: 4, right: 20, wrong: 11, can_be_replayed: true)
-  tab = open_with(
+  tab = open_players([
     save_with([slow_game, guessed_game, quick_game], almost_done),
     save_with([quick_game, slow_game]),
-  )
+  ])
   tab.set_storage_full(true)
   tab.click("Go on from maze 32")
   answer(tab, "North")
   tab.click("Home")
   expect is_warning(tab)
   tab
-}
-
-// A test's storage is simply full or not, so the room comes as the yes is given.
-fn forget_to_make_room(tab: BrowserTab, name: Str, is_enough: Bool = true) {
-  tab.click("Players")
-  tab.click("Forget {name}")
-  tab.set_storage_full(not is_enough)
-  tab.click("Forget them")
-  if tab.is_visible("Close") { tab.click("Close") }
 }
 
 // The list of games, and the latest one's score and last replay.
@@ -54,7 +46,7 @@ test "forgetting Ben, in this tab or another, saves the game that Ann's tab held
   tab = open_with_game_held()
   report = report_of(tab)
   expect report[0].starts_with("Game 4 |")
-  forget_to_make_room(if each(true, false) { tab } else { open_page() }, "Ben")
+  forget_player(if each(true, false) { tab } else { open_page() }, "Ben", makes_room: true)
   expect not is_warning(tab)
   tab.reload()
   expect choices(tab) == ["Start", "See your last report"] and report_of(tab) == report
@@ -63,7 +55,7 @@ test "forgetting Ben, in this tab or another, saves the game that Ann's tab held
 test "if that doesn't make enough room, Ben is gone, and the game is still held" {
   set_time_limit(120s)
   tab = open_with_game_held()
-  forget_to_make_room(if each(true, false) { tab } else { open_page() }, "Ben", is_enough: false)
+  forget_player(if each(true, false) { tab } else { open_page() }, "Ben")
   expect player_names(tab) == ["Ann"] and is_warning(tab)
   expect report_of(tab)[0].starts_with("Game 4 |")
 }
@@ -72,7 +64,7 @@ test "if it's Ann who's forgotten, nothing of hers is saved, then or later" {
   set_time_limit(120s)
   tab = open_with_game_held()
   bens = all_stored(tab).filter(((key, _)) => owner(key) == ben)
-  forget_to_make_room(if each(true, false) { tab } else { open_page() }, "Ann")
+  forget_player(if each(true, false) { tab } else { open_page() }, "Ann", makes_room: true)
   expect who(tab) == "Ben" and not is_warning(tab) and all_stored(tab) == bens
   tab.click("Start")
   tab.reload()
@@ -121,8 +113,11 @@ test "whatever is held, and however Ben is forgotten, a reload then loses only w
   set_time_limit(400s)
   (how, seed) = (Forgetting.all[each(0..4)], each(0..3))
   var rng = random.new(3 * Int(how) + seed)
-  tab = open_with(save_with([], ten_answers), save_with([quick_game], ten_answers))
-  store_player(tab, 9, "Cy", save_with([]))
+  tab = open_players([
+    save_with([], ten_answers),
+    save_with([quick_game], ten_answers),
+    save_with([]),
+  ])
   tab.set_storage_full(true)
   change_things(tab, edit rng)
   others = overview(tab).filter(line => not line.starts_with("Ben:"))
@@ -133,8 +128,8 @@ test "whatever is held, and however Ben is forgotten, a reload then loses only w
   tab.click("Home")
   expect is_warning(tab)
   match how {
-    :in_this_tab => forget_to_make_room(tab, "Ben")
-    :in_another => forget_to_make_room(open_page(), "Ben")
+    :in_this_tab => forget_player(tab, "Ben", makes_room: true)
+    :in_another => forget_player(open_page(), "Ben", makes_room: true)
     :key_by_key | :unheard => {
       var keys = tab.stored_keys(:local).filter(key => owner(key) == ben)
       rng.shuffle(edit keys)
@@ -161,7 +156,7 @@ test "a held game gives way to another tab's save, even one that this tab hasn't
   tab = open_with_game_held()
   newer = save_with([slow_game], ten_answers)
   tab.store(:local, "logbook", newer, is_heard: each(true, false))
-  forget_to_make_room(tab, "Ben")
+  forget_player(tab, "Ben", makes_room: true)
   expect not is_warning(tab)
   tab.reload()
   expect tab.stored(:local, "logbook") == newer
@@ -169,10 +164,10 @@ test "a held game gives way to another tab's save, even one that this tab hasn't
 
 test "forgetting a player saves the sound setting too" {
   set_time_limit(120s)
-  tab = open_with(save_with([]), save_with([quick_game]))
+  tab = open_players([save_with([]), save_with([quick_game])])
   tab.set_storage_full(true)
   tab.click("Sound")
   expect is_warning(tab)
-  forget_to_make_room(if each(true, false) { tab } else { open_page() }, "Ben")
+  forget_player(if each(true, false) { tab } else { open_page() }, "Ben", makes_room: true)
   expect not is_warning(tab) and open_page().attribute("Sound", "aria-pressed") == "false"
 }

@@ -1,20 +1,14 @@
 import json
-import test_tabs { BrowserTab, css, wait }
-import ./helpers/damage { save_of }
-import ./helpers/driver { answer, heading, look, open_page, open_page_with, wait_for_mist }
-import ./helpers/made_up { play_rounds, quick_game, slow_game }
+import test_tabs { css, wait }
+import ./helpers/driver { answer, heading, look, wait_for_mist }
+import ./helpers/made_up { after_rounds, play_rounds, quick_game, save_with, slow_game }
+import ./helpers/opening { open_page, open_save }
+import ./helpers/stored { stored_logbook }
 import ./rules/estimate { next_look }
 import ./rules/logbook { Logbook }
 import ./words { seconds }
 
 with test_tabs
-
-fn after_rounds(count: Int) -> Logbook {
-  var book = Logbook()
-  book.start(1)
-  play_rounds(edit book, count, _ => (1500, true))
-  book
-}
 
 test "a reload while the water runs keeps the answer, and the game goes on from there" {
   tab = open_page()
@@ -28,7 +22,7 @@ test "a reload while the water runs keeps the answer, and the game goes on from 
 
 test "going home in the middle of a round doesn't give a second look at its maze" {
   set_time_limit(120s)
-  tab = open_page_with(after_rounds(3))
+  tab = open_save(json.encode(after_rounds(3)))
   tab.click("Go on from maze 4")
   first = look(tab)
   tab.click("Home")
@@ -37,14 +31,14 @@ test "going home in the middle of a round doesn't give a second look at its maze
 }
 
 test "trying gates on the first screen doesn't count as an answer" {
-  tab = open_page_with(after_rounds(3))
+  tab = open_save(json.encode(after_rounds(3)))
   tab.click("North gate")
   wait(2s)
   expect tab.is_visible("Go on from maze 4")
 }
 
 test "starting over asks first" {
-  tab = open_page_with(after_rounds(3))
+  tab = open_save(json.encode(after_rounds(3)))
   tab.click("Start over")
   expect tab.is_visible("You'll lose the 3 answers in your unfinished game.")
   tab.press("escape")
@@ -55,7 +49,7 @@ test "starting over asks first" {
 }
 
 test "the last maze leads to the report" {
-  tab = open_page_with(after_rounds(31))
+  tab = open_save(json.encode(after_rounds(31)))
   tab.click("Go on from maze 32")
   answer(tab, "North")
   expect heading(tab) == "Maze 32 of 32"
@@ -65,7 +59,7 @@ test "the last maze leads to the report" {
 
 test "two tabs that have the same round can't both answer it" {
   set_time_limit(120s)
-  first = open_page_with(after_rounds(3))
+  first = open_save(json.encode(after_rounds(3)))
   second = open_page()
   for tab in [first, second] {
     tab.click("Go on from maze 4")
@@ -89,9 +83,7 @@ test "the game can be played when nothing can be saved" {
 }
 
 test "a logbook that can't be read is set aside" {
-  tab = open_page()
-  tab.store(:local, "logbook", `{"finished": [{"plan": [], "trials": []}]}`)
-  tab.reload()
+  tab = open_save(`{"finished": [{"plan": [], "trials": []}]}`)
   expect tab.is_visible("Start") and tab.count(css(".actions button")) == 1
 }
 
@@ -111,15 +103,14 @@ test "the look gets shorter for someone who's right, and longer for someone who 
 }
 
 test "a game's looks carry on from the latest finished game" {
-  tab = open_page()
-  tab.store(:local, "logbook", save_of([json.encode(slow_game), json.encode(quick_game)]))
+  tab = open_save(save_with([slow_game, quick_game]))
   tab.click("Start")
-  order = saved_in(tab)?.unfinished?.next_order() else panic("No game has started.")
+  order = stored_logbook(tab).unfinished?.next_order() else panic("No game has started.")
   expect tab.texts(css(".tally dd"))[2] == seconds(F64(next_look(quick_game.trials, order.recipe)))
 }
 
 test "if another tab forgets the games while the water runs, this one just goes home" {
-  tab = open_page_with(after_rounds(3))
+  tab = open_save(json.encode(after_rounds(3)))
   tab.click("Go on from maze 4")
   wait_for_mist(tab)
   tab.press("up")
@@ -128,26 +119,22 @@ test "if another tab forgets the games while the water runs, this one just goes 
   expect tab.texts(css(".actions button")) == ["Start"]
 }
 
-fn saved_in(tab: BrowserTab) -> Logbook? {
-  json.try_decode<Logbook>(try tab.stored(:local, "logbook"))
-}
-
 test "a tab that hasn't yet heard of another's save can't undo it by answering" {
-  tab = open_page_with(after_rounds(3))
+  tab = open_save(json.encode(after_rounds(3)))
   tab.click("Go on from maze 4")
   wait_for_mist(tab)
   newer = each(after_rounds(4), after_rounds(32), Logbook())
   tab.store(:local, "logbook", json.encode(newer), is_heard: false)
   tab.press("up")
   wait(2s)
-  expect saved_in(tab) == newer and heading(tab) == "One Look at the Maze"
+  expect stored_logbook(tab) == newer and heading(tab) == "One Look at the Maze"
 }
 
 test "a tab that hasn't yet heard of another's answers asks before it drops them" {
   tab = open_page()
   tab.store(:local, "logbook", json.encode(after_rounds(3)), is_heard: false)
   tab.click("Start")
-  expect saved_in(tab) == after_rounds(3)
+  expect stored_logbook(tab) == after_rounds(3)
   expect tab.is_visible("You'll lose the 3 answers in your unfinished game.")
   tab.click("New game")
   expect heading(tab) == "Maze 1 of 32"
@@ -155,28 +142,28 @@ test "a tab that hasn't yet heard of another's answers asks before it drops them
 
 test "nor does Play again drop them, in a report that was left open" {
   var book = after_rounds(32)
-  tab = open_page_with(book)
+  tab = open_save(json.encode(book))
   tab.click("See your last report")
   book.start(2)
   play_rounds(edit book, 3, _ => (1500, true))
   tab.store(:local, "logbook", json.encode(book), is_heard: false)
   tab.click("Play again")
-  expect saved_in(tab) == book
+  expect stored_logbook(tab) == book
   if each(true, false) {
     tab.click("New game")
-    expect heading(tab) == "Maze 1 of 32" and saved_in(tab)?.finished == book.finished
+    expect heading(tab) == "Maze 1 of 32" and stored_logbook(tab).finished == book.finished
   } else {
     tab.press("escape")
-    expect saved_in(tab) == book and tab.is_visible("Go on from maze 4")
+    expect stored_logbook(tab) == book and tab.is_visible("Go on from maze 4")
   }
 }
 
 test "a yes to losing 3 answers doesn't drop the 30 that another tab has got to since" {
-  tab = open_page_with(after_rounds(3))
+  tab = open_save(json.encode(after_rounds(3)))
   tab.click("Start over")
   tab.store(:local, "logbook", json.encode(after_rounds(30)), is_heard: each(true, false))
   tab.click("New game")
-  expect saved_in(tab)?.unfinished?.trials.size == 30
+  expect stored_logbook(tab).unfinished?.trials.size == 30
   expect tab.is_visible("You'll lose the 30 answers in your unfinished game.")
   tab.click("New game")
   expect heading(tab) == "Maze 1 of 32"

@@ -1,26 +1,13 @@
-import json
-import test_tabs { BrowserTab, css, role }
-import ./helpers/damage { save_of }
+import test_tabs { css, role }
 import ./helpers/driver {
-  add_player, all_stored, answer, choices, forget_player, heading, listed_games, open_page,
-  player_names, rename_player, score, switch_to, who,
+  add_player, answer, choices, forget_player, heading, listed_games, player_names, rename_player,
+  score, switch_to, who,
 }
-import ./helpers/made_up { game_with, guessed_game, quick_game, slow_game }
+import ./helpers/made_up { three_games_and_ten_answers }
+import ./helpers/opening { open_page, open_players, open_save }
+import ./helpers/stored { all_stored }
 
 with test_tabs
-
-const early_save = save_of(
-  [slow_game, guessed_game, quick_game].map(game => json.encode(game)),
-  json.encode(game_with(seed: 4, right: 7, wrong: 3)),
-)
-
-fn open_with_ann_and_ben() -> BrowserTab {
-  tab = open_page()
-  tab.store(:local, "logbook", early_save)
-  rename_player(tab, "Player 1", "Ann")
-  add_player(tab, "  Ben ")
-  tab
-}
 
 test "a first visit has Player 1, who stays when another is added" {
   tab = open_page()
@@ -32,9 +19,7 @@ test "a first visit has Player 1, who stays when another is added" {
 }
 
 test "the games that were saved before there were players are Player 1's" {
-  tab = open_page()
-  tab.store(:local, "logbook", early_save)
-  tab.reload()
+  tab = open_save(three_games_and_ten_answers)
   expect who(tab) == "Player 1" and choices(tab)[0] == "Go on from maze 11"
   expect tab.count(css(".notice")) == 0
   tab.click("See your last report")
@@ -43,7 +28,9 @@ test "the games that were saved before there were players are Player 1's" {
 
 test "a player who's added has games of their own, and the other's are as they were" {
   set_time_limit(300s)
-  tab = open_with_ann_and_ben()
+  tab = open_save(three_games_and_ten_answers)
+  rename_player(tab, "Player 1", "Ann")
+  add_player(tab, "  Ben ")
   expect who(tab) == "Ben" and choices(tab) == ["Start"]
   tab.click("Start")
   expect heading(tab) == "Maze 1 of 32" and who(tab) == "Ben"
@@ -65,7 +52,8 @@ test "a player who's added has games of their own, and the other's are as they w
 }
 
 test "a name that's refused says why, and changes nothing" {
-  tab = open_with_ann_and_ben()
+  tab = open_players([three_games_and_ten_answers])
+  add_player(tab, "Ben")
   before = all_stored(tab)
   tab.click("Players")
   for (name, why) in [
@@ -91,8 +79,8 @@ test "a name that's refused says why, and changes nothing" {
 }
 
 test "a name shows just as it was typed, and a ninth player is refused" {
-  tab = open_with_ann_and_ben()
-  added: List<Text> = ["<b>Cy</b>", "Zed", "Di", "8", "\"Em\"", "Al"]
+  tab = open_players([three_games_and_ten_answers])
+  added: List<Text> = ["Ben", "<b>Cy</b>", "Zed", "Di", "8", "\"Em\"", "Al"]
   for name in added {
     add_player(tab, name)
     expect who(tab) == name
@@ -102,7 +90,7 @@ test "a name shows just as it was typed, and a ninth player is refused" {
   expect tab.texts(role(:alert)) == ["There can be 8 players at most. Forget one to make room."]
   tab.click("Close")
   tab.reload()
-  expect player_names(tab) == ["Ann", "Ben"] + added and who(tab) == "Al"
+  expect player_names(tab) == ["Ann"] + added and who(tab) == "Al"
 }
 
 test "spaces and arrow keys work in the name's box, and open no gate" {
@@ -115,8 +103,8 @@ test "spaces and arrow keys work in the name's box, and open no gate" {
 }
 
 test "forgetting another player keeps this one, and forgetting this one brings up the first" {
-  tab = open_with_ann_and_ben()
-  for name in ["Cy", "Di"] { add_player(tab, name) }
+  tab = open_players([three_games_and_ten_answers])
+  for name in ["Ben", "Cy", "Di"] { add_player(tab, name) }
   forget_player(tab, "Cy")
   expect who(tab) == "Di"
   forget_player(tab, "Di")

@@ -1,8 +1,9 @@
 import test_tabs { BrowserTab, becomes_true, css, wait }
 import ./helpers/driver {
-  answer, expect_look_as_promised, heading, look, open_page, prompt, wait_for_maze, wait_for_mist,
+  answer, expect_look_as_promised, heading, look, prompt, wait_for_maze, wait_for_mist,
   wait_for_verdict,
 }
+import ./helpers/opening { open_page }
 import ./helpers/sight { all_spots, canvas_of }
 
 with test_tabs

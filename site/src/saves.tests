@@ -2,10 +2,11 @@
 import random
 import test_tabs { BrowserTab, css }
 import ./helpers/damage { Damage, damaged, save_of, with_first }
-import ./helpers/driver {
-  all_stored, answer, choices, heading, listed_games, open_page, score, wait_for_mist,
-}
+import ./helpers/driver { answer, choices, heading, listed_games, score, wait_for_mist }
 import ./helpers/made_up { game_with }
+import ./helpers/opening { open_page, open_save }
+import ./helpers/stored { all_stored, stored_logbook }
+import ./rules/keys { owner }
 
 with test_tabs
 
@@ -25,13 +26,6 @@ const cut_short = sound_save.first_bytes(sound_save.size / 2)
 
 fn numbered(game: Str, number: Size) -> Text {
   json.encode(json.decode<Game>(game).numbered(number))
-}
-
-fn open_save(text: Str) -> BrowserTab {
-  tab = open_page()
-  tab.store(:local, "logbook", text)
-  tab.reload()
-  tab
 }
 
 // The whole report, with the games counted together.
@@ -155,7 +149,7 @@ test "an unfinished game whose name in the save is damaged isn't dropped without
   tab = open_save(save)
   expect tab.is_visible(notice) and choices(tab) == ["Start", "See your last report"]
   tab.click("Start")
-  expect saved_games(tab)?.size == 3 and tab.stored(:local, "logbook.unread") == save
+  expect stored_logbook(tab).finished.size == 3 and tab.stored(:local, "logbook.unread") == save
 }
 
 test "damage to any one character outside the games brings the notice" {
@@ -255,7 +249,7 @@ test "a tab that hasn't heard of the damage keeps the sound games when it saves,
   tab.store(:local, "logbook", second_is_damaged, is_heard: false)
   tab.press("up")
   expect tab.is_visible(notice) and choices(tab)[0] == "Go on from maze 12"
-  expect saved_games(tab)?.map(game => json.encode(game))
+  expect stored_logbook(tab).finished.map(game => json.encode(game))
     == [numbered(first_game, 1), numbered(third_game, 3)]
   expect is_set_aside(tab, second_is_damaged)
 }
@@ -278,10 +272,6 @@ test "while there's no room to set the damaged text aside, it stays, and the gam
   tab.reload()
   expect tab.is_visible(notice) and choices(tab)[0] == "Go on from maze 14"
   expect is_set_aside(tab, second_is_damaged)
-}
-
-fn saved_games(tab: BrowserTab, key: Str = "logbook") -> List<Game>? {
-  json.try_decode<Logbook>(try tab.stored(:local, key))?.finished
 }
 
 fn is_set_aside(tab: BrowserTab, text: Str) -> Bool {
@@ -323,7 +313,7 @@ test "whichever games are damaged, the others are kept, the page says so and the
     tab.click(if can_go_on { "Start over" } else { "Start" })
     if can_go_on { tab.click("New game") }
     expect not tab.is_visible(notice)
-    expect saved_games(tab) == sound
+    expect stored_logbook(tab).finished == sound
     tab.reload()
     expect tab.is_visible(notice) == is_damaged
   }
@@ -394,7 +384,8 @@ test "whatever has been saved, set aside or refused, no answer outlasts Forget t
     expect keys_with_answers(tab) == []
     [key, maze_key] = tab.stored_keys(:local).filter(key => key.starts_with("player.")).sorted()
       else panic("It isn't just the new Player 1 that's saved.")
-    expect saved_games(tab, key: key) == [] and maze_key == "{key}.maze"
+    expect stored_logbook(tab, owner(key) else panic("That key is nobody's.")).finished == []
+    expect maze_key == "{key}.maze"
 
     // The next pass is with a save from before there were players again.
     for saved in [key, maze_key] { tab.store(:local, saved, none) }

@@ -1,39 +1,22 @@
 // Several players in one browser: in several tabs, with damage, and with the storage full.
 import random
-import test_tabs { BrowserTab, TabStorageArea, css }
-import ./helpers/damage { save_of, with_short_look }
+import test_tabs { BrowserTab, css }
+import ./helpers/damage { with_short_look }
 import ./helpers/driver {
-  add_player, all_stored, answer, choices, forget_player, heading, listed_games, open_page,
-  player_names, prompt, rename_player, round_shown, switch_to, wait_for_mist, who,
+  add_player, answer, choices, forget_player, heading, listed_games, player_names, prompt,
+  rename_player, round_shown, switch_to, wait_for_mist, who,
 }
-import ./helpers/made_up { game_with, guessed_game, quick_game, slow_game }
+import ./helpers/made_up {
+  game_with, guessed_game, quick_game, save_with, slow_game, ten_answers, three_games,
+}
+import ./helpers/opening { open_page, open_players }
+import ./helpers/stored { all_stored, ann, ben, cy, is_anywhere, pinned_logbook, stored_logbook }
 import ./rules/estimate { next_look }
 import ./rules/game { Game, Trial }
 import ./rules/keys { name_key, waiting_key }
 import ./words { seconds }
 
 with test_tabs
-
-// Ann's is the save from before there were players.
-pub const ann = 0
-pub const ben = 5
-
-pub fn save_with(finished: [Game], unfinished: Game? = none) -> Text {
-  save_of(finished.map(game => json.encode(game)), unfinished.map(game => json.encode(game)))
-}
-
-pub fn store_player(tab: BrowserTab, id: Id, name: Str, save: Str) {
-  tab.store(:local, name_key(id), `{"name":` + json.quote(name) + "}")
-  tab.store(:local, logbook_key(id), save)
-}
-
-pub fn open_with(anns: Str, bens: Str) -> BrowserTab {
-  tab = open_page()
-  store_player(tab, ann, "Ann", anns)
-  store_player(tab, ben, "Ben", bens)
-  tab.reload()
-  tab
-}
 
 fn games_in(tab: BrowserTab) -> List<Text> {
   tab.click("See your last report")
@@ -42,43 +25,37 @@ fn games_in(tab: BrowserTab) -> List<Text> {
   names
 }
 
-fn three_games(first_seed: Int) -> List<Game> {
-  List.filled_by(3, i => game_with(u32(first_seed + i), right: 20 + i, wrong: 12 - i))
-}
-
-pub const ten_answers = game_with(seed: 4, right: 7, wrong: 3)
-
 fn expect_first_look_from(carried: [Trial], tab: BrowserTab, player: Id) {
-  logbook = json.decode<Logbook>(tab.stored(:local, logbook_key(player)) else "")
-  order = logbook.unfinished?.next_order() else panic("No game has started.")
+  order = stored_logbook(tab, player).unfinished?.next_order() else panic("No game has started.")
   expect tab.texts(css(".tally dd"))[2] == seconds(F64(next_look(carried, order.recipe)))
   tab.click("Home")
 }
 
 test "each player's looks carry on from their own latest game, whichever is in the report" {
-  tab = open_with(save_with([slow_game, quick_game]), save_with([]))
-  store_player(tab, 9, "Cy", save_with([quick_game, guessed_game]))
+  tab = open_players([
+    save_with([slow_game, quick_game]),
+    save_with([]),
+    save_with([quick_game, guessed_game]),
+  ])
   tab.click("See your last report")
   tab.click("Game 1")
   tab.click("Play again")
   expect_first_look_from(quick_game.trials, tab, ann)
-  for (id, name) in [(ben, "Ben"), (9, "Cy")] {
+  for (id, name) in [(ben, "Ben"), (cy, "Cy")] {
     switch_to(tab, name)
     tab.click("Start")
     expect_first_look_from([], tab, id)
   }
 }
 
-const pinned_logbook: Str = embed "report/pinned-logbook.json"
-
 test "an eleventh game pushes out only its own player's first, and the others still replay" {
   set_time_limit(120s)
   var games = List.filled_by(10, i => game_with(u32(i), right: 20, wrong: 12))
   games[3] = json.decode<Logbook>(pinned_logbook).finished[0]
-  tab = open_with(
+  tab = open_players([
     save_with(games, game_with(11, right: 31, wrong: 0)),
     save_with([slow_game, quick_game]),
-  )
+  ])
   tab.click("Go on from maze 32")
   answer(tab, "North")
   tab.click("See your report")
@@ -105,7 +82,7 @@ test "an eleventh game pushes out only its own player's first, and the others st
 
 test "another player's moves don't end a round, but being forgotten does" {
   set_time_limit(300s)
-  first = open_with(save_with([], ten_answers), save_with([]))
+  first = open_players([save_with([], ten_answers), save_with([])])
   first.click("Go on from maze 11")
   wait_for_mist(first)
 
@@ -135,7 +112,7 @@ test "another player's moves don't end a round, but being forgotten does" {
 
 test "a tab that slept while its player was forgotten gives the answer to nobody" {
   same_game = save_with([], ten_answers)
-  tab = open_with(same_game, same_game)
+  tab = open_players([same_game, same_game])
   tab.click("Go on from maze 11")
   wait_for_mist(tab)
   for key in [logbook_key(ann), name_key(ann), waiting_key(ann)] {
@@ -152,7 +129,7 @@ const five_answers = game_with(seed: 5, right: 3, wrong: 2)
 
 test "a question closes when its player is forgotten in another tab, and stays when another is" {
   set_time_limit(120s)
-  tab = open_with(save_with([], ten_answers), save_with([], five_answers))
+  tab = open_players([save_with([], ten_answers), save_with([], five_answers)])
   is_starting_over = each(true, false)
   question = if is_starting_over { "Start a new game?" } else { "Forget Ann?" }
   if not is_starting_over { tab.click("Players") }
@@ -184,8 +161,7 @@ test "each question, wherever it was asked, lasts just as long as the player tha
     ("See your last report", "Forget my games", "Ann"),
   )
   same_game = save_with([quick_game], ten_answers)
-  tab = open_with(same_game, same_game)
-  store_player(tab, 9, "Cy", same_game)
+  tab = open_players([same_game, same_game, same_game])
   for button in [first, second] {
     if button != "" { tab.click(button) }
   }
@@ -204,7 +180,7 @@ test "each question, wherever it was asked, lasts just as long as the player tha
 test "a yes that was meant for a forgotten player costs the next one nothing" {
   set_time_limit(120s)
   same_game = save_with([quick_game], ten_answers)
-  tab = open_with(same_game, same_game)
+  tab = open_players([same_game, same_game])
   (button, yes) = each(("Play again", "New game"), ("Forget my games", "Forget them"))
   tab.click("See your last report")
   tab.click(button)
@@ -228,19 +204,12 @@ test "two tabs of a first visit have the same Player 1, and the same new one aft
   }
 }
 
-// In any of the browser's stores.
-fn is_anywhere(tab: BrowserTab, text: Str) -> Bool {
-  TabStorageArea.all.any(area => {
-    tab.stored_keys(area).any(key => "{key} {tab.stored(area, key) else ""}".contains(text))
-  })
-}
-
 test "forgetting a player removes all of theirs and none of another's, with the storage full" {
   set_time_limit(120s)
-  tab = open_with(
+  tab = open_players([
     save_with(three_games(1)),
     with_short_look(save_with([guessed_game] + three_games(20)), game: 1),
-  )
+  ])
   rename_player(tab, "Ben", "Benjamin")
   switch_to(tab, "Benjamin")
   tab.click("OK")
@@ -271,7 +240,7 @@ test "forgetting a player removes all of theirs and none of another's, with the 
 
 test "with the storage full, switching drops nothing, and it's all saved once there's room" {
   set_time_limit(120s)
-  tab = open_with(save_with([], ten_answers), save_with([]))
+  tab = open_players([save_with([], ten_answers), save_with([])])
   tab.set_storage_full(true)
   tab.click("Go on from maze 11")
   answer(tab, "North")
@@ -304,10 +273,10 @@ test "an answer that there was no room for doesn't bring back a forgotten player
 
 test "damage to a game brings the notice to just its own player" {
   set_time_limit(120s)
-  tab = open_with(
+  tab = open_players([
     save_with(three_games(1), ten_answers),
     with_short_look(save_with(three_games(20)), game: 2),
-  )
+  ])
   expect games_in(tab) == ["Game 3", "Game 2", "Game 1"] and tab.count(css(".notice")) == 0
   tab.click("Go on from maze 11")
   answer(tab, "North")
@@ -319,14 +288,14 @@ test "damage to a game brings the notice to just its own player" {
 
 test "a player whose name can't be read keeps their games, with no notice" {
   set_time_limit(120s)
-  tab = open_with(save_with(three_games(1)), save_with(three_games(20)))
+  tab = open_players([save_with(three_games(1)), save_with(three_games(20))])
   tab.store(:local, name_key(ben), each(some(`{"name":7}`), some(`{"na`), none))
   switch_to(tab, "Player 1")
   expect games_in(tab) == ["Game 3", "Game 2", "Game 1"] and tab.count(css(".notice")) == 0
 }
 
 test "such a player keeps their N when a lower one comes free" {
-  tab = open_with(save_with([]), save_with([]))
+  tab = open_players([save_with([]), save_with([])])
   for id in [ann, ben] { tab.store(:local, name_key(id), "") }
   if each(true, false) {
     forget_player(tab, "Player 1")
@@ -339,7 +308,7 @@ test "such a player keeps their N when a lower one comes free" {
 }
 
 test "a save that's cut short costs no name, and no other player's games" {
-  tab = open_with(save_with(three_games(1)), save_with(three_games(20)).first_bytes(5000))
+  tab = open_players([save_with(three_games(1)), save_with(three_games(20)).first_bytes(5000)])
   expect games_in(tab).size == 3
   switch_to(tab, "Ben")
   expect choices(tab) == ["Start"] and tab.count(css(".notice")) == 1

@@ -1,10 +1,9 @@
 // The field is in view for all of a maze, whatever the window's size.
-import json
 import random
 import test_tabs { BrowserTab, css, open_blank_tab, wait }
-import ./helpers/damage { save_of }
-import ./helpers/driver { open_page, rename_player, wait_for_maze, wait_for_mist, wait_for_verdict }
-import ./helpers/made_up { quick_game }
+import ./helpers/driver { rename_player, wait_for_maze, wait_for_mist, wait_for_verdict }
+import ./helpers/made_up { quick_game, save_with }
+import ./helpers/opening { open_page, open_save }
 
 with test_tabs
 
@@ -68,8 +67,7 @@ test "in half of a phone's screen, each maze is in view, even after scrolling do
 test "so is the first maze after Play again, and a waiting maze after Go on" {
   set_time_limit(120s)
   (width, height) = each((360, 370), (320, 320), (412, 420), (412, 440))
-  tab = open_page()
-  tab.store(:local, "logbook", save_of([json.encode(quick_game)]))
+  tab = open_save(save_with([quick_game]))
   tab.resize(width, height)
   tab.click("See your last report")
   tab.click("Play again")

@@ -1,31 +1,19 @@
 // Leaving a maze before it's answered, and going on with it.
-import json
 import test_tabs { BrowserTab, css, wait }
-import ./helpers/damage { save_of }
 import ./helpers/driver {
-  add_player, all_stored, answer, choices, expect_look_as_promised, forget_player, heading, look,
-  open_page, prompt, rename_player, round_shown, switch_to, wait_for_maze, wait_for_mist,
-  wait_for_verdict,
+  add_player, answer, choices, expect_look_as_promised, forget_player, heading, look, prompt,
+  round_shown, switch_to, wait_for_maze, wait_for_mist, wait_for_verdict,
 }
-import ./helpers/made_up { game_with, guessed_game, quick_game, slow_game }
+import ./helpers/made_up {
+  game_with, guessed_game, quick_game, save_with, slow_game, three_games_and_ten_answers,
+}
+import ./helpers/opening { open_page, open_players }
 import ./helpers/sight { Sight, canvas_of }
+import ./helpers/stored { all_stored, stored_logbook }
 import ./rules/game { Game }
-import ./rules/logbook { Logbook }
 import ./rules/showing { Showing }
 
 with test_tabs
-
-// Ann has three finished games, and seven right answers in her unfinished one.
-fn open_as_ann(answers: Int = 10) -> BrowserTab {
-  tab = open_page()
-  finished = [slow_game, guessed_game, quick_game].map(game => json.encode(game))
-  unfinished = json.encode(game_with(seed: 4, right: 7, wrong: answers - 7))
-  tab.store(:local, "logbook", save_of(finished, unfinished))
-  rename_player(tab, "Player 1", "Ann")
-  tab
-}
-
-fn saved(tab: BrowserTab) -> Logbook { json.decode<Logbook>(tab.stored(:local, "logbook") else "") }
 
 // Presses the first screen's main button, and ends under the mist.
 fn go_to_mist(tab: BrowserTab) -> List<Text> {
@@ -53,13 +41,13 @@ fn expect_water_in(sight: Sight, tab: BrowserTab, gate: Str) {
 
 test "a maze that's left by Home comes back under its mist, and the find counts" {
   set_time_limit(120s)
-  tab = open_as_ann()
+  tab = open_players([three_games_and_ten_answers])
   tab.click("Go on from maze 11")
   sight = look(tab)
   wait_for_mist(tab)
   left = round_shown(tab)
   tab.click("Home")
-  expect saved(tab).at_stake().size == 10 and left[1] == "7"
+  expect stored_logbook(tab).at_stake().size == 10 and left[1] == "7"
 
   expect_mist_at_once(tab, 11, left)
   tab.press(match sight.right_gate() {
@@ -71,14 +59,14 @@ test "a maze that's left by Home comes back under its mist, and the find counts"
 
   expect_water_in(sight, tab, sight.right_gate())
   expect prompt(tab) == "You found the scarecrow!" and round_shown(tab)[1] == "8"
-  expect saved(tab).at_stake().size == 11
+  expect stored_logbook(tab).at_stake().size == 11
 }
 
 const practice_hint = "This maze is just for practice. Pick a gate to flood it."
 
 test "the first screen calls its maze practice, and flooding that leaves the waiting one alone" {
   set_time_limit(120s)
-  tab = open_as_ann()
+  tab = open_players([three_games_and_ten_answers])
   left = go_to_mist(tab)
   tab.click("Home")
   expect tab.texts(css(".hint")) == [practice_hint]
@@ -86,7 +74,7 @@ test "the first screen calls its maze practice, and flooding that leaves the wai
   tab.click("North gate")
   wait_for_verdict(tab)
   expect_mist_at_once(tab, 11, left)
-  expect saved(tab).at_stake().size == 10
+  expect stored_logbook(tab).at_stake().size == 10
 }
 
 test "it has the same words on a first visit, and at whatever stage a maze was left" {
@@ -107,7 +95,7 @@ test "it has the same words on a first visit, and at whatever stage a maze was l
 
 test "it waits through a reload, a closed tab and a day, and a wrong gate is then one miss" {
   set_time_limit(120s)
-  tab = open_as_ann()
+  tab = open_players([three_games_and_ten_answers])
   tab.click("Go on from maze 11")
   sight = look(tab)
   wait_for_mist(tab)
@@ -128,7 +116,7 @@ test "it waits through a reload, a closed tab and a day, and a wrong gate is the
 
 test "each player has a waiting maze of their own, even at maze 1" {
   set_time_limit(120s)
-  tab = open_as_ann()
+  tab = open_players([three_games_and_ten_answers])
   anns = go_to_mist(tab)
   tab.click("Home")
   add_player(tab, "Ben")
@@ -150,7 +138,7 @@ test "each player has a waiting maze of their own, even at maze 1" {
 
 test "Cancel keeps the waiting maze, and a new game drops it" {
   set_time_limit(120s)
-  tab = open_as_ann()
+  tab = open_players([three_games_and_ten_answers])
   left = go_to_mist(tab)
   tab.click("Home")
   tab.click("Start over")
@@ -165,7 +153,7 @@ test "Cancel keeps the waiting maze, and a new game drops it" {
 
 test "forgetting a player leaves nothing of their maze, and keeps another's" {
   set_time_limit(120s)
-  tab = open_as_ann()
+  tab = open_players([three_games_and_ten_answers])
   _ = go_to_mist(tab)
   tab.click("Home")
   add_player(tab, "Ben")
@@ -180,7 +168,7 @@ test "forgetting a player leaves nothing of their maze, and keeps another's" {
 
 test "once a gate is picked, Go on brings the next maze, even if the water was running" {
   set_time_limit(120s)
-  tab = open_as_ann()
+  tab = open_players([three_games_and_ten_answers])
   left = go_to_mist(tab)
   tab.click("Home")
   expect_mist_at_once(tab, 11, left)
@@ -194,7 +182,9 @@ test "once a gate is picked, Go on brings the next maze, even if the water was r
 
 test "a last maze that has waited finishes its game, and is replayed with the look that it had" {
   set_time_limit(120s)
-  tab = open_as_ann(answers: 31)
+  tab = open_players([
+    save_with([slow_game, guessed_game, quick_game], game_with(seed: 4, right: 7, wrong: 24)),
+  ])
   tab.click("Go on from maze 32")
   sight = look(tab)
   wait_for_mist(tab)
@@ -215,10 +205,11 @@ test "a last maze that has waited finishes its game, and is replayed with the lo
 
 test "a waiting maze that can't be read or grown again costs no answer, and brings no notice" {
   set_time_limit(120s)
-  tab = open_as_ann()
+  tab = open_players([three_games_and_ten_answers])
   left = go_to_mist(tab)
   tab.click("Home")
-  (games, text) = (saved(tab), tab.stored(:local, "logbook.maze") else panic("Nothing waits."))
+  (games, text) =
+    (stored_logbook(tab), tab.stored(:local, "logbook.maze") else panic("Nothing waits."))
   (start, some(rest)) = text.cut_text(`"seed":`) else panic("It has no seed.")
   with_other_seed = start + `"seed":7,"was":` + rest
 
@@ -230,7 +221,7 @@ test "a waiting maze that can't be read or grown again costs no answer, and brin
     expect tab.count(css(".notice")) == 0
     tab.click("Go on from maze 11")
     expect_new_maze(tab, 11, left)
-    expect saved(tab) == games
+    expect stored_logbook(tab) == games
   }
 }
 
@@ -240,7 +231,7 @@ fn leave(tab: BrowserTab) {
 
 test "a maze that's left before it has stood comes back, and gets all of its look" {
   set_time_limit(120s)
-  tab = open_as_ann()
+  tab = open_players([three_games_and_ten_answers])
   tab.click("Go on from maze 11")
   wait(500ms)
   left = round_shown(tab)
@@ -263,13 +254,13 @@ test "a maze that's left in its look's first frame gives way to a new one, and n
 
 test "two tabs have the mist of the same maze, and an answer in one sends the other home" {
   set_time_limit(120s)
-  first = open_as_ann()
+  first = open_players([three_games_and_ten_answers])
   left = go_to_mist(first)
   first.click("Home")
   second = open_page()
   for tab in [first, second] { expect_mist_at_once(tab, 11, left) }
   answer(first, "North")
-  expect choices(second)[0] == "Go on from maze 12" and saved(second).at_stake().size == 11
+  expect choices(second)[0] == "Go on from maze 12" and stored_logbook(second).at_stake().size == 11
 
   // The next maze may be dealt in either, and that doesn't take the verdict off the other.
   next = go_to_mist(second)
@@ -279,7 +270,7 @@ test "two tabs have the mist of the same maze, and an answer in one sends the ot
 
 test "of two tabs that have a maze's shoots, only one gets its look" {
   set_time_limit(120s)
-  hidden = open_as_ann()
+  hidden = open_players([three_games_and_ten_answers])
   hidden.click("Go on from maze 11")
   left = round_shown(hidden)
   hidden.hide()
@@ -291,7 +282,7 @@ test "of two tabs that have a maze's shoots, only one gets its look" {
 
 test "nor does a tab that hasn't heard of that look give it again" {
   set_time_limit(120s)
-  tab = open_as_ann()
+  tab = open_players([three_games_and_ten_answers])
   tab.click("Go on from maze 11")
   left = round_shown(tab)
   text = tab.stored(:local, "logbook.maze") else panic("Nothing waits.")
@@ -306,7 +297,7 @@ test "nor does a tab that hasn't heard of that look give it again" {
 
 test "going on in a second tab during the look replaces that maze in both" {
   set_time_limit(120s)
-  (first, second) = (open_as_ann(), open_page())
+  (first, second) = (open_players([three_games_and_ten_answers]), open_page())
   first.click("Go on from maze 11")
   wait_for_maze(first)
   left = round_shown(first)
@@ -318,18 +309,18 @@ test "going on in a second tab during the look replaces that maze in both" {
 
 test "a tab that slept through a new game can't answer the old maze, or drop the new one" {
   set_time_limit(120s)
-  tab = open_as_ann()
+  tab = open_players([three_games_and_ten_answers])
   _ = go_to_mist(tab)
 
   // The new game may start with the very kind of maze and rank of gate that the tab has.
-  (due, is_alike) = (saved(tab).unfinished?.next_order(), each(true, false))
+  (due, is_alike) = (stored_logbook(tab).unfinished?.next_order(), each(true, false))
   game = List
       .filled_by(200, seed => Game(u32(seed)))
       .first_where(fresh => (fresh.next_order() == due) == is_alike)
     else panic("No seed gives that.")
   maze = Showing.next_round(game, 7, player: 0, finished: []).round.as_waiting()
     else panic("It didn't wait.")
-  tab.store(:local, "logbook", save_of([], json.encode(game)), is_heard: false)
+  tab.store(:local, "logbook", save_with([], game), is_heard: false)
   tab.store(:local, "logbook.maze", maze.text(game), is_heard: false)
   before = all_stored(tab)
   tab.press("up")
@@ -338,7 +329,7 @@ test "a tab that slept through a new game can't answer the old maze, or drop the
 
 test "with the storage full, a maze waits in its tab, and is saved once there's room" {
   set_time_limit(120s)
-  tab = open_as_ann()
+  tab = open_players([three_games_and_ten_answers])
   tab.set_storage_full(true)
   left = go_to_mist(tab)
   expect tab.is_visible("Your changes couldn't be saved on this device.")
@@ -356,7 +347,7 @@ test "with the storage full, a maze waits in its tab, and is saved once there's 
 
 test "storage that fills up never brings a second look, or a maze that has been answered" {
   set_time_limit(120s)
-  tab = open_as_ann()
+  tab = open_players([three_games_and_ten_answers])
   tab.click("Go on from maze 11")
   left = round_shown(tab)
   is_answered = each(true, false)

@@ -1,5 +1,5 @@
 import test_tabs { css, role, wait }
-import ./helpers/driver { open_page }
+import ./helpers/opening { open_page }
 import ./helpers/sight { canvas_of }
 
 with test_tabs

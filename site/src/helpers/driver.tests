@@ -1,21 +1,6 @@
-// Steps that several of the page's tests take.
-import json
-import test_tabs { BrowserTab, becomes_true, css, open_tab, wait }
-import ../rules/logbook { Logbook }
+// Steps to take on the page, and ways to read what it shows.
+import test_tabs { BrowserTab, becomes_true, css, wait }
 import ./sight { Sight, canvas_of }
-
-pub fn open_page() -> BrowserTab {
-  tab = open_tab("/")
-  tab.set_frame_rate(4)
-  wait(1500ms)
-  tab
-}
-
-pub fn open_page_with(logbook: Logbook) -> BrowserTab {
-  tab = open_page()
-  tab.store(:local, "logbook", json.encode(logbook))
-  tab
-}
 
 // The rows in the report's list of games.
 pub fn listed_games(tab: BrowserTab) -> List<Text> {
@@ -101,9 +86,11 @@ pub fn switch_to(tab: BrowserTab, name: Str) {
   tab.click("Play as {name}")
 }
 
-pub fn forget_player(tab: BrowserTab, name: Str) {
+// A test's storage is simply full or not, so any room comes as the yes is given.
+pub fn forget_player(tab: BrowserTab, name: Str, makes_room: Bool = false) {
   tab.click("Players")
   tab.click("Forget {name}")
+  if makes_room { tab.set_storage_full(false) }
   tab.click("Forget them")
   if tab.is_visible("Close") { tab.click("Close") }
 }
@@ -113,8 +100,4 @@ pub fn player_names(tab: BrowserTab) -> List<Text> {
   names = tab.texts(css(".players .name"))
   tab.click("Close")
   names
-}
-
-pub fn all_stored(tab: BrowserTab) -> List<(Text, Text?)> {
-  tab.stored_keys(:local).map(key => (key, tab.stored(:local, key)))
 }

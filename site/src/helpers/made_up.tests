@@ -1,4 +1,5 @@
-// Made-up answers and games, and the eyes that play them.
+// Made-up answers, games and saves, and the eyes that play them.
+import json
 import random
 import ../rules/estimate { next_look }
 import ../rules/eye { Eye, chance_of_right }
@@ -8,6 +9,7 @@ import ../rules/layout { Rank }
 import ../rules/logbook { Logbook }
 import ../rules/maze { Order }
 import ../rules/recipe { Recipe, Traits }
+import ./damage { save_of }
 
 // The route that a made-up answer is for. In each kind, two of the four have the extra bend, and
 // which two varies, so that it doesn't go with any one rank or trait.
@@ -48,7 +50,7 @@ pub fn play_rounds(edit logbook: Logbook, count: Int, outcome: fn(Order) -> (Int
 }
 
 // Each of these eyes plays a game. It's given just the look that it needs, and misses one in four.
-pub fn games_by(eyes: [Eye]) -> Logbook {
+pub fn games_by(eyes: [Eye]) -> List<Game> {
   var book = Logbook()
   for seed, eye in eyes {
     book.start(u32(seed))
@@ -57,7 +59,7 @@ pub fn games_by(eyes: [Eye]) -> Logbook {
     })
   }
 
-  book
+  book.finished
 }
 
 // A game with some right answers and then some wrong ones. The seed sets its looks too, so that
@@ -72,6 +74,12 @@ pub fn game_with(seed: u32, right: Int, wrong: Int, can_be_replayed: Bool = fals
   }
 
   game
+}
+
+pub const ten_answers = game_with(seed: 4, right: 7, wrong: 3)
+
+pub fn three_games(first_seed: Int) -> List<Game> {
+  List.filled_by(3, i => game_with(u32(first_seed + i), right: 20 + i, wrong: 12 - i))
 }
 
 // A game from an early version, which saved no counts.
@@ -97,4 +105,19 @@ pub fn game_starting_with(is_hard: Bool) -> Game {
   recipe = Recipe { is_long: is_hard, is_twisty: is_hard, is_forked: is_hard }
   games = List.filled_by(100, seed => Game(u32(seed)))
   games.first_where(game => game.next_order()?.recipe == recipe) else panic("No seed gives that.")
+}
+
+pub fn save_with(finished: [Game], unfinished: Game? = none) -> Text {
+  save_of(finished.map(game => json.encode(game)), unfinished.map(game => json.encode(game)))
+}
+
+pub const three_games_and_ten_answers =
+  save_with([slow_game, guessed_game, quick_game], ten_answers)
+
+// A logbook whose one game has this many answers, all of them right.
+pub fn after_rounds(count: Int) -> Logbook {
+  var book = Logbook()
+  book.start(1)
+  play_rounds(edit book, count, _ => (1500, true))
+  book
 }

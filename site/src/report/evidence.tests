@@ -1,12 +1,13 @@
 import test_tabs { css }
 import ../helpers/made_up { made_up_answer, play_rounds, route_of }
+import ../helpers/opening { open_report }
+import ../rules/game { Game }
 import ../rules/logbook { Logbook }
-import ./report { open_report }
 
 with test_tabs
 
 // It misses the farthest gate in a forked maze, and the nearest in one that's long and twisty.
-fn uneven_game() -> Logbook {
+fn uneven_game() -> Game {
   var book = Logbook()
   book.start(1)
   play_rounds(edit book, 32, order => {
@@ -16,11 +17,11 @@ fn uneven_game() -> Logbook {
     (route.paces * 50 + route.bends * 10 + Int(rank) * 100 + 5, not is_missed)
   })
 
-  book
+  book.finished[0]
 }
 
 test "the table has each kind of maze, with its mean look and its score" {
-  tab = open_report(uneven_game())
+  tab = open_report([uneven_game()])
   expect tab.texts(css("tbody td")).chunks(5).list().map(row => row.join(" | ")) == [
     "18 | 6–7 | 0 | 1.12 s | 4 of 4",
     "18 | 6–7 | 4 | 1.12 s | 3 of 4",
@@ -35,7 +36,7 @@ test "the table has each kind of maze, with its mean look and its score" {
 
 test "the picks are counted by how near the gate was" {
   // A made-up miss picks the nearest gate, or the second if the nearest is right.
-  tab = open_report(uneven_game())
+  tab = open_report([uneven_game()])
   expect tab.texts(css(".picks :is(dt, dd)"))
     == ["Nearest", "10", "Second", "10", "Third", "8", "Farthest", "4"]
   expect tab.has_text(css(".picks"), "was right 8 times")
@@ -54,7 +55,7 @@ test "the report goes by the counts of the routes that were played" {
     })
   }
 
-  tab = open_report(book)
+  tab = open_report(book.finished)
   expect tab.texts(css("tbody td")).chunks(5).list().map(row => row[..3].join(" | ")) == [
     "16–18 | 5–6 | 0",
     "16–18 | 5–6 | 4",

@@ -1,24 +1,15 @@
-import json
 import test_tabs { BrowserTab, css, wait }
-import ../helpers/damage { save_of }
-import ../helpers/driver { heading, listed_games, open_page, score }
+import ../helpers/driver { heading, listed_games, score }
 import ../helpers/made_up { game_with, guessed_game, quick_game, slow_game }
+import ../helpers/opening { open_report }
 import ../helpers/sight { canvas_of }
 
 with test_tabs
 
-// The games are as an earlier version saved them, with no numbers.
-fn open_report_of(games: [Game]) -> BrowserTab {
-  tab = open_page()
-  tab.store(:local, "logbook", save_of(games.map(game => json.encode(game))))
-  tab.click("See your last report")
-  tab
-}
-
 fn open_tabs(tab: BrowserTab) -> List<Text> { tab.texts(css("[role=tab][aria-selected=true]")) }
 
 test "the report lists the games newest first, and shows the one that's picked" {
-  tab = open_report_of([slow_game, guessed_game, quick_game])
+  tab = open_report([slow_game, guessed_game, quick_game])
   expect listed_games(tab)
     == ["Game 3 | 24 of 32 | 25.6", "Game 2 | 12 of 32 | No speed", "Game 1 | 24 of 32 | 7.3"]
   expect open_tabs(tab) == ["Latest game"]
@@ -39,12 +30,12 @@ test "the report lists the games newest first, and shows the one that's picked" 
 }
 
 test "one game has no list or chart" {
-  tab = open_report_of([quick_game])
+  tab = open_report([quick_game])
   expect tab.count(css(".history, .chart, [role=tab]")) == 0
 }
 
 test "the chart has the speeds oldest first, with a gap for a game that has none" {
-  tab = open_report_of([slow_game, guessed_game, quick_game])
+  tab = open_report([slow_game, guessed_game, quick_game])
   expect tab.texts(css(".chart .game")) == ["1", "2", "3"]
   expect tab.texts(css(".chart .bar")) == ["7.3", "25.6"]
   expect tab.count(css(".chart .slot:nth-child(2) .bar")) == 0
@@ -54,7 +45,7 @@ test "the chart has the speeds oldest first, with a gap for a game that has none
 }
 
 test "the chart is empty if no game has a speed" {
-  tab = open_report_of([guessed_game, guessed_game])
+  tab = open_report([guessed_game, guessed_game])
   expect tab.texts(css(".chart .game")) == ["1", "2"] and tab.count(css(".chart .bar")) == 0
 }
 
@@ -72,8 +63,8 @@ test "a game that's picked is shown just as it was when it was the latest" {
   set_time_limit(120s)
   games =
     List.filled_by(3, i => game_with(u32(i), right: 20 + i, wrong: 12 - i, can_be_replayed: true))
-  as_latest = [1, 2, 3].map(count => all_shown(open_report_of(games[..count])))
-  tab = open_report_of(games)
+  as_latest = [1, 2, 3].map(count => all_shown(open_report(games[..count])))
+  tab = open_report(games)
   for number in [2, 1, 3] {
     tab.click("Later maze")
     tab.click("Last 3 games")

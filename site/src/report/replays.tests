@@ -1,9 +1,11 @@
+import json
 import test_tabs { BrowserTab, css, role, wait }
-import ../helpers/driver { answer, look, open_page, open_page_with, wait_for_verdict }
+import ../helpers/driver { answer, look, wait_for_verdict }
 import ../helpers/made_up { play_rounds }
+import ../helpers/opening { open_report, open_save }
 import ../helpers/sight { all_spots, canvas_of }
+import ../helpers/stored { pinned_logbook }
 import ../rules/logbook { Logbook }
-import ./report { open_report }
 
 with test_tabs
 
@@ -14,7 +16,7 @@ test "the bars show each look, and the report opens on the miss that had the lon
   play_rounds(edit book, 1, _ => (1000, false))
   play_rounds(edit book, 1, _ => (3000, false))
   play_rounds(edit book, 29, _ => (2000, true))
-  tab = open_report(book)
+  tab = open_report(book.finished)
   heights = tab.bounding_boxes(css(".looks span")).map(box => box.height)
   expect heights.map(height => (4.0 * height / heights[0]).round_to(1))
     == [4.0, 1.0, 3.0] + List.filled(29, 2.0)
@@ -32,7 +34,7 @@ test "a replay is the maze that was played, flooded from the gate that was picke
   var book = Logbook()
   book.start(1)
   play_rounds(edit book, 31, order => (2000, order.rank != :third))
-  tab = open_page_with(book)
+  tab = open_save(json.encode(book))
   tab.click("Go on from maze 32")
   look_time = tab.texts(css(".tally dd"))[2]
   sight = look(tab)
@@ -65,7 +67,7 @@ test "the red crosses are explained beside just the replays that have them" {
   var book = Logbook()
   book.start(1)
   play_rounds(edit book, 32, order => (2000, order.rank != :third))
-  tab = open_report(book)
+  tab = open_report(book.finished)
   note = "Each red cross marks a dead end that forks off the dotted route."
   for is_forked in [true, false] {
     maze = book.latest_trials().find_where(trial => trial.order.recipe.is_forked == is_forked)
@@ -81,14 +83,9 @@ test "the red crosses are explained beside just the replays that have them" {
   }
 }
 
-// The page saved this after a real game, in which the gates were picked in turn from the north.
-// It stands for what players have in their browsers, so it mustn't be made again.
-const pinned_logbook: Str = embed "pinned-logbook.json"
-
 test "each maze of a game that the page once saved still replays, beside its own caption" {
   set_time_limit(300s)
-  tab = open_page()
-  tab.store(:local, "logbook", pinned_logbook)
+  tab = open_save(pinned_logbook)
   tab.click("See your last report")
   expect tab.texts(css(".score dd"))[0] == "9 of 32"
 

@@ -1,18 +1,13 @@
-import test_tabs { BrowserTab, css }
-import ../helpers/driver { heading, open_page_with }
-import ../helpers/made_up { games_by, play_rounds }
+import test_tabs { css }
+import ../helpers/driver { heading }
+import ../helpers/made_up { game_with, games_by, play_rounds }
+import ../helpers/opening { open_report }
 import ../rules/estimate { estimate }
 import ../rules/eye { Eye }
 import ../rules/logbook { Logbook }
 import ../rules/recipe { Recipe }
 
 with test_tabs
-
-pub fn open_report(book: Logbook) -> BrowserTab {
-  tab = open_page_with(book)
-  tab.click("See your last report")
-  tab
-}
 
 const wary = Eye { bearings: 200.0, pace: 20.0, bend: 10.0, fork: 400.0 }
 
@@ -30,7 +25,7 @@ test "the score counts the answers" {
   play_rounds(edit book, 14, _ => (870, true))
   play_rounds(edit book, 1, _ => (500, false))
   play_rounds(edit book, 9, _ => (1500, true))
-  expect open_report(book).texts(css(".score dd")) == ["28 of 32", "14", "0.87 s"]
+  expect open_report(book.finished).texts(css(".score dd")) == ["28 of 32", "14", "0.87 s"]
 }
 
 test "a run doesn't carry on from one game into the next" {
@@ -41,21 +36,21 @@ test "a run doesn't carry on from one game into the next" {
   book.start(2)
   play_rounds(edit book, 15, _ => (2000, true))
   play_rounds(edit book, 17, _ => (2000, false))
-  tab = open_report(book)
+  tab = open_report(book.finished)
   tab.click("Last 2 games")
   expect tab.texts(css(".score dd")) == ["35 of 64", "20", "2.00 s"]
 }
 
 test "the speed and the costs are close to those of the eye that played" {
-  book = games_by([wary])
-  tab = open_report(book)
+  games = games_by([wary])
+  tab = open_report(games)
 
   // This eye needs 200 + 23 × 20 + 9 × 10 + 2 × 400 = 1,550 ms, which is 14.8 paces a second.
   speed = number_before(heading(tab), "paces")
   need = number_before(tab.texts(css(".lead"))[0], "s to be")
   expect speed.is_near(14.8, 2.0) and (speed * need).is_near(23.0, 0.2)
 
-  found = estimate(book.latest_trials())
+  found = estimate(games[0].trials)
   expect found.fork.low < 400.0 < found.fork.high and found.bend.low < 10.0 < found.bend.high
   for (row, cost) in [("pace", found.pace), ("bend", found.bend), ("fork", found.fork)] {
     expect tab.texts(css(".{row} :is(.label, strong, small)")) == [
@@ -85,16 +80,16 @@ test "someone whose forks cost 700 ms isn't told only that they cost about 520" 
   expect tab.has_text(css(".findings section:has(.costs)"), "A fork may cost you more")
 }
 
-fn notes_on_limits(book: Logbook) -> List<Text> {
-  open_report(book).texts(css(".findings p")).filter(text => text.contains("may cost you more"))
+fn notes_on_limits(games: [Game]) -> List<Text> {
+  open_report(games).texts(css(".findings p")).filter(text => text.contains("may cost you more"))
 }
 
 // Every look is the longest, and still this eye misses one in four of the hard mazes.
-fn game_of_longest_looks(is_hard: fn(Recipe) -> Bool) -> Logbook {
+fn game_of_longest_looks(is_hard: fn(Recipe) -> Bool) -> Game {
   var book = Logbook()
   book.start(1)
   play_rounds(edit book, 32, order => (6000, not is_hard(order.recipe) or order.rank != :farthest))
-  book
+  book.finished[0]
 }
 
 test "one note covers all of the costs that may be more, and gives their limits" {
@@ -102,12 +97,12 @@ test "one note covers all of the costs that may be more, and gives their limits"
   expect notes_on_limits(games_by([Eye { ..wary, fork: 700.0 }]))
     == ["A fork may cost you more than this. The game measures up to 560 ms for a fork."]
 
-  expect notes_on_limits(game_of_longest_looks(recipe => recipe.is_long or recipe.is_twisty)) == [
+  expect notes_on_limits([game_of_longest_looks(recipe => recipe.is_long or recipe.is_twisty)]) == [
     "A pace or a bend may cost you more than this. "
       + "The game measures up to 140 ms for a pace and 280 ms for a bend.",
   ]
 
-  expect notes_on_limits(game_of_longest_looks(_ => true)) == [
+  expect notes_on_limits([game_of_longest_looks(_ => true)]) == [
     "A pace, a bend or a fork may cost you more than this. "
       + "The game measures up to 140 ms for a pace, 280 ms for a bend and 560 ms for a fork.",
   ]
@@ -136,7 +131,7 @@ test "someone who did no better than guessing is told so, and given no estimate"
   book.start(1)
   play_rounds(edit book, right, _ => (3000, true))
   play_rounds(edit book, 32 - right, _ => (3000, false))
-  tab = open_report(book)
+  tab = open_report(book.finished)
   expect heading(tab) == "The mist kept its secrets" and tab.count(css(".cost")) == 0
   expect tab.texts(css(".score dd"))[0] == "{right} of 32"
 }
@@ -166,10 +161,7 @@ test "a bend and a fork aren't ranked while their bands overlap" {
 }
 
 test "playing again from an old report asks before it drops an unfinished game" {
-  var book = games_by([wary])
-  book.start(9)
-  play_rounds(edit book, 1, _ => (1000, false))
-  tab = open_report(book)
+  tab = open_report(games_by([wary]), unfinished: game_with(seed: 9, right: 0, wrong: 1))
   expect tab.texts(css(".score dd"))[0] == "24 of 32"
   tab.click("Play again")
   expect tab.is_visible("You'll lose the 1 answer in your unfinished game.")
