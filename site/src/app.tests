@@ -1,9 +1,8 @@
 import test_tabs { BrowserTab, css }
-import ./helpers/driver { answer, rename_player, wait_for_mist, who }
-import ./helpers/made_up { games_by }
+import ./helpers/driver { answer, gate_names, rename_player, score, wait_for_mist, who }
+import ./helpers/made_up { games_by, middling_eye }
 import ./helpers/opening { open_page, open_report }
 import ./helpers/sight { canvas_of }
-import ./rules/eye { Eye }
 
 with test_tabs
 
@@ -33,7 +32,7 @@ test "a game needs no scrolling on a phone, a tablet or a laptop" {
 test "a name of 20 wide letters shows on every screen of a phone, and pushes nothing out of view" {
   set_time_limit(120s)
   name = "W".repeat(20)
-  tab = open_report(games_by([Eye { bearings: 200.0, pace: 30.0, bend: 80.0, fork: 120.0 }]))
+  tab = open_report(games_by([middling_eye]))
   tab.resize(360, 640)
   tab.click("Home")
   rename_player(tab, "Player 1", name)
@@ -52,7 +51,7 @@ test "a name of 20 wide letters shows on every screen of a phone, and pushes not
 }
 
 test "the report opens at its top, and fits the width of a phone" {
-  tab = open_report(games_by([Eye { bearings: 200.0, pace: 30.0, bend: 80.0, fork: 120.0 }]))
+  tab = open_report(games_by([middling_eye]))
   expect is_in_view(tab, "Home", 1280, 800)
   tab.resize(360, 640)
   expect not tab.overflows_horizontally(css("html"))
@@ -62,12 +61,7 @@ test "the report opens at its top, and fits the width of a phone" {
 
 test "on a phone, the replays come after the speed, and before the kinds and Forget my games" {
   set_time_limit(120s)
-  tab = open_report(games_by(List.filled(each(1, 2), Eye {
-    bearings: 200.0,
-    pace: 30.0,
-    bend: 80.0,
-    fork: 120.0,
-  })))
+  tab = open_report(games_by(List.filled(each(1, 2), middling_eye)))
 
   tab.resize(360, 640)
   boxes = [css("h1"), css("canvas"), css(".replays"), css(".kinds"), "Forget my games"].map(
@@ -78,7 +72,7 @@ test "on a phone, the replays come after the speed, and before the kinds and For
 }
 
 test "the replays can be stepped through on a phone that's on its side" {
-  tab = open_report(games_by([Eye { bearings: 200.0, pace: 30.0, bend: 80.0, fork: 120.0 }]))
+  tab = open_report(games_by([middling_eye]))
   tab.resize(740, 350)
   tab.click("Later maze")
   expect tab.has_text(css(".caption p"), "Maze 32 had")
@@ -86,7 +80,7 @@ test "the replays can be stepped through on a phone that's on its side" {
 
 test "whatever the window's shape, each of the report's controls can be scrolled to" {
   set_time_limit(300s)
-  tab = open_report(games_by([Eye { bearings: 200.0, pace: 30.0, bend: 80.0, fork: 120.0 }]))
+  tab = open_report(games_by([middling_eye]))
   controls: List<Text> = ["Home", "South gate", "Later maze", "Play again", "Forget my games"]
   for width in [360, 740, 1280] {
     for height in [300, 400, 500, 600, 900] {
@@ -102,7 +96,7 @@ test "whatever the window's shape, each of the report's controls can be scrolled
 
 test "random clicks and reloads break nothing" {
   set_time_limit(120s)
-  tab = open_report(games_by([Eye { bearings: 200.0, pace: 30.0, bend: 80.0, fork: 120.0 }]))
+  tab = open_report(games_by([middling_eye]))
   tab.run_random_steps(60)
 }
 
@@ -128,7 +122,7 @@ fn nearest_gate(tab: BrowserTab) -> Text {
   (column, row) = canvas.find_scarecrow()
   x = field.x + (F64(column) + 2.1) * canvas.pixels_per_cell
   y = field.y + (F64(row) + 2.1) * canvas.pixels_per_cell
-  ["North", "East", "South", "West"].min_by(gate => {
+  gate_names.min_by(gate => {
     box = tab.bounding_box("{gate} gate")
     (box.x + box.width / 2.0 - x).hypot(box.y + box.height / 2.0 - y).to_int_clamped()
   }) else panic("There are no gates.")
@@ -145,6 +139,6 @@ test "a whole game of picking the gate that looks nearest scores just 8 of 32" {
     tab.press("space")
   }
 
-  expect tab.texts(css(".score dd"))[0] == "8 of 32"
+  expect score(tab) == "8 of 32"
   expect tab.texts(css(".picks dd")) == ["32", "0", "0", "0"]
 }

@@ -1,6 +1,6 @@
 // Games that were saved by an early version of the page, whose mazes were grown another way.
 import test_tabs { BrowserTab, css, wait }
-import ./helpers/driver { answer, expect_look_as_promised, heading, look }
+import ./helpers/driver { answer, expect_look_as_promised, heading, listed_kinds, look }
 import ./helpers/opening { open_save }
 import ./helpers/sight { canvas_of }
 import ./helpers/stored { early_logbook }
@@ -17,7 +17,7 @@ test "an early game's report has the figures that the early page gave it" {
   expect tab.texts(css(".cost strong")) == ["+45 ms", "+48 ms", "+82 ms"]
   expect tab.texts(css(".cost small")) == ["11 to 76 ms", "1 to 127 ms", "2 to 216 ms"]
   expect tab.texts(css(".picks dd")) == ["7", "6", "10", "9"]
-  expect tab.texts(css("tbody td")).chunks(5).list().map(row => row.join(" | ")) == [
+  expect listed_kinds(tab) == [
     "16 | 5 | 0 | 1.50 s | 4 of 4",
     "16 | 5 | 4 | 1.97 s | 4 of 4",
     "16 | 11 | 0 | 1.86 s | 4 of 4",

@@ -2,8 +2,8 @@
 import random
 import test_tabs { BrowserTab, css }
 import ./helpers/driver {
-  add_player, answer, choices, forget_player, listed_games, player_names, rename_player, score,
-  switch_to, wait_for_mist, who,
+  add_player, answer, choices, forget_player, is_warning, listed_games, player_names, rename_player,
+  score, switch_to, wait_for_mist, who,
 }
 import ./helpers/made_up { game_with, guessed_game, quick_game, save_with, slow_game, ten_answers }
 import ./helpers/opening { open_page, open_players }
@@ -11,10 +11,6 @@ import ./helpers/stored { all_stored, ben }
 import ./rules/keys { owner }
 
 with test_tabs
-
-fn is_warning(tab: BrowserTab) -> Bool {
-  tab.is_visible("Your changes couldn't be saved on this device.")
-}
 
 // Ann has finished Game 4, and gone home, but there was no room to save it.
 fn open_with_game_held() -> BrowserTab {

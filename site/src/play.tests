@@ -1,6 +1,6 @@
 import json
 import test_tabs { css, wait }
-import ./helpers/driver { answer, heading, look, wait_for_mist }
+import ./helpers/driver { answer, choices, heading, look, tally, wait_for_mist }
 import ./helpers/made_up { after_rounds, play_rounds, quick_game, save_with, slow_game }
 import ./helpers/opening { open_page, open_save }
 import ./helpers/stored { stored_logbook }
@@ -96,7 +96,7 @@ test "the look gets shorter for someone who's right, and longer for someone who 
     play_rounds(edit book, 10, _ => (1500, is_right))
     tab.store(:local, "logbook", json.encode(book))
     tab.click("Go on from maze 11")
-    looks.push(tab.texts(css(".tally dd"))[2].strip_suffix(" s")?.to_float() else panic("No time."))
+    looks.push(tally(tab).look_in_seconds())
   }
 
   expect looks[0] < 1.5 < looks[1]
@@ -106,7 +106,7 @@ test "a game's looks carry on from the latest finished game" {
   tab = open_save(save_with([slow_game, quick_game]))
   tab.click("Start")
   order = stored_logbook(tab).unfinished?.next_order() else panic("No game has started.")
-  expect tab.texts(css(".tally dd"))[2] == seconds(F64(next_look(quick_game.trials, order.recipe)))
+  expect tally(tab).look == seconds(F64(next_look(quick_game.trials, order.recipe)))
 }
 
 test "if another tab forgets the games while the water runs, this one just goes home" {
@@ -116,7 +116,7 @@ test "if another tab forgets the games while the water runs, this one just goes 
   tab.press("up")
   tab.store(:local, "logbook", json.encode(Logbook()))
   wait(2s)
-  expect tab.texts(css(".actions button")) == ["Start"]
+  expect choices(tab) == ["Start"]
 }
 
 test "a tab that hasn't yet heard of another's save can't undo it by answering" {

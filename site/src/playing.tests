@@ -1,6 +1,6 @@
 import test_tabs { BrowserTab, becomes_true, css, wait }
 import ./helpers/driver {
-  answer, expect_look_as_promised, heading, look, prompt, wait_for_maze, wait_for_mist,
+  answer, expect_look_as_promised, heading, look, prompt, tally, wait_for_maze, wait_for_mist,
   wait_for_verdict,
 }
 import ./helpers/opening { open_page }
@@ -8,18 +8,15 @@ import ./helpers/sight { all_spots, canvas_of }
 
 with test_tabs
 
-fn start_game() -> BrowserTab {
+fn open_new_game() -> BrowserTab {
   tab = open_page()
   tab.click("Start")
   tab
 }
 
-// The number right, the number in a row, and the length of the look.
-fn tally(tab: BrowserTab) -> List<Text> { tab.texts(css(".tally dd")) }
-
 test "each verdict, and the tally, agree with the maze that was drawn" {
   set_time_limit(120s)
-  tab = start_game()
+  tab = open_new_game()
   steps = [(true, "1", "1"), (true, "2", "2"), (false, "2", "0"), (true, "3", "1")]
   for i, (is_right, right, in_a_row) in steps {
     expect heading(tab) == "Maze {i + 1} of 32"
@@ -33,7 +30,8 @@ test "each verdict, and the tally, agree with the maze that was drawn" {
       }
 
     expect tab.texts(css(".prompt p")) == ["The route had {sight.summary()}."]
-    expect heading(tab) == "Maze {i + 1} of 32" and tally(tab)[..2] == [right, in_a_row]
+    expect heading(tab) == "Maze {i + 1} of 32"
+    expect tally(tab).right == right and tally(tab).in_a_row == in_a_row
     tab.click("Next maze")
   }
 
@@ -41,7 +39,7 @@ test "each verdict, and the tally, agree with the maze that was drawn" {
 }
 
 test "after a wrong answer, red dots mark the route" {
-  tab = start_game()
+  tab = open_new_game()
   sight = look(tab)
   answer(tab, sight.wrong_gate())
   wait(1s)
@@ -56,7 +54,7 @@ test "after a wrong answer, red dots mark the route" {
 
 test "a maze stands for as long as the page says, and then nothing shows through the mist" {
   set_time_limit(120s)
-  tab = start_game()
+  tab = open_new_game()
   expect_look_as_promised(tab)
 
   // Corn and earth both have little blue in them. These are all the places where walls could meet.
@@ -66,7 +64,7 @@ test "a maze stands for as long as the page says, and then nothing shows through
 }
 
 test "gates do nothing until the mist is down" {
-  tab = start_game()
+  tab = open_new_game()
   tab.press("up")
   wait_for_maze(tab)
   expect tab.is_disabled("North gate")
@@ -76,21 +74,21 @@ test "gates do nothing until the mist is down" {
 }
 
 test "an answer can't be changed or skipped, and the tally waits for the water" {
-  tab = start_game()
+  tab = open_new_game()
   sight = look(tab)
   wait_for_mist(tab)
   tab.press("space")
   tab.click("{sight.right_gate()} gate")
   for key in ["up", "down", "left", "right", "space"] { tab.press(key) }
-  expect tally(tab)[0] == "0" and tab.is_disabled("Next maze")
+  expect tally(tab).right == "0" and tab.is_disabled("Next maze")
   wait_for_verdict(tab)
-  expect prompt(tab) == "You found the scarecrow!" and tally(tab)[0] == "1"
+  expect prompt(tab) == "You found the scarecrow!" and tally(tab).right == "1"
   expect tab.count(css(".cob .right, .cob .wrong")) == 1
 }
 
 test "Space, Enter and a click on the field each go on by one maze, however often they're done" {
   set_time_limit(120s)
-  tab = start_game()
+  tab = open_new_game()
   for i, key in ["space", "enter"] {
     answer(tab, "North")
     tab.press(key)
@@ -111,7 +109,7 @@ test "Space, Enter and a click on the field each go on by one maze, however ofte
 
 test "leaving the tab during a look costs nothing, and doesn't give a second look at that maze" {
   set_time_limit(120s)
-  tab = start_game()
+  tab = open_new_game()
   first = look(tab)
   tab.hide()
   wait(3s)
@@ -123,7 +121,7 @@ test "leaving the tab during a look costs nothing, and doesn't give a second loo
 }
 
 test "leaving the tab for under half a second interrupts the look too" {
-  tab = start_game()
+  tab = open_new_game()
   wait_for_maze(tab)
   tab.set_frame_rate(20)
   wait(300ms)
@@ -137,7 +135,7 @@ test "leaving the tab for under half a second interrupts the look too" {
 // Tries this before the look, during it and after it.
 fn expect_only_a_look_is_spoiled_by(lose_sight: fn(BrowserTab)) {
   field = each("A field of shoots", "A corn maze", "A field under mist")
-  tab = start_game()
+  tab = open_new_game()
   expect becomes_true(9s, () => tab.attribute(css("canvas"), "aria-label") == field)
   lose_sight(tab)
   expect becomes_true(9s, () => prompt(tab) != "Eyes on the scarecrow")
@@ -169,7 +167,7 @@ fn walls_showing(tab: BrowserTab) -> Int {
 }
 
 test "the shoots give away none of the maze's walls before the look" {
-  tab = start_game()
+  tab = open_new_game()
   wait(750ms)
   expect walls_showing(tab) == 0
   wait(750ms)

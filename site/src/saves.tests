@@ -2,20 +2,20 @@
 import random
 import test_tabs { BrowserTab, css }
 import ./helpers/damage { Damage, damaged, save_of, with_first }
-import ./helpers/driver { answer, choices, heading, listed_games, score, wait_for_mist }
-import ./helpers/made_up { game_with }
+import ./helpers/driver {
+  answer, choices, has_notice, heading, is_warning, listed_games, score, wait_for_mist,
+}
+import ./helpers/made_up { game_with, ten_answers }
 import ./helpers/opening { open_page, open_save }
 import ./helpers/stored { all_stored, stored_logbook }
 import ./rules/keys { owner }
 
 with test_tabs
 
-const notice = "At least one saved game couldn't be read, and has been left out."
-
 const first_game = json.encode(game_with(seed: 1, right: 23, wrong: 9))
 const second_game = json.encode(game_with(seed: 2, right: 20, wrong: 12))
 const third_game = json.encode(game_with(seed: 3, right: 26, wrong: 6))
-const unfinished_game = json.encode(game_with(seed: 4, right: 7, wrong: 3))
+const unfinished_game = json.encode(ten_answers)
 
 const sound_save = save_of([first_game, second_game, third_game], unfinished_game)
 
@@ -38,7 +38,7 @@ test "a look of 7 ms in one game costs only that game" {
   set_time_limit(120s)
   tab = open_save(second_is_damaged)
   expect choices(tab) == ["Go on from maze 11", "Start over", "See your last report"]
-  expect tab.is_visible(notice)
+  expect has_notice(tab)
   tab.click("See your last report")
   expect score(tab) == "26 of 32"
   report = pooled_report(tab, 2)
@@ -55,9 +55,9 @@ test "if the latest game has lost an answer, the report and the replays are the 
   replayable_second = json.encode(game_with(seed: 2, right: 20, wrong: 12, can_be_replayed: true))
   short_third = json.encode(game_with(seed: 3, right: 26, wrong: 5))
   tab = open_save(save_of([first_game, replayable_second, short_third], unfinished_game))
-  expect tab.is_visible(notice)
+  expect has_notice(tab)
   tab.click("See your last report")
-  expect score(tab) == "20 of 32" and not tab.is_visible(notice)
+  expect score(tab) == "20 of 32" and not has_notice(tab)
   expect tab.count(css(".looks .wrong")) == 12 and tab.is_visible(css("canvas"))
   expect tab.attribute("Maze 32, 1.51 s, wrong", "aria-pressed") == "true"
   tab.click("Last 2 games")
@@ -68,7 +68,7 @@ test "a damaged unfinished game can't be gone on with, and Start asks nothing" {
   tab = open_save(
     save_of([first_game, second_game, third_game], with_first(unfinished_game, "gate", `"up"`))
   )
-  expect tab.is_visible(notice) and choices(tab) == ["Start", "See your last report"]
+  expect has_notice(tab) and choices(tab) == ["Start", "See your last report"]
   tab.click("See your last report")
   tab.click("Last 3 games")
   expect score(tab) == "69 of 96"
@@ -95,7 +95,7 @@ test "counts that an answer's kind of maze never has cost just its game" {
       second_game,
       with_counts(first_game, paces, bends, forks),
     ]))
-    expect tab.is_visible(notice)
+    expect has_notice(tab)
     tab.click("See your last report")
     expect score(tab) == "20 of 32" and tab.count(css(".history")) == 0
     tab.click("Home")
@@ -105,11 +105,11 @@ test "counts that an answer's kind of maze never has cost just its game" {
       "logbook",
       save_of([second_game], with_counts(almost_done, paces, bends, forks)),
     )
-    expect tab.is_visible(notice) and choices(tab) == ["Start", "See your last report"]
+    expect has_notice(tab) and choices(tab) == ["Start", "See your last report"]
   }
 
   tab.store(:local, "logbook", save_of([second_game, with_counts(first_game, 28, 6, 0)]))
-  expect not tab.is_visible(notice)
+  expect not has_notice(tab)
   tab.click("See your last report")
   tab.click("Last 2 games")
   expect score(tab) == "43 of 64"
@@ -137,7 +137,7 @@ test "nor does it stop the next game from being finished and kept" {
 
 test "a save that's cut short is all left out, and its text is set aside whole" {
   tab = open_save(cut_short)
-  expect tab.is_visible(notice) and choices(tab) == ["Start"]
+  expect has_notice(tab) and choices(tab) == ["Start"]
   expect tab.stored(:local, "logbook") == cut_short
   tab.click("Start")
   answer(tab, "North")
@@ -147,7 +147,7 @@ test "a save that's cut short is all left out, and its text is set aside whole" 
 test "an unfinished game whose name in the save is damaged isn't dropped without a word" {
   save = sound_save.replace(`"unfinished"`, `"unfinishec"`)
   tab = open_save(save)
-  expect tab.is_visible(notice) and choices(tab) == ["Start", "See your last report"]
+  expect has_notice(tab) and choices(tab) == ["Start", "See your last report"]
   tab.click("Start")
   expect stored_logbook(tab).finished.size == 3 and tab.stored(:local, "logbook.unread") == save
 }
@@ -160,14 +160,14 @@ test "damage to any one character outside the games brings the notice" {
   for at in 0..frame.size {
     if frame[at] is 'A'..='Z' { continue }
     tab.store(:local, "logbook", sound_save)
-    expect not tab.is_visible(notice)
+    expect not has_notice(tab)
     save = frame[..at] + stray + frame[at + 1..]
     tab.store(
       :local,
       "logbook",
       save.replace("A", first_game).replace("B", second_game).replace("D", unfinished_game),
     )
-    expect tab.is_visible(notice)
+    expect has_notice(tab)
   }
 }
 
@@ -177,7 +177,7 @@ test "a field that a later version added isn't damage" {
       .replace(`{"finished"`, `{"theme":{"trials":1},"finished"`)
       .replace(`"look"`, `"wait":9,"look"`)
   )
-  expect not tab.is_visible(notice) and choices(tab)[0] == "Go on from maze 11"
+  expect not has_notice(tab) and choices(tab)[0] == "Go on from maze 11"
 }
 
 test "a sound save is copied only if the next would lose a later version's fields" {
@@ -194,19 +194,19 @@ test "the notice stays until OK is pressed, and comes back only for new damage" 
   tab = open_save(second_is_damaged)
   tab.click("Go on from maze 11")
   answer(tab, "North")
-  expect not tab.is_visible(notice)
+  expect not has_notice(tab)
   tab.reload()
-  expect tab.is_visible(notice) and choices(tab)[0] == "Go on from maze 12"
+  expect has_notice(tab) and choices(tab)[0] == "Go on from maze 12"
   tab.click("OK")
-  expect not tab.is_visible(notice)
+  expect not has_notice(tab)
   tab.reload()
-  expect not tab.is_visible(notice)
+  expect not has_notice(tab)
   tab.click("See your last report")
   tab.click("Last 2 games")
   expect score(tab) == "49 of 64"
 
   tab.store(:local, "logbook", with_first(tab.stored(:local, "logbook") else "", "look", "7"))
-  expect tab.is_visible(notice) and choices(tab)[0] == "Go on from maze 12"
+  expect has_notice(tab) and choices(tab)[0] == "Go on from maze 12"
 }
 
 test "OK lasts even if it's the first thing that's pressed" {
@@ -215,15 +215,15 @@ test "OK lasts even if it's the first thing that's pressed" {
   before = choices(tab)
   tab.click("OK")
   tab.reload()
-  expect not tab.is_visible(notice) and choices(tab) == before and is_set_aside(tab, save)
+  expect not has_notice(tab) and choices(tab) == before and is_set_aside(tab, save)
 }
 
 test "there's no notice on a first visit, or for a maze that can't be replayed" {
   tab = open_page()
-  expect not tab.is_visible(notice) and tab.stored_keys(:local).is_empty()
+  expect not has_notice(tab) and tab.stored_keys(:local).is_empty()
   tab.store(:local, "logbook", sound_save)
   tab.reload()
-  expect not tab.is_visible(notice)
+  expect not has_notice(tab)
   tab.click("See your last report")
   expect tab.is_visible("This maze can't be shown")
 }
@@ -238,7 +238,7 @@ test "OK in one tab takes the notice down in another, and doesn't end its round"
   answer(second, "North")
   second.click("Home")
   for tab in [first, second] {
-    expect not tab.is_visible(notice) and choices(tab)[0] == "Go on from maze 12"
+    expect not has_notice(tab) and choices(tab)[0] == "Go on from maze 12"
   }
 }
 
@@ -248,7 +248,7 @@ test "a tab that hasn't heard of the damage keeps the sound games when it saves,
   wait_for_mist(tab)
   tab.store(:local, "logbook", second_is_damaged, is_heard: false)
   tab.press("up")
-  expect tab.is_visible(notice) and choices(tab)[0] == "Go on from maze 12"
+  expect has_notice(tab) and choices(tab)[0] == "Go on from maze 12"
   expect stored_logbook(tab).finished.map(game => json.encode(game))
     == [numbered(first_game, 1), numbered(third_game, 3)]
   expect is_set_aside(tab, second_is_damaged)
@@ -265,12 +265,12 @@ test "while there's no room to set the damaged text aside, it stays, and the gam
   }
 
   expect heading(tab) == "Maze 13 of 32" and tab.stored(:local, "logbook") == second_is_damaged
-  expect tab.is_visible("Your changes couldn't be saved on this device.")
+  expect is_warning(tab)
   tab.set_storage_full(false)
   answer(tab, "North")
-  expect not tab.is_visible("Your changes couldn't be saved on this device.")
+  expect not is_warning(tab)
   tab.reload()
-  expect tab.is_visible(notice) and choices(tab)[0] == "Go on from maze 14"
+  expect has_notice(tab) and choices(tab)[0] == "Go on from maze 14"
   expect is_set_aside(tab, second_is_damaged)
 }
 
@@ -308,14 +308,14 @@ test "whichever games are damaged, the others are kept, the page says so and the
     tab.store(:local, "logbook", save)
     if rng.chance(0.5) { tab.reload() }
     expect choices(tab)[0] == if can_go_on { "Go on from maze {answered + 1}" } else { "Start" }
-    expect tab.is_visible(notice) == is_damaged
+    expect has_notice(tab) == is_damaged
 
     tab.click(if can_go_on { "Start over" } else { "Start" })
     if can_go_on { tab.click("New game") }
-    expect not tab.is_visible(notice)
+    expect not has_notice(tab)
     expect stored_logbook(tab).finished == sound
     tab.reload()
-    expect tab.is_visible(notice) == is_damaged
+    expect has_notice(tab) == is_damaged
   }
 
   for save in damaged_saves { expect is_set_aside(tab, save) }
@@ -332,7 +332,7 @@ test "forgetting removes the texts that were set aside too, and leaves the sound
   tab.click("Sound")
   tab.click("Start")
   tab.click("Home")
-  expect tab.is_visible(notice) and keys_with_answers(tab).size == 3
+  expect has_notice(tab) and keys_with_answers(tab).size == 3
   before = all_stored(tab)
 
   tab.click("See your last report")
@@ -343,7 +343,7 @@ test "forgetting removes the texts that were set aside too, and leaves the sound
   tab.click("Forget them")
   expect keys_with_answers(tab) == []
   for _ in 0..2 {
-    expect not tab.is_visible(notice) and choices(tab) == ["Start"]
+    expect not has_notice(tab) and choices(tab) == ["Start"]
     expect tab.attribute("Sound", "aria-pressed") == "false"
     tab.reload()
   }
@@ -376,7 +376,7 @@ test "whatever has been saved, set aside or refused, no answer outlasts Forget t
     tab.set_storage_full(rng.chance(0.5))
     tab.click("Forget them")
     expect keys_with_answers(tab) == []
-    expect not tab.is_visible(notice) and choices(tab) == ["Start"]
+    expect not has_notice(tab) and choices(tab) == ["Start"]
 
     // Nor does a later save bring any back.
     tab.set_storage_full(false)

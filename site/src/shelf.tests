@@ -3,8 +3,8 @@ import random
 import test_tabs { BrowserTab, css }
 import ./helpers/damage { with_short_look }
 import ./helpers/driver {
-  add_player, answer, choices, forget_player, heading, listed_games, player_names, prompt,
-  rename_player, round_shown, switch_to, wait_for_mist, who,
+  RoundShown, add_player, answer, choices, forget_player, gate_names, heading, listed_games,
+  player_names, prompt, rename_player, round_shown, switch_to, tally, wait_for_mist, who,
 }
 import ./helpers/made_up {
   game_with, guessed_game, quick_game, save_with, slow_game, ten_answers, three_games,
@@ -27,7 +27,7 @@ fn games_in(tab: BrowserTab) -> List<Text> {
 
 fn expect_first_look_from(carried: [Trial], tab: BrowserTab, player: Id) {
   order = stored_logbook(tab, player).unfinished?.next_order() else panic("No game has started.")
-  expect tab.texts(css(".tally dd"))[2] == seconds(F64(next_look(carried, order.recipe)))
+  expect tally(tab).look == seconds(F64(next_look(carried, order.recipe)))
   tab.click("Home")
 }
 
@@ -68,7 +68,7 @@ test "an eleventh game pushes out only its own player's first, and the others st
     else panic("None was missed.")
   for step in 0..32 {
     maze = (worst + step) % 32
-    gate = ["North", "East", "South", "West"][maze % 4]
+    gate = gate_names[maze % 4]
     expect tab.texts(css(".caption p"))[0].starts_with("Maze {maze + 1} had")
     expect tab.attribute(css(".gate.opened"), "aria-label") == "{gate} gate"
     tab.click("Later maze")
@@ -316,7 +316,7 @@ test "a save that's cut short costs no name, and no other player's games" {
 
 // A plain model of one player, who is known by their name. `maze` is how their unanswered round
 // looked.
-data Modeled { name: Text, answers: Int = 0, maze: List<Text>? = none }
+data Modeled { name: Text, answers: Int = 0, maze: RoundShown? = none }
 
 // A plain model of one tab. It waits while it has a round under the mist.
 data Seat { tab: BrowserTab, name: Text, is_waiting: Bool = false }

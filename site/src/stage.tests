@@ -1,7 +1,9 @@
 // The field is in view for all of a maze, whatever the window's size.
 import random
 import test_tabs { BrowserTab, css, open_blank_tab, wait }
-import ./helpers/driver { rename_player, wait_for_maze, wait_for_mist, wait_for_verdict }
+import ./helpers/driver {
+  is_warning, rename_player, wait_for_maze, wait_for_mist, wait_for_verdict,
+}
 import ./helpers/made_up { quick_game, save_with }
 import ./helpers/opening { open_page, open_save }
 
@@ -135,6 +137,6 @@ test "nor does the warning that the sound setting couldn't be saved cover the fi
   tab.click("Start")
   tab.set_storage_full(true)
   tab.click("Sound")
-  expect tab.has_text(css(".toast"), "couldn't be saved") and tab.count(css("#notices p")) == 0
+  expect is_warning(tab) and tab.is_visible(css(".toast")) and tab.count(css("#notices p")) == 0
   expect_whole_field(tab, 640, 320)
 }

@@ -1,8 +1,9 @@
 // Leaving a maze before it's answered, and going on with it.
 import test_tabs { BrowserTab, css, wait }
 import ./helpers/driver {
-  add_player, answer, choices, expect_look_as_promised, forget_player, heading, look, prompt,
-  round_shown, switch_to, wait_for_maze, wait_for_mist, wait_for_verdict,
+  RoundShown, add_player, answer, choices, expect_look_as_promised, forget_player, heading,
+  is_warning, look, prompt, round_shown, switch_to, tally, wait_for_maze, wait_for_mist,
+  wait_for_verdict,
 }
 import ./helpers/made_up {
   game_with, guessed_game, quick_game, save_with, slow_game, three_games_and_ten_answers,
@@ -16,20 +17,20 @@ import ./rules/showing { Showing }
 with test_tabs
 
 // Presses the first screen's main button, and ends under the mist.
-fn go_to_mist(tab: BrowserTab) -> List<Text> {
+fn go_to_mist(tab: BrowserTab) -> RoundShown {
   tab.click(css(".actions .primary"))
   wait_for_mist(tab)
   round_shown(tab)
 }
 
-fn expect_mist_at_once(tab: BrowserTab, maze: Int, left: [Text]) {
+fn expect_mist_at_once(tab: BrowserTab, maze: Int, left: RoundShown) {
   tab.click("Go on from maze {maze}")
   expect prompt(tab) == "Which gate?" and round_shown(tab) == left
 }
 
-fn expect_new_maze(tab: BrowserTab, maze: Int, left: [Text]) {
+fn expect_new_maze(tab: BrowserTab, maze: Int, left: RoundShown) {
   expect heading(tab) == "Maze {maze} of 32" and prompt(tab) == "Eyes on the scarecrow"
-  expect round_shown(tab)[4..] != left[4..]
+  expect round_shown(tab).gates != left.gates
 }
 
 // The scarecrow covers its own cell.
@@ -47,7 +48,7 @@ test "a maze that's left by Home comes back under its mist, and the find counts"
   wait_for_mist(tab)
   left = round_shown(tab)
   tab.click("Home")
-  expect stored_logbook(tab).at_stake().size == 10 and left[1] == "7"
+  expect stored_logbook(tab).at_stake().size == 10 and left.tally.right == "7"
 
   expect_mist_at_once(tab, 11, left)
   tab.press(match sight.right_gate() {
@@ -58,7 +59,7 @@ test "a maze that's left by Home comes back under its mist, and the find counts"
   })
 
   expect_water_in(sight, tab, sight.right_gate())
-  expect prompt(tab) == "You found the scarecrow!" and round_shown(tab)[1] == "8"
+  expect prompt(tab) == "You found the scarecrow!" and tally(tab).right == "8"
   expect stored_logbook(tab).at_stake().size == 11
 }
 
@@ -199,7 +200,7 @@ test "a last maze that has waited finishes its game, and is replayed with the lo
   expect_water_in(sight, tab, gate)
   expect tab.texts(css(".caption p")) == [
     "Maze 32 had {sight.summary()}. "
-      + "After {left[3]} you picked {gate.lower_ascii()}, which was a dead end.",
+      + "After {left.tally.look} you picked {gate.lower_ascii()}, which was a dead end.",
   ]
 }
 
@@ -332,7 +333,7 @@ test "with the storage full, a maze waits in its tab, and is saved once there's 
   tab = open_players([three_games_and_ten_answers])
   tab.set_storage_full(true)
   left = go_to_mist(tab)
-  expect tab.is_visible("Your changes couldn't be saved on this device.")
+  expect is_warning(tab)
   tab.click("Home")
   add_player(tab, "Ben")
   expect choices(tab) == ["Start"]

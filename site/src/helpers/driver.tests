@@ -2,21 +2,44 @@
 import test_tabs { BrowserTab, becomes_true, css, wait }
 import ./sight { Sight, canvas_of }
 
+pub const gate_names: List<Text> = ["North", "East", "South", "West"]
+
 // The rows in the report's list of games.
 pub fn listed_games(tab: BrowserTab) -> List<Text> {
   tab.texts(css(".history td")).chunks(3).list().map(row => row.join(" | "))
+}
+
+// The rows in its table of kinds.
+pub fn listed_kinds(tab: BrowserTab) -> List<Text> {
+  tab.texts(css(".kinds td")).chunks(5).list().map(row => row.join(" | "))
 }
 
 pub fn prompt(tab: BrowserTab) -> Text { tab.texts(css(".prompt h2")).join("") }
 
 pub fn heading(tab: BrowserTab) -> Text { tab.texts(css("h1")).join("") }
 
-// The heading, the tally with its look, and where each gate stands.
-pub fn round_shown(tab: BrowserTab) -> List<Text> {
-  tab.texts(css("h1, .tally dd")) + ["North", "East", "South", "West"].map(gate => {
+// The figures beside a game's maze, as they're written.
+pub data Tally { right: Text, in_a_row: Text, look: Text }
+
+pub fn tally(tab: BrowserTab) -> Tally {
+  [right, in_a_row, look_time] = tab.texts(css(".tally dd")) else panic("No game is showing.")
+  Tally { right, in_a_row, look: look_time }
+}
+
+pub fn Tally.look_in_seconds(self) -> F64 {
+  @look.strip_suffix(" s")?.to_float() else panic("There's no time.")
+}
+
+// `gates` says where each one stands, which tells one maze from another under the mist.
+pub data RoundShown { heading: Text, tally: Tally, gates: List<Text> }
+
+pub fn round_shown(tab: BrowserTab) -> RoundShown {
+  gates = gate_names.map(gate => {
     style = tab.attribute("{gate} gate", "style") else panic("That gate is nowhere.")
     style.split(';').list().map(part => "{part.trim()}").sorted().join(" ")
   })
+
+  RoundShown { heading: heading(tab), tally: tally(tab), gates }
 }
 
 pub fn wait_for_maze(tab: BrowserTab) {
@@ -37,8 +60,7 @@ pub fn wait_for_mist(tab: BrowserTab) {
 // Times the coming look, and ends with the mist down.
 pub fn expect_look_as_promised(tab: BrowserTab) {
   tab.set_frame_rate(20)
-  promised =
-    tab.texts(css(".tally dd"))[2].strip_suffix(" s")?.to_float() else panic("There's no time.")
+  promised = tally(tab).look_in_seconds()
   wait_for_maze(tab)
   var stood = 0.0
   while prompt(tab) != "Which gate?" {
@@ -64,6 +86,14 @@ pub fn choices(tab: BrowserTab) -> List<Text> { tab.texts(css(".actions button")
 pub fn score(tab: BrowserTab) -> Text { tab.texts(css(".score dd"))[0] }
 
 pub fn who(tab: BrowserTab) -> Text { tab.texts(css(".who strong")).join("") }
+
+pub fn is_warning(tab: BrowserTab) -> Bool {
+  tab.is_visible("Your changes couldn't be saved on this device.")
+}
+
+pub fn has_notice(tab: BrowserTab) -> Bool {
+  tab.is_visible("At least one saved game couldn't be read, and has been left out.")
+}
 
 // These start and end on the first screen.
 

@@ -49,6 +49,9 @@ pub fn play_rounds(edit logbook: Logbook, count: Int, outcome: fn(Order) -> (Int
   }
 }
 
+// Nothing slows it much, and a fork costs it about what a bend does.
+pub const middling_eye = Eye { bearings: 200.0, pace: 30.0, bend: 80.0, fork: 120.0 }
+
 // Each of these eyes plays a game. It's given just the look that it needs, and misses one in four.
 pub fn games_by(eyes: [Eye]) -> List<Game> {
   var book = Logbook()
@@ -78,8 +81,10 @@ pub fn game_with(seed: u32, right: Int, wrong: Int, can_be_replayed: Bool = fals
 
 pub const ten_answers = game_with(seed: 4, right: 7, wrong: 3)
 
-pub fn three_games(first_seed: Int) -> List<Game> {
-  List.filled_by(3, i => game_with(u32(first_seed + i), right: 20 + i, wrong: 12 - i))
+pub fn three_games(first_seed: Int, can_be_replayed: Bool = false) -> List<Game> {
+  List.filled_by(3, i => {
+    game_with(u32(first_seed + i), right: 20 + i, wrong: 12 - i, can_be_replayed: can_be_replayed)
+  })
 }
 
 // A game from an early version, which saved no counts.

@@ -1,4 +1,5 @@
 import test_tabs { css }
+import ../helpers/driver { listed_kinds }
 import ../helpers/made_up { made_up_answer, play_rounds, route_of }
 import ../helpers/opening { open_report }
 import ../rules/game { Game }
@@ -22,7 +23,7 @@ fn uneven_game() -> Game {
 
 test "the table has each kind of maze, with its mean look and its score" {
   tab = open_report([uneven_game()])
-  expect tab.texts(css("tbody td")).chunks(5).list().map(row => row.join(" | ")) == [
+  expect listed_kinds(tab) == [
     "18 | 6–7 | 0 | 1.12 s | 4 of 4",
     "18 | 6–7 | 4 | 1.12 s | 3 of 4",
     "18 | 11–12 | 0 | 1.17 s | 4 of 4",

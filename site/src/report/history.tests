@@ -1,6 +1,6 @@
 import test_tabs { BrowserTab, css, wait }
 import ../helpers/driver { heading, listed_games, score }
-import ../helpers/made_up { game_with, guessed_game, quick_game, slow_game }
+import ../helpers/made_up { guessed_game, quick_game, slow_game, three_games }
 import ../helpers/opening { open_report }
 import ../helpers/sight { canvas_of }
 
@@ -61,8 +61,7 @@ fn all_shown(tab: BrowserTab) -> (List<Text>, List<Text?>, List<(Int, Int)>) {
 
 test "a game that's picked is shown just as it was when it was the latest" {
   set_time_limit(120s)
-  games =
-    List.filled_by(3, i => game_with(u32(i), right: 20 + i, wrong: 12 - i, can_be_replayed: true))
+  games = three_games(0, can_be_replayed: true)
   as_latest = [1, 2, 3].map(count => all_shown(open_report(games[..count])))
   tab = open_report(games)
   for number in [2, 1, 3] {

@@ -1,6 +1,6 @@
 import json
 import test_tabs { BrowserTab, css, role, wait }
-import ../helpers/driver { answer, look, wait_for_verdict }
+import ../helpers/driver { answer, gate_names, look, score, tally, wait_for_verdict }
 import ../helpers/made_up { play_rounds }
 import ../helpers/opening { open_report, open_save }
 import ../helpers/sight { all_spots, canvas_of }
@@ -36,7 +36,7 @@ test "a replay is the maze that was played, flooded from the gate that was picke
   play_rounds(edit book, 31, order => (2000, order.rank != :third))
   tab = open_save(json.encode(book))
   tab.click("Go on from maze 32")
-  look_time = tab.texts(css(".tally dd"))[2]
+  look_time = tally(tab).look
   sight = look(tab)
   gate = sight.wrong_gate()
   answer(tab, gate)
@@ -73,7 +73,7 @@ test "the red crosses are explained beside just the replays that have them" {
     maze = book.latest_trials().find_where(trial => trial.order.recipe.is_forked == is_forked)
       else panic("There's no such maze.")
     tab.click(css(".looks button:nth-child({maze + 1})"))
-    for gate in ["North", "East", "South", "West"] {
+    for gate in gate_names {
       tab.click("{gate} gate")
       wait(4s)
       has_crosses = is_forked and tab.is_visible(css(".gate.wrong"))
@@ -87,11 +87,11 @@ test "each maze of a game that the page once saved still replays, beside its own
   set_time_limit(300s)
   tab = open_save(pinned_logbook)
   tab.click("See your last report")
-  expect tab.texts(css(".score dd"))[0] == "9 of 32"
+  expect score(tab) == "9 of 32"
 
   tab.click(css(".looks button:first-child"))
   for i in 0..32 {
-    gate = ["North", "East", "South", "West"][i % 4]
+    gate = gate_names[i % 4]
     expect tab.attribute(css(".gate.opened"), "aria-label") == "{gate} gate"
     wait_for_verdict(tab)
     outcome = if tab.is_visible(css(".gate.right")) { "right" } else { "a dead end" }

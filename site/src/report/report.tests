@@ -1,6 +1,6 @@
 import test_tabs { css }
-import ../helpers/driver { heading }
-import ../helpers/made_up { game_with, games_by, play_rounds }
+import ../helpers/driver { choices, heading, score }
+import ../helpers/made_up { game_with, games_by, middling_eye, play_rounds }
 import ../helpers/opening { open_report }
 import ../rules/estimate { estimate }
 import ../rules/eye { Eye }
@@ -133,7 +133,7 @@ test "someone who did no better than guessing is told so, and given no estimate"
   play_rounds(edit book, 32 - right, _ => (3000, false))
   tab = open_report(book.finished)
   expect heading(tab) == "The mist kept its secrets" and tab.count(css(".cost")) == 0
-  expect tab.texts(css(".score dd"))[0] == "{right} of 32"
+  expect score(tab) == "{right} of 32"
 }
 
 test "one more press of Space doesn't leave the report, but Play again does" {
@@ -147,22 +147,22 @@ test "one tab counts the latest game, and the other counts them all" {
   set_time_limit(120s)
   dizzy = Eye { bearings: 200.0, pace: 20.0, bend: 250.0, fork: 5.0 }
   tab = open_report(games_by(List.filled(9, dizzy) + [wary]))
-  expect tab.texts(css(".score dd"))[0] == "24 of 32"
+  expect score(tab) == "24 of 32"
   expect tab.is_visible("A fork slows you more than a bend does.")
   tab.click("Last 10 games")
-  expect tab.texts(css(".score dd"))[0] == "240 of 320"
+  expect score(tab) == "240 of 320"
   expect tab.is_visible("A bend slows you more than a fork does.")
   expect tab.has_text(css(".picks"), "was right 80 times")
 }
 
 test "a bend and a fork aren't ranked while their bands overlap" {
-  tab = open_report(games_by([Eye { bearings: 200.0, pace: 30.0, bend: 80.0, fork: 120.0 }]))
+  tab = open_report(games_by([middling_eye]))
   expect tab.is_visible("It's too close to say yet whether a bend or a fork slows you more.")
 }
 
 test "playing again from an old report asks before it drops an unfinished game" {
   tab = open_report(games_by([wary]), unfinished: game_with(seed: 9, right: 0, wrong: 1))
-  expect tab.texts(css(".score dd"))[0] == "24 of 32"
+  expect score(tab) == "24 of 32"
   tab.click("Play again")
   expect tab.is_visible("You'll lose the 1 answer in your unfinished game.")
 }
@@ -178,5 +178,5 @@ test "games are forgotten only when that's confirmed" {
   tab.click("Forget my games")
   tab.click("Forget them")
   tab.reload()
-  expect tab.texts(css(".actions button")) == ["Start"]
+  expect choices(tab) == ["Start"]
 }
