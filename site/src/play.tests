@@ -30,13 +30,6 @@ test "going home in the middle of a round doesn't give a second look at its maze
   expect look(tab).route() != first.route()
 }
 
-test "trying gates on the first screen doesn't count as an answer" {
-  tab = open_save(json.encode(after_rounds(3)))
-  tab.click("North gate")
-  wait(2s)
-  expect tab.is_visible("Go on from maze 4")
-}
-
 test "starting over asks first" {
   tab = open_save(json.encode(after_rounds(3)))
   tab.click("Start over")

@@ -1,9 +1,9 @@
 // Leaving a maze before it's answered, and going on with it.
 import test_tabs { BrowserTab, css, wait }
 import ./helpers/driver {
-  RoundShown, add_player, answer, choices, expect_look_as_promised, forget_player, heading,
-  is_warning, look, prompt, round_shown, switch_to, tally, wait_for_maze, wait_for_mist,
-  wait_for_verdict,
+  RoundShown, add_player, answer, choices, expect_look_as_promised, expect_mist_at_once,
+  forget_player, go_to_mist, heading, is_warning, leave, look, prompt, round_shown, switch_to,
+  tally, wait_for_maze, wait_for_mist,
 }
 import ./helpers/made_up {
   game_with, guessed_game, quick_game, save_with, slow_game, three_games_and_ten_answers,
@@ -15,18 +15,6 @@ import ./rules/game { Game }
 import ./rules/showing { Showing }
 
 with test_tabs
-
-// Presses the first screen's main button, and ends under the mist.
-fn go_to_mist(tab: BrowserTab) -> RoundShown {
-  tab.click(css(".actions .primary"))
-  wait_for_mist(tab)
-  round_shown(tab)
-}
-
-fn expect_mist_at_once(tab: BrowserTab, maze: Int, left: RoundShown) {
-  tab.click("Go on from maze {maze}")
-  expect prompt(tab) == "Which gate?" and round_shown(tab) == left
-}
 
 fn expect_new_maze(tab: BrowserTab, maze: Int, left: RoundShown) {
   expect heading(tab) == "Maze {maze} of 32" and prompt(tab) == "Eyes on the scarecrow"
@@ -61,37 +49,6 @@ test "a maze that's left by Home comes back under its mist, and the find counts"
   expect_water_in(sight, tab, sight.right_gate())
   expect prompt(tab) == "You found the scarecrow!" and tally(tab).right == "8"
   expect stored_logbook(tab).at_stake().size == 11
-}
-
-const practice_hint = "This maze is just for practice. Pick a gate to flood it."
-
-test "the first screen calls its maze practice, and flooding that leaves the waiting one alone" {
-  set_time_limit(120s)
-  tab = open_players([three_games_and_ten_answers])
-  left = go_to_mist(tab)
-  tab.click("Home")
-  expect tab.texts(css(".hint")) == [practice_hint]
-  wait_for_maze(tab)
-  tab.click("North gate")
-  wait_for_verdict(tab)
-  expect_mist_at_once(tab, 11, left)
-  expect stored_logbook(tab).at_stake().size == 10
-}
-
-test "it has the same words on a first visit, and at whatever stage a maze was left" {
-  set_time_limit(120s)
-  tab = open_page()
-  expect tab.texts(css(".hint")) == [practice_hint]
-  tab.click("Start")
-  match each(0..4) {
-    0 => {}
-    1 => wait_for_maze(tab)
-    2 => wait_for_mist(tab)
-    else => answer(tab, "North")
-  }
-
-  leave(tab)
-  expect tab.texts(css(".hint")) == [practice_hint]
 }
 
 test "it waits through a reload, a closed tab and a day, and a wrong gate is then one miss" {
@@ -224,10 +181,6 @@ test "a waiting maze that can't be read or grown again costs no answer, and brin
     expect_new_maze(tab, 11, left)
     expect stored_logbook(tab) == games
   }
-}
-
-fn leave(tab: BrowserTab) {
-  if each(true, false) { tab.click("Home") } else { tab.reload() }
 }
 
 test "a maze that's left before it has stood comes back, and gets all of its look" {

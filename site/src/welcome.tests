@@ -1,6 +1,13 @@
+// The first screen, and its practice maze.
+import json
 import test_tabs { css, role, wait }
-import ./helpers/opening { open_page }
+import ./helpers/driver {
+  answer, expect_mist_at_once, go_to_mist, leave, wait_for_maze, wait_for_mist, wait_for_verdict,
+}
+import ./helpers/made_up { after_rounds, three_games_and_ten_answers }
+import ./helpers/opening { open_page, open_players, open_save }
 import ./helpers/sight { canvas_of }
+import ./helpers/stored { stored_logbook }
 
 with test_tabs
 
@@ -41,4 +48,42 @@ test "each arrow key opens the gate on its side" {
     tab.press(key)
     expect tab.attribute(css(".gate.opened"), "aria-label") == "{gate} gate"
   }
+}
+
+test "trying gates on the first screen doesn't count as an answer" {
+  tab = open_save(json.encode(after_rounds(3)))
+  tab.click("North gate")
+  wait(2s)
+  expect tab.is_visible("Go on from maze 4")
+}
+
+const practice_hint = "This maze is just for practice. Pick a gate to flood it."
+
+test "the first screen calls its maze practice, and flooding that leaves the waiting one alone" {
+  set_time_limit(120s)
+  tab = open_players([three_games_and_ten_answers])
+  left = go_to_mist(tab)
+  tab.click("Home")
+  expect tab.texts(css(".hint")) == [practice_hint]
+  wait_for_maze(tab)
+  tab.click("North gate")
+  wait_for_verdict(tab)
+  expect_mist_at_once(tab, 11, left)
+  expect stored_logbook(tab).at_stake().size == 10
+}
+
+test "it has the same words on a first visit, and at whatever stage a maze was left" {
+  set_time_limit(120s)
+  tab = open_page()
+  expect tab.texts(css(".hint")) == [practice_hint]
+  tab.click("Start")
+  match each(0..4) {
+    0 => {}
+    1 => wait_for_maze(tab)
+    2 => wait_for_mist(tab)
+    else => answer(tab, "North")
+  }
+
+  leave(tab)
+  expect tab.texts(css(".hint")) == [practice_hint]
 }

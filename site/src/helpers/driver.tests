@@ -81,6 +81,23 @@ pub fn answer(tab: BrowserTab, gate: Str) {
   wait_for_verdict(tab)
 }
 
+// Presses the first screen's main button, and ends under the mist.
+pub fn go_to_mist(tab: BrowserTab) -> RoundShown {
+  tab.click(css(".actions .primary"))
+  wait_for_mist(tab)
+  round_shown(tab)
+}
+
+pub fn expect_mist_at_once(tab: BrowserTab, maze: Int, left: RoundShown) {
+  tab.click("Go on from maze {maze}")
+  expect prompt(tab) == "Which gate?" and round_shown(tab) == left
+}
+
+// The test is run once with each way of leaving.
+pub fn leave(tab: BrowserTab) {
+  if each(true, false) { tab.click("Home") } else { tab.reload() }
+}
+
 pub fn choices(tab: BrowserTab) -> List<Text> { tab.texts(css(".actions button")) }
 
 pub fn score(tab: BrowserTab) -> Text { tab.texts(css(".score dd"))[0] }

@@ -1,11 +1,11 @@
-// The field is in view for all of a maze, whatever the window's size.
+// The page in windows of all sizes. A game's field stays in view, and the rest can be reached.
 import random
 import test_tabs { BrowserTab, css, open_blank_tab, wait }
 import ./helpers/driver {
-  is_warning, rename_player, wait_for_maze, wait_for_mist, wait_for_verdict,
+  answer, is_warning, rename_player, wait_for_maze, wait_for_mist, wait_for_verdict, who,
 }
-import ./helpers/made_up { quick_game, save_with }
-import ./helpers/opening { open_page, open_save }
+import ./helpers/made_up { games_by, middling_eye, quick_game, save_with }
+import ./helpers/opening { open_page, open_report, open_save }
 
 with test_tabs
 
@@ -42,6 +42,14 @@ fn scroll_down(tab: BrowserTab) {
   tab.scroll_by(css("canvas"), 0.0, 500.0)
   wait(500ms)
   expect tab.bounding_box(css("canvas")).y < 0.0
+}
+
+fn is_in_view(tab: BrowserTab, target: Str, width: Int, height: Int) -> Bool {
+  box = tab.bounding_box(target)
+  box.x >= 0.0
+    and box.y >= 0.0
+    and box.x + box.width <= F64(width)
+    and box.y + box.height <= F64(height)
 }
 
 test "in half of a phone's screen, each maze is in view, even after scrolling down" {
@@ -139,4 +147,84 @@ test "nor does the warning that the sound setting couldn't be saved cover the fi
   tab.click("Sound")
   expect is_warning(tab) and tab.is_visible(css(".toast")) and tab.count(css("#notices p")) == 0
   expect_whole_field(tab, 640, 320)
+}
+
+test "a game needs no scrolling on a phone, a tablet or a laptop" {
+  set_time_limit(120s)
+  (width, height) = each((360, 640), (390, 750), (740, 350), (820, 1100), (1280, 680))
+  tab = open_page()
+  tab.resize(width, height)
+  tab.click("Start")
+  expect is_in_view(tab, css("canvas"), width, height)
+  answer(tab, "North")
+  for target in [css("canvas"), css("h1"), "Next maze"] {
+    expect is_in_view(tab, target, width, height)
+  }
+
+  expect not tab.overflows_horizontally(css("html"))
+}
+
+test "a name of 20 wide letters shows on every screen of a phone, and pushes nothing out of view" {
+  set_time_limit(120s)
+  name = "W".repeat(20)
+  tab = open_report(games_by([middling_eye]))
+  tab.resize(360, 640)
+  tab.click("Home")
+  rename_player(tab, "Player 1", name)
+  for (button, target) in [
+    ("Players", "Add player"),
+    ("Forget {name}", "Forget them"),
+    ("Cancel", "Close"),
+    ("Close", "Start"),
+    ("See your last report", "Home"),
+    ("Play again", "Next maze"),
+  ] {
+    tab.click(button)
+    expect is_in_view(tab, target, 360, 640) and is_in_view(tab, css(".who"), 360, 640)
+    expect who(tab) == name and not tab.overflows_horizontally(css("html"))
+  }
+}
+
+test "the report opens at its top, and fits the width of a phone" {
+  tab = open_report(games_by([middling_eye]))
+  expect is_in_view(tab, "Home", 1280, 800)
+  tab.resize(360, 640)
+  expect not tab.overflows_horizontally(css("html"))
+  last_column = tab.bounding_box(css("th:last-child"))
+  expect last_column.x + last_column.width <= 360.0
+}
+
+test "on a phone, the replays come after the speed, and before the kinds and Forget my games" {
+  set_time_limit(120s)
+  tab = open_report(games_by(List.filled(each(1, 2), middling_eye)))
+
+  tab.resize(360, 640)
+  boxes = [css("h1"), css("canvas"), css(".replays"), css(".kinds"), "Forget my games"].map(
+    target => tab.bounding_box(target)
+  )
+  for i in 1..boxes.size { expect boxes[i - 1].y + boxes[i - 1].height <= boxes[i].y }
+  expect not tab.overflows_horizontally(css("html"))
+}
+
+test "the replays can be stepped through on a phone that's on its side" {
+  tab = open_report(games_by([middling_eye]))
+  tab.resize(740, 350)
+  tab.click("Later maze")
+  expect tab.has_text(css(".caption p"), "Maze 32 had")
+}
+
+test "whatever the window's shape, each of the report's controls can be scrolled to" {
+  set_time_limit(300s)
+  tab = open_report(games_by([middling_eye]))
+  controls: List<Text> = ["Home", "South gate", "Later maze", "Play again", "Forget my games"]
+  for width in [360, 740, 1280] {
+    for height in [300, 400, 500, 600, 900] {
+      tab.resize(width, height)
+      for control in controls {
+        tab.hover(control)
+        box = tab.bounding_box(control)
+        expect 0.0 < box.y + box.height / 2.0 < F64(height)
+      }
+    }
+  }
 }
