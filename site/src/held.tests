@@ -2,12 +2,12 @@
 import random
 import test_tabs { BrowserTab, css }
 import ./helpers/driver {
-  add_player, answer, choices, forget_player, is_warning, listed_games, player_names, rename_player,
-  score, switch_to, wait_for_mist, who,
+  add_player, answer, choices, forget_player, heading, is_warning, listed_games, player_names,
+  rename_player, score, switch_to, wait_for_mist, who,
 }
 import ./helpers/made_up { game_with, guessed_game, quick_game, save_with, slow_game, ten_answers }
 import ./helpers/opening { open_page, open_players }
-import ./helpers/stored { all_stored, ben }
+import ./helpers/stored { all_stored, ben, is_anywhere }
 import ./rules/keys { owner }
 
 with test_tabs
@@ -166,4 +166,46 @@ test "forgetting a player saves the sound setting too" {
   expect is_warning(tab)
   forget_player(if each(true, false) { tab } else { open_page() }, "Ben", makes_room: true)
   expect not is_warning(tab) and open_page().attribute("Sound", "aria-pressed") == "false"
+}
+
+test "the game can be played when nothing can be saved" {
+  tab = open_page()
+  tab.set_storage_full(true)
+  tab.click("Start")
+  answer(tab, "North")
+  tab.click("Next maze")
+  expect heading(tab) == "Maze 2 of 32"
+}
+
+test "with the storage full, switching drops nothing, and it's all saved once there's room" {
+  set_time_limit(120s)
+  tab = open_players([save_with([], ten_answers), save_with([])])
+  tab.set_storage_full(true)
+  tab.click("Go on from maze 11")
+  answer(tab, "North")
+  tab.click("Home")
+  add_player(tab, "Cy")
+  switch_to(tab, "Ann")
+  expect choices(tab)[0] == "Go on from maze 12"
+  tab.set_storage_full(false)
+  switch_to(tab, "Ben")
+  tab.reload()
+  expect player_names(tab) == ["Ann", "Ben", "Cy"]
+  switch_to(tab, "Ann")
+  expect choices(tab)[0] == "Go on from maze 12"
+}
+
+test "an answer that there was no room for doesn't bring back a forgotten player" {
+  set_time_limit(120s)
+  first = open_page()
+  add_player(first, "Ben")
+  second = open_page()
+  first.set_storage_full(true)
+  first.click("Start")
+  answer(first, "North")
+  first.set_storage_full(false)
+  forget_player(second, "Ben")
+  expect who(first) == "Player 1"
+  first.click("Start")
+  expect player_names(second) == ["Player 1"] and not is_anywhere(first, `"gate"`)
 }

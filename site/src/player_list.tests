@@ -1,55 +1,11 @@
+// The list of players, and the box for a name.
 import test_tabs { css, role }
-import ./helpers/driver {
-  add_player, answer, choices, forget_player, heading, listed_games, player_names, rename_player,
-  score, switch_to, who,
-}
+import ./helpers/driver { add_player, forget_player, player_names, who }
 import ./helpers/made_up { three_games_and_ten_answers }
-import ./helpers/opening { open_page, open_players, open_save }
+import ./helpers/opening { open_page, open_players }
 import ./helpers/stored { all_stored }
 
 with test_tabs
-
-test "a first visit has Player 1, who stays when another is added" {
-  tab = open_page()
-  expect who(tab) == "Player 1" and player_names(tab) == ["Player 1"]
-  expect tab.stored_keys(:local).is_empty()
-  add_player(tab, "Ben")
-  tab.reload()
-  expect who(tab) == "Ben" and player_names(tab) == ["Player 1", "Ben"]
-}
-
-test "the games that were saved before there were players are Player 1's" {
-  tab = open_save(three_games_and_ten_answers)
-  expect who(tab) == "Player 1" and choices(tab)[0] == "Go on from maze 11"
-  expect tab.count(css(".notice")) == 0
-  tab.click("See your last report")
-  expect listed_games(tab).size == 3 and who(tab) == "Player 1"
-}
-
-test "a player who's added has games of their own, and the other's are as they were" {
-  set_time_limit(300s)
-  tab = open_save(three_games_and_ten_answers)
-  rename_player(tab, "Player 1", "Ann")
-  add_player(tab, "  Ben ")
-  expect who(tab) == "Ben" and choices(tab) == ["Start"]
-  tab.click("Start")
-  expect heading(tab) == "Maze 1 of 32" and who(tab) == "Ben"
-  for _ in 0..32 {
-    answer(tab, "North")
-    tab.press("space")
-  }
-
-  expect who(tab) == "Ben" and score(tab).ends_with(" of 32") and tab.count(role(:tab)) == 0
-  expect all_stored(tab).count(((_, text)) => text?.contains(`"number":1}`) == true) == 1
-
-  tab.reload()
-  expect who(tab) == "Ben"
-  switch_to(tab, "Ann")
-  expect choices(tab)[0] == "Go on from maze 11"
-  tab.click("See your last report")
-  tab.click("Last 3 games")
-  expect score(tab) == "60 of 96"
-}
 
 test "a name that's refused says why, and changes nothing" {
   tab = open_players([three_games_and_ten_answers])

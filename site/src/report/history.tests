@@ -1,7 +1,7 @@
 import test_tabs { BrowserTab, css, wait }
-import ../helpers/driver { heading, listed_games, score }
-import ../helpers/made_up { guessed_game, quick_game, slow_game, three_games }
-import ../helpers/opening { open_report }
+import ../helpers/driver { answer, heading, listed_games, score }
+import ../helpers/made_up { game_with, guessed_game, quick_game, save_with, slow_game, three_games }
+import ../helpers/opening { open_report, open_save }
 import ../helpers/sight { canvas_of }
 
 with test_tabs
@@ -70,4 +70,25 @@ test "a game that's picked is shown just as it was when it was the latest" {
     tab.click("Game {number}")
     expect all_shown(tab) == as_latest[number - 1]
   }
+}
+
+// This is 2^56, the highest number that can be read.
+const huge_numbered = game_with(seed: 2, right: 20, wrong: 12).numbered(72057594037927936)
+
+test "a game's huge number doesn't stop the page from opening" {
+  tab = open_report([huge_numbered, game_with(seed: 1, right: 23, wrong: 9)])
+  expect score(tab) == "23 of 32"
+}
+
+test "nor does it stop the next game from being finished and kept" {
+  set_time_limit(120s)
+  tab = open_save(save_with([huge_numbered], game_with(seed: 4, right: 10, wrong: 21)))
+  tab.click("Go on from maze 32")
+  answer(tab, "North")
+  tab.click("See your report")
+  games = listed_games(tab)
+  expect games.size == 2 and games[0].starts_with("Game 2 | {score(tab)} |")
+  tab.reload()
+  tab.click("See your last report")
+  expect listed_games(tab) == games
 }

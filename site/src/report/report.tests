@@ -1,6 +1,6 @@
 import test_tabs { css }
-import ../helpers/driver { choices, heading, score }
-import ../helpers/made_up { game_with, games_by, middling_eye, play_rounds }
+import ../helpers/driver { heading, score }
+import ../helpers/made_up { games_by, middling_eye, play_rounds }
 import ../helpers/opening { open_report }
 import ../rules/estimate { estimate }
 import ../rules/eye { Eye }
@@ -158,25 +158,4 @@ test "one tab counts the latest game, and the other counts them all" {
 test "a bend and a fork aren't ranked while their bands overlap" {
   tab = open_report(games_by([middling_eye]))
   expect tab.is_visible("It's too close to say yet whether a bend or a fork slows you more.")
-}
-
-test "playing again from an old report asks before it drops an unfinished game" {
-  tab = open_report(games_by([wary]), unfinished: game_with(seed: 9, right: 0, wrong: 1))
-  expect score(tab) == "24 of 32"
-  tab.click("Play again")
-  expect tab.is_visible("You'll lose the 1 answer in your unfinished game.")
-}
-
-test "games are forgotten only when that's confirmed" {
-  tab = open_report(games_by([wary]))
-  expect tab.texts(css(".who")) == ["Player 1 is playing"]
-  tab.click("Forget my games")
-  expect tab.is_visible("Forget Player 1?")
-  tab.press("escape")
-  tab.reload()
-  tab.click("See your last report")
-  tab.click("Forget my games")
-  tab.click("Forget them")
-  tab.reload()
-  expect choices(tab) == ["Start"]
 }

@@ -1,14 +1,17 @@
 // What the page does with a save that's damaged, and with the copies that it sets aside.
+import json
 import random
 import test_tabs { BrowserTab, css }
-import ./helpers/damage { Damage, damaged, save_of, with_first }
+import ./helpers/damage { Damage, damaged, save_of, with_first, with_short_look }
 import ./helpers/driver {
-  answer, choices, has_notice, heading, is_warning, listed_games, score, wait_for_mist,
+  answer, choices, forget_player, has_notice, heading, is_warning, player_names, rename_player,
+  score, switch_to, wait_for_mist,
 }
-import ./helpers/made_up { game_with, ten_answers }
-import ./helpers/opening { open_page, open_save }
-import ./helpers/stored { all_stored, stored_logbook }
-import ./rules/keys { owner }
+import ./helpers/made_up { game_with, save_with, ten_answers, three_games }
+import ./helpers/opening { open_page, open_players, open_save }
+import ./helpers/stored { all_stored, ann, ben, stored_logbook }
+import ./rules/game { Game }
+import ./rules/keys { name_key, owner }
 
 with test_tabs
 
@@ -113,26 +116,6 @@ test "counts that an answer's kind of maze never has cost just its game" {
   tab.click("See your last report")
   tab.click("Last 2 games")
   expect score(tab) == "43 of 64"
-}
-
-test "a game's huge number doesn't stop the page from opening" {
-  tab = open_save(save_of([numbered(second_game, 72057594037927936), first_game]))
-  tab.click("See your last report")
-  expect score(tab) == "23 of 32"
-}
-
-test "nor does it stop the next game from being finished and kept" {
-  set_time_limit(120s)
-  almost_done = json.encode(game_with(seed: 4, right: 10, wrong: 21))
-  tab = open_save(save_of([numbered(second_game, 72057594037927936)], almost_done))
-  tab.click("Go on from maze 32")
-  answer(tab, "North")
-  tab.click("See your report")
-  games = listed_games(tab)
-  expect games.size == 2 and games[0].starts_with("Game 2 | {score(tab)} |")
-  tab.reload()
-  tab.click("See your last report")
-  expect listed_games(tab) == games
 }
 
 test "a save that's cut short is all left out, and its text is set aside whole" {
@@ -392,4 +375,59 @@ test "whatever has been saved, set aside or refused, no answer outlasts Forget t
   }
 
   expect tab.stored(:local, "logbooks of another page") == "theirs"
+}
+
+fn games_in(tab: BrowserTab) -> List<Text> {
+  tab.click("See your last report")
+  names = tab.texts(css(".history .row-link"))
+  tab.click("Home")
+  names
+}
+
+test "damage to a game brings the notice to just its own player" {
+  set_time_limit(120s)
+  tab = open_players([
+    save_with(three_games(1), ten_answers),
+    with_short_look(save_with(three_games(20)), game: 2),
+  ])
+  expect games_in(tab) == ["Game 3", "Game 2", "Game 1"] and tab.count(css(".notice")) == 0
+  tab.click("Go on from maze 11")
+  answer(tab, "North")
+  tab.reload()
+  expect tab.count(css(".notice")) == 0
+  switch_to(tab, "Ben")
+  expect games_in(tab) == ["Game 3", "Game 1"] and tab.count(css(".notice")) == 1
+}
+
+test "a player whose name can't be read keeps their games, with no notice" {
+  set_time_limit(120s)
+  tab = open_players([save_with(three_games(1)), save_with(three_games(20))])
+  tab.store(:local, name_key(ben), each(some(`{"name":7}`), some(`{"na`), none))
+  switch_to(tab, "Player 1")
+  expect games_in(tab) == ["Game 3", "Game 2", "Game 1"] and tab.count(css(".notice")) == 0
+}
+
+test "such a player keeps their N when a lower one comes free" {
+  tab = open_players([save_with([]), save_with([])])
+  for id in [ann, ben] { tab.store(:local, name_key(id), "") }
+  if each(true, false) {
+    forget_player(tab, "Player 1")
+  } else {
+    rename_player(tab, "Player 1", "Ann")
+  }
+
+  tab.reload()
+  expect player_names(tab).last() == "Player 2"
+}
+
+test "a save that's cut short costs no name, and no other player's games" {
+  tab = open_players([save_with(three_games(1)), save_with(three_games(20)).first_bytes(5000)])
+  expect games_in(tab).size == 3
+  switch_to(tab, "Ben")
+  expect choices(tab) == ["Start"] and tab.count(css(".notice")) == 1
+}
+
+test "a logbook that can't be read is set aside" {
+  tab = open_save(`{"finished": [{"plan": [], "trials": []}]}`)
+  expect tab.is_visible("Start") and tab.count(css(".actions button")) == 1
 }
