@@ -192,7 +192,7 @@ test "the notice stays until OK is pressed, and comes back only for new damage" 
   expect has_notice(tab) and choices(tab)[0] == "Go on from maze 12"
 }
 
-test "OK lasts even if it's the first thing that's pressed" {
+test "the notice stays down even if OK is the first thing that's pressed" {
   save = each(second_is_damaged, cut_short, "")
   tab = open_save(save)
   before = choices(tab)
@@ -308,7 +308,7 @@ fn keys_with_answers(tab: BrowserTab) -> List<Text> {
   tab.stored_keys(:local).filter(key => tab.stored(:local, key)?.contains(`"gate"`) == true)
 }
 
-test "forgetting removes the texts that were set aside too, and leaves the sound off" {
+test "forgetting a player removes their saves that were set aside, and leaves the sound off" {
   set_time_limit(120s)
   tab = open_save(save_of([first_game, with_first(second_game, "look", "7")]))
   tab.store(:local, "logbook.unread", second_is_damaged)  // Earlier versions set this aside.
@@ -407,7 +407,7 @@ test "a player whose name can't be read keeps their games, with no notice" {
   expect games_in(tab) == ["Game 3", "Game 2", "Game 1"] and tab.count(css(".notice")) == 0
 }
 
-test "such a player keeps their N when a lower one comes free" {
+test "a player whose name can't be read stays Player 2 when Player 1 comes free" {
   tab = open_players([save_with([]), save_with([])])
   for id in [ann, ben] { tab.store(:local, name_key(id), "") }
   if each(true, false) {

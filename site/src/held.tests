@@ -48,7 +48,7 @@ test "forgetting Ben, in this tab or another, saves the game that Ann's tab held
   expect choices(tab) == ["Start", "See your last report"] and report_of(tab) == report
 }
 
-test "if that doesn't make enough room, Ben is gone, and the game is still held" {
+test "if forgetting Ben doesn't make enough room, he's gone, and Ann's game is still held" {
   set_time_limit(120s)
   tab = open_with_game_held()
   forget_player(if each(true, false) { tab } else { open_page() }, "Ben")
@@ -56,7 +56,7 @@ test "if that doesn't make enough room, Ben is gone, and the game is still held"
   expect report_of(tab)[0].starts_with("Game 4 |")
 }
 
-test "if it's Ann who's forgotten, nothing of hers is saved, then or later" {
+test "if Ann is forgotten while her game is held, nothing of hers is saved, then or later" {
   set_time_limit(120s)
   tab = open_with_game_held()
   bens = all_stored(tab).filter(((key, _)) => owner(key) == ben)
@@ -158,7 +158,7 @@ test "a held game gives way to another tab's save, even one that this tab hasn't
   expect tab.stored(:local, "logbook") == newer
 }
 
-test "forgetting a player saves the sound setting too" {
+test "forgetting a player saves a sound setting that was held" {
   set_time_limit(120s)
   tab = open_players([save_with([]), save_with([quick_game])])
   tab.set_storage_full(true)

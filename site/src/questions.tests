@@ -53,7 +53,7 @@ test "a tab that hasn't yet heard of another's answers asks before it drops them
   expect heading(tab) == "Maze 1 of 32"
 }
 
-test "nor does Play again drop them, in a report that was left open" {
+test "Play again, in a report that was left open, asks before it drops another tab's answers" {
   var book = after_rounds(32)
   tab = open_save(json.encode(book))
   tab.click("See your last report")

@@ -51,7 +51,7 @@ test "a maze that's left by Home comes back under its mist, and the find counts"
   expect stored_logbook(tab).at_stake().size == 11
 }
 
-test "it waits through a reload, a closed tab and a day, and a wrong gate is then one miss" {
+test "a maze waits through a reload, a closed tab and a day, and a wrong gate is then one miss" {
   set_time_limit(120s)
   tab = open_players([three_games_and_ten_answers])
   tab.click("Go on from maze 11")
@@ -94,7 +94,7 @@ test "each player has a waiting maze of their own, even at maze 1" {
   expect_new_maze(tab, 1, bens)
 }
 
-test "Cancel keeps the waiting maze, and a new game drops it" {
+test "cancelling Start over keeps the waiting maze, and a new game drops it" {
   set_time_limit(120s)
   tab = open_players([three_games_and_ten_answers])
   left = go_to_mist(tab)
@@ -234,7 +234,7 @@ test "of two tabs that have a maze's shoots, only one gets its look" {
   expect_mist_at_once(hidden, 11, left)
 }
 
-test "nor does a tab that hasn't heard of that look give it again" {
+test "a tab that hasn't heard of another's look at its maze doesn't give that look again" {
   set_time_limit(120s)
   tab = open_players([three_games_and_ten_answers])
   tab.click("Go on from maze 11")

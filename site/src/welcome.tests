@@ -72,7 +72,7 @@ test "the first screen calls its maze practice, and flooding that leaves the wai
   expect stored_logbook(tab).at_stake().size == 10
 }
 
-test "it has the same words on a first visit, and at whatever stage a maze was left" {
+test "the first screen calls its maze practice on a first visit, and however a maze was left" {
   set_time_limit(120s)
   tab = open_page()
   expect tab.texts(css(".hint")) == [practice_hint]

@@ -74,7 +74,7 @@ test "in half of a phone's screen, each maze is in view, even after scrolling do
   }
 }
 
-test "so is the first maze after Play again, and a waiting maze after Go on" {
+test "in half of a phone's screen, the maze is in view after Play again, and after Go on" {
   set_time_limit(120s)
   (width, height) = each((360, 370), (320, 320), (412, 420), (412, 440))
   tab = open_save(save_with([quick_game]))
@@ -100,7 +100,7 @@ test "in a small window that's on its side, nothing in a game runs off the side"
   }
 }
 
-test "where everything fits, the field is as large as there's room for" {
+test "in a window that fits a whole game, the field is as large as there's room for" {
   set_time_limit(120s)
   tab = open_page()
   tab.click("Start")
@@ -138,7 +138,7 @@ test "whatever the window and the name, a maze is in view, and no warning covers
   }
 }
 
-test "nor does the warning that the sound setting couldn't be saved cover the field" {
+test "the warning that the sound setting couldn't be saved doesn't cover the field" {
   set_time_limit(120s)
   tab = open_page()
   tab.resize(640, 320)

@@ -29,7 +29,7 @@ test "the report lists the games newest first, and shows the one that's picked" 
   expect open_tabs(tab) == ["Latest game"] and tab.has_text(css("h1"), "25.6")
 }
 
-test "one game has no list or chart" {
+test "the report of a player's only game has no list or chart" {
   tab = open_report([quick_game])
   expect tab.count(css(".history, .chart, [role=tab]")) == 0
 }
@@ -80,7 +80,7 @@ test "a game's huge number doesn't stop the page from opening" {
   expect score(tab) == "23 of 32"
 }
 
-test "nor does it stop the next game from being finished and kept" {
+test "a game's huge number doesn't stop the next game from being finished and kept" {
   set_time_limit(120s)
   tab = open_save(save_with([huge_numbered], game_with(seed: 4, right: 10, wrong: 21)))
   tab.click("Go on from maze 32")

@@ -143,7 +143,7 @@ test "one more press of Space doesn't leave the report, but Play again does" {
   expect heading(tab) == "Maze 1 of 32"
 }
 
-test "one tab counts the latest game, and the other counts them all" {
+test "the report counts the latest game under one tab, and all of them under the other" {
   set_time_limit(120s)
   dizzy = Eye { bearings: 200.0, pace: 20.0, bend: 250.0, fork: 5.0 }
   tab = open_report(games_by(List.filled(9, dizzy) + [wary]))

@@ -41,7 +41,7 @@ test "someone who always finds the scarecrow gets them all" {
   expect game.is_over() and game.trials.count(trial => trial.is_right()) == 32
 }
 
-test "games come in different orders" { expect Game(1).plan != Game(2).plan }
+test "two games have their rounds in different orders" { expect Game(1).plan != Game(2).plan }
 
 test "a round that's answered twice counts once" {
   var game = Game(1)

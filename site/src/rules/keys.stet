@@ -58,7 +58,7 @@ test "each of a player's keys is theirs" (id: Id) {
   for key in copies + [save, name_key(id), waiting_key(id)] { expect owner(key) == id }
 }
 
-test "other keys are nobody's" {
+test "a key that only looks like a player's, or is a setting's, has no owner" {
   key = each(
     "muted",
     "chosen",

@@ -97,7 +97,7 @@ test "a damaged game's number is left empty, even if it was the latest" {
   expect numbers(after_games(logbook, 1)) == [1, 2, 3, 4].filter(number => number != lost)
 }
 
-test "nor is a number given again when damage comes twice" {
+test "a lost game's number isn't given again, even when damage comes twice" {
   once = Logbook.salvage(with_short_look(json.encode(after_games(Logbook(), 3)), game: 3))
   twice = Logbook.salvage(with_short_look(json.encode(once), game: 2))
   expect numbers(after_games(twice, 1)) == [1, 4]
