@@ -4,8 +4,8 @@ import random
 import test_tabs { BrowserTab, css }
 import ./helpers/damage { Damage, damaged, save_of, with_first, with_short_look }
 import ./helpers/driver {
-  answer, choices, forget_player, has_notice, heading, is_warning, player_names, rename_player,
-  score, switch_to, wait_for_mist,
+  answer, choices, forget_player, game_names, has_notice, heading, is_warning, player_names,
+  rename_player, score, switch_to, wait_for_mist,
 }
 import ./helpers/made_up { game_with, save_with, ten_answers, three_games }
 import ./helpers/opening { open_page, open_players, open_save }
@@ -379,7 +379,7 @@ test "whatever has been saved, set aside or refused, no answer outlasts Forget t
 
 fn games_in(tab: BrowserTab) -> List<Text> {
   tab.click("See your last report")
-  names = tab.texts(css(".history .row-link"))
+  names = game_names(tab)
   tab.click("Home")
   names
 }

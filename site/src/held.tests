@@ -1,13 +1,13 @@
 // What becomes of the saves that a tab holds for lack of room, once there's room.
 import random
-import test_tabs { BrowserTab, css }
+import test_tabs { BrowserTab, css, wait }
 import ./helpers/driver {
   add_player, answer, choices, forget_player, heading, is_warning, listed_games, player_names,
   rename_player, score, switch_to, wait_for_mist, who,
 }
 import ./helpers/made_up { game_with, guessed_game, quick_game, save_with, slow_game, ten_answers }
 import ./helpers/opening { open_page, open_players }
-import ./helpers/stored { all_stored, ben, is_anywhere }
+import ./helpers/stored { all_stored, ben, is_anywhere, stored_logbook }
 import ./rules/keys { owner }
 
 with test_tabs
@@ -145,6 +145,57 @@ test "however the room was made, a held game outlasts a reload or a closed tab" 
   tab.set_storage_full(false)
   if each(true, false) { tab.reload() } else { tab.close() }
   expect report_of(open_page())[0].starts_with("Game 4 |")
+}
+
+// Ann has ten answers, and there's no room for her eleventh.
+fn open_with_answer_held() -> BrowserTab {
+  tab = open_players([save_with([], ten_answers)])
+  tab.set_storage_full(true)
+  tab.click("Go on from maze 11")
+  answer(tab, "North")
+  tab
+}
+
+test "once there's room, hiding the tab saves a held answer, and the warning goes" {
+  set_time_limit(120s)
+  tab = open_with_answer_held()
+  tab.click("Home")
+  expect is_warning(tab)
+  tab.set_storage_full(false)
+  wait(5s)
+  expect stored_logbook(tab).at_stake().size == 10
+
+  tab.hide()
+  expect stored_logbook(tab).at_stake().size == 11
+  expect choices(open_page())[0] == "Go on from maze 12"
+  tab.show()
+  expect not is_warning(tab)
+}
+
+test "a warning that's dismissed stays away until all has been saved and the storage fills again" {
+  set_time_limit(120s)
+  tab = open_with_answer_held()
+  expect is_warning(tab)
+  tab.click("Dismiss")
+  always(
+    () => not is_warning(tab),
+    () => {
+      tab.click("Next maze")
+      answer(tab, "North")
+    },
+  )
+
+  expect heading(tab) == "Maze 12 of 32" and stored_logbook(tab).at_stake().size == 10
+
+  tab.set_storage_full(false)
+  tab.click("Next maze")
+  answer(tab, "North")
+  expect stored_logbook(tab).at_stake().size == 13
+
+  tab.set_storage_full(true)
+  expect not is_warning(tab)
+  tab.click("Next maze")
+  expect is_warning(tab)
 }
 
 test "a held game gives way to another tab's save, even one that this tab hasn't heard of" {

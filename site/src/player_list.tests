@@ -1,9 +1,9 @@
 // The list of players, and the box for a name.
 import test_tabs { css, role }
 import ./helpers/driver { add_player, forget_player, player_names, who }
-import ./helpers/made_up { three_games_and_ten_answers }
+import ./helpers/made_up { save_with, three_games_and_ten_answers }
 import ./helpers/opening { open_page, open_players }
-import ./helpers/stored { all_stored }
+import ./helpers/stored { all_stored, store_name }
 
 with test_tabs
 
@@ -34,6 +34,8 @@ test "a name that's refused says why, and changes nothing" {
   expect tab.texts(css(".players .name")) == ["Ann", "BEN"] and who(tab) == "BEN"
 }
 
+const too_many = "There can be 8 players at most. Forget one to make room."
+
 test "a name shows just as it was typed, and a ninth player is refused" {
   tab = open_players([three_games_and_ten_answers])
   added: List<Text> = ["Ben", "<b>Cy</b>", "Zed", "Di", "8", "\"Em\"", "Al"]
@@ -43,10 +45,45 @@ test "a name shows just as it was typed, and a ninth player is refused" {
   }
 
   add_player(tab, "Ida")
-  expect tab.texts(role(:alert)) == ["There can be 8 players at most. Forget one to make room."]
+  expect tab.texts(role(:alert)) == [too_many]
   tab.click("Close")
   tab.reload()
   expect player_names(tab) == ["Ann"] + added and who(tab) == "Al"
+}
+
+test "nine saved players are all listed, and another can be added only once there are seven" {
+  set_time_limit(120s)
+  names: List<Text> = ["A", "B", "C", "D", "E", "F", "G", "H", "I"]
+  tab = open_page()
+  for id, name in names { store_name(tab, id, name) }
+  tab.reload()
+  expect player_names(tab) == names
+  for forgotten in ["I", "H"] {
+    add_player(tab, "Jo")
+    expect tab.texts(role(:alert)) == [too_many]
+    tab.click("Close")
+    forget_player(tab, forgotten)
+  }
+
+  add_player(tab, "Jo")
+  expect who(tab) == "Jo" and player_names(tab) == names[..7] + ["Jo"]
+}
+
+test "the box for a new name stays when another tab forgets its player, and refuses the name" {
+  set_time_limit(120s)
+  tab = open_players([save_with([]), save_with([])])
+  tab.click("Players")
+  tab.click("Rename Ben")
+  tab.type("New name for Ben", "Benjamin")
+  forget_player(open_page(), "Ben")
+  expect tab.texts(css(".players .name")) == ["Ann"] and tab.value("New name for Ben") == "Benjamin"
+
+  tab.click("Save name")
+  expect tab.texts(role(:alert)) == ["That player has been forgotten."]
+  tab.click("Cancel")
+  expect tab.value("New player's name") == "" and tab.count(role(:alert)) == 0
+  tab.reload()
+  expect player_names(tab) == ["Ann"]
 }
 
 test "spaces and arrow keys work in the name's box, and open no gate" {

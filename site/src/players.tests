@@ -3,8 +3,8 @@ import json
 import test_tabs { css, role }
 import ./helpers/damage { with_short_look }
 import ./helpers/driver {
-  add_player, answer, choices, forget_player, gate_names, heading, listed_games, player_names,
-  rename_player, score, switch_to, who,
+  add_player, answer, choices, forget_player, game_names, gate_names, heading, listed_games,
+  opened_gate, player_names, rename_player, score, switch_to, who,
 }
 import ./helpers/made_up {
   game_with, guessed_game, quick_game, save_with, slow_game, three_games,
@@ -70,7 +70,7 @@ test "an eleventh game pushes out only its own player's first, and the others st
   tab.click("Go on from maze 32")
   answer(tab, "North")
   tab.click("See your report")
-  expect tab.texts(css(".history .row-link")) == List.filled_by(10, i => "Game {11 - i}")
+  expect game_names(tab) == List.filled_by(10, i => "Game {11 - i}")
 
   tab.click("Game 4")
   trials = games[3].trials
@@ -81,7 +81,7 @@ test "an eleventh game pushes out only its own player's first, and the others st
     maze = (worst + step) % 32
     gate = gate_names[maze % 4]
     expect tab.texts(css(".caption p"))[0].starts_with("Maze {maze + 1} had")
-    expect tab.attribute(css(".gate.opened"), "aria-label") == "{gate} gate"
+    expect opened_gate(tab) == "{gate} gate"
     tab.click("Later maze")
   }
 

@@ -2,8 +2,8 @@
 import test_tabs { BrowserTab, css, wait }
 import ./helpers/driver {
   RoundShown, add_player, answer, choices, expect_look_as_promised, expect_mist_at_once,
-  forget_player, go_to_mist, heading, is_warning, leave, look, prompt, round_shown, switch_to,
-  tally, wait_for_maze, wait_for_mist,
+  forget_player, game_names, go_to_mist, heading, is_warning, leave, look, prompt, round_shown,
+  switch_to, tally, wait_for_maze, wait_for_mist,
 }
 import ./helpers/made_up {
   game_with, guessed_game, quick_game, save_with, slow_game, three_games_and_ten_answers,
@@ -152,7 +152,7 @@ test "a last maze that has waited finishes its game, and is replayed with the lo
   gate = sight.wrong_gate()
   answer(tab, gate)
   tab.click("See your report")
-  expect tab.texts(css(".history .row-link"))[0] == "Game 4"
+  expect game_names(tab)[0] == "Game 4"
   tab.click(css(".looks button:last-child"))
   expect_water_in(sight, tab, gate)
   expect tab.texts(css(".caption p")) == [

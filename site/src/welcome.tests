@@ -2,7 +2,8 @@
 import json
 import test_tabs { css, role, wait }
 import ./helpers/driver {
-  answer, expect_mist_at_once, go_to_mist, leave, wait_for_maze, wait_for_mist, wait_for_verdict,
+  answer, expect_mist_at_once, go_to_mist, leave, opened_gate, wait_for_maze, wait_for_mist,
+  wait_for_verdict,
 }
 import ./helpers/made_up { after_rounds, three_games_and_ten_answers }
 import ./helpers/opening { open_page, open_players, open_save }
@@ -46,7 +47,7 @@ test "each arrow key opens the gate on its side" {
   tab = open_page()
   for (key, gate) in [("up", "North"), ("right", "East"), ("down", "South"), ("left", "West")] {
     tab.press(key)
-    expect tab.attribute(css(".gate.opened"), "aria-label") == "{gate} gate"
+    expect opened_gate(tab) == "{gate} gate"
   }
 }
 

@@ -9,6 +9,8 @@ pub fn listed_games(tab: BrowserTab) -> List<Text> {
   tab.texts(css(".history td")).chunks(3).list().map(row => row.join(" | "))
 }
 
+pub fn game_names(tab: BrowserTab) -> List<Text> { tab.texts(css(".history .row-link")) }
+
 // The rows in its table of kinds.
 pub fn listed_kinds(tab: BrowserTab) -> List<Text> {
   tab.texts(css(".kinds td")).chunks(5).list().map(row => row.join(" | "))
@@ -17,6 +19,8 @@ pub fn listed_kinds(tab: BrowserTab) -> List<Text> {
 pub fn prompt(tab: BrowserTab) -> Text { tab.texts(css(".prompt h2")).join("") }
 
 pub fn heading(tab: BrowserTab) -> Text { tab.texts(css("h1")).join("") }
+
+pub fn opened_gate(tab: BrowserTab) -> Text? { tab.attribute(css(".gate.opened"), "aria-label") }
 
 // The figures beside a game's maze, as they're written.
 pub data Tally { right: Text, in_a_row: Text, look: Text }

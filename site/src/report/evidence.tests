@@ -1,7 +1,8 @@
-import test_tabs { css }
+import test_tabs { BrowserTab, css }
 import ../helpers/driver { listed_kinds }
 import ../helpers/made_up { made_up_answer, play_rounds, route_of }
-import ../helpers/opening { open_report }
+import ../helpers/opening { open_report, open_save }
+import ../helpers/stored { early_logbook }
 import ../rules/game { Game }
 import ../rules/logbook { Logbook }
 
@@ -73,4 +74,23 @@ test "the report goes by the counts of the routes that were played" {
   expect tab.has_text(css(".caption"), "had 18 paces")
   tab.resize(360, 640)
   expect not tab.overflows_horizontally(css("html"))
+}
+
+fn looks_in_table(tab: BrowserTab) -> List<Text> { tab.texts(css(".kinds td:nth-child(4)")) }
+
+test "presses on Look sort the kinds by it, reverse them, and bring back their first order" {
+  tab = open_save(early_logbook)
+  tab.click("See your last report")
+  first_order = listed_kinds(tab)
+  shortest_first: List<Text> = [
+    "1.50 s", "1.74 s", "1.86 s", "1.97 s", "2.46 s", "2.60 s", "2.63 s", "3.26 s",
+  ]
+  tab.click("Look")
+  expect looks_in_table(tab) == shortest_first
+    and listed_kinds(tab).sorted() == first_order.sorted()
+  tab.click("Look")
+  expect looks_in_table(tab) == shortest_first.reversed()
+  tab.click("Look")
+  expect listed_kinds(tab) == first_order
+  expect looks_in_table(tab)[..3] == ["1.50 s", "1.97 s", "1.86 s"]
 }

@@ -1,7 +1,7 @@
 import test_tabs { BrowserTab, css, wait }
-import ../helpers/driver { answer, heading, listed_games, score }
+import ../helpers/driver { answer, game_names, has_notice, heading, listed_games, score }
 import ../helpers/made_up { game_with, guessed_game, quick_game, save_with, slow_game, three_games }
-import ../helpers/opening { open_report, open_save }
+import ../helpers/opening { open_players, open_report, open_save }
 import ../helpers/sight { canvas_of }
 
 with test_tabs
@@ -91,4 +91,22 @@ test "a game's huge number doesn't stop the next game from being finished and ke
   tab.reload()
   tab.click("See your last report")
   expect listed_games(tab) == games
+}
+
+test "a game keeps a number of a billion, and one over that becomes Game 1, with no notice" {
+  set_time_limit(120s)
+  (number, latest, earlier) =
+    each((1_000_000_000, "Game 1000000001", "Game 1000000000"), (1_000_000_001, "Game 2", "Game 1"))
+  finished = game_with(seed: 2, right: 20, wrong: 12).numbered(number)
+  tab = open_players([save_with([finished], game_with(seed: 4, right: 10, wrong: 21))])
+  expect not has_notice(tab)
+  tab.click("Go on from maze 32")
+  answer(tab, "North")
+  tab.click("See your report")
+  expect game_names(tab) == [latest, earlier]
+
+  tab.reload()
+  expect not has_notice(tab)
+  tab.click("See your last report")
+  expect game_names(tab) == [latest, earlier]
 }

@@ -1,10 +1,10 @@
 import json
 import test_tabs { BrowserTab, css, role, wait }
-import ../helpers/driver { answer, gate_names, look, score, tally, wait_for_verdict }
+import ../helpers/driver { answer, gate_names, look, opened_gate, score, tally, wait_for_verdict }
 import ../helpers/made_up { play_rounds }
 import ../helpers/opening { open_report, open_save }
 import ../helpers/sight { all_spots, canvas_of }
-import ../helpers/stored { pinned_logbook }
+import ../helpers/stored { all_stored, pinned_logbook }
 import ../rules/logbook { Logbook }
 
 with test_tabs
@@ -92,7 +92,7 @@ test "each maze of a game that the page once saved still replays, beside its own
   tab.click(css(".looks button:first-child"))
   for i in 0..32 {
     gate = gate_names[i % 4]
-    expect tab.attribute(css(".gate.opened"), "aria-label") == "{gate} gate"
+    expect opened_gate(tab) == "{gate} gate"
     wait_for_verdict(tab)
     outcome = if tab.is_visible(css(".gate.right")) { "right" } else { "a dead end" }
     caption = tab.texts(css(".caption p"))[0]
@@ -100,4 +100,25 @@ test "each maze of a game that the page once saved still replays, beside its own
     expect caption.ends_with("you picked {gate.lower_ascii()}, which was {outcome}.")
     tab.click("Later maze")
   }
+}
+
+test "a replay's other gates open by a click but not by a key, and that changes no answer" {
+  set_time_limit(120s)
+  tab = open_save(pinned_logbook)
+  tab.click("See your last report")
+  tab.click(css(".looks button:nth-child(4)"))
+  wait(4s)
+  (stored, from_west) = (all_stored(tab), canvas_of(tab).wet_spots())
+  for key in ["up", "right", "down", "left"] {
+    tab.press(key)
+    expect opened_gate(tab) == "West gate"
+  }
+
+  tab.click("North gate")
+  wait(4s)
+  from_north = canvas_of(tab).wet_spots()
+  expect opened_gate(tab) == "North gate" and from_north.any(((_, row)) => row == 0)
+  expect not from_west.is_empty() and not from_north.any(spot => from_west.has(spot))
+  expect tab.has_text(css(".caption p"), "you picked west")
+  expect score(tab) == "9 of 32" and all_stored(tab) == stored
 }

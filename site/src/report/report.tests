@@ -1,6 +1,6 @@
 import test_tabs { css }
 import ../helpers/driver { heading, score }
-import ../helpers/made_up { games_by, middling_eye, play_rounds }
+import ../helpers/made_up { game_with, games_by, middling_eye, play_rounds }
 import ../helpers/opening { open_report }
 import ../rules/estimate { estimate }
 import ../rules/eye { Eye }
@@ -26,6 +26,24 @@ test "the score counts the answers" {
   play_rounds(edit book, 1, _ => (500, false))
   play_rounds(edit book, 9, _ => (1500, true))
   expect open_report(book.finished).texts(css(".score dd")) == ["28 of 32", "14", "0.87 s"]
+}
+
+test "a game with no miss has a best run of 32, and opens on the replay of its longest look" {
+  var book = Logbook()
+  book.start(1)
+  play_rounds(edit book, 6, _ => (1000, true))
+  play_rounds(edit book, 1, _ => (2500, true))
+  play_rounds(edit book, 25, _ => (1000, true))
+  tab = open_report(book.finished)
+  expect tab.texts(css(".score :is(dt, dd)"))
+    == ["Right", "32 of 32", "Best run", "32", "Quickest find", "1.00 s"]
+  expect tab.attribute("Maze 7, 2.50 s, right", "aria-pressed") == "true"
+  expect tab.has_text(css(".caption p"), "Maze 7 had") and tab.is_visible(css("canvas"))
+}
+
+test "a game with no right answer has a best run of 0, and no quickest find" {
+  tab = open_report([game_with(seed: 1, right: 0, wrong: 32)])
+  expect tab.texts(css(".score :is(dt, dd)")) == ["Right", "0 of 32", "Best run", "0"]
 }
 
 test "a run doesn't carry on from one game into the next" {
