@@ -38,12 +38,13 @@ claim before Logbook.start(logbook, _) {
 }
 
 claim never uses Logbook.start except [Logbook.try_start]
-claim never uses Logbook.new except [saves.opened]
+claim never uses Logbook.new except [Logbook.open]
 claim never uses saves.forget except [player_list.ask_to_forget]
 claim never uses shelf.remove except [saves.forget]
 
 // A save is salvaged only as it's read, and only the notice's own button takes the notice down.
-claim never uses Logbook.salvage except [saves.opened]
+claim never uses Logbook.salvage except [Logbook.open]
+claim never uses Logbook.open except [saves.read_logbook]
 claim never uses Logbook.dismiss_notice except [play.dismiss_notice]
 claim never uses play.dismiss_notice except [welcome.Notice]
 

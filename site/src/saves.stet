@@ -18,7 +18,7 @@ var is_first_visit = shelf.players().is_empty()
 pub var roster = read_roster()
 pub var player = @roster.find_or_first(json.try_decode<Id>(shelf.get(chosen_key) else ""))
 var logbook_text = shelf.get(logbook_key(@player.id))
-pub live logbook = opened(@logbook_text)
+pub live logbook = read_logbook(@logbook_text)
 pub var waiting = read_waiting(@player.id, @logbook.unfinished)
 pub live has_failed = shelf.has_failed or sound.has_failed
 
@@ -48,10 +48,8 @@ fn read_roster() -> Roster {
 
 fn id_step() -> u32 { u32(Random.below(1 << 32)) }
 
-fn opened(text: Text?) -> Logbook {
-  found = text else return Logbook()
-  Logbook.read(found) else Logbook.salvage(found)
-}
+// This has a name so that a claim in app.stet can say that no other code opens a logbook.
+fn read_logbook(text: Text?) -> Logbook { Logbook.open(text) }
 
 pub fn read_waiting(whose: Id, game: read Game?) -> Waiting? {
   claim if result is some(maze) {
