@@ -2,6 +2,7 @@ import icons { Icon }
 import widgets/dialog
 import widgets/shortcuts { Command, Keys }
 import widgets/toasts
+import ./held
 import ./play
 import ./player_list { PlayersButton, WhoIsPlaying }
 import ./playing { Playing }
@@ -40,7 +41,8 @@ claim before Logbook.start(logbook, _) {
 claim never uses Logbook.start except [Logbook.try_start]
 claim never uses Logbook.new except [Logbook.open]
 claim never uses saves.forget except [player_list.ask_to_forget]
-claim never uses shelf.remove except [saves.forget]
+claim never uses shelf.forget except [saves.forget]
+claim never uses shelf.remove except [shelf.forget]
 
 // A save is salvaged only as it's read, and only the notice's own button takes the notice down.
 claim never uses Logbook.salvage except [Logbook.open]
@@ -57,11 +59,21 @@ claim never uses Storage.set except [
   saves.rename,
   saves.forget,
   play.dismiss_notice,
-  shelf.catch_up,
-  shelf.save_held,
+  shelf.check_other_tabs,
+  shelf.retry,
   sound.toggle,
-  sound.save_held,
+  sound.retry,
 ]
+
+// What's held is tried again only at the times that shelf.stet and held.stet give.
+claim never uses shelf.retry except [
+  shelf.put,
+  shelf.forget,
+  shelf.check_other_tabs,
+  held.retry_on_leaving,
+]
+
+claim never uses sound.retry except [held.retry_on_leaving, held.retry_sound]
 
 // Each new maze is dealt with a seed that has just been drawn.
 claim before Showing.next_round(_, seed) { play.new_seed returned seed }
@@ -113,7 +125,7 @@ task start_at_top {
 }
 
 task tell_of_failed_save {
-  run while saves.has_failed
+  run while held.has_any
 
   message = "Your changes couldn't be saved on this device."
   _ = await toasts.show_with_button(message, "Dismiss", kind: :error, duration: 0s)

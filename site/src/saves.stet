@@ -9,7 +9,6 @@ import ./rules/logbook { Logbook }
 import ./rules/roster { Id, Player, Roster }
 import ./rules/waiting { Waiting }
 import ./shelf
-import ./sound
 
 live other_tabs = storage.watch("", on.outside_change: _ = catch_up())
 
@@ -20,26 +19,6 @@ pub var player = @roster.find_or_first(json.try_decode<Id>(shelf.get(chosen_key)
 var logbook_text = shelf.get(logbook_key(@player.id))
 pub live logbook = read_logbook(@logbook_text)
 pub var waiting = read_waiting(@player.id, @logbook.unfinished)
-pub live has_failed = shelf.has_failed or sound.has_failed
-
-// There may be room for the sound setting once a player has been forgotten.
-task save_sound {
-  restart on @roster
-
-  sound.save_held()
-}
-
-// Room can be made in other ways too, and leaving the page is the last chance to use it.
-task save_on_leaving {
-  run while @has_failed
-
-  loop {
-    await Window.wait_for(["pagehide", "visibilitychange"])
-    shelf.save_held()
-    sound.save_held()
-    _ = catch_up()
-  }
-}
 
 fn read_roster() -> Roster {
   saved = shelf.players().map(id => (id, shelf.get(name_key(id))))
@@ -64,7 +43,7 @@ pub fn read_waiting(whose: Id, game: read Game?) -> Waiting? {
 // Takes in what other tabs have saved, which a tab that has been asleep may not have heard of.
 // Returns false if this tab's player has been forgotten.
 pub fn catch_up() -> Bool {
-  shelf.catch_up()
+  shelf.check_other_tabs()
   was_first_visit = replace(edit @is_first_visit, shelf.players().is_empty())
   if not (was_first_visit and @is_first_visit) { @roster = read_roster() }
   was_playing = @player.id
@@ -154,13 +133,12 @@ fn save_names() {
 }
 
 pub fn forget(whom: Id) {
-  claim shelf.remove(whom) called
-  claim before shelf.remove(removed) { removed == whom }
+  claim shelf.forget(whom) called
+  claim before shelf.forget(removed) { removed == whom }
 
   _ = catch_up()
   save_names()
-  shelf.remove(whom)
-  shelf.save_held()
+  shelf.forget(whom)
   _ = catch_up()
 }
 

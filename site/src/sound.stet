@@ -5,7 +5,7 @@ import storage
 // The slot's own notice would cover the field, so the page tells of a failed save itself.
 live muted = storage.slot("muted", false, shows_notice: false)
 pub live is_on = not @muted.value
-pub live has_failed = @muted.has_failed
+pub live is_held = @muted.has_failed
 
 // A browser allows sound only after a click or a key press, so this is made for the first tone.
 var audio: AudioContext? = none
@@ -15,8 +15,10 @@ const scale = [392.0, 440.0, 523.25, 587.33, 659.25, 783.99, 880.0, 1046.5]
 
 pub fn toggle() { @muted.set(@is_on) }
 
-pub fn save_held() {
-  if @has_failed {
+// A slot has no call to try again, but any change saves what it holds. Unlike `set`, a change
+// starts from the newest setting, so an empty one can't undo what another tab has saved since.
+pub fn retry() {
+  if @is_held {
     @muted.change(_ => {})
   }
 }
