@@ -5,6 +5,7 @@ import widgets/toasts
 import ./held
 import ./play
 import ./player_list { PlayersButton, WhoIsPlaying }
+import ./players
 import ./playing { Playing }
 import ./report/replays { MissingReplay, Replays }
 import ./report/report { Report }
@@ -29,7 +30,7 @@ claim never uses Logbook.record except [play.open]
 claim never uses Showing.open except [play.open]
 
 // Answers are lost only after a yes.
-claim before saves.forget(whom) {
+claim before players.forget(whom) {
   any player_list.agrees_to_forget(player) returned true { player.id == whom }
 }
 
@@ -40,8 +41,8 @@ claim before Logbook.start(logbook, _) {
 
 claim never uses Logbook.start except [Logbook.try_start]
 claim never uses Logbook.new except [Logbook.open]
-claim never uses saves.forget except [player_list.ask_to_forget]
-claim never uses shelf.forget except [saves.forget]
+claim never uses players.forget except [player_list.ask_to_forget]
+claim never uses shelf.forget except [players.forget]
 claim never uses shelf.remove except [shelf.forget]
 
 // A save is salvaged only as it's read, and only the notice's own button takes the notice down.
@@ -54,16 +55,20 @@ claim never uses Storage.set except [
   play.open,
   play.try_start,
   play.save_round,
-  saves.choose,
-  saves.add_player,
-  saves.rename,
-  saves.forget,
+  players.choose,
+  players.add,
+  players.rename,
+  players.forget,
   play.dismiss_notice,
   shelf.check_other_tabs,
   shelf.retry,
   sound.toggle,
   sound.retry,
 ]
+
+// A logbook is changed only once the tab has caught up, and read again only if the screen follows.
+claim never uses saves.change except [play.change_logbook]
+claim never uses saves.read_again except [play.take_up]
 
 // What's held is tried again only at the times that shelf.stet and held.stet give.
 claim never uses shelf.retry except [

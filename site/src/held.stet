@@ -1,6 +1,7 @@
 // What the storage had no room for is held in this tab: texts on the shelf, and the sound setting
 // in its slot. The shelf also tries its texts again by itself, at the times that shelf.stet lists.
 // The sound setting is tried again only here.
+import ./play
 import ./saves
 import ./shelf
 import ./sound
@@ -14,7 +15,7 @@ task retry_on_leaving {
 
   loop {
     await Window.wait_for(["pagehide", "visibilitychange"])
-    _ = saves.catch_up()
+    _ = play.catch_up()
     shelf.retry()
     sound.retry()
   }

@@ -1,10 +1,13 @@
-// What's on the field, and the moves that change it.
+// What's on the field, the moves that change it, and how it keeps in step with what's saved.
+import storage
 import ./rules/field { Side }
 import ./rules/game { Game, Trial, streak }
 import ./rules/layout { Rank }
+import ./rules/logbook { Logbook }
 import ./rules/roster { Id }
 import ./rules/showing { Showing }
 import ./saves
+import ./shelf
 import ./sound
 
 var showing = welcome()
@@ -17,7 +20,7 @@ pub live is_replay_missing = @showing.is_replay_missing
 
 pub live logbook = saves.logbook
 pub live verdict = @round.verdict()
-pub live is_unanswered = @screen == :playing and @round.stage is not :flooding(_)
+live is_unanswered = @screen == :playing and @round.stage is not :flooding(_)
 pub live can_go_on = @screen == :playing and (@verdict is not none or @round.stage == :spoiled)
 
 // What's showing keeps in step with what's saved.
@@ -38,6 +41,36 @@ tested claim if @screen == :playing {
 // So however the page is left, what's saved of an unanswered round is up to date.
 tested claim if @is_unanswered { saves.waiting == @round.as_waiting() }
 
+live other_tabs = storage.watch("", on.outside_change: _ = catch_up())
+
+// Takes in what other tabs have saved. A tab that has been asleep may not have heard of that, so
+// this comes before each save too. Returns false if this tab's player has been forgotten.
+pub fn catch_up() -> Bool {
+  (was_first_visit, was_playing) = (saves.is_first_visit, saves.player.id)
+  shelf.check_other_tabs()
+  take_up(was_playing)
+
+  // A first visit's Player 1 gives way to whoever another tab has saved, and that's no loss.
+  was_first_visit or saves.player.id == was_playing
+}
+
+// Reads a player's games from the shelf, and goes home if what's showing is then out of date. It is
+// unless it has the same player with the same games. So is an unanswered round, once another tab
+// has shown or replaced its maze.
+pub fn take_up(player: Id) {
+  (was_playing, was, was_waiting) = (saves.player.id, copy @logbook, copy saves.waiting)
+  saves.read_again(player)
+  has_same_games = was.finished == @logbook.finished and was.unfinished == @logbook.unfinished
+  if saves.player.id != was_playing or not has_same_games { go_home() }
+  if @is_unanswered and saves.waiting != was_waiting { go_home() }
+}
+
+// Makes a change to a player's newest save. It's none if they're no longer this tab's player.
+fn change_logbook<R: Owned>(whose: Id, make_change: pure fn(edit Logbook) -> R) -> R? {
+  _ = catch_up()
+  saves.change(whose, make_change)
+}
+
 fn new_seed() -> u32 {
   claim any Random.below(limit) returned drawn { limit == 1 << 32 and drawn == result }
 
@@ -49,7 +82,7 @@ fn welcome() -> Showing { Showing.welcome(Rank.all[Random.below(4)], new_seed())
 pub fn advance(gap: u32) {
   (was_settled, was_at) = (@verdict is not none, @round.stage)
   @showing.advance(gap)
-  if @screen == :playing and @round.stage != was_at and saves.catch_up() { save_round(@showing) }
+  if @screen == :playing and @round.stage != was_at and catch_up() { save_round(@showing) }
   if not was_settled and @screen != :report and @verdict is some(verdict) {
     run = if @screen == :playing { streak(@logbook.latest_trials()) } else { 0 }
     if verdict.is_right { sound.chime(run) } else { sound.thud() }
@@ -63,14 +96,14 @@ pub fn go_home() {
 }
 
 pub fn dismiss_notice() {
-  _ = saves.change(saves.player.id, logbook => logbook.dismiss_notice())
+  _ = change_logbook(saves.player.id, logbook => logbook.dismiss_notice())
 }
 
 // Returns false if that would lose answers other than those `given_up`, or if the player has gone.
 // It goes by the newest save, which a tab that has been asleep may not have heard of.
 pub fn try_start(player: Id, given_up: [Trial]) -> Bool {
   seed = new_seed()
-  has_started = saves.change(player, logbook => logbook.try_start(seed, given_up)) == true
+  has_started = change_logbook(player, logbook => logbook.try_start(seed, given_up)) == true
   if has_started { deal() }
   has_started
 }
@@ -88,7 +121,7 @@ pub fn open(gate: Side) {
 
   // A tab that has been asleep may have a maze from a game that has since been dropped.
   game = copy @logbook.unfinished
-  _ = saves.change(player, logbook => if logbook.unfinished == game { logbook.record(trial) })
+  _ = change_logbook(player, logbook => if logbook.unfinished == game { logbook.record(trial) })
 }
 
 pub fn go_on() {
@@ -98,7 +131,7 @@ pub fn go_on() {
 // Picks up the waiting maze, or else deals one. The seed is then new, so a round that's dealt again
 // never has a maze that's been seen.
 pub fn deal() {
-  if not saves.catch_up() { return }
+  if not catch_up() { return }
   game = @logbook.unfinished else return show_report()
   player = saves.player.id
   @showing =

@@ -1,6 +1,7 @@
 // Says who's playing, and lets a player be chosen, added, renamed or forgotten.
 import icons { Icon }
 import widgets/dialog
+import ./players
 import ./rules/roster { Player, Refusal, longest_name, most_players }
 import ./saves
 
@@ -28,7 +29,7 @@ view PlayerList(on.close) {
   var renamed: Player? = none
 
   fn choose(player: Player) {
-    saves.choose(player.id)
+    players.choose(player.id)
     on.close()
   }
 
@@ -83,11 +84,7 @@ view NameForm(renamed: Player?, on.done) {
 
   fn submit() {
     {
-      if renamed is some(player) {
-        saves.rename(player.id, @typed)
-      } else {
-        saves.add_player(@typed)
-      }
+      if renamed is some(player) { players.rename(player.id, @typed) } else { players.add(@typed) }
 
       on.done()
     } catch why {
@@ -131,8 +128,8 @@ fn explanation(refusal: Refusal) -> Text {
 // The question is about this player, whoever is playing by the time that it's answered.
 pub fn ask_to_forget(player: Player) {
   await race(
-    () => if await agrees_to_forget(player) { saves.forget(player.id) },
-    () => await saves.wait_until_forgotten(player.id),
+    () => if await agrees_to_forget(player) { players.forget(player.id) },
+    () => await players.wait_until_forgotten(player.id),
   )
 }
 

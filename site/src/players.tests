@@ -1,5 +1,4 @@
 // Each player has games of their own, until they're forgotten.
-import json
 import test_tabs { css, role }
 import ./helpers/damage { with_short_look }
 import ./helpers/driver {
@@ -12,7 +11,6 @@ import ./helpers/made_up {
 }
 import ./helpers/opening { open_page, open_players, open_save }
 import ./helpers/stored { all_stored, is_anywhere, pinned_logbook }
-import ./rules/game { Game }
 import ./rules/logbook { Logbook }
 
 with test_tabs

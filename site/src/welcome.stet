@@ -1,6 +1,7 @@
 // The first screen, beside a maze to practice on.
 import widgets/dialog
 import ./play
+import ./players
 import ./rules/game { Trial, rounds_per_game }
 import ./rules/roster { Id }
 import ./saves
@@ -8,10 +9,10 @@ import ./saves
 live answered = play.logbook.unfinished?.trials.size else 0
 
 pub fn start_game() {
-  if not saves.catch_up() { return }
+  if not play.catch_up() { return }
   player = saves.player.id
   if play.try_start(player, given_up: []) { return }
-  await race(() => await ask_to_start(player), () => await saves.wait_until_forgotten(player))
+  await race(() => await ask_to_start(player), () => await players.wait_until_forgotten(player))
 }
 
 // This asks again if another tab has played while the question was open, and gives up if that has
