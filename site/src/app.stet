@@ -7,6 +7,7 @@ import ./play
 import ./player_list { PlayersButton, WhoIsPlaying }
 import ./players
 import ./playing { Playing }
+import ./questions
 import ./report/replays { MissingReplay, Replays }
 import ./report/report { Report }
 import ./rules/field { Side }
@@ -31,17 +32,17 @@ claim never uses Showing.open except [play.open]
 
 // Answers are lost only after a yes.
 claim before players.forget(whom) {
-  any player_list.agrees_to_forget(player) returned true { player.id == whom }
+  any questions.agrees_to_forget(player) returned true { player.id == whom }
 }
 
 claim before Logbook.start(logbook, _) {
   logbook.at_stake().is_empty()
-    or any welcome.agrees_to_lose(answers) returned true { answers == logbook.at_stake() }
+    or any questions.agrees_to_lose(answers) returned true { answers == logbook.at_stake() }
 }
 
 claim never uses Logbook.start except [Logbook.try_start]
 claim never uses Logbook.new except [Logbook.open]
-claim never uses players.forget except [player_list.ask_to_forget]
+claim never uses players.forget except [questions.ask_to_forget]
 claim never uses shelf.forget except [players.forget]
 claim never uses shelf.remove except [shelf.forget]
 

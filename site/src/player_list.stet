@@ -2,6 +2,7 @@
 import icons { Icon }
 import widgets/dialog
 import ./players
+import ./questions { ask_to_forget }
 import ./rules/roster { Player, Refusal, longest_name, most_players }
 import ./saves
 
@@ -123,19 +124,4 @@ fn explanation(refusal: Refusal) -> Text {
     :too_many => "There can be {most_players} players at most. Forget one to make room."
     :forgotten => "That player has been forgotten."
   }
-}
-
-// The question is about this player, whoever is playing by the time that it's answered.
-pub fn ask_to_forget(player: Player) {
-  await race(
-    () => if await agrees_to_forget(player) { players.forget(player.id) },
-    () => await players.wait_until_forgotten(player.id),
-  )
-}
-
-fn agrees_to_forget(player: Player) -> Bool {
-  claim not result or dialog.confirm returned true
-
-  detail = "Their name and all of their games will be removed from this browser."
-  await dialog.confirm("Forget {player.name}?", detail, accept: "Forget them", is_destructive: true)
 }

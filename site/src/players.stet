@@ -52,6 +52,3 @@ fn save_names(listed: Roster) {
     if shelf.get(key) != text { shelf.put(key, text) }
   }
 }
-
-// A question about a player is raced against this, and so closes when they go.
-pub fn wait_until_forgotten(whom: Id) { await until not saves.is_listed(whom) }

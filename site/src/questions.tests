@@ -146,5 +146,6 @@ test "a yes that was meant for a forgotten player costs the next one nothing" {
   before = all_stored(tab)
   expect tab.is_visible(yes) == not is_heard
   if not is_heard { tab.click(yes) }
+  expect tab.count(css("dialog, .toast, #notices p")) == 0
   expect all_stored(tab) == before and who(tab) == "Ben" and choices(tab)[0] == "Go on from maze 11"
 }

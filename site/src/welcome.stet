@@ -1,36 +1,10 @@
 // The first screen, beside a maze to practice on.
-import widgets/dialog
 import ./play
-import ./players
-import ./rules/game { Trial, rounds_per_game }
-import ./rules/roster { Id }
+import ./questions { start_game }
+import ./rules/game { rounds_per_game }
 import ./saves
 
 live answered = play.logbook.unfinished?.trials.size else 0
-
-pub fn start_game() {
-  if not play.catch_up() { return }
-  player = saves.player.id
-  if play.try_start(player, given_up: []) { return }
-  await race(() => await ask_to_start(player), () => await players.wait_until_forgotten(player))
-}
-
-// This asks again if another tab has played while the question was open, and gives up if that has
-// forgotten the player.
-fn ask_to_start(player: Id) {
-  while saves.player.id == player {
-    answers = play.logbook.at_stake()
-    if not await agrees_to_lose(answers) { return }
-    if play.try_start(player, given_up: answers) { return }
-  }
-}
-
-fn agrees_to_lose(answers: List<Trial>) -> Bool {
-  claim not result or dialog.confirm returned true
-
-  detail = "You'll lose the {answers.size.with_noun("answer", "answers")} in your unfinished game."
-  await dialog.confirm("Start a new game?", detail, accept: "New game")
-}
 
 pub view Welcome() {
   <hgroup>

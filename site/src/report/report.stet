@@ -1,11 +1,10 @@
 // What the game has learned about the player's eye.
 import widgets/tabs
 import ../play
-import ../player_list { ask_to_forget }
+import ../questions { ask_to_forget, start_game }
 import ../rules/findings { Findings }
 import ../rules/game { Game }
 import ../saves
-import ../welcome { start_game }
 import ../words { game_name, seconds }
 import ./costs { Costs, Speed }
 import ./evidence { Kinds, Picks }
