@@ -4,6 +4,7 @@
 @import "./styles/panel.css";
 @import "./styles/players.css";
 @import "./styles/report.css";
+@import "./styles/layout.css";
 @import "./styles/small-screens.css";
 
 @palette { color: #f2c14e; gray: warm }

@@ -1,11 +1,5 @@
-/* The report is long, so it scrolls while the field stays in view. */
-main.report {
-  --stage-width: max(20rem, min(100dvh - 15rem, 46vw, 52rem));
-  grid-template-columns: var(--stage-width) minmax(0, 38rem);
-  align-items: start;
-}
+/* The report, and the replays below its field. */
 
-main.report .field { position: sticky; top: var(--gutter) }
 main.report .panel { gap: 0.6rem; padding-bottom: 2rem }
 
 .findings, .findings section { display: grid; gap: 1.4rem; min-width: 0; outline: none }
