@@ -62,7 +62,7 @@ claim never uses Storage.set except [
   players.forget,
   play.dismiss_notice,
   shelf.check_other_tabs,
-  shelf.retry,
+  held.retry_on_leaving,
   sound.toggle,
   sound.retry,
 ]
