@@ -4,7 +4,7 @@ This is a game for the browser that measures how fast your eye travels along a p
 
 A *pace* is one square of the maze, a *bend* is a change of heading, and a *fork* is a gap in the corn that leads off the route. A *look* is the time for which a maze stands.
 
-The page is written in Stet, whose pages are experimental, and it has been tried only in Chromium. Your games are saved in your browser, and nothing is sent anywhere.
+The page is written in Stet, whose pages are experimental, and it has been tried only in Chromium. Your games are saved in your browser.
 
 ## Run it and play a game
 
@@ -13,13 +13,13 @@ You need Stet, and node 22.15 or later. Run this in the project's folder, and op
     stet run --watch
 
 1. The first screen has a maze to practice on. Press **Start**, and the heading says "Maze 1 of 32".
-2. When the corn springs up, follow the path from the scarecrow out to a gate. The first look lasts from about 1.8 to 3.5 seconds.
+2. When the corn springs up, follow the path from the scarecrow out to a gate. You have a few seconds at first.
 3. When the mist is down, the page asks "Which gate?" Click one, or press its arrow key, such as ↑ for the north gate.
 4. Water floods in from that gate. The page says "You found the scarecrow!" or something like "A dead end. It was east.", and gives the route's paces, bends and forks.
 5. Press Space, or click the field, for the next maze. The looks get shorter while you're right and longer while you're wrong, until you get about three in four.
 6. After maze 32, press **See your report**. Guessing scores about 8, and a score of 13 or more earns a speed. Pick a bar below the field to replay its maze.
 
-A game takes about four minutes, and you can leave and go on later. The report lets you look back at any of your last ten games, or count them all together. With **Players**, on the first screen, up to eight people can each have their own games.
+A game takes about four minutes, and you can leave and go on later. The report lets you look back at your last ten games, or count them together. With **Players**, up to eight people can each have their own games.
 
 These two commands check the program. The tests need Chromium and Python, and take about eight minutes.
 
@@ -32,7 +32,7 @@ A rule that's *proved* holds for every input. One that's *only tested* has held 
 
 ### The mazes are fair
 
-The *grower* proposes each maze, from a random number that's called its *seed*. The page floods the maze from all four gates, and refuses it unless the first four rules below hold. So those are checked for every maze, and what's proved is that no maze can exist without keeping them.
+The *grower* proposes each maze, from a random number that's called its *seed*. The page floods the maze from all four gates, and refuses it unless the first four rules below hold. So those are checked for every maze, and it's proved that none can exist without them.
 
 These are proved:
 
@@ -49,7 +49,7 @@ These are only tested:
 - The grower always finds a maze, for every kind, rank, start and gate, and its lots are drawn fairly.
 - The way that a route starts is no help in picking the gate, even together with where the gates stand. A look's length doesn't depend on the extra bend, since that would be a hint.
 - Each wrong gate has a trail with the same paces, bends and forks as the route. The route is the only way to the scarecrow, and each dead end off it is at least three paces long.
-- The page draws the maze that was grown. The tests read mazes back from the canvas's pixels, solve them, and compare that with the water, the verdict and the figures. One plays a whole game by picking the gate that's nearest on the screen, and scores 8.
+- The page draws the maze that was grown. The tests solve mazes from the canvas's pixels, and compare that with the water, the verdict and the figures.
 
 ### A maze gets one look and one answer
 
@@ -59,15 +59,14 @@ These are proved:
 - A maze stands once, for just its look. A gap between frames of over half a second interrupts the look, and then it can't be answered.
 - A round takes one answer. Only opening a gate under the mist, in a game, records one, and it's the answer that the round gave.
 - An answer is scored as right just when the water from its gate reaches the scarecrow. It keeps its round's look, and its route's paces, bends and forks.
-- A round that's saved before or after its look comes back at that stage, with the very same maze and look, and each gate gives the answer that it would have. One that's saved during its look, or after an interrupted one, never comes back.
-- A waiting maze comes back only for the kind and the rank that are due.
+- A round that's saved before or after its look comes back at that stage, with the very same maze and look, and each gate gives the answer that it would have. It comes back only for the kind and the rank that are due, and never if its look was under way or interrupted.
 
 These are only tested:
 
 - The page gives the round the real time, and nothing of the maze shows before or after the look.
-- The page never hides part of a game's maze while it stands. The tests try about 250 windows, and long names.
+- The page never hides part of a game's maze while it stands.
 - The page saves a round at each stage, so leaving gives no second look. A waiting maze never comes back in another game, or after it's answered.
-- The round on the field is the one that the saved game is at, and an unanswered round is just the one that's waiting. This is checked after every event in the page's tests.
+- The round on the field is the one that the saved game is at, and an unanswered round is just the one that's waiting.
 
 ### The report is true to the games
 
@@ -77,12 +76,12 @@ These are proved:
 - Every answer in a game has counts that its kind of maze can have, or else an early version's. They're checked each time that a game is read or an answer is recorded.
 - The maze beside the report is the very one that was played for the picked answer in the picked game, or else it's marked as missing. It's missing only if the maze that its seed now grows has another 32-bit checksum.
 - A new maze's look is worked out from this game's answers so far, and from the latest finished game's if that earned a speed. No other game's answers ever count.
-- A newly finished game gets a higher number than any that's kept.
+- A newly finished game gets a higher number than any that's kept. Reading a save keeps each number that's a billion at most, and gives one to any other game.
 
 These are only tested:
 
 - The figures, counts, captions and replays that are shown for a game are that very game's, just as when it was the latest.
-- A seed grows the maze that it always has, and the checksum tells one maze from another. The tests pin 1,025 mazes, and replay a whole game that the page once saved.
+- A seed grows the maze that it always has, and the checksum tells one maze from another.
 - A lost game's number isn't given again.
 - The estimate tells a made-up eye that's slowed by bends from one that's slowed by forks. About four of its ranges in five hold the truth, for eyes like those that it tries.
 
@@ -92,22 +91,21 @@ These are proved:
 
 - An answer is added just when it's for the round that's due, and the earlier ones are kept. A finished game never changes, and play drops one only when an eleventh pushes out the oldest.
 - Of the answers that a tab knows of, a new game drops only the very ones that the player agreed to lose. The page forgets a player only after a yes in a dialog that was opened for that player.
-- Reading a sound save keeps each game's answers, and its number if that's a billion at most. Any other game is given a number.
-- Of the games that a damaged save is split into, just the sound ones are kept, with their answers and in order, up to the latest ten finished ones. What's kept always has the notice, and no move in a game takes that down.
+- Reading a sound save keeps all of its answers. Of the games that a damaged save is split into, just the sound ones are kept, with their answers and in order, up to the latest ten finished ones. What's kept always has the notice, and no move in a game takes that down.
 
 These are only tested:
 
 - What's sent to be saved goes to the browser's storage, and comes back from it. A tab never drops, without asking, answers that another has saved.
 - Once you've made room, an answer that was held for lack of it outlasts a reload.
 - Every sound game that an earlier version saved is kept, with its figures, and with its replays if it saved checksums.
-- A damaged save is split into its games, and the page uses what's kept and shows the notice. The tests try twelve kinds of damage, in any of the games.
+- A damaged save is split into its games, and the page uses what's kept and shows the notice.
 - No number in a save stops the page from opening, or a game from being finished.
 
 ### Players are kept apart
 
 These are proved:
 
-- No two players' names are alike, by Unicode's rules for case. Adding or renaming is refused just when the name breaks a rule, or the player would be a ninth or has gone. A refusal leaves the list as it was, and otherwise only that player changes. Reading the list keeps every player, in order.
+- No two players' names are alike, even ignoring case. Adding or renaming is refused just when the name breaks a rule, or the player would be a ninth or has gone. A refusal leaves the list as it was, and otherwise only that player changes. Reading the list keeps every player, in order.
 - No two players share a key in the browser's storage.
 - An answer is sent to be saved only for the player who was dealt the maze. A waiting maze is sent to be saved, and asked for again, only under its own player's key.
 - Forgetting asks the browser to remove every key of that player's, and its removals touch no other player's key, nor the sound setting.
@@ -115,9 +113,9 @@ These are proved:
 
 These are only tested:
 
-- Nothing that one player does, or forgetting them, changes another's games, figures, looks or waiting maze, in any tab. Drawn moves in two tabs are compared with a plain model.
+- Nothing that one player does, or forgetting them, changes another's games, figures, looks or waiting maze, in any tab.
 - The page deals to the player whose name shows, and the games that a tab holds and reports are that player's.
-- Neither a forgotten player's name nor any answer of theirs is left in the browser, or saved later.
+- Nothing of a forgotten player's is left in the browser, or saved later. That covers their name, their waiting maze, their save and every copy of it that was set aside.
 
 ### Where the proofs stop
 
@@ -146,7 +144,7 @@ These are known limits on what a score means. Their figures come from made-up ey
 
 - The balance is exact, so the later rounds can be foretold. Without following any path, picking the rank that has been right least often scores 12. Doing that within each kind of maze scores 16, and nearly always earns a speed.
 - Part of a route can earn a speed, which is then given over the whole route. Guessing well after the second bend scores 13, and after the third 17.
-- An interrupted look scores nothing, so someone who leaves before the mist comes needn't take a miss. The new maze has the same rank of gate, so solving the one that was left gives its answer away.
+- Someone who leaves before the mist comes needn't take a miss. The new maze has the same rank of gate, so solving the one that was left gives its answer away.
 - A gap between frames of up to half a second is let pass. At worst, a maze stays on the screen for 0.8 s and is scored as a look of 0.3 s. A stall of 0.4 s in one look of ten moved the mean speed by 2% to 4%, far less than luck does.
 
 ## The rules in detail
@@ -157,35 +155,31 @@ What's in this section is only tested, except where it's listed above as proved.
 
 A route starts in one of eight ways: it leaves the scarecrow north, east, south or west, and after one pace it bends left or right. Its start and its gate are drawn by lot before the maze is grown. Half of these pairs take one more bend than the others, which is why each kind of maze has two counts of bends. The grower checks that each maze has just the start, the gate and the bends of its lot.
 
-Replays and waiting mazes are grown again from their seeds, and checked against their checksums every time. So they last only while the grower stays as it is.
+Replays and waiting mazes are grown again from their seeds, and checked against their checksums, so they last only while the grower stays as it is. The page says so if a replay is lost. If a waiting maze is lost or can't be read, a new one takes its place, which costs no answer and brings no notice.
 
 ### Leaving a maze
 
-- A maze that's left unanswered, by Home, a reload or closing the tab, waits for as long as it takes, and can be left again. Leaving asks nothing and scores nothing.
-- "Go on from maze N" brings back the same maze, gates and look. If it was left under the mist, it comes back under the mist. If it was left before it stood, the corn starts again. For maze 1, "Start over" asks nothing.
-- A maze whose look is interrupted doesn't wait, and a new one takes its place. Going home, reloading and leaving the tab, however briefly, all interrupt a look. So does the browser's losing the canvas, as when its graphics are reset, and the picture then comes back.
+- A maze that's left unanswered, by Home, a reload or closing the tab, waits for as long as it takes. Leaving asks nothing and scores nothing. "Go on from maze N" brings it back under the mist, or starts the corn again if it hadn't yet stood. At maze 1, "Start over" asks nothing.
+- If a look is interrupted, nothing is scored, and a new maze takes its place. Going home, reloading and leaving the tab, however briefly, all interrupt a look. So does the browser's losing the canvas, as when its graphics are reset, and the picture then comes back.
 - The maze on the first screen is never the one that waits, and the page says that it's just for practice.
 - Each player has one waiting maze at most. Picking a gate drops it, even if you leave while the water runs. So does starting a new game, or forgetting its player.
 - A player's tabs share that maze. Any of them can have its mist, but only one gets its look. A tab with an unanswered round shows the first screen once another has shown, answered or replaced that maze.
-- If the waiting maze can't be read or grown again, a new one takes its place. That costs no answer and brings no notice.
 
 ### Looking back
 
-- Each player's finished games are numbered from 1, and keep their numbers when others drop out, by age or by damage. Games that were saved without numbers go by their places in the save.
-- A saved number that's over a billion counts as missing, so its game is kept, and follows on from the highest before it, or is Game 1. The same goes for the saved number of the last game that was filed.
-- With two or more games, the report lists them, newest first, with their scores and speeds, and charts the speeds, oldest first. It always opens on the latest, and picking another shows that one's figures and replays.
-- A game's own report counts only its own 32 answers, even if its looks carried on from the game before. A game that was left out as damaged doesn't count as the latest.
-- If a replay can't be grown again, the page says so in place of the field.
+- Each player's finished games are numbered from 1, and keep their numbers when others drop out, by age or by damage. A saved game that has no number, or one over a billion, follows on from the highest before it, or is Game 1. The saved number of the last game that was filed counts as missing too if it's over a billion.
+- With two or more games, the report lists them, newest first, with their scores and speeds, and charts the speeds, oldest first. It always opens on the latest.
+- A game's own report counts only its own 32 answers. A game that was left out as damaged doesn't count as the latest.
 - Early versions saved no counts or checksums. Their routes had 16 or 28 paces and 5 or 11 bends, and can't be replayed. Their games count among the last ten like any others, and an unfinished one can be finished.
 
 ### Players
 
-- Every screen says who's playing. On the first, "Players" lets you switch, add, rename or forget one. A first visit has "Player 1", who also gets the games that were saved before there were players.
+- Every screen says who's playing, and the first lets you switch, add, rename or forget a player. A first visit has "Player 1", who also gets the games that were saved before there were players.
 - There are eight at most, in the order that they were added. Adding one switches to them, and switching asks nothing and drops nothing.
-- A name has 1 to 20 characters once its ends are trimmed, and differs from the others' even ignoring case. A letter with its accents, or an emoji, is one character. A refusal says why, and changes nothing.
+- A name has 1 to 20 characters once its ends are trimmed, and case is compared by Unicode's rules. A letter with its accents, or an emoji, is one character. A refusal says why.
 - Each player has their own last ten games, unfinished game and notice. Sound is one setting for the browser.
 - Each tab keeps its player, and other players' moves never interrupt it. Opening or reloading the page brings up the player who was last switched to or added in any tab, or the first if that one has been forgotten.
-- Forgetting a player, which "Forget my games" does too, asks first and names them. It removes their name, their waiting maze, their save and every copy of it that was ever set aside, even if the storage is full. Each of their tabs then shows the first screen, with the first remaining player, or a new Player 1 if there's none.
+- "Forget my games" forgets the player too. Forgetting asks first and names them, and works even if the storage is full. Each of their tabs then shows the first screen, with the first remaining player, or a new Player 1 if there's none.
 - A question about a player, "Start a new game?" or "Forget Ann?", closes by itself once that player is forgotten, as if it had been cancelled. A box for their new name stays, and refuses the name.
 
 ### Saving
@@ -197,7 +191,7 @@ Replays and waiting mazes are grown again from their seeds, and checked against 
 
 ### Damaged saves
 
-- Each saved game, finished or not, stands or falls whole. A damaged one is left out without asking, and nothing in it is repaired or guessed.
+- A damaged game, finished or not, is left out whole and without asking. Nothing in it is repaired or guessed.
 - A game is damaged if any part of it can't be read, as a number that's below 0 or over 2^56 can't. It's damaged too if it breaks a rule that a saved game has to keep, such as having 32 answers if it's filed as finished, or only counts that its kinds of maze can have. An early answer with no counts isn't damage, and nor is a maze that can't be replayed.
 - Whenever something is left out, the first screen says so to the player who lost it. The notice stays, through reloads and further games, until they press OK or are forgotten. It comes back only for new damage.
 - A player whose name can't be read keeps their sound games, as "Player N" with the lowest free N. That brings no notice.

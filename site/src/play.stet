@@ -54,9 +54,8 @@ pub fn catch_up() -> Bool {
   was_first_visit or saves.player.id == was_playing
 }
 
-// Reads a player's games from the shelf, and goes home if what's showing is then out of date. It is
-// unless it has the same player with the same games. So is an unanswered round, once another tab
-// has shown or replaced its maze.
+// Reads a player's games from the shelf, and goes home if the player or the games have changed. An
+// unanswered round also ends once another tab has shown or replaced its maze.
 pub fn take_up(player: Id) {
   (was_playing, was, was_waiting) = (saves.player.id, copy @logbook, copy saves.waiting)
   saves.read_again(player)
